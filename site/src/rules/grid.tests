@@ -1,0 +1,46 @@
+// The well that has this name, such as "B7".
+pub fn at(well_name: Str) -> Position {
+  for position in 0..well_count {
+    if name(position) == well_name { return position }
+  }
+
+  panic("there's no well {well_name}")
+}
+
+// The wells that `ranges` would give this name.
+pub fn wells(names: Str) -> List<Position> {
+  names.replace(",", "").words().list().flat_map(range => {
+    (first, last) = range.cut_text("–")
+    block(at(first), at(last else first))
+  })
+}
+
+expect [0, 11, 12, 95].map(it => name(it)) == ["A1", "A12", "B1", "H12"]
+expect block(at("B3"), at("A2")).map(name) == ["B3", "B2", "A3", "A2"]
+expect line(at("A1"), at("B4")).map(name) == ["A2", "B3", "B4"]
+
+test "a range doesn't run round the end of a row" {
+  expect ranges([at("A12"), at("B1")]) == "A12, B1"
+  expect ranges(wells("H12, A1–C4")) == "A1–C4, H12"
+}
+
+test "ranges name each of their wells once, and no other" (
+  chosen: Set<Position>,
+  a: Position,
+  b: Position,
+) {
+  var positions = block(a, b).filter(it => not chosen.has(it))
+  for position in chosen { positions.push(position) }
+  expect wells(ranges(positions)).sorted() == positions.sorted()
+}
+
+test "a line leaves no gaps" (from: Position, to: Position) {
+  var last = from
+  for position in line(from, to) {
+    expect (row_of(position) - row_of(last)).abs() <= 1
+    expect (column_of(position) - column_of(last)).abs() <= 1
+    last = position
+  }
+
+  expect last == to
+}
