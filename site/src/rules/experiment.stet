@@ -1,0 +1,100 @@
+// The whole of what a technician has planned. Everything else on the page is worked out from it.
+import json { Json }
+import ./concentration { Concentration }
+import ./grid { Position, well_count }
+import ./liquid { Layer, Liquid, LiquidId, Supply, WellVolume }
+import ./well { Dose, Well }
+
+pub type Percent = Int where 0 <= it <= 100, "Enter a whole number from 0 to 100."
+
+pub data Settings {
+  final_volume: WellVolume = 100,
+  well_capacity: WellVolume = 360,
+  pipette_minimum: WellVolume = 1,
+  waste: Percent = 10,
+  diluent: Text = "Buffer",
+  diluent_on_hand: Supply = 50_000,
+  needs_positive_control: Bool = false,
+}
+
+pub type Experiment {
+  pub title: Text,
+  pub settings: Settings,
+  pub readonly liquids: List<Liquid>,
+  pub readonly wells: List<Well>,
+}
+  claim @wells.size == well_count
+  // Whatever a well holds is on the list of liquids, and is in its own layer.
+  // allow(slow-guard): There are only 96 wells.
+  claim every well in @wells { is_listed(well, @liquids) }
+
+pub Settings is Json
+pub Experiment is Json
+
+fn is_listed(well: Well, liquids: [Liquid]) -> Bool {
+  if well.sample is some(dose) and not lists(liquids, dose.liquid, :samples) { return false }
+  if well.control is some(dose) and not lists(liquids, dose.liquid, :controls) { return false }
+  well.reagents.all((id, _) => lists(liquids, id, :reagents))
+}
+
+fn lists(liquids: [Liquid], id: LiquidId, layer: Layer) -> Bool {
+  liquids.any(it => it.id == id and it.role.layer == layer)
+}
+
+pub fn Experiment.new(title: Str, settings: Settings = Settings {}) -> Experiment {
+  Experiment { title, settings, liquids: [], wells: List.filled(well_count, Well {}) }
+}
+
+pub fn Experiment.find(self, id: LiquidId) -> read Liquid? {
+  @liquids.first_where(it => it.id == id)
+}
+
+// For an id that came from one of this experiment's own wells.
+pub fn Experiment.liquid(self, id: LiquidId) -> read Liquid {
+  @find(id) else panic("a well holds a liquid that isn't listed")
+}
+
+pub fn Experiment.liquids_in(self, layer: Layer) -> List<Liquid> {
+  @liquids.filter(it => it.role.layer == layer)
+}
+
+// Lists a liquid under an id of its own, and returns that.
+pub fn Experiment.add(edit self, liquid: Liquid) -> LiquidId {
+  var id = 1
+  while @liquids.any(it => it.id == id) { id += 1 }
+  @liquids.push(Liquid { ..liquid, id })
+  id
+}
+
+// A liquid can't move to another layer, so a change that asks for that is ignored.
+pub fn Experiment.update(edit self, liquid: Liquid) {
+  index = @liquids.find_where(it => it.id == liquid.id) else return
+  if @liquids[index].role.layer == liquid.role.layer { @liquids[index] = liquid }
+}
+
+// Takes a liquid off the list, and out of every well.
+pub fn Experiment.remove(edit self, id: LiquidId) {
+  for edit well in @wells { well.remove(id) }
+  @liquids.retain(it => it.id != id)
+}
+
+// Puts these liquids in this order, which is the one in which they're pipetted.
+pub fn Experiment.reorder(edit self, ids: [LiquidId]) {
+  @liquids.sort_by(it => ids.find(it.id) else ids.size)
+}
+
+pub fn Experiment.paint(edit self, position: Position, id: LiquidId, strength: Concentration) {
+  role = @find(id)?.role else return
+
+  // A blank has no strength, so all of its wells are given the same one, and match.
+  concentration = if role == :blank { Concentration(1) } else { strength }
+  @wells[position].put(role.layer, Dose { liquid: id, concentration })
+}
+
+pub fn Experiment.erase_liquid(edit self, position: Position, id: LiquidId) {
+  @wells[position].remove(id)
+}
+
+pub fn Experiment.erase_layer(edit self, position: Position, layer: Layer) {
+  @wells[position].clear(layer)
+}

@@ -1,0 +1,65 @@
+// What one well is meant to hold when the plate is finished.
+import json { Json }
+import ./concentration { Concentration }
+import ./liquid { Layer, LiquidId }
+
+pub data Dose { key liquid: LiquidId, concentration: Concentration }
+
+// A well has room for one sample and one control, and for any number of reagents.
+pub data Well {
+  sample: Dose? = none,
+  reagents: Map<LiquidId, Concentration> = Map(),
+  control: Dose? = none,
+}
+
+pub Dose is Json
+pub Well is Json
+
+pub fn Well.is_empty(self) -> Bool { @sample is none and @reagents.size == 0 and @control is none }
+
+pub fn Well.put(edit self, layer: Layer, dose: Dose) {
+  // Painting in one layer never disturbs another.
+  claim @sample == if layer == :samples { some(dose) } else { old @sample }
+  claim @control == if layer == :controls { some(dose) } else { old @control }
+  claim every id: LiquidId {
+    is_painted = layer == :reagents and id == dose.liquid
+    @reagents.get(id) == if is_painted { some(dose.concentration) } else { (old @reagents).get(id) }
+  }
+
+  match layer {
+    :samples => @sample = dose
+    :reagents => @reagents[dose.liquid] = dose.concentration
+    :controls => @control = dose
+  }
+}
+
+pub fn Well.remove(edit self, liquid: LiquidId) {
+  if @sample?.liquid == liquid { @sample = none }
+  if @control?.liquid == liquid { @control = none }
+  _ = @reagents.swap_remove(liquid)
+}
+
+pub fn Well.clear(edit self, layer: Layer) {
+  match layer {
+    :samples => @sample = none
+    :reagents => @reagents = Map()
+    :controls => @control = none
+  }
+}
+
+// The sample, the control and then the reagents, in an order that doesn't depend on the painting's.
+pub fn Well.doses(self) -> List<Dose> {
+  [@sample, @control].filter_map(it => it) + @reagent_doses()
+}
+
+pub fn Well.reagent_doses(self) -> List<Dose> {
+  @reagents
+    .map((liquid, concentration) => Dose { liquid, concentration })
+    .sorted_by(it => it.liquid)
+}
+
+pub fn Well.concentration_of(self, liquid: LiquidId) -> Concentration? {
+  if @sample is some(dose) and dose.liquid == liquid { return dose.concentration }
+  if @control is some(dose) and dose.liquid == liquid { return dose.concentration }
+  @reagents.get(liquid)
+}
