@@ -1,0 +1,43 @@
+import ./concentration { Concentration }
+import ./experiment { paint_all }
+import ./grid { ranges }
+import ./liquid { Liquid }
+import ./volume { volume_text }
+
+fn describe(plate: Experiment) -> List<Text> {
+  servings(plate).map(serving => {
+    names = serving.portion.doses.map(it => plate.liquid(it.liquid).name).join(" + ")
+    "{volume_text(serving.portion.volume)} {names} to {ranges(serving.positions)}"
+  })
+}
+
+test "samples go first, from weak to strong, and reagents last, in their listed order" {
+  var plate = Experiment("Test")
+  starter = plate.add(Liquid { name: "Starter", role: :reagent, per_well: 5 })
+  dye = plate.add(Liquid { name: "Dye", role: :reagent, per_well: 10, is_premixed: true })
+  salt = plate.add(Liquid { name: "Salt", role: :reagent, per_well: 20, is_premixed: true })
+  blank = plate.add(Liquid { name: "Blank", role: :blank })
+  drug = plate.add(Liquid { name: "Drug", role: :sample })
+  for id in [starter, dye, salt] { paint_all(edit plate, "A1–A3", id, 1) }
+  paint_all(edit plate, "A1", drug, 9)
+  paint_all(edit plate, "A2", drug, 3)
+  paint_all(edit plate, "A3", blank, 1)
+  plate.reorder([dye, salt, starter])
+
+  expect describe(plate) == [
+    "25 µL Drug to A2",
+    "25 µL Drug to A1",
+    "30 µL Dye + Salt to A1–A3",
+    "5 µL Starter to A1–A3",
+  ]
+  expect plate.wells[..4].map(it => volume_text(top_up(plate, it)))
+    == ["40 µL", "40 µL", "65 µL", "0 µL"]
+}
+
+test "a quarter of a well can bring at most a quarter of the stock's strength" {
+  var plate = Experiment("Test")
+  liquid = plate.add(Liquid { name: "Drug", role: :sample, stock: 1000, per_well: 25 })
+  expect demand_of(plate, Dose { liquid, concentration: Concentration(249.9999) }) == :diluted
+  expect demand_of(plate, Dose { liquid, concentration: Concentration(250) }) == :neat
+  expect demand_of(plate, Dose { liquid, concentration: Concentration(250.0001) }) == :too_strong
+}
