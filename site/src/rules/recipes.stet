@@ -1,0 +1,154 @@
+// Works backward from what the wells get to the tubes that have to be mixed.
+import ./blend { blend }
+import ./experiment { Experiment, Percent }
+import ./liquid { LiquidId }
+import ./portions { Portion, Serving, demand_of, turn_of }
+import ./volume { Microliters }
+import ./well { Dose }
+
+// Less than this is hard to mix in a tube.
+const least_tube_volume: Microliters = 20
+
+// Below this, rounding a master mix's parts to a hundredth could put them off by over 1%.
+const least_mix_part: Microliters = 1
+
+pub type Solution =
+  | stock(LiquidId)
+  | intermediate(liquid: LiquidId, tenfold_steps: Int)
+  | working(Portion)
+
+pub data Ingredient { source: Solution, volume: Microliters }
+
+// `drawn` is what later steps take from the tube.
+pub data Recipe {
+  solution: Solution,
+  ingredients: List<Ingredient>,
+  diluent: Microliters,
+  drawn: Microliters,
+}
+
+pub fn Recipe.total(self) -> Microliters {
+  @diluent + Microliters.units(@ingredients.sum(it => it.volume.units))
+}
+
+// An ingredient whose volume isn't settled yet. `share` is its fraction of the tube.
+type Part { source: Solution, share: F64 }
+
+pub fn with_waste(volume: Microliters, waste: Percent) -> Microliters {
+  claim result.units * 100 >= volume.units * (100 + waste) > (result.units - 1) * 100
+
+  Microliters.units((volume.units * (100 + waste)).ceil_div(100))
+}
+
+pub fn solution_for(experiment: Experiment, portion: Portion) -> Solution {
+  if portion.doses is [dose] and demand_of(experiment, dose) == :neat { return :stock(dose.liquid) }
+  :working(portion)
+}
+
+// The recipes come in the order in which they're mixed. No dose may be too strong for its stock.
+pub fn recipes_for(experiment: Experiment, servings: [Serving]) -> List<Recipe> {
+  var wanted = Map.of(
+    servings,
+    it => (solution_for(experiment, it.portion), it.portion.volume * it.positions.size),
+  )
+  var recipes = List<Recipe>()
+
+  // Whichever tube is mixed last has no other waiting on it, so its volume is known.
+  while wanted.keys().max_by(it => mixing_turn(experiment, it)) is some(solution) {
+    drawn = wanted.swap_remove(solution) else panic("the solution isn't wanted")
+    recipe = recipe_for(experiment, solution, drawn, others: wanted.keys()) else continue
+    for it in recipe.ingredients { wanted.get_or_insert(it.source, 0) += it.volume }
+    recipes.push(recipe)
+  }
+
+  recipes.reversed()
+}
+
+// Each liquid is mixed from strong to weak, and master mixes come after them all. So a solution
+// always has a later turn than those that it's made from.
+fn mixing_turn(experiment: Experiment, solution: Solution) -> (Bool, (Int, Int), Int, F64) {
+  match solution {
+    :stock(id) => (false, turn_of(experiment, id), 0, 0.0)
+    :intermediate(id, tenfold_steps) => (false, turn_of(experiment, id), 1, F64(tenfold_steps))
+    :working(portion) => {
+      dose = portion.doses[0]
+      (portion.doses.size > 1, turn_of(experiment, dose.liquid), 2, -dose.concentration.to_float())
+    }
+  }
+}
+
+// A stock has no recipe. `others` are the solutions that will have been mixed before this one.
+fn recipe_for(
+  experiment: Experiment,
+  solution: Solution,
+  drawn: Microliters,
+  others: [Solution],
+) -> Recipe? {
+  at_least = max(with_waste(drawn, experiment.settings.waste), least_tube_volume)
+  is_mix = solution is :working(mixed) and mixed.doses.size > 1
+  smallest = max(experiment.settings.pipette_minimum, if is_mix { least_mix_part } else { 0 })
+  measurable_share = F64(smallest.units) / F64(at_least.units)
+
+  parts: List<Part> = match solution {
+    :stock(_) => return none
+    :intermediate(id, tenfold_steps) => [intermediate_part(id, tenfold_steps)]
+    :working(portion) if serial_part(portion, others) is some(part) => [part]
+    :working(portion) =>
+      portion.doses.map(it => stock_part(experiment, portion, it, measurable_share))
+  }
+
+  volumes = blend(parts.map(it => it.share), at_least, smallest)
+  ingredients = List.filled_by(parts.size, i => Ingredient {
+    source: parts[i].source,
+    volume: volumes.parts[i],
+  })
+
+  Recipe { solution, ingredients, diluent: volumes.diluent, drawn }
+}
+
+// A tube of a series is made from the nearest stronger one.
+fn serial_part(portion: Portion, others: [Solution]) -> Part? {
+  [dose] = portion.doses else return none
+  candidates = others.filter_map(source => {
+    :working(other) = source else return none
+    [stronger] = other.doses else return none
+    if stronger.liquid != dose.liquid { return none }
+    some(Part { source, share: 1.0 / F64(try stronger.concentration.fold_to(dose.concentration)) })
+  })
+
+  candidates.max_by(it => it.share)
+}
+
+// Takes a dose from its stock, or from an intermediate dilution if that would be too little to
+// measure. An intermediate never fills more than half of the room that its liquid has in the tube.
+fn stock_part(experiment: Experiment, portion: Portion, dose: Dose, measurable_share: F64) -> Part {
+  liquid = experiment.liquid(dose.liquid)
+  room = F64(liquid.per_well.units) / F64(portion.volume.units)
+  var share = strength_in(experiment, portion, dose) / (F64(liquid.stock.units) / 10_000.0)
+  var tenfold_steps = 0
+  while share < measurable_share and share * 10.0 <= room / 2.0 {
+    share *= 10.0
+    tenfold_steps += 1
+  }
+
+  Part { source: diluted(dose.liquid, tenfold_steps), share }
+}
+
+// No intermediate is more than a hundred times weaker than its source.
+fn intermediate_part(id: LiquidId, tenfold_steps: Int) -> Part {
+  if tenfold_steps % 2 == 0 {
+    Part { source: diluted(id, tenfold_steps - 2), share: 0.01 }
+  } else {
+    Part { source: diluted(id, tenfold_steps - 1), share: 0.1 }
+  }
+}
+
+fn diluted(id: LiquidId, tenfold_steps: Int) -> Solution {
+  if tenfold_steps == 0 { :stock(id) } else { :intermediate(id, tenfold_steps) }
+}
+
+// How strong a dose has to be in its tube, given that the rest of the well will dilute it.
+pub fn strength_in(experiment: Experiment, portion: Portion, dose: Dose) -> F64 {
+  dose.concentration.to_float() * F64(experiment.settings.final_volume.units)
+    / F64(portion.volume.units)
+}
