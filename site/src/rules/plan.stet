@@ -1,0 +1,109 @@
+// Puts the recipes and the servings into one pipetting order, and has that rehearsed.
+import ./experiment { Experiment }
+import ./obstacles { Need, Obstacle, layout_obstacles }
+import ./portions { Serving, servings, top_up }
+import ./recipes { Recipe, Solution, recipes_for, solution_for }
+import ./steps { Bench, Mishap, Step, Vessel, is_safe, rehearse }
+import ./volume { Microliters }
+
+const largest_tube: Microliters = 1_000_000
+const smaller_tubes: List<Microliters> = [500, 1500, 5000, 15_000, 50_000, 250_000]
+
+// The tube `:tube(i)` has the recipe and the size at index i.
+pub data Plan {
+  recipes: List<Recipe> = [],
+  tube_sizes: List<Microliters> = [],
+  steps: List<Step> = [],
+  too_small: List<Step> = [],
+  needs: List<Need> = [],
+  obstacles: List<Obstacle> = [],
+}
+
+pub fn plan_for(experiment: Experiment) -> Plan {
+  claim is_safe(Bench { experiment, tube_sizes: result.tube_sizes }, result.steps)
+  claim result.obstacles.is_empty() or result.steps.is_empty()
+  claim every step in result.steps {
+    result.too_small.has(step) == (step.volume < experiment.settings.pipette_minimum)
+  }
+
+  obstacles = layout_obstacles(experiment)
+  if not obstacles.is_empty() { return Plan { obstacles } }
+
+  served = servings(experiment)
+  recipes = recipes_for(experiment, served)
+  tube_sizes = recipes.map(it => tube_for(it.total()))
+  steps =
+    mixing_steps(recipes) + top_up_steps(experiment) + serving_steps(experiment, served, recipes)
+  bench = Bench { experiment, tube_sizes }
+  needs = needs_of(bench, steps)
+  if rehearse(bench, steps) is some(mishap) {
+    return Plan { needs, obstacles: explain(mishap, needs) }
+  }
+
+  too_small = steps.filter(it => it.volume < experiment.settings.pipette_minimum)
+  Plan { recipes, tube_sizes, steps, too_small, needs }
+}
+
+fn tube_for(volume: Microliters) -> Microliters {
+  smaller_tubes.first_where(size => size >= volume) else largest_tube
+}
+
+// The diluent goes in first, so that a small volume is pipetted into liquid.
+fn mixing_steps(recipes: [Recipe]) -> List<Step> {
+  var steps = List<Step>()
+  for index, recipe in recipes {
+    targets: List<Vessel> = [:tube(index)]
+    if recipe.diluent > 0 {
+      steps.push(Step { source: :diluent, targets, volume: recipe.diluent })
+    }
+
+    for it in recipe.ingredients {
+      steps.push(Step { source: vessel_of(it.source, recipes), targets, volume: it.volume })
+    }
+  }
+
+  steps
+}
+
+fn top_up_steps(experiment: Experiment) -> List<Step> {
+  var wells_for = Map<Microliters, List<Vessel>>()
+  for position, well in experiment.wells {
+    volume = top_up(experiment, well)
+    if volume > 0 { wells_for.get_or_insert(volume, []).push(:well(position)) }
+  }
+
+  wells_for.map((volume, targets) => Step { source: :diluent, targets, volume })
+}
+
+fn serving_steps(experiment: Experiment, served: [Serving], recipes: [Recipe]) -> List<Step> {
+  served.map(serving => Step {
+    source: vessel_of(solution_for(experiment, serving.portion), recipes),
+    targets: serving.positions.map(it => Vessel.well(it)),
+    volume: serving.portion.volume,
+  })
+}
+
+pub fn vessel_of(solution: Solution, recipes: [Recipe]) -> Vessel {
+  if solution is :stock(id) { return :stock(id) }
+  :tube(recipes.find_where(it => it.solution == solution) else panic("a solution has no recipe"))
+}
+
+fn needs_of(bench: Bench, steps: [Step]) -> List<Need> {
+  supplies = bench.experiment.liquids.map(it => Vessel.stock(it.id)) + [Vessel.diluent]
+  needs = supplies.map(vessel => {
+    drawn = steps.sum(it => if it.source == vessel { it.drawn() } else { 0 })
+    Need { vessel, volume: Microliters.units(drawn), on_hand: bench.at_start(vessel) }
+  })
+
+  needs.filter(it => it.volume > 0)
+}
+
+// The rehearsal stops at the first supply that runs dry, but the technician is told of them all.
+fn explain(mishap: Mishap, needs: [Need]) -> List<Obstacle> {
+  match mishap {
+    :runs_dry(:stock(_) | :diluent) =>
+      needs.filter(it => it.volume > it.on_hand).map(it => Obstacle.short(it))
+    :overflows(:tube(_)) => [:no_tube_big_enough]
+    else => panic("the planner's own volumes don't add up")
+  }
+}

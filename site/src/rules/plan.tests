@@ -1,0 +1,189 @@
+import random
+import ./concentration { Amount, Concentration }
+import ./experiment { Settings, paint_all }
+import ./grid { block, wells }
+import ./liquid { Liquid, LiquidId, Role }
+import ./well { Well }
+
+// Two wells, which each get 50 µL of a fifth of the stock, and 50 µL of diluent.
+fn two_wells(settings: Settings = Settings {}) -> Experiment {
+  var plate = Experiment("Test", settings)
+  drug = plate.add(Liquid { name: "Drug", role: :sample, stock: 1000, on_hand: 22, per_well: 50 })
+  paint_all(edit plate, "A1–A2", drug, 100)
+  plate
+}
+
+test "an empty plate has nothing to do" { expect plan_for(Experiment("Test")) == Plan {} }
+
+test "the tubes are mixed, and then the wells get their diluent and their portions" {
+  expect plan_for(two_wells()).steps == [
+    Step { source: :diluent, targets: [:tube(0)], volume: 88 },
+    Step { source: :stock(1), targets: [:tube(0)], volume: 22 },
+    Step { source: :diluent, targets: [:well(0), :well(1)], volume: 50 },
+    Step { source: :tube(0), targets: [:well(0), :well(1)], volume: 50 },
+  ]
+}
+
+test "every supply that's short is named, and there are no steps" {
+  plan = plan_for(two_wells(Settings { waste: 20, diluent_on_hand: 195 }))
+  expect plan.steps.is_empty()
+  expect plan.obstacles == [
+    :short(Need { vessel: :stock(1), volume: 24, on_hand: 22 }),
+    :short(Need { vessel: :diluent, volume: 196, on_hand: 195 }),
+  ]
+}
+
+test "a plate that can't be made says why" {
+  expect plan_for(two_wells(Settings { well_capacity: 100 })).obstacles.is_empty()
+  expect plan_for(two_wells(Settings { well_capacity: 99.99 })).obstacles == [:over_capacity]
+  expect plan_for(two_wells(Settings { final_volume: 50 })).obstacles.is_empty()
+  expect plan_for(two_wells(Settings { final_volume: 49.99 })).obstacles
+    == [:crowded(wells("A1–A2"))]
+  expect plan_for(two_wells(Settings { final_volume: 501, well_capacity: 600 })).obstacles
+    == [:too_strong(1, wells("A1–A2"))]
+}
+
+test "a volume that no dilution can enlarge gets a warning" {
+  expect plan_for(two_wells(Settings { final_volume: 51 })).too_small.is_empty()
+  expect plan_for(two_wells(Settings { final_volume: 50.5 })).too_small
+    == [Step { source: :diluent, targets: [:well(0), :well(1)], volume: 0.5 }]
+}
+
+test "a mix that would take over a liter is refused" {
+  var plate = Experiment("Test", Settings { pipette_minimum: 2500, diluent_on_hand: 10_000_000 })
+  trace = plate.add(Liquid {
+    name: "Trace",
+    role: :reagent,
+    per_well: 0.1,
+    on_hand: 9000,
+    is_premixed: true,
+  })
+
+  bulk = plate.add(Liquid {
+    name: "Bulk",
+    role: :reagent,
+    per_well: 90,
+    on_hand: 9000,
+    is_premixed: true,
+  })
+
+  for id in [trace, bulk] { paint_all(edit plate, "A1", id, 1) }
+  expect plan_for(plate).obstacles == [:no_tube_big_enough]
+}
+
+// The rest of this file follows a plan forward as a technician would, keeping track of how much of
+// each stock is in each vessel. It shares no arithmetic with the planner.
+type Contents { volume: F64 = 0.0, stocks: Map<LiquidId, F64> = Map() }
+
+fn follow(steps: [Step]) -> Map<Vessel, Contents> {
+  var vessels = Map<Vessel, Contents>()
+  for step in steps {
+    for target in step.targets {
+      moved = draw(edit vessels, step.source, F64(step.volume.units))
+      edit contents = vessels.get_or_insert(target, Contents {})
+      contents.volume += moved.volume
+      for id, amount in moved.stocks { contents.stocks.get_or_insert(id, 0.0) += amount }
+    }
+  }
+
+  vessels
+}
+
+fn draw(edit vessels: Map<Vessel, Contents>, source: Vessel, volume: F64) -> Contents {
+  var moved = Contents { volume }
+  if source is :stock(id) { moved.stocks[id] = volume }
+  if source is not :tube(_) { return moved }
+
+  edit tube = vessels.get_or_insert(source, Contents {})
+  expect tube.volume >= volume
+  for id, amount in tube.stocks { moved.stocks[id] = amount * volume / tube.volume }
+  for id, amount in moved.stocks { tube.stocks.get_or_insert(id, 0.0) -= amount }
+  tube.volume -= volume
+  moved
+}
+
+pub fn expect_plan_makes_plate(plate: Experiment) {
+  plan = plan_for(plate)
+  expect plan.obstacles.is_empty()
+  vessels = follow(plan.steps)
+  for position, well in plate.wells {
+    expect_well(plate, well, vessels.get(:well(position)) else Contents {})
+  }
+
+  for index in 0..plan.recipes.size {
+    drawn = plan.steps
+      .filter(it => it.source == :tube(index))
+      .sum(it => it.volume.units * it.targets.size)
+    left_over = vessels.get(:tube(index))?.volume else 0.0
+    expect drawn > 0 and drawn == plan.recipes[index].drawn.units
+    expect left_over * 100.0 >= F64(drawn * plate.settings.waste)
+  }
+}
+
+fn expect_well(plate: Experiment, well: Well, made: Contents) {
+  expect made.volume == if well.is_empty() { 0.0 } else { F64(plate.settings.final_volume.units) }
+  painted = well.doses().filter(it => plate.liquid(it.liquid).role != :blank)
+  expect made.stocks.size == painted.size
+  for dose in painted {
+    stock = F64(plate.liquid(dose.liquid).stock.units) / 10_000.0
+    concentration = stock * (made.stocks.get(dose.liquid) else 0.0) / made.volume
+    expect (concentration / dose.concentration.to_float() - 1.0).abs() < 0.01
+  }
+}
+
+fn pick<T: Copy>(edit rng: random.Rng, choices: [T]) -> T { choices[rng.below(choices.size)] }
+
+// The supplies are ample and the portions fit, so there's no reason to refuse this plate.
+fn random_plate(seed: u64) -> Experiment {
+  var rng = random.new(seed)
+  var plate = Experiment("Random", Settings {
+    final_volume: pick<Microliters>(edit rng, [6, 20, 99.99, 200, 2000]),
+    well_capacity: 2000,
+    pipette_minimum: pick<Microliters>(edit rng, [0.1, 0.5, 2, 10]),
+    waste: pick(edit rng, [0, 10, 33, 100]),
+    diluent_on_hand: 10_000_000,
+  })
+
+  for _ in 0..6 { add_random_liquid(edit plate, edit rng) }
+  plate
+}
+
+fn add_random_liquid(edit plate: Experiment, edit rng: random.Rng) {
+  stock = pick<Amount>(edit rng, [0.0007, 2, 33.3, 10_000, 1_000_000_000])
+  portions_to_a_well = pick(edit rng, [6, 7, 10, 40])
+  per_well = Microliters.units(plate.settings.final_volume.units / portions_to_a_well)
+  role = pick<Role>(edit rng, [:sample, :reagent, :reagent, :reagent, :negative, :blank])
+  id = plate.add(Liquid {
+    name: "Any",
+    role,
+    stock,
+    per_well,
+    on_hand: 10_000_000,
+    is_premixed: rng.below(3) > 0,
+  })
+
+  least_dilution = plate.settings.final_volume.units.ceil_div(per_well.units)
+  for _ in 0..2 {
+    dilution = least_dilution + pick(edit rng, [0, 0, 1, 17, 9001])
+    fold = pick(edit rng, [1, 2, 3, 10])
+    for position in block(rng.below(96), rng.below(96)) {
+      plate.paint(
+        position,
+        id,
+        Concentration(stock, divided_by: dilution * fold.pow(position % 12)),
+      )
+    }
+  }
+}
+
+test "following the steps makes the plate that was painted, with the waste to spare" (seed: u64) {
+  set_time_limit(120s)
+  expect_plan_makes_plate(random_plate(seed))
+}
+
+test "no stock or tube is drawn for a recipe in too small a volume" (seed: u64) {
+  set_time_limit(120s)
+  for step in plan_for(random_plate(seed)).too_small {
+    expect step.source == :diluent or step.targets[0] is :well(_)
+  }
+}
