@@ -30,11 +30,6 @@ fn counting(from: Int, to: Int) -> List<Int> {
   List.filled_by((to - from).abs() + 1, i => if to < from { from - i } else { from + i })
 }
 
-// Whether the way from one well to another is at least as far across as it is down.
-pub fn runs_across(from: Position, to: Position) -> Bool {
-  (column_of(to) - column_of(from)).abs() >= (row_of(to) - row_of(from)).abs()
-}
-
 // The wells on the straight way from one to another, leaving out the first.
 pub fn line(from: Position, to: Position) -> List<Position> {
   (down, across) = (row_of(to) - row_of(from), column_of(to) - column_of(from))
