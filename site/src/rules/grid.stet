@@ -19,6 +19,15 @@ pub fn row_name(row: Int) -> Text { "ABCDEFGH"[row..row + 1] }
 
 pub fn name(position: Position) -> Text { "{row_name(row_of(position))}{column_of(position) + 1}" }
 
+// The well that has this name, such as "B7".
+pub fn at(well_name: Str) -> Position {
+  for position in 0..well_count {
+    if name(position) == well_name { return position }
+  }
+
+  panic("there's no well {well_name}")
+}
+
 // The rectangle that has these two corners, starting at `from`.
 pub fn block(from: Position, to: Position) -> List<Position> {
   counting(row_of(from), row_of(to)).flat_map(row => {

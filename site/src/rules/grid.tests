@@ -1,12 +1,3 @@
-// The well that has this name, such as "B7".
-pub fn at(well_name: Str) -> Position {
-  for position in 0..well_count {
-    if name(position) == well_name { return position }
-  }
-
-  panic("there's no well {well_name}")
-}
-
 // The wells that `ranges` would give this name.
 pub fn wells(names: Str) -> List<Position> {
   names.replace(",", "").words().list().flat_map(range => {
