@@ -1,0 +1,27 @@
+// How deeply each dose is colored.
+import ./liquid { LiquidId }
+import ./well { Dose, Well }
+
+const palest = 0.14
+
+// The logarithms of each liquid's weakest and strongest concentration on the plate.
+pub type Shading { spans: Map<LiquidId, (F64, F64)> }
+
+pub fn Shading.new(wells: [Well]) -> Shading {
+  var spans = Map<LiquidId, (F64, F64)>()
+  for dose in wells.flat_map(it => it.doses()) {
+    level = dose.concentration.to_float().ln()
+    (low, high) = spans.get(dose.liquid) else (level, level)
+    spans[dose.liquid] = (min(low, level), max(high, level))
+  }
+
+  Shading { spans }
+}
+
+// The scale is logarithmic, so that a dilution series fades evenly.
+pub fn Shading.opacity(self, dose: Dose) -> F64 {
+  (low, high) = @spans.get(dose.liquid) else return 1.0
+  if low == high { return 1.0 }
+  depth = (dose.concentration.to_float().ln() - low) / (high - low)
+  (palest + (1.0 - palest) * depth).round_to(2)
+}
