@@ -10,7 +10,20 @@
   --hollow: light-dark(#f1f4f6, #171c20);
 }
 
-body { background: var(--desk) }
+html, body { background: var(--desk) }
 
 h2 { font-size: 1rem; margin: 0 }
 h3 { font-size: 0.875rem; margin: 0 }
+
+.panel {
+  display: flex;
+  flex-direction: column;
+  gap: 0.75rem;
+  min-width: 0;
+  padding: 1rem;
+  border: 1px solid var(--border);
+  border-radius: 0.75rem;
+  background: var(--card);
+}
+
+.panel p { margin: 0 }

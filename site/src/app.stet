@@ -1,5 +1,9 @@
-import ./views/plate { Plate }
+import widgets/tooltips
+import ./views/paint_stage { PaintStage }
 
 view Page() {
-  <main class="flow"><Plate/></main>
+  <div>
+    <main><PaintStage/></main>
+    <tooltips.Tooltips/>
+  </div>
 }

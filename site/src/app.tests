@@ -14,3 +14,17 @@ test "the plate draws each layer of the example" {
   expect ["A1", "A4", "A10"].map(it => tab.attribute(well(it, ".sample"), "fill-opacity") else "")
     == ["1", "0.71", "0.14"]
 }
+
+test "a hidden layer isn't drawn until one of its liquids is picked" {
+  tab = open_tab("/")
+  tab.click("Hide reagents")
+  expect tab.count(css(".wells .reagent")) == 0 and tab.count(css(".wells .sample")) == 63
+  tab.click("Paint with ATP")
+  expect tab.count(css(".wells .reagent")) == 150
+}
+
+test "the numbers in the wells are those of the reagent that's picked" {
+  tab = open_tab("/")
+  tab.click("Paint with ATP")
+  expect tab.texts(well("A1", "text")) == ["10"] and tab.texts(well("H1", "text")) == ["500"]
+}

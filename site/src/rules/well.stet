@@ -47,6 +47,14 @@ pub fn Well.clear(edit self, layer: Layer) {
   }
 }
 
+pub fn Well.only(take self, layers: [Layer]) -> Well {
+  for layer in Layer.all {
+    if not layers.has(layer) { @clear(layer) }
+  }
+
+  self
+}
+
 // The sample, the control and then the reagents, in an order that doesn't depend on the painting's.
 pub fn Well.doses(self) -> List<Dose> {
   [@sample, @control].filter_map(it => it) + @reagent_doses()

@@ -1,0 +1,3 @@
+main { max-width: 110rem; margin-inline: auto; padding: 1.25rem }
+
+@media (width < 50rem) { main { padding: 0.6rem } }
