@@ -1,4 +1,4 @@
-import test_tabs { css, open_tab }
+import test_tabs { BrowserTab, css, open_tab }
 import ./helpers { contents, well }
 
 with test_tabs
@@ -27,4 +27,27 @@ test "the numbers in the wells are those of the reagent that's picked" {
   tab = open_tab("/")
   tab.click("Paint with ATP")
   expect tab.texts(well("A1", "text")) == ["10"] and tab.texts(well("H1", "text")) == ["500"]
+}
+
+fn rename(tab: BrowserTab, title: Str) {
+  tab.type("Plate name", title)
+  tab.press("enter")
+}
+
+test "a change can be undone and redone, and outlasts a reload" {
+  tab = open_tab("/")
+  expect tab.is_disabled("Undo")
+  rename(tab, "Monday")
+  tab.click("Undo")
+  expect tab.value("Plate name") == "Kinase dose response"
+  tab.click("Redo")
+  tab.reload()
+  expect tab.value("Plate name") == "Monday"
+}
+
+test "Undo can't erase what another tab has done" {
+  (first, second) = (open_tab("/"), open_tab("/"))
+  rename(first, "Monday")
+  rename(second, "Tuesday")
+  expect first.value("Plate name") == "Tuesday" and first.is_disabled("Undo")
 }
