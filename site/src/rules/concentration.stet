@@ -1,8 +1,10 @@
 // Concentrations are exact fractions, so that rounding never decides whether two wells match.
 import json { Json }
 
+pub type FourPlaces = Decimal(4)
+
 // A concentration as someone types it.
-pub type Amount = Decimal(4)
+pub type Amount = FourPlaces
   where 0 < it <= 1_000_000_000, "Enter a number from 0.0001 to a billion."
 
 // How many times weaker each well of a series is than the one before.

@@ -2,7 +2,7 @@
 import ./concentration { Amount, Concentration, Fold }
 import ./experiment { Experiment }
 import ./grid { Position, block, column_of, line, row_of }
-import ./liquid { Layer, LiquidId }
+import ./liquid { Layer, Liquid, LiquidId }
 
 pub table Direction | label: Str {
   along_rows        | "Along rows"
@@ -64,4 +64,11 @@ fn Stroke.steps_to(self, position: Position, direction: Direction) -> Int {
   if row_of(@from) == row_of(@to) { return across }
   if column_of(@from) == column_of(@to) { return down }
   if direction == :along_rows { across } else { down }
+}
+
+// What to put on the brush until something is typed: the strongest that the liquid is painted at,
+// or else a hundredth of its stock.
+pub fn suggested_amount(plate: Experiment, liquid: Liquid) -> Amount {
+  typed = plate.wells.filter_map(it => it.concentration_of(liquid.id)).filter(it => it.divisor == 1)
+  Amount.units(typed.map(it => Int(it.parts)).max() else liquid.stock.units.ceil_div(100))
 }

@@ -1,0 +1,21 @@
+// Numbers as they're typed into fields. A field that's tied to a Decimal would show 100 as
+// 100.0000.
+import ./concentration { Amount, FourPlaces }
+import ./volume { Microliters }
+
+pub fn entry_text<D: Decimal>(number: D) -> Text { number.text().without_trailing_zeros() }
+
+pub fn read_amount(typed: Str) -> Amount? { Amount.of(try FourPlaces.read(try respelled(typed))) }
+
+pub fn read_volume(typed: Str) -> Microliters? { Microliters.read(try respelled(typed)) }
+
+// A comma is a decimal point, except that 1,500 could mean two things, and is refused.
+fn respelled(typed: Str) -> Text? {
+  (whole, after_comma) = typed.trim().cut(',')
+  if after_comma?.size == 3 and whole != "0" { return none }
+  typed.trim().replace(",", ".")
+}
+
+expect read_amount(" 2.5 ") == 2.5 and read_amount("2,5") == 2.5 and read_amount("0,125") == 0.125
+expect read_amount("5e5") == 500_000
+expect ["", "0", "-1", "1,500", "0.00001", "ten", "2e9"].all(it => read_amount(it) is none)
