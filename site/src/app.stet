@@ -1,11 +1,14 @@
+import widgets/toasts
 import widgets/tooltips
+import ./state/commands
 import ./views/paint_stage { PaintStage }
 import ./views/top_bar { TopBar }
 
 view Page() {
-  <div>
+  <div on.keydown={commands.press(event)}>
     <TopBar/>
     <main><PaintStage/></main>
+    <toasts.ToastList/>
     <tooltips.Tooltips/>
   </div>
 }

@@ -3,5 +3,7 @@
 /* The plate is half as wide again as it's high, and shouldn't outgrow the window. */
 .easel { justify-self: center; width: min(100%, max(38rem, (100dvh - 19rem) * 1.45)) }
 
+.hint { margin: 0; text-align: center }
+
 @media (width < 78rem) { .stage { grid-template-columns: 15rem minmax(0, 1fr) } }
 @media (width < 50rem) { .stage { grid-template-columns: minmax(0, 1fr) } }

@@ -1,4 +1,5 @@
 // The first stage, where the plate is laid out.
+import ../state/tools
 import ./layers { Layers }
 import ./plate { Plate }
 import ./toolbar { Toolbar }
@@ -6,6 +7,6 @@ import ./toolbar { Toolbar }
 pub view PaintStage() {
   <div class="stage">
     <Layers/>
-    <div class="easel stack"><Toolbar/><Plate/></div>
+    <div class="easel stack"><Toolbar/><Plate/><p class="hint muted">{tools.tool.hint}</p></div>
   </div>
 }

@@ -1,0 +1,7 @@
+.wells { cursor: crosshair; outline: none; touch-action: none }
+.well { position: relative; border-radius: 50% }
+.well.touched { background: var(--ring) }
+.wells:focus-visible .well[aria-selected=true] { outline: 2px solid var(--foreground); outline-offset: -1px }
+
+.line { display: grid; place-items: center; width: 100%; height: 100%; min-height: 0; border-radius: 0.4rem; cursor: pointer }
+.line:hover { background: var(--accent); color: var(--foreground) }
