@@ -4,11 +4,10 @@ import json { Json }
 pub type FourPlaces = Decimal(4)
 
 // A concentration as someone types it.
-pub type Amount = FourPlaces
-  where 0 < it <= 1_000_000_000, "Enter a number from 0.0001 to a billion."
+pub type Amount = FourPlaces where 0 < it <= 1_000_000_000
 
 // How many times weaker each well of a series is than the one before.
-pub type Fold = Int where 2 <= it <= 20, "Enter a whole number from 2 to 20."
+pub type Fold = Int where 2 <= it <= 20
 
 // The limit leaves room for the largest fold along a whole row, which is 20 to the 11th.
 pub type Divisor = Int where 1 <= it <= 1_000_000_000_000_000

@@ -1,13 +1,29 @@
 // Numbers as they're typed into fields. A field that's tied to a Decimal would show 100 as
 // 100.0000.
 import ./concentration { Amount, FourPlaces }
+import ./liquid { Supply, WellVolume }
 import ./volume { Microliters }
 
 pub fn entry_text<D: Decimal>(number: D) -> Text { number.text().without_trailing_zeros() }
 
 pub fn read_amount(typed: Str) -> Amount? { Amount.of(try FourPlaces.read(try respelled(typed))) }
 
-pub fn read_volume(typed: Str) -> Microliters? { Microliters.read(try respelled(typed)) }
+pub fn read_supply(typed: Str) -> Supply? { Supply.of(try read_volume(typed)) }
+pub fn read_well_volume(typed: Str) -> WellVolume? { WellVolume.of(try read_volume(typed)) }
+
+pub fn amount_problem(typed: Str) -> Literal? {
+  if read_amount(typed) is none { "Enter 0.0001 to 1e9, with up to four decimals." } else { none }
+}
+
+pub fn supply_problem(typed: Str) -> Literal? {
+  if read_supply(typed) is none { "Enter 0 to 1e7, with up to two decimals." } else { none }
+}
+
+pub fn well_volume_problem(typed: Str) -> Literal? {
+  if read_well_volume(typed) is none { "Enter 0.1 to 2500, with up to two decimals." } else { none }
+}
+
+fn read_volume(typed: Str) -> Microliters? { Microliters.read(try respelled(typed)) }
 
 // A comma is a decimal point, except that 1,500 could mean two things, and is refused.
 fn respelled(typed: Str) -> Text? {

@@ -5,7 +5,7 @@ import ./grid { Position, well_count }
 import ./liquid { Layer, Liquid, LiquidId, Supply, WellVolume }
 import ./well { Dose, Well }
 
-pub type Percent = Int where 0 <= it <= 100, "Enter a whole number from 0 to 100."
+pub type Percent = Int where 0 <= it <= 100
 
 pub data Settings {
   final_volume: WellVolume = 100,
@@ -78,9 +78,9 @@ pub fn Experiment.remove(edit self, id: LiquidId) {
   @liquids.retain(it => it.id != id)
 }
 
-// Puts these liquids in this order, which is the one in which they're pipetted.
+// Puts these liquids last, in this order, which is the one in which they're pipetted.
 pub fn Experiment.reorder(edit self, ids: [LiquidId]) {
-  @liquids.sort_by(it => ids.find(it.id) else ids.size)
+  @liquids.sort_by(it => ids.find(it.id).map(at => at + 1) else 0)
 }
 
 pub fn Experiment.paint(edit self, position: Position, id: LiquidId, strength: Concentration) {

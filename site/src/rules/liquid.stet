@@ -33,8 +33,8 @@ pub table Color | css: Literal {
   slate         | "#8493a8"
 }
 
-pub type WellVolume = Microliters where 0.1 <= it <= 2500, "Enter a volume from 0.1 to 2,500 µL."
-pub type Supply = Microliters where 0 <= it <= 10_000_000, "Enter a volume from 0 µL to 10 liters."
+pub type WellVolume = Microliters where 0.1 <= it <= 2500
+pub type Supply = Microliters where 0 <= it <= 10_000_000
 
 pub data Liquid {
   key id: LiquidId = 0,

@@ -57,3 +57,6 @@ pub fn set_fold(typed: Str) { @typed_fold = typed }
 pub fn set_direction(picked: Direction) { @direction = picked }
 pub fn set_erases_one_liquid(is_on: Bool) { @erases_one_liquid = is_on }
 pub fn set_amount(id: LiquidId, typed: Str) { @typed_amounts[id] = typed }
+
+// A new liquid may have the id of one that was deleted.
+pub fn forget_amount(id: LiquidId) { _ = @typed_amounts.swap_remove(id) }

@@ -1,15 +1,23 @@
 // The list of liquids, layer by layer.
 import icons { Icon }
+import extra/sortable { Sortable }
 import ../rules/concentration { Concentration }
-import ../rules/liquid { Layer, Liquid }
+import ../rules/liquid { Layer, Liquid, LiquidId }
+import ../rules/liquid_draft { fresh_liquid }
 import ../state/document
 import ../state/palette
+import ./liquid_dialog { LiquidDialog }
 import ./swatch { Swatch }
+
+var editing: Liquid? = none
 
 pub view Layers() {
   <aside class="panel" aria-label="Layers">
     for layer in Layer.all { <LayerSection layer={layer}/> }
   </aside>
+  if @editing is some(liquid) {
+    <LiquidDialog key={liquid.id} liquid={liquid} on.close={@editing = none}/>
+  }
 }
 
 view LayerSection(layer: Layer) {
@@ -28,13 +36,40 @@ view LayerSection(layer: Layer) {
       >
         <Icon name={if @is_shown { icons.eye } else { icons.eye_off }}/>
       </button>
+      adding = "Add to the {layer.name}"
+      <button
+        class="ghost icon small"
+        aria-label={adding}
+        data-tip={adding}
+        on.click={@editing = fresh_liquid(document.experiment, layer)}
+      >
+        <Icon name={icons.plus}/>
+      </button>
     </header>
     if @liquids.is_empty() {
       <p class="muted">{purpose(layer)}</p>
+    } else if layer == :reagents and @liquids.size > 1 {
+      <Sortable
+        items={@liquids}
+        id={it => it.id}
+        name={it => it.name}
+        label="Reagents, in pipetting order"
+        by_handle_only
+        on.move={move_reagent(value)}
+      >
+        view row(liquid) { <LiquidRow liquid={liquid}/> }
+      </Sortable>
+      <p class="muted"><small>"They're pipetted in this order."</small></p>
     } else {
       for liquid in @liquids { <LiquidRow liquid={liquid}/> }
     }
   </section>
+}
+
+fn move_reagent(move: sortable.Move<LiquidId>) {
+  var ids = document.experiment.liquids_in(:reagents).map(it => it.id)
+  move.apply(edit ids, id => id)
+  document.change(it => it.reorder(ids))
 }
 
 table purpose(layer: Layer) -> Str {
@@ -55,6 +90,14 @@ view LiquidRow(liquid: Liquid) {
     >
       <Swatch liquid={liquid}/>
       <span><strong>{liquid.name}</strong><small class="muted">{summary(liquid)}</small></span>
+    </button>
+    <button
+      class="ghost icon small"
+      aria-label="Edit {liquid.name}"
+      data-tip="Edit"
+      on.click={@editing = liquid}
+    >
+      <Icon name={icons.pencil}/>
     </button>
   </div>
 }

@@ -1,0 +1,53 @@
+// A liquid while its form is being filled in.
+import ./entry { entry_text, read_amount, read_supply, read_well_volume }
+import ./experiment { Experiment }
+import ./liquid { Color, Layer, Liquid, Role }
+import ./volume { Microliters }
+
+// `liquid` has the choices that can't be mistyped.
+pub data LiquidDraft { liquid: Liquid, stock: Text, on_hand: Text, per_well: Text }
+
+pub fn LiquidDraft.new(liquid: Liquid) -> LiquidDraft {
+  LiquidDraft {
+    liquid,
+    stock: entry_text(liquid.stock),
+    on_hand: entry_text(liquid.on_hand),
+    per_well: entry_text(liquid.per_well),
+  }
+}
+
+// It's none while a number can't be read. A blank's numbers aren't asked for.
+pub fn LiquidDraft.finished(self) -> Liquid? {
+  named = Liquid { ..@liquid, name: @liquid.name.trim() }
+  if named.role == :blank { return named }
+  Liquid {
+    ..named,
+    stock: try read_amount(@stock),
+    on_hand: try read_supply(@on_hand),
+    per_well: try read_well_volume(@per_well),
+  }
+}
+
+// Two liquids with one name would be mistaken for each other in a recipe.
+pub fn name_problem(plate: Experiment, liquid: Liquid) -> Str? {
+  name = liquid.name.trim()
+  if name.is_empty() { return "Give it a name." }
+  is_taken = plate.liquids.any(it => it.id != liquid.id and it.name.equals_no_case_ascii(name))
+  if is_taken { "Another liquid has that name." } else { none }
+}
+
+// A new liquid gets the least used color, and a quarter of the well.
+pub fn fresh_liquid(plate: Experiment, layer: Layer) -> Liquid {
+  Liquid {
+    name: "",
+    role: usual_role(layer),
+    color: Color.all.min_by(color => plate.liquids.count(it => it.color == color)) else :blue,
+    per_well: max(Microliters.units(plate.settings.final_volume.units / 4), 0.1),
+  }
+}
+
+table usual_role(layer: Layer) -> Role {
+  :samples  => :sample
+  :reagents => :reagent
+  :controls => :negative
+}

@@ -1,0 +1,55 @@
+import test_tabs { open_tab }
+import ../helpers { contents }
+
+with test_tabs
+
+test "a new liquid is ready to paint with, at a hundredth of its stock" {
+  tab = open_tab("/")
+  tab.click("Add to the samples")
+  tab.type("Name", " Extract ")
+  tab.type("Stock concentration", "250")
+  tab.type("Unit", "mg/mL")
+  tab.click("Save")
+  tab.click("Row G")
+  expect contents(tab, "G5") == "Extract 2.5 mg/mL"
+}
+
+test "a form with mistakes says what they are, and Cancel leaves no trace of it" {
+  tab = open_tab("/")
+  tab.click("Add to the reagents")
+  tab.click("Save")
+  expect tab.is_visible("Give it a name.")
+  tab.type("Name", "atp")
+  expect tab.is_visible("Another liquid has that name.")
+  tab.type("Name", "GTP")
+  tab.type("Volume in each well", "0")
+  tab.click("Save")
+  expect tab.is_visible("Enter 0.1 to 2500, with up to two decimals.")
+  tab.click("Cancel")
+  expect tab.is_disabled("Undo")
+  tab.click("Add to the reagents")
+  expect tab.value("Name") == "" and tab.value("Volume in each well") == "25"
+}
+
+test "a liquid that's renamed or deleted changes in its wells, and Undo brings it back" {
+  tab = open_tab("/")
+  tab.click("Edit ATP")
+  tab.type("Name", "GTP")
+  tab.click("Save")
+  tab.click("Edit GTP")
+  tab.click("Delete")
+  expect contents(tab, "A11") == "DMSO 1%, Kinase 2 nM"
+  tab.click("Undo")
+  expect contents(tab, "A11") == "DMSO 1%, Kinase 2 nM, GTP 10 µM"
+}
+
+test "a blank needs only a name" {
+  tab = open_tab("/")
+  tab.click("Add to the controls")
+  tab.type("Name", "Nothing")
+  tab.type("Stock on hand", "?")
+  tab.type("Kind of control", "Blank, a negative one that adds nothing")
+  tab.click("Save")
+  tab.click("Row G")
+  expect contents(tab, "G1") == "Nothing"
+}
