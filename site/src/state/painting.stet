@@ -51,6 +51,8 @@ pub fn abandon(hand: Hand) {
 
 pub fn cancel() { @stroke = none }
 
+pub fn point_out(position: Position) { move_to(:keyboard, position) }
+
 // With the keys, a rectangle takes a press at each corner, and any other stroke just one.
 pub fn press() {
   if @stroke is none {
@@ -68,6 +70,7 @@ pub fn fill(from: Position, to: Position) {
 
 // Says what's missing if the tool can't be used, and otherwise makes sure that its work will show.
 fn ready_effect() -> Effect? {
+  if tools.tool == :inspect { return none }
   liquid = palette.liquid else {
     toasts.show("Add a sample, a reagent or a control to paint with.")
     return none

@@ -11,6 +11,7 @@ pub table Tool | label: Str | shortcut: Str | hint: Str {
   block        | "Block"    | "r"           | "Drag from corner to corner to fill a rectangle."
   series       | "Series"   | "s"           | "Drag along a row from the strongest well. Take in more rows for repeats."
   eraser       | "Eraser"   | "e"           | "Drag over wells to wipe them."
+  inspect      | "Inspect"  | "i"           | "Point at a well to see what it holds, and where its repeats are."
 }
 
 pub var tool = Tool.brush
@@ -49,6 +50,7 @@ fn effect_of_tool() -> Effect? {
     :series => :series(try id, try @amount, try @fold, @direction)
     :eraser if @erases_one_liquid => :erase_liquid(try id)
     :eraser => :erase_layers(palette.shown_layers)
+    :inspect => none
   }
 }
 

@@ -9,5 +9,9 @@ h2, p { padding-inline: 0.5rem }
 .liquid:hover { background: var(--muted) }
 .liquid.chosen { background: var(--selected); box-shadow: inset 0 0 0 1px var(--ring) }
 
-.pick { display: flex; flex: 1; align-items: center; gap: 0.6rem; min-width: 0; padding: 0.4rem 0.5rem; background: none; text-align: start }
+/* A reagent's row is drawn by extra/sortable, and should look like the others. */
+section :global(ul) { gap: 0 }
+section :global(li) { flex-direction: row-reverse; gap: 0; padding: 0; border: none }
+
+.pick { display: flex; flex: 1; justify-content: start; align-items: center; gap: 0.6rem; min-width: 0; padding: 0.4rem 0.5rem; background: none; text-align: start }
 .pick strong, .pick small { display: block; line-height: 1.3; overflow-wrap: anywhere }

@@ -5,5 +5,9 @@
 
 .hint { margin: 0; text-align: center }
 
-@media (width < 78rem) { .stage { grid-template-columns: 15rem minmax(0, 1fr) } }
+@media (width < 78rem) {
+  .stage { grid-template-columns: 15rem minmax(0, 1fr) }
+  .findings { grid-column: 1 / -1 }
+}
+
 @media (width < 50rem) { .stage { grid-template-columns: minmax(0, 1fr) } }

@@ -1,5 +1,7 @@
 // The first stage, where the plate is laid out.
 import ../state/tools
+import ./conditions { Conditions }
+import ./inspector { Inspector }
 import ./layers { Layers }
 import ./plate { Plate }
 import ./toolbar { Toolbar }
@@ -7,6 +9,12 @@ import ./toolbar { Toolbar }
 pub view PaintStage() {
   <div class="stage">
     <Layers/>
-    <div class="easel stack"><Toolbar/><Plate/><p class="hint muted">{tools.tool.hint}</p></div>
+    <div class="easel stack">
+      <Toolbar/>
+      <Plate/>
+      <p class="hint muted">{tools.tool.hint}</p>
+      <Inspector/>
+    </div>
+    <div class="findings stack"><Conditions/></div>
   </div>
 }

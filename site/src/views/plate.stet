@@ -3,6 +3,7 @@ import icons { Icon }
 import ../rules/grid { Position }
 import ../rules/shading { Shading }
 import ../rules/wording { doses_text }
+import ../state/findings
 import ../state/painting
 import ../state/palette
 import ./plate_frame { PlateFrame }
@@ -81,6 +82,7 @@ view PlateWell(position: Position) {
   <div
     id="well-{position}"
     class="well"
+    class.repeat={painting.touched.is_empty() and findings.repeats_of_cursor.has(position)}
     class.touched={painting.touched.has(position)}
     role="option"
     aria-selected={position == painting.cursor}

@@ -10,7 +10,12 @@ pub view Toolbar() {
   <div class="panel">
     <div class="segmented" role="group" aria-label="Tool">
       for tool in Tool.all {
-        <button aria-pressed={tool == tools.tool} on.click={tools.pick(tool)}>
+        <button
+          data-tip={tool.label}
+          data-tip-keys={tool.shortcut.upper_ascii()}
+          aria-pressed={tool == tools.tool}
+          on.click={tools.pick(tool)}
+        >
           <Icon name={icon_of(tool)}/>{tool.label}
         </button>
       }
@@ -24,6 +29,7 @@ pub view Toolbar() {
             <SeriesSettings/>
           }
           :eraser => <EraserSettings liquid={liquid}/>
+          :inspect => <span class="muted">"This tool leaves the plate as it is."</span>
         }
       } else {
         "Add a sample to begin."
@@ -38,6 +44,7 @@ fn icon_of(tool: Tool) -> icons.Drawing {
     :block => icons.square_dashed
     :series => icons.trending_down
     :eraser => icons.eraser
+    :inspect => icons.search
   }
 }
 

@@ -1,0 +1,32 @@
+// What's in the well under the cursor.
+import ../rules/grid
+import ../rules/wording { dose_text }
+import ../state/document
+import ../state/findings
+import ../state/painting
+import ./swatch { Swatch }
+
+pub view Inspector() {
+  live doses = document.experiment.wells[painting.cursor].doses()
+
+  <div class="panel inspector">
+    <strong>{grid.name(painting.cursor)}</strong>
+    <div>
+      <p class="doses">
+        for dose in @doses {
+          <span>
+            <Swatch liquid={document.experiment.liquid(dose.liquid)}/>
+            " {dose_text(document.experiment, dose)}"
+          </span>
+        }
+      </p>
+      <p class="muted">
+        match findings.repeats_of_cursor.size {
+          0 => "This well is empty."
+          1 => "No other well matches this one."
+          count => "{count} repeats: {grid.ranges(findings.repeats_of_cursor)}"
+        }
+      </p>
+    </div>
+  </div>
+}
