@@ -27,3 +27,6 @@ h3 { font-size: 0.875rem; margin: 0 }
 }
 
 .panel p { margin: 0 }
+
+.notices { display: grid; gap: 0.5rem }
+@media screen { .notices { max-height: 17rem; overflow-y: auto } }

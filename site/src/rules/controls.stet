@@ -5,7 +5,7 @@ import ./well { Well }
 
 pub type ControlKind = negative | positive
 
-table serves_as(role: Role, kind: ControlKind) -> Bool {
+pub table serves_as(role: Role, kind: ControlKind) -> Bool {
   :negative or :blank | :negative => true
   :positive           | :positive => true
   _                   | _         => false

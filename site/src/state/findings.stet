@@ -1,9 +1,12 @@
 // What the rules make of the experiment that's open.
+import ../rules/gaps { control_gaps }
 import ../rules/repeats
 import ./document
 import ./painting
 
 pub live conditions = repeats.conditions(document.experiment.wells)
+pub live gaps = control_gaps(document.experiment)
+pub live uncontrolled = @gaps.flat_map(it => it.positions)
 
 // The wells that match the one under the cursor. An empty well has no repeats.
 pub live repeats_of_cursor =

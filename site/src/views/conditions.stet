@@ -64,6 +64,7 @@ view Contents(position: Position) {
   >
     <Swatch liquid={document.experiment.liquid(main.liquid)}/>
     " {dose_text(document.experiment, main)} "
+    if findings.uncontrolled.has(position) { <span class="badge warning">"Lacks a control"</span> }
     <small class="muted">{doses_text(document.experiment, @doses[1..])}</small>
   </button>
 }

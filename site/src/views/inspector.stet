@@ -26,6 +26,9 @@ pub view Inspector() {
           1 => "No other well matches this one."
           count => "{count} repeats: {grid.ranges(findings.repeats_of_cursor)}"
         }
+        if findings.uncontrolled.has(painting.cursor) {
+          <span class="badge warning">"Lacks a control"</span>
+        }
       </p>
     </div>
   </div>

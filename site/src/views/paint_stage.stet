@@ -1,6 +1,7 @@
 // The first stage, where the plate is laid out.
 import ../state/tools
 import ./conditions { Conditions }
+import ./control_check { ControlCheck }
 import ./inspector { Inspector }
 import ./layers { Layers }
 import ./plate { Plate }
@@ -15,6 +16,6 @@ pub view PaintStage() {
       <p class="hint muted">{tools.tool.hint}</p>
       <Inspector/>
     </div>
-    <div class="findings stack"><Conditions/></div>
+    <div class="findings stack"><ControlCheck/><Conditions/></div>
   </div>
 }

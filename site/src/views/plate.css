@@ -6,3 +6,5 @@
 
 .line { display: grid; place-items: center; width: 100%; height: 100%; min-height: 0; border-radius: 0.4rem; cursor: pointer }
 .line:hover { background: var(--accent); color: var(--foreground) }
+
+.flag { position: absolute; top: 0; right: 0; display: grid; place-items: center; width: 32%; min-width: 0.85rem; aspect-ratio: 1; border-radius: 50%; background: #ffb627; box-shadow: 0 0 0 1.5px var(--plastic); color: #3b2500; font-size: 0.8rem; font-weight: 800; line-height: 1 }

@@ -94,6 +94,7 @@ view PlateWell(position: Position) {
       shading={@shading}
       labeled={@labeled}
     />
+    if findings.uncontrolled.has(position) { <span class="flag">"!"</span> }
   </div>
 }
 
