@@ -16,6 +16,7 @@ h2 { font-size: 1rem; margin: 0 }
 h3 { font-size: 0.875rem; margin: 0 }
 
 .panel {
+  --background: var(--card);
   display: flex;
   flex-direction: column;
   gap: 0.75rem;
@@ -30,3 +31,13 @@ h3 { font-size: 0.875rem; margin: 0 }
 
 .notices { display: grid; gap: 0.5rem }
 @media screen { .notices { max-height: 17rem; overflow-y: auto } }
+
+/* A stage has its settings, its main work and then a margin, which moves below if there's no room. */
+.stage { display: grid; grid-template-columns: 15rem minmax(0, 1fr) 24rem; gap: 1.25rem; align-items: start }
+
+@media (width < 78rem) {
+  .stage { grid-template-columns: 15rem minmax(0, 1fr) }
+  .stage > .margin { grid-column: 1 / -1 }
+}
+
+@media (width < 50rem) { .stage { grid-template-columns: minmax(0, 1fr) } }

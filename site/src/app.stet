@@ -1,13 +1,23 @@
+import widgets/tabs
 import widgets/toasts
 import widgets/tooltips
 import ./state/commands
+import ./state/stage
 import ./views/paint_stage { PaintStage }
+import ./views/prepare_stage { PrepareStage }
 import ./views/top_bar { TopBar }
 
 view Page() {
   <div on.keydown={commands.press(event)}>
     <TopBar/>
-    <main><PaintStage/></main>
+    <main>
+      <tabs.Panel id="stages" class="stage-panel">
+        match stage.current {
+          :paint => <PaintStage/>
+          :prepare => <PrepareStage/>
+        }
+      </tabs.Panel>
+    </main>
     <toasts.ToastList/>
     <tooltips.Tooltips/>
   </div>

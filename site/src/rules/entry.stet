@@ -1,6 +1,7 @@
 // Numbers as they're typed into fields. A field that's tied to a Decimal would show 100 as
 // 100.0000.
 import ./concentration { Amount, FourPlaces }
+import ./experiment { Percent }
 import ./liquid { Supply, WellVolume }
 import ./volume { Microliters }
 
@@ -8,11 +9,16 @@ pub fn entry_text<D: Decimal>(number: D) -> Text { number.text().without_trailin
 
 pub fn read_amount(typed: Str) -> Amount? { Amount.of(try FourPlaces.read(try respelled(typed))) }
 
+pub fn read_percent(typed: Str) -> Percent? { Percent.of(try typed.trim().to_int()) }
 pub fn read_supply(typed: Str) -> Supply? { Supply.of(try read_volume(typed)) }
 pub fn read_well_volume(typed: Str) -> WellVolume? { WellVolume.of(try read_volume(typed)) }
 
 pub fn amount_problem(typed: Str) -> Literal? {
   if read_amount(typed) is none { "Enter 0.0001 to 1e9, with up to four decimals." } else { none }
+}
+
+pub fn percent_problem(typed: Str) -> Literal? {
+  if read_percent(typed) is none { "Enter a whole number from 0 to 100." } else { none }
 }
 
 pub fn supply_problem(typed: Str) -> Literal? {

@@ -1,5 +1,7 @@
 // How the page names things.
 import ./experiment { Experiment }
+import ./grid { ranges }
+import ./steps { Step, Vessel }
 import ./well { Dose }
 
 pub fn dose_text(experiment: Experiment, dose: Dose) -> Text {
@@ -10,4 +12,19 @@ pub fn dose_text(experiment: Experiment, dose: Dose) -> Text {
 
 pub fn doses_text(experiment: Experiment, doses: [Dose]) -> Text {
   doses.map(it => dose_text(experiment, it)).join(", ")
+}
+
+pub fn vessel_name(experiment: Experiment, vessel: Vessel) -> Text {
+  match vessel {
+    :diluent => experiment.settings.diluent
+    :stock(id) => "{experiment.liquid(id).name} stock"
+    :tube(index) => "T{index + 1}"
+    :well(position) => grid.name(position)
+  }
+}
+
+// A step fills either one tube or some wells.
+pub fn targets_text(experiment: Experiment, step: Step) -> Text {
+  if step.targets is [only] { return vessel_name(experiment, only) }
+  ranges(step.targets.filter_map(it => if it is :well(position) { some(position) } else { none }))
 }

@@ -1,10 +1,12 @@
 // What the rules make of the experiment that's open.
 import ../rules/gaps { control_gaps }
+import ../rules/plan { plan_for }
 import ../rules/repeats
 import ./document
 import ./painting
 
 pub live conditions = repeats.conditions(document.experiment.wells)
+pub live plan = plan_for(document.experiment)
 pub live gaps = control_gaps(document.experiment)
 pub live uncontrolled = @gaps.flat_map(it => it.positions)
 

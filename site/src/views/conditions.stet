@@ -24,8 +24,8 @@ fn row_of(condition: Condition) -> ConditionRow {
 pub view Conditions() {
   live columns = [
     data_table.column("contents", "Contents", cell_class: "wrap"),
-    data_table.column("wells", "Wells", cell_class: "wrap"),
-    data_table.column("repeats", "n"),
+    data_table.column("wells", "Wells", width: 84, cell_class: "wrap"),
+    data_table.column("repeats", "n", width: 48),
   ]
   live rows = findings.conditions.map(it => row_of(it))
   live table = data_table.table(@rows, row => row.wells, @columns, is_paged: false)

@@ -6,6 +6,7 @@ import ./inspector { Inspector }
 import ./layers { Layers }
 import ./plate { Plate }
 import ./toolbar { Toolbar }
+import ./volume_check { VolumeCheck }
 
 pub view PaintStage() {
   <div class="stage">
@@ -16,6 +17,6 @@ pub view PaintStage() {
       <p class="hint muted">{tools.tool.hint}</p>
       <Inspector/>
     </div>
-    <div class="findings stack"><ControlCheck/><Conditions/></div>
+    <div class="margin stack"><VolumeCheck/><ControlCheck/><Conditions/></div>
   </div>
 }

@@ -1,7 +1,7 @@
 .wells { cursor: crosshair; outline: none; touch-action: none }
-.well { position: relative; border-radius: 50% }
-.well.repeat { background: color-mix(in srgb, var(--foreground) 70%, transparent) }
-.well.touched { background: var(--ring) }
+.well { position: relative; border-radius: 22% }
+.well.repeat { background: color-mix(in srgb, var(--ring) 30%, transparent) }
+.well.touched { background: color-mix(in srgb, var(--ring) 60%, transparent) }
 .wells:focus-visible .well[aria-selected=true] { outline: 2px solid var(--foreground); outline-offset: -1px }
 
 .line { display: grid; place-items: center; width: 100%; height: 100%; min-height: 0; border-radius: 0.4rem; cursor: pointer }

@@ -7,7 +7,14 @@ img { display: block; width: 2rem }
 input { width: 100%; max-width: 22rem; background: none; box-shadow: none; font-size: 1.05rem; font-weight: 600; text-overflow: ellipsis }
 input:not(:hover, :focus) { border-color: transparent }
 
+.stages { align-self: stretch; justify-content: center; margin: 0; border: none; box-shadow: none }
+.stages :global([role=tab]) { height: auto; min-height: 2.6rem; font-weight: 600 }
+.ordinal { display: inline-grid; place-items: center; width: 1.4rem; height: 1.4rem; border-radius: 50%; background: var(--accent); font-size: 0.75rem }
+.ordinal::before { content: attr(data-number) }
+:global([aria-selected=true]) .ordinal { background: var(--primary); color: var(--primary-foreground) }
+
 @media (width < 50rem) {
+  .stages { order: 1; width: 100% }
   header { gap: 0; padding-inline: 0.6rem }
   .commands { flex: none; gap: 0 }
 }

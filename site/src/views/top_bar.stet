@@ -1,5 +1,7 @@
 import icons { Icon }
+import widgets/tabs
 import ../state/document
+import ../state/stage { Stage }
 
 pub view TopBar() {
   <header>
@@ -12,6 +14,18 @@ pub view TopBar() {
         on.change={document.change(it => it.title = value.trim())}
       />
     </div>
+    <tabs.Tabs
+      id="stages"
+      class="stages"
+      aria-label="Stages"
+      items={Stage.all}
+      selected={stage.current}
+      on.select={stage.go_to(value)}
+    >
+      view label(item) {
+        <span class="ordinal" aria-hidden="true" data-number={Int(item) + 1}></span> {item.label}
+      }
+    </tabs.Tabs>
     <div class="commands">
       <button
         class="ghost icon"

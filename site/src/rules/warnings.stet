@@ -1,0 +1,59 @@
+// Puts what's wrong with a plan's volumes into words, with a way out of each.
+import ./concentration { strength_text }
+import ./experiment { Experiment }
+import ./grid { ranges }
+import ./liquid { Liquid }
+import ./obstacles { Obstacle }
+import ./steps { Step }
+import ./volume { volume_text }
+import ./wording { targets_text, vessel_name }
+
+pub data Warning { title: Text, advice: Text }
+
+pub fn obstacle_warning(plate: Experiment, obstacle: Obstacle) -> Warning {
+  final_volume = volume_text(plate.settings.final_volume)
+  match obstacle {
+    :over_capacity => Warning {
+      title: "{final_volume} would overfill the wells",
+      advice: "Each holds {volume_text(plate.settings.well_capacity)}. Lower the final volume.",
+    }
+    :crowded(positions) => Warning {
+      title: "Too much goes into {ranges(positions)}",
+      advice: "The liquids there add up to over {final_volume}. Edit one to lower its volume in each well, or raise the final volume.",
+    }
+    :too_strong(id, positions) => Warning {
+      title: "{plate.liquid(id).name} is too strong in {ranges(positions)}",
+      advice: too_strong_advice(plate, plate.liquid(id)),
+    }
+    :short(need) => Warning {
+      title: "There isn't enough {vessel_name(plate, need.vessel)}",
+      advice: "The plate takes {volume_text(need.volume)}, and you have {volume_text(need.on_hand)}.",
+    }
+    :no_tube_big_enough => Warning {
+      title: "A mixture would take more than a liter",
+      advice: "Use a finer pipette, or give the premixed reagents more even volumes.",
+    }
+  }
+}
+
+fn too_strong_advice(plate: Experiment, liquid: Liquid) -> Text {
+  // This is rounded down, so that it can be typed in as it stands.
+  most = liquid.stock.units * liquid.per_well.units / plate.settings.final_volume.units
+  limit = strength_text(F64(most) / 10_000.0, liquid.unit, figures: 14)
+  reach = if most == 0 { "too little" } else { "at most {limit}" }
+  "{volume_text(liquid.per_well)} of its stock gives {reach}. Paint it weaker, or edit it to raise its volume in each well."
+}
+
+pub fn too_small_warning(plate: Experiment, step: Step) -> Warning {
+  source = vessel_name(plate, step.source)
+  remedy = match (step.source, step.targets[0]) {
+    (:diluent, :well(_)) => "Change the liquids' volumes in each well to leave more room, or none."
+    (_, :well(_)) => "Raise the liquid's volume in each well."
+    else => "The stock is barely diluted, so raise the liquid's volume in each well."
+  }
+
+  Warning {
+    title: "{volume_text(step.volume)} of {source} into {targets_text(plate, step)} is too small to pipette",
+    advice: "Your pipette starts at {volume_text(plate.settings.pipette_minimum)}. {remedy}",
+  }
+}

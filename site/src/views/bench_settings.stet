@@ -1,0 +1,98 @@
+// The volumes and limits that the recipes are worked out from.
+import ../rules/entry {
+  entry_text, percent_problem, read_percent, read_supply, read_well_volume, supply_problem,
+  well_volume_problem,
+}
+import ../rules/liquid { WellVolume }
+import ../state/document
+import ./field { NumberField }
+
+pub view BenchSettings() {
+  live settings = document.experiment.settings
+
+  <aside class="panel" aria-label="Your bench">
+    <h2>"Your bench"</h2>
+    <VolumeSetting
+      label="Final volume in a well"
+      volume={@settings.final_volume}
+      on.set={document.change(it => it.settings.final_volume = value)}
+    />
+    <VolumeSetting
+      label="Most that a well holds"
+      volume={@settings.well_capacity}
+      on.set={document.change(it => it.settings.well_capacity = value)}
+    />
+    <VolumeSetting
+      label="Least that you can pipette"
+      volume={@settings.pipette_minimum}
+      on.set={document.change(it => it.settings.pipette_minimum = value)}
+    />
+    <Setting
+      label="Allowance for waste"
+      unit="%"
+      saved="{@settings.waste}"
+      problem_with={percent_problem}
+      on.enter={set_waste(value)}
+    />
+    <label>
+      "Diluent" <input maxlength="40" value={@settings.diluent} on.change={name_diluent(value)}/>
+    </label>
+    <Setting
+      label="Diluent on hand"
+      unit="µL"
+      saved={entry_text(@settings.diluent_on_hand)}
+      problem_with={supply_problem}
+      on.enter={set_diluent_on_hand(value)}
+    />
+  </aside>
+}
+
+fn set_waste(typed: Str) {
+  waste = read_percent(typed) else return
+  document.change(it => it.settings.waste = waste)
+}
+
+fn name_diluent(typed: Str) {
+  if not typed.is_blank() { document.change(it => it.settings.diluent = typed.trim()) }
+}
+
+fn set_diluent_on_hand(typed: Str) {
+  volume = read_supply(typed) else return
+  document.change(it => it.settings.diluent_on_hand = volume)
+}
+
+view VolumeSetting(label: Str, volume: WellVolume, on.set: WellVolume) {
+  <Setting
+    label={label}
+    unit="µL"
+    saved={entry_text(volume)}
+    problem_with={well_volume_problem}
+    on.enter={if read_well_volume(value) is some(entered) { on.set(entered) }}
+  />
+}
+
+// An entry that can't be used stays in its field, beside the value that's still in force.
+view Setting(
+  label: Str,
+  unit: Str,
+  saved: Text,
+  problem_with: fn(Str) -> Literal?,
+  on.enter: Text,
+) {
+  var typed = ""
+  live problem = problem_with(@typed).map(it => "{it} It's still {saved}.")
+
+  task follow_saved {
+    restart on saved
+
+    @typed = saved
+  }
+
+  <NumberField
+    label={label}
+    unit={unit}
+    typed={edit @typed}
+    problem={@problem}
+    on.change={on.enter(@typed)}
+  />
+}

@@ -1,0 +1,57 @@
+import test_tabs { BrowserTab, css, open_tab }
+import ../helpers { enter }
+
+with test_tabs
+
+fn warnings(tab: BrowserTab) -> List<Text> {
+  tab.texts(css(".volume-check .notice :is(strong, span)"))
+}
+
+fn edit_liquid(tab: BrowserTab, name: Str, field: Str, typed: Str) {
+  tab.click("Edit {name}")
+  enter(tab, field, typed)
+}
+
+test "a final volume has to fit the wells, and hold what's painted in them" {
+  tab = open_tab("/")
+  tab.click("Prepare")
+  enter(tab, "Final volume in a well", "361")
+  expect warnings(tab)
+    == ["361 µL would overfill the wells", "Each holds 360 µL. Lower the final volume."]
+  enter(tab, "Most that a well holds", "361")
+  expect warnings(tab).is_empty()
+  enter(tab, "Final volume in a well", "74")
+  expect warnings(tab)[0] == "Too much goes into A1–F12, H1–H3"
+}
+
+test "a top-up that's too small to pipette is named" {
+  tab = open_tab("/")
+  tab.click("Prepare")
+  enter(tab, "Final volume in a well", "75.5")
+  expect warnings(tab)[0] == "0.5 µL of Buffer into A1–F12, H1–H3 is too small to pipette"
+  enter(tab, "Least that you can pipette", "0.5")
+  expect warnings(tab).is_empty()
+}
+
+test "a stock that's too weak or too scarce shows while painting" {
+  tab = open_tab("/")
+  edit_liquid(tab, "ATP", "Stock concentration", "1000")
+  expect warnings(tab)[0] == "ATP is too strong in H1–H3"
+  expect warnings(tab)[1].starts_with("25 µL of its stock gives at most 250 µM.")
+  tab.click("Undo")
+
+  // Six wells take 150 µL at 4%, which is 165 µL with the waste.
+  edit_liquid(tab, "DMSO", "Stock on hand", "6.5")
+  expect warnings(tab)
+    == ["There isn't enough DMSO stock", "The plate takes 6.6 µL, and you have 6.5 µL."]
+}
+
+test "a setting that can't be used changes nothing, and a field follows Undo" {
+  tab = open_tab("/")
+  tab.click("Prepare")
+  enter(tab, "Allowance for waste", "20")
+  enter(tab, "Allowance for waste", "101")
+  expect tab.is_visible("Enter a whole number from 0 to 100. It's still 20.")
+  tab.click("Undo")
+  expect tab.value("Allowance for waste") == "10" and tab.is_disabled("Undo")
+}
