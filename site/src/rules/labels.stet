@@ -1,0 +1,57 @@
+// What's written on each tube.
+import ./concentration { Concentration, strength_text }
+import ./experiment { Experiment }
+import ./liquid { LiquidId }
+import ./recipes { Recipe, Solution, strength_in }
+import ./steps { Vessel }
+import ./wording { vessel_name }
+
+// A liquid, and its concentration in the tube.
+pub data Solute { liquid: LiquidId, strength: F64 }
+
+pub fn solutes(plate: Experiment, solution: Solution) -> List<Solute> {
+  match solution {
+    :stock(id) => [diluted_stock(plate, id, 0)]
+    :intermediate(id, tenfold_steps) => [diluted_stock(plate, id, tenfold_steps)]
+    :working(portion) => portion.doses.map(it => Solute {
+      liquid: it.liquid,
+      strength: strength_in(plate, portion, it),
+    })
+  }
+}
+
+fn diluted_stock(plate: Experiment, liquid: LiquidId, tenfold_steps: Int) -> Solute {
+  Solute {
+    liquid,
+    strength: Concentration(plate.liquid(liquid).stock).to_float() / 10.0.powi(tenfold_steps),
+  }
+}
+
+pub fn tube_label(plate: Experiment, solution: Solution) -> Text {
+  names = solutes(plate, solution).map(solute => {
+    liquid = plate.liquid(solute.liquid)
+    "{liquid.name} {strength_text(solute.strength, liquid.unit)}"
+  })
+
+  names.join(" + ")
+}
+
+// A tube's number means little by itself, so its label follows it.
+pub fn labeled_name(plate: Experiment, recipes: [Recipe], vessel: Vessel) -> Text {
+  name = vessel_name(plate, vessel)
+  :tube(index) = vessel else return name
+  "{name} ({tube_label(plate, recipes[index].solution)})"
+}
+
+// The tubes of one liquid, or with none, the master mixes.
+pub data Shelf { liquid: LiquidId?, tubes: List<Size> }
+
+pub fn shelves(plate: Experiment, recipes: [Recipe]) -> List<Shelf> {
+  var tubes_of = Map<LiquidId?, List<Size>>()
+  for index, recipe in recipes {
+    liquid = if solutes(plate, recipe.solution) is [only] { some(only.liquid) } else { none }
+    tubes_of.get_or_insert(liquid, []).push(index)
+  }
+
+  tubes_of.map((liquid, tubes) => Shelf { liquid, tubes })
+}

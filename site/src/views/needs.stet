@@ -1,0 +1,46 @@
+// How much of each stock to fetch.
+import fields
+import extra/data_table
+import ../rules/volume { Microliters, volume_text }
+import ../rules/wording { vessel_name }
+import ../state/document
+import ../state/findings
+
+pub data NeedRow { id: Int, name: Text, needed: Microliters, on_hand: Microliters }
+pub NeedRow is fields.Fields
+
+fn need_row(id: Int) -> NeedRow {
+  need = findings.plan.needs[id]
+  NeedRow {
+    id,
+    name: vessel_name(document.experiment, need.vessel),
+    needed: need.volume,
+    on_hand: need.on_hand,
+  }
+}
+
+pub view Needs() {
+  live columns = [
+    data_table.column("name", "Liquid", cell_class: "wrap"),
+    data_table.column("needed", "Needed"),
+    data_table.column("on_hand", "On hand"),
+  ]
+  live rows = List.filled_by(findings.plan.needs.size, it => need_row(it))
+  live table = data_table.table(@rows, row => "{row.id}", @columns, is_paged: false)
+
+  <data_table.Table
+    table={@table}
+    label="Stocks to fetch"
+    empty="There's nothing to fetch yet."
+    cards={false}
+    class="needs"
+  >
+    view cell(row, field) {
+      match field {
+        "needed" => <b class.danger={row.needed > row.on_hand}>{volume_text(row.needed)}</b>
+        "on_hand" => <span class="muted">{volume_text(row.on_hand)}</span>
+        else => "{row.name}"
+      }
+    }
+  </data_table.Table>
+}
