@@ -4,6 +4,7 @@
 
 :root {
   --font-size: 14px;
+  --background: var(--card);
   --desk: light-dark(#eef2f4, #101417);
   --plastic: light-dark(#fdfefe, #232a30);
   --plastic-edge: light-dark(#c9d3d9, #3b454d);
@@ -16,7 +17,6 @@ h2 { font-size: 1rem; margin: 0 }
 h3 { font-size: 0.875rem; margin: 0 }
 
 .panel {
-  --background: var(--card);
   display: flex;
   flex-direction: column;
   gap: 0.75rem;

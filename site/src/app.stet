@@ -4,6 +4,7 @@ import widgets/tooltips
 import ./state/commands
 import ./state/stage
 import ./views/paint_stage { PaintStage }
+import ./views/pipette_stage { PipetteStage }
 import ./views/prepare_stage { PrepareStage }
 import ./views/top_bar { TopBar }
 
@@ -15,6 +16,7 @@ view Page() {
         match stage.current {
           :paint => <PaintStage/>
           :prepare => <PrepareStage/>
+          :pipette => <PipetteStage/>
         }
       </tabs.Panel>
     </main>

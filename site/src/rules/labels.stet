@@ -3,8 +3,9 @@ import ./concentration { Concentration, strength_text }
 import ./experiment { Experiment }
 import ./liquid { LiquidId }
 import ./recipes { Recipe, Solution, strength_in }
-import ./steps { Vessel }
-import ./wording { vessel_name }
+import ./steps { Step, Vessel }
+import ./volume { volume_text }
+import ./wording { destination_text, vessel_name }
 
 // A liquid, and its concentration in the tube.
 pub data Solute { liquid: LiquidId, strength: F64 }
@@ -41,6 +42,11 @@ pub fn labeled_name(plate: Experiment, recipes: [Recipe], vessel: Vessel) -> Tex
   name = vessel_name(plate, vessel)
   :tube(index) = vessel else return name
   "{name} ({tube_label(plate, recipes[index].solution)})"
+}
+
+pub fn step_text(plate: Experiment, recipes: [Recipe], step: Step) -> Text {
+  source = labeled_name(plate, recipes, step.source)
+  "{volume_text(step.volume)} of {source} {destination_text(plate, step)}"
 }
 
 // The tubes of one liquid, or with none, the master mixes.

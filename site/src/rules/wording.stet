@@ -28,3 +28,13 @@ pub fn targets_text(experiment: Experiment, step: Step) -> Text {
   if step.targets is [only] { return vessel_name(experiment, only) }
   ranges(step.targets.filter_map(it => if it is :well(position) { some(position) } else { none }))
 }
+
+pub fn destination_text(experiment: Experiment, step: Step) -> Text {
+  targets = targets_text(experiment, step)
+  if step.targets.size > 1 { return "into each of {targets}" }
+  if step.targets is [:tube(_)] and step.source != :diluent {
+    "into {targets}, and mix"
+  } else {
+    "into {targets}"
+  }
+}

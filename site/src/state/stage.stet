@@ -3,6 +3,7 @@
 pub table Stage | label: Str {
   paint         | "Paint"
   prepare       | "Prepare"
+  pipette       | "Pipette"
 }
 
 pub var current = Stage.paint

@@ -22,8 +22,8 @@ fn need_row(id: Int) -> NeedRow {
 pub view Needs() {
   live columns = [
     data_table.column("name", "Liquid", cell_class: "wrap"),
-    data_table.column("needed", "Needed"),
-    data_table.column("on_hand", "On hand"),
+    data_table.column("needed", "Needed", width: 104),
+    data_table.column("on_hand", "On hand", width: 96),
   ]
   live rows = List.filled_by(findings.plan.needs.size, it => need_row(it))
   live table = data_table.table(@rows, row => "{row.id}", @columns, is_paged: false)

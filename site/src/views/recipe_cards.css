@@ -6,5 +6,6 @@
 h3 { break-after: avoid }
 h4 { margin: 0; font-size: 1em; line-height: inherit }
 ul { margin: 0.25rem 0; padding: 0; list-style: none }
-b { display: inline-block; min-width: 4.1rem; font-variant-numeric: tabular-nums }
+li { display: flex; align-items: baseline; gap: 0.4rem }
+b { flex: none; min-width: 3.8rem; font-variant-numeric: tabular-nums }
 small { display: block }

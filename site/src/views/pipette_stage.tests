@@ -1,0 +1,62 @@
+import test_tabs { BrowserTab, css }
+import ../helpers { enter, open_with, small_plate }
+
+with test_tabs
+
+fn after_steps(count: Int) -> BrowserTab {
+  tab = open_with(small_plate())
+  tab.click("Pipette")
+  for _ in 0..count { tab.click("Done") }
+  tab
+}
+
+fn instruction(tab: BrowserTab) -> Text { tab.texts(css(".instruction p")).join(" | ") }
+
+test "the pipetting order is the one worked out by hand" {
+  expect after_steps(0).texts(css(".step-words")) == [
+    "18 µL of Buffer into T1",
+    "2 µL of Drug stock into T1, and mix",
+    "171.5 µL of Buffer into T2",
+    "3.5 µL of T1 (Drug 1,000 µM) into T2, and mix",
+    "55 µL of Buffer into T3",
+    "55 µL of T2 (Drug 20 µM) into T3, and mix",
+    "40 µL of Buffer into each of A1–B2",
+    "50 µL of T3 (Drug 10 µM) into each of A2–B2",
+    "50 µL of T2 (Drug 20 µM) into each of A1–B1",
+    "10 µL of Dye stock into each of A1–B2",
+  ]
+}
+
+test "her place is kept through a reload, and the keys stop at either end" {
+  tab = after_steps(7)
+  tab.reload()
+  tab.click("Pipette")
+  expect instruction(tab) == "Step 8 of 10 | 50 µL of T3 (Drug 10 µM) | into each of A2–B2"
+  for _ in 0..4 { tab.press("n") }
+  expect instruction(tab) == "The plate is ready." and tab.is_disabled("Done")
+  tab.click("Back")
+  expect instruction(tab).starts_with("Step 10 of 10")
+  tab.click("Start over")
+  tab.press("p")
+  expect instruction(tab).starts_with("Step 1 of 10")
+}
+
+test "a tick doesn't carry over to a step that has changed" {
+  tab = after_steps(7)
+  tab.click("Prepare")
+  enter(tab, "Allowance for waste", "20")
+  tab.click("Pipette")
+  expect instruction(tab).starts_with("Step 3 of 10")
+    and tab.has_text(css(".alert"), "unticks 5 steps")
+  tab.click("Undo")
+  expect instruction(tab).starts_with("Step 8 of 10") and tab.count(css(".alert")) == 0
+}
+
+test "a step that's too small says so when its turn comes" {
+  var plate = small_plate()
+  plate.settings.pipette_minimum = 11
+  tab = open_with(plate)
+  tab.click("Pipette")
+  tab.click("10 10 µL of Dye stock into each of A1–B2 Too small")
+  expect tab.is_visible("Too small for your pipette") and tab.count(css("#steps .badge")) == 1
+}
