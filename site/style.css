@@ -35,9 +35,16 @@ h3 { font-size: 0.875rem; margin: 0 }
 /* A stage has its settings, its main work and then a margin, which moves below if there's no room. */
 .stage { display: grid; grid-template-columns: 15rem minmax(0, 1fr) 24rem; gap: 1.25rem; align-items: start }
 
+/* The plate is half as wide again as it's high, and shouldn't outgrow the window. */
+.easel { --gap: 0.9rem; justify-self: center; width: min(100%, max(36rem, (100dvh - 21.5rem) * 1.45)) }
+.easel > .hint { margin: 0; text-align: center }
+
 @media (width < 78rem) {
   .stage { grid-template-columns: 15rem minmax(0, 1fr) }
   .stage > .margin { grid-column: 1 / -1 }
 }
 
-@media (width < 50rem) { .stage { grid-template-columns: minmax(0, 1fr) } }
+@media (width < 50rem) {
+  .stage { grid-template-columns: minmax(0, 1fr) }
+  .easel { order: -1 }
+}

@@ -1,7 +1,7 @@
 // What's written on each tube.
 import ./concentration { Concentration, strength_text }
 import ./experiment { Experiment }
-import ./liquid { LiquidId }
+import ./liquid { Color, LiquidId }
 import ./recipes { Recipe, Solution, strength_in }
 import ./steps { Step, Vessel }
 import ./volume { volume_text }
@@ -47,6 +47,15 @@ pub fn labeled_name(plate: Experiment, recipes: [Recipe], vessel: Vessel) -> Tex
 pub fn step_text(plate: Experiment, recipes: [Recipe], step: Step) -> Text {
   source = labeled_name(plate, recipes, step.source)
   "{volume_text(step.volume)} of {source} {destination_text(plate, step)}"
+}
+
+// A master mix takes the color of its first reagent, and the diluent has none.
+pub fn color_of(plate: Experiment, recipes: [Recipe], vessel: Vessel) -> Color? {
+  match vessel {
+    :stock(id) => plate.liquid(id).color
+    :tube(index) => plate.liquid(solutes(plate, recipes[index].solution)[0].liquid).color
+    :diluent | :well(_) => none
+  }
 }
 
 // The tubes of one liquid, or with none, the master mixes.

@@ -7,7 +7,9 @@ import ../rules/wording { destination_text }
 import ../state/document
 import ../state/findings
 import ../state/progress
+import ./filling_plate { FillingPlate }
 import ./no_plan { NoPlan }
+import ./rack { Rack }
 import ./step_list { StepList }
 import ./volume_check { VolumeCheck }
 
@@ -16,7 +18,12 @@ pub view PipetteStage() {
     <div class="stack alone"><VolumeCheck/><NoPlan/></div>
   } else {
     <div class="stage">
-      <div class="easel stack"><NextStep/></div>
+      <Rack/>
+      <div class="easel stack">
+        <NextStep/>
+        <FillingPlate/>
+        <p class="hint muted">"The numbers are the microliters in each well so far."</p>
+      </div>
       <div class="margin stack">
         <VolumeCheck/>
         <section class="panel">

@@ -1,5 +1,5 @@
 import test_tabs { BrowserTab, css }
-import ../helpers { enter, open_with, small_plate }
+import ../helpers { contents, enter, open_with, small_plate, well }
 
 with test_tabs
 
@@ -59,4 +59,12 @@ test "a step that's too small says so when its turn comes" {
   tab.click("Pipette")
   tab.click("10 10 µL of Dye stock into each of A1–B2 Too small")
   expect tab.is_visible("Too small for your pipette") and tab.count(css("#steps .badge")) == 1
+}
+
+test "the wells fill and the tubes empty as the steps are done" {
+  tab = after_steps(8)
+  expect ["A1", "A2", "A3"].map(it => contents(tab, it)) == ["40 µL", "90 µL", "0 µL"]
+  expect tab.texts(well("B2")) == ["90"] and tab.count(well("B2", ".band")) == 2
+  expect tab.count(css(".well.target")) == 2 and tab.count(css("#well-12.target")) == 1
+  expect tab.attribute(css(".slot.source"), "aria-label") == "120 µL in T2 (Drug 20 µM)"
 }
