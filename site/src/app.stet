@@ -1,7 +1,9 @@
+import widgets/dialog
 import widgets/tabs
 import widgets/toasts
 import widgets/tooltips
 import ./state/commands
+import ./state/document
 import ./state/stage
 import ./views/paint_stage { PaintStage }
 import ./views/pipette_stage { PipetteStage }
@@ -11,7 +13,12 @@ import ./views/top_bar { TopBar }
 view Page() {
   <div on.keydown={commands.press(event)}>
     <TopBar/>
-    <main>
+    <main class="stack">
+      if document.is_unreadable {
+        <p class="alert warning">
+          "The plate that was saved here couldn't be read, so this is an example."
+        </p>
+      }
       <tabs.Panel id="stages" class="stage-panel">
         match stage.current {
           :paint => <PaintStage/>
@@ -20,6 +27,7 @@ view Page() {
         }
       </tabs.Panel>
     </main>
+    <dialog.ConfirmDialog/>
     <toasts.ToastList/>
     <tooltips.Tooltips/>
   </div>

@@ -24,6 +24,11 @@ pub type Experiment {
   pub readonly wells: List<Well>,
 }
   claim @wells.size == well_count
+  // No two liquids share an id, and 0 is left for one that hasn't been added yet.
+  // allow(slow-guard): A plate has few liquids.
+  claim every listed in @liquids {
+    listed.id > 0 and @liquids.count(it => it.id == listed.id) == 1
+  }
   // Whatever a well holds is on the list of liquids, and is in its own layer.
   // allow(slow-guard): There are only 96 wells.
   claim every well in @wells { is_listed(well, @liquids) }

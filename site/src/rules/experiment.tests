@@ -44,6 +44,7 @@ test "a saved experiment reads back, unless it's been damaged" {
     (`"liquid":1`, `"liquid":2`),
     (`"role":"sample"`, `"role":"reagent"`),
     (`"divisor":3`, `"divisor":30`),
+    (`"liquids":[`, `"liquids":[{"id":1,"name":"Twin","role":"sample"},`),
     (`"wells":[`, `"wells":[{},`),
   ] {
     expect json.try_decode<Experiment>(saved.replace(sound, damaged)) is none

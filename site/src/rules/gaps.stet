@@ -45,7 +45,8 @@ pub fn Gap.room(self, plate: Experiment) -> List<Position> {
 pub fn Gap.fill(self, edit plate: Experiment) {
   for position in @room(plate) {
     control = painted_control(plate, @kind) else blank(edit plate)
-    for dose in @reagents + [control] { plate.paint(position, dose.liquid, dose.concentration) }
+    plate.paint(position, control.liquid, control.concentration)
+    for dose in @reagents { plate.paint(position, dose.liquid, dose.concentration) }
   }
 }
 

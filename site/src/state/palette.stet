@@ -21,3 +21,8 @@ pub fn show(layer: Layer) {
 pub fn toggle(layer: Layer) {
   if @shown_layers.has(layer) { @shown_layers.retain(it => it != layer) } else { show(layer) }
 }
+
+pub fn reset() {
+  @chosen = none
+  @shown_layers = Layer.all
+}

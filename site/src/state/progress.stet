@@ -1,17 +1,21 @@
 // How far through the pipetting the technician is.
+import json { Json }
 import storage
 import ../rules/labels { step_text }
 import ./document
 import ./findings
 
 // The steps are saved in words, so that a tick counts only while the plan still says the same.
-live ticked = storage.slot("ticked-steps", List<Text>())
+data Ticked { steps: List<Text> = [] }
+Ticked is Json
+
+live ticked = storage.slot("ticked-steps", Ticked {})
 
 live sentences =
   findings.plan.steps.map(it => step_text(document.experiment, findings.plan.recipes, it))
 
-pub live done: Size = shared_start(@ticked.value, @sentences)
-pub live outdated = @ticked.value.size - @done
+pub live done: Size = shared_start(@ticked.value.steps, @sentences)
+pub live outdated = @ticked.value.steps.size - @done
 pub live next_step = findings.plan.steps.get(@done)
 
 fn shared_start(a: [Text], b: [Text]) -> Size {
@@ -21,5 +25,5 @@ fn shared_start(a: [Text], b: [Text]) -> Size {
 }
 
 pub fn go_to(count: Int) {
-  if 0 <= count <= @sentences.size { @ticked.set(@sentences[..count]) }
+  if 0 <= count <= @sentences.size { @ticked.set(Ticked { steps: @sentences[..count] }) }
 }

@@ -62,3 +62,8 @@ pub fn set_amount(id: LiquidId, typed: Str) { @typed_amounts[id] = typed }
 
 // A new liquid may have the id of one that was deleted.
 pub fn forget_amount(id: LiquidId) { _ = @typed_amounts.swap_remove(id) }
+
+pub fn reset() {
+  @tool = :brush
+  @typed_amounts = Map()
+}

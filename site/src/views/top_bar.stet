@@ -2,6 +2,7 @@ import icons { Icon }
 import widgets/tabs
 import ../state/document
 import ../state/stage { Stage }
+import ./file_buttons { FileButtons }
 
 pub view TopBar() {
   <header>
@@ -45,6 +46,7 @@ pub view TopBar() {
       >
         <Icon name={icons.redo_2}/>
       </button>
+      <FileButtons/>
     </div>
   </header>
 }

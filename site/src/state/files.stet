@@ -1,0 +1,59 @@
+// Starting another plate, and moving plates in and out of the browser.
+import browser
+import json
+import widgets/dialog
+import widgets/toasts
+import ../rules/examples { Example }
+import ../rules/experiment { Experiment }
+import ../rules/plate_map { plate_map_csv }
+import ./document
+import ./palette
+import ./progress
+import ./stage
+import ./tools
+
+pub action start(plate: Experiment) {
+  skip if running
+
+  await replace_with(plate)
+}
+
+pub action open(file: File) {
+  skip if running
+
+  text = await Files.read_text(file)
+  if text is some(text_read) and json.try_decode<Experiment>(text_read) is some(plate) {
+    await replace_with(plate)
+  } else {
+    toasts.show("That isn't a plate file from this page, or it's damaged.", kind: :error)
+  }
+}
+
+fn replace_with(plate: Experiment) {
+  detail =
+    "This browser keeps one plate. To come back to this one later, export its plate file first."
+  if has_own_work()
+      and not await dialog.confirm("Replace this plate?", detail: detail, accept: "Replace") {
+    return
+  }
+
+  document.change(it => it = plate)
+  progress.go_to(0)
+  palette.reset()
+  tools.reset()
+  stage.go_to(:paint)
+}
+
+fn has_own_work() -> Bool {
+  not document.experiment.liquids.is_empty()
+    and Example.all.all(it => it.experiment() != document.experiment)
+}
+
+pub fn export_plate() { download(json.encode(document.experiment), "plate.json") }
+
+pub fn export_map() { download(plate_map_csv(document.experiment), "csv") }
+
+fn download(text: Str, extension: Str) {
+  name = if document.experiment.title.is_empty() { "Untitled" } else { document.experiment.title }
+  Files.download(File([text], "{name}.{extension}"))
+}

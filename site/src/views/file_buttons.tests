@@ -1,0 +1,60 @@
+import test_tabs { BrowserTab, css, open_tab }
+import ../helpers { contents, open_with, small_plate }
+
+with test_tabs
+
+fn open_file(tab: BrowserTab, body: [u8]) {
+  tab.add_file("plate.json", "application/json", body)
+  tab.type(css("input[type=file]"), "plate.json")
+}
+
+test "an exported plate opens again, and her work isn't replaced without asking" {
+  tab = open_with(small_plate())
+  tab.click("Export")
+  tab.click("Plate file, to open here again")
+  for answer in ["Cancel", "Replace"] {
+    expect contents(tab, "A1") == "Drug 10 µM, Dye 1×"
+    tab.click("New")
+    tab.click("Empty plate")
+    tab.click(answer)
+  }
+
+  expect contents(tab, "A1") == "empty" and tab.downloads()[0].name == "Small.plate.json"
+  open_file(tab, tab.downloads()[0].body)
+  expect contents(tab, "B2") == "Drug 5 µM, Dye 1×"
+}
+
+test "a file that isn't a plate changes nothing" {
+  tab = open_tab("/")
+  open_file(tab, `{"title":"Short","settings":{},"liquids":[],"wells":[]}`)
+  expect tab.is_visible("That isn't a plate file from this page, or it's damaged.")
+  expect tab.is_disabled("Undo")
+}
+
+test "the plate map has each painted well, its condition and its concentrations" {
+  tab = open_with(small_plate())
+  tab.click("Export")
+  tab.click("Plate map, for a spreadsheet")
+  expect tab.downloads()[0].body.starts_with("\u{feff}")
+  expect tab.downloads()[0].body.utf8_lossy().lines()
+    == ["Well,Condition,Drug (µM),Dye (×)", "A1,1,10,1", "A2,2,5,1", "B1,1,10,1", "B2,2,5,1"]
+}
+
+test "another plate starts with a clean brush and no ticks" {
+  tab = open_tab("/")
+  tab.type("Concentration in the well", "7")
+  tab.click("Pipette")
+  tab.click("Done")
+  tab.click("New")
+  tab.click("Example: Antibiotic checkerboard")
+  expect tab.value("Concentration in the well") == "128" and tab.is_visible("96 conditions")
+  tab.click("Pipette")
+  expect tab.is_disabled("Start over")
+}
+
+test "a saved plate that can't be read is owned up to" {
+  tab = open_tab("/")
+  tab.store(:local, "experiment", "damaged")
+  tab.reload()
+  expect tab.is_visible("The plate that was saved here couldn't be read, so this is an example.")
+}
