@@ -51,3 +51,9 @@ test "Undo can't erase what another tab has done" {
   rename(second, "Tuesday")
   expect first.value("Plate name") == "Tuesday" and first.is_disabled("Undo")
 }
+
+test "the help lists the shortcuts" {
+  tab = open_tab("/")
+  tab.click("Help")
+  expect tab.is_visible("Next pipetting step")
+}

@@ -2,7 +2,9 @@ import icons { Icon }
 import widgets/tabs
 import ../state/document
 import ../state/stage { Stage }
+import ./bench_sheet { BenchSheet }
 import ./file_buttons { FileButtons }
+import ./help { Help }
 
 pub view TopBar() {
   <header>
@@ -47,6 +49,27 @@ pub view TopBar() {
         <Icon name={icons.redo_2}/>
       </button>
       <FileButtons/>
+      <PrintButton/>
+      <HelpButton/>
     </div>
   </header>
+}
+
+view PrintButton() {
+  var is_open = false
+
+  <button class="ghost" aria-label="Print" on.click={@is_open = true}>
+    <Icon name={icons.printer}/>
+    <span class="wide-only">"Print"</span>
+  </button>
+  if @is_open { <BenchSheet on.close={@is_open = false}/> }
+}
+
+view HelpButton() {
+  var is_open = false
+
+  <button class="ghost icon" aria-label="Help" data-tip="Help" on.click={@is_open = true}>
+    <Icon name={icons.circle_question_mark}/>
+  </button>
+  if @is_open { <Help on.close={@is_open = false}/> }
 }
