@@ -57,3 +57,12 @@ test "the help lists the shortcuts" {
   tab.click("Help")
   expect tab.is_visible("Next pipetting step")
 }
+
+test "every stage fits a phone" {
+  tab = open_tab("/")
+  tab.resize(360, 740)
+  for name in ["Paint", "Prepare", "Pipette"] {
+    tab.click(name)
+    expect not tab.overflows_horizontally(css("html"))
+  }
+}

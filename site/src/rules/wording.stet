@@ -1,6 +1,8 @@
 // How the page names things.
+import ./concentration { Concentration }
 import ./experiment { Experiment }
 import ./grid { ranges }
+import ./liquid { Liquid }
 import ./steps { Step, Vessel }
 import ./well { Dose }
 
@@ -13,6 +15,8 @@ pub fn dose_text(experiment: Experiment, dose: Dose) -> Text {
 pub fn doses_text(experiment: Experiment, doses: [Dose]) -> Text {
   doses.map(it => dose_text(experiment, it)).join(", ")
 }
+
+pub fn stock_strength(liquid: Liquid) -> Text { Concentration(liquid.stock).text_in(liquid.unit) }
 
 pub fn vessel_name(experiment: Experiment, vessel: Vessel) -> Text {
   match vessel {

@@ -1,11 +1,11 @@
-aside { padding: 0.75rem 0.5rem }
+aside.panel { padding: 0.75rem 0.5rem }
 section + section { padding-top: 0.75rem; border-top: 1px solid var(--border) }
 header { display: flex; align-items: center; margin-bottom: 0.25rem }
 h2 { flex: 1 }
 h2, p { padding-inline: 0.5rem }
 
 .concealed .liquid { opacity: 0.55 }
-.liquid { display: flex; flex: 1; align-items: center; min-width: 0; border-radius: 0.5rem }
+.liquid { display: flex; flex: 1; align-items: center; min-width: 0; padding-inline-end: 0.2rem; border-radius: 0.5rem }
 .liquid:hover { background: var(--muted) }
 .liquid.chosen { background: var(--selected); box-shadow: inset 0 0 0 1px var(--ring) }
 

@@ -1,15 +1,17 @@
 // The list of liquids, layer by layer.
 import icons { Icon }
 import extra/sortable { Sortable }
-import ../rules/concentration { Concentration }
 import ../rules/liquid { Layer, Liquid, LiquidId }
 import ../rules/liquid_draft { fresh_liquid }
+import ../rules/wording { stock_strength }
 import ../state/document
 import ../state/palette
 import ./liquid_dialog { LiquidDialog }
 import ./swatch { Swatch }
 
 var editing: Liquid? = none
+
+pub fn add_to(layer: Layer) { @editing = fresh_liquid(document.experiment, layer) }
 
 pub view Layers() {
   <aside class="panel" aria-label="Layers">
@@ -41,7 +43,7 @@ view LayerSection(layer: Layer) {
         class="ghost icon small"
         aria-label={adding}
         data-tip={adding}
-        on.click={@editing = fresh_liquid(document.experiment, layer)}
+        on.click={add_to(layer)}
       >
         <Icon name={icons.plus}/>
       </button>
@@ -104,6 +106,6 @@ view LiquidRow(liquid: Liquid) {
 
 fn summary(liquid: Liquid) -> Text {
   if liquid.role.layer == :controls { return liquid.role.label }
-  stock = "{Concentration(liquid.stock).text_in(liquid.unit)} stock"
+  stock = "{stock_strength(liquid)} stock"
   if liquid.is_premixed { "{stock}, premixed" } else { stock }
 }

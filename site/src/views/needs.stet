@@ -2,11 +2,11 @@
 import fields
 import extra/data_table
 import ../rules/volume { Microliters, volume_text }
-import ../rules/wording { vessel_name }
+import ../rules/wording { stock_strength, vessel_name }
 import ../state/document
 import ../state/findings
 
-pub data NeedRow { id: Int, name: Text, needed: Microliters, on_hand: Microliters }
+pub data NeedRow { id: Int, name: Text, strength: Text, needed: Microliters, on_hand: Microliters }
 pub NeedRow is fields.Fields
 
 fn need_row(id: Int) -> NeedRow {
@@ -14,6 +14,11 @@ fn need_row(id: Int) -> NeedRow {
   NeedRow {
     id,
     name: vessel_name(document.experiment, need.vessel),
+    strength: if need.vessel is :stock(liquid) {
+      stock_strength(document.experiment.liquid(liquid))
+    } else {
+      ""
+    },
     needed: need.volume,
     on_hand: need.on_hand,
   }
@@ -39,7 +44,9 @@ pub view Needs() {
       match field {
         "needed" => <b class.danger={row.needed > row.on_hand}>{volume_text(row.needed)}</b>
         "on_hand" => <span class="muted">{volume_text(row.on_hand)}</span>
-        else => "{row.name}"
+        else => <span>
+          "{row.name} " <small class="muted" style.display="block">{row.strength}</small>
+        </span>
       }
     }
   </data_table.Table>

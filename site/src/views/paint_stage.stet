@@ -14,8 +14,8 @@ pub view PaintStage() {
     <div class="easel stack">
       <Toolbar/>
       <Plate/>
-      <p class="hint muted">{tools.tool.hint}</p>
       <Inspector/>
+      <p class="hint muted">{tools.tool.hint}</p>
     </div>
     <div class="margin stack"><VolumeCheck/><ControlCheck/><Conditions/></div>
   </div>

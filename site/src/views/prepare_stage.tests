@@ -17,13 +17,22 @@ test "the recipes and the stocks are those worked out by hand" {
   // The last tube serves two wells. The one before serves two more and the last tube, so it needs
   // 170.5 µL, which would take only 0.34 µL of the stock.
   expect card(tab, 3)
-    == "Drug 10 µM | 55 µL Buffer | 55 µL T2 | Uses 100 µL of 110 µL, in a 500 µL tube"
+    == "Drug 10 µM | 55 µL Buffer | 55 µL T2 | Uses 100 µL of 110 µL | In a 500 µL tube"
   expect card(tab, 2)
-    == "Drug 20 µM | 171.5 µL Buffer | 3.5 µL T1 | Uses 155 µL of 175 µL, in a 500 µL tube"
+    == "Drug 20 µM | 171.5 µL Buffer | 3.5 µL T1 | Uses 155 µL of 175 µL | In a 500 µL tube"
   expect card(tab, 1)
-    == "Drug 1,000 µM | 18 µL Buffer | 2 µL Drug stock | Uses 3.5 µL of 20 µL, in a 500 µL tube | Intermediate dilution"
-  expect tab.texts(css(".needs td"))
-    == ["Drug stock", "2 µL", "1 mL", "Dye stock", "40 µL", "1 mL", "Buffer", "404.5 µL", "50 mL"]
+    == "Drug 1,000 µM | 18 µL Buffer | 2 µL Drug stock | Uses 3.5 µL of 20 µL | In a 500 µL tube | Intermediate dilution"
+  expect tab.texts(css(".needs td")) == [
+    "Drug stock 10,000 µM",
+    "2 µL",
+    "1 mL",
+    "Dye stock 10×",
+    "40 µL",
+    "1 mL",
+    "Buffer",
+    "404.5 µL",
+    "50 mL",
+  ]
 }
 
 test "more waste makes bigger tubes, and a finer pipette does without the intermediate" {
@@ -33,9 +42,9 @@ test "more waste makes bigger tubes, and a finer pipette does without the interm
   enter(tab, "Least that you can pipette", "0.5")
   enter(tab, "Diluent", "PBS")
   expect card(tab, 2)
-    == "Drug 10 µM | 75 µL PBS | 75 µL T1 | Uses 100 µL of 150 µL, in a 500 µL tube"
+    == "Drug 10 µM | 75 µL PBS | 75 µL T1 | Uses 100 µL of 150 µL | In a 500 µL tube"
   expect card(tab, 1)
-    == "Drug 20 µM | 299.4 µL PBS | 0.6 µL Drug stock | Uses 175 µL of 300 µL, in a 500 µL tube"
+    == "Drug 20 µM | 299.4 µL PBS | 0.6 µL Drug stock | Uses 175 µL of 300 µL | In a 500 µL tube"
 }
 
 test "a master mix has each of its reagents" {
@@ -44,7 +53,7 @@ test "a master mix has each of its reagents" {
 
   // 48 wells each take 15 µL, of which 10 µL is the dye and 0.8 µL the primers.
   expect card(tab, 17)
-    == "SYBR mix 1.33× + Primers 0.533 µM | 225.8 µL Water | 537.5 µL SYBR mix stock | 43 µL Primers stock | Uses 720 µL of 806.3 µL, in a 1.5 mL tube"
+    == "SYBR mix 1.33× + Primers 0.533 µM | 225.8 µL Water | 537.5 µL SYBR mix stock | 43 µL Primers stock | Uses 720 µL of 806.3 µL | In a 1.5 mL tube"
 }
 
 test "there are no recipes for an empty plate, or while a supply is short" {

@@ -49,8 +49,9 @@ view RecipeCard(index: Size, recipe: Recipe, size: Microliters) {
         }
       </ul>
       <small class="muted">
-        "Uses {volume_text(recipe.drawn)} of {volume_text(recipe.total())}, in a {volume_text(size)} tube"
+        "Uses {volume_text(recipe.drawn)} of {volume_text(recipe.total())}"
       </small>
+      <small class="muted">"In a {volume_text(size)} tube"</small>
       if recipe.solution is :intermediate(_, _) {
         <span
           class="badge primary"

@@ -4,6 +4,7 @@ import ../rules/liquid { Liquid }
 import ../rules/stroke { Direction }
 import ../state/palette
 import ../state/tools { Tool }
+import ./layers
 import ./swatch { Swatch }
 
 pub view Toolbar() {
@@ -23,7 +24,10 @@ pub view Toolbar() {
     <div class="settings">
       if palette.liquid is some(liquid) {
         match tools.tool {
-          :brush | :block => <Strength liquid={liquid} word="at"/>
+          :brush | :block => {
+            <Strength liquid={liquid} word="at"/>
+            if liquid.role != :blank { <span class="muted wide-only">"in the finished well"</span> }
+          }
           :series => {
             <Strength liquid={liquid} word="from"/>
             <SeriesSettings/>
@@ -32,7 +36,7 @@ pub view Toolbar() {
           :inspect => <span class="muted">"This tool leaves the plate as it is."</span>
         }
       } else {
-        "Add a sample to begin."
+        <button class="primary" on.click={layers.add_to(:samples)}>"Add a sample to begin"</button>
       }
     </div>
   </div>
@@ -77,7 +81,6 @@ view SeriesSettings() {
       value={tools.typed_fold}
       on.input={tools.set_fold(value)}
     />
-    "each step"
   </span>
   <select aria-label="Direction" value={tools.direction} on.change={tools.set_direction(value)}>
     for direction in Direction.all {
