@@ -66,3 +66,13 @@ test "every stage fits a phone" {
     expect not tab.overflows_horizontally(css("html"))
   }
 }
+
+test "clicking and typing at random breaks nothing" {
+  set_time_limit(120s)
+  tab = open_tab("/")
+  for name in ["Paint", "Prepare", "Pipette"] {
+    tab.visit("/")
+    tab.click(name)
+    tab.run_random_steps(30)
+  }
+}

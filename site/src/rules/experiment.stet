@@ -74,7 +74,15 @@ pub fn Experiment.add(edit self, liquid: Liquid) -> LiquidId {
 // A liquid can't move to another layer, so a change that asks for that is ignored.
 pub fn Experiment.update(edit self, liquid: Liquid) {
   index = @liquids.find_where(it => it.id == liquid.id) else return
-  if @liquids[index].role.layer == liquid.role.layer { @liquids[index] = liquid }
+  if @liquids[index].role.layer != liquid.role.layer { return }
+  @liquids[index] = liquid
+
+  // A control that has become a blank loses the strengths that it was painted at.
+  for edit well in @wells {
+    if liquid.role == :blank and well.control?.liquid == liquid.id {
+      well.control = blank_dose(liquid.id)
+    }
+  }
 }
 
 // Takes a liquid off the list, and out of every well.
@@ -90,11 +98,12 @@ pub fn Experiment.reorder(edit self, ids: [LiquidId]) {
 
 pub fn Experiment.paint(edit self, position: Position, id: LiquidId, strength: Concentration) {
   role = @find(id)?.role else return
-
-  // A blank has no strength, so all of its wells are given the same one, and match.
-  concentration = if role == :blank { Concentration(1) } else { strength }
-  @wells[position].put(role.layer, Dose { liquid: id, concentration })
+  dose = if role == :blank { blank_dose(id) } else { Dose { liquid: id, concentration: strength } }
+  @wells[position].put(role.layer, dose)
 }
+
+// A blank has no strength, so all of its wells are given the same one, and match.
+pub fn blank_dose(liquid: LiquidId) -> Dose { Dose { liquid, concentration: Concentration(1) } }
 
 pub fn Experiment.erase_liquid(edit self, position: Position, id: LiquidId) {
   @wells[position].remove(id)

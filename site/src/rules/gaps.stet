@@ -1,7 +1,6 @@
 // Gathers the wells that lack the same control, and paints that control for them.
-import ./concentration { Concentration }
 import ./controls { ControlKind, missing_controls, serves_as }
-import ./experiment { Experiment }
+import ./experiment { Experiment, blank_dose }
 import ./grid { Position, well_count }
 import ./liquid { Liquid }
 import ./liquid_draft { name_problem }
@@ -60,5 +59,5 @@ fn blank(edit plate: Experiment) -> Dose {
   var fresh = Liquid { name: "Blank", role: :blank, color: :slate }
   while name_problem(plate, fresh) is not none { fresh.name.add(" control") }
   liquid = plate.liquids.first_where(it => it.role == :blank)?.id else plate.add(fresh)
-  Dose { liquid, concentration: Concentration(1) }
+  blank_dose(liquid)
 }

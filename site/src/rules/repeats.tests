@@ -30,3 +30,12 @@ test "blanks match whatever the brush was set to" {
   paint_all(edit plate, "A2", blank, 7)
   expect groups(plate) == ["A1–A2"]
 }
+
+test "a control's wells all match once it's been changed to a blank" {
+  var plate = Experiment("Test")
+  id = plate.add(Liquid { name: "Vehicle", role: :negative })
+  paint_all(edit plate, "A1", id, 5)
+  paint_all(edit plate, "A2", id, 7)
+  plate.update(Liquid { id, name: "Vehicle", role: :blank })
+  expect groups(plate) == ["A1–A2"]
+}

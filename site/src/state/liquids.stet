@@ -2,7 +2,6 @@
 import widgets/toasts
 import ../rules/liquid { Liquid }
 import ./document
-import ./palette
 import ./tools
 
 // A new liquid goes straight onto the brush.
@@ -14,7 +13,7 @@ pub fn save(liquid: Liquid) {
   var id = liquid.id
   document.change(it => id = it.add(liquid))
   tools.forget_amount(id)
-  palette.choose(Liquid { ..liquid, id })
+  tools.take_up(Liquid { ..liquid, id })
 }
 
 pub fn delete(liquid: Liquid) {

@@ -1,4 +1,5 @@
 // Which part of the job is on the screen.
+import ./painting
 
 pub table Stage | label: Str {
   paint         | "Paint"
@@ -8,4 +9,8 @@ pub table Stage | label: Str {
 
 pub var current = Stage.paint
 
-pub fn go_to(stage: Stage) { @current = stage }
+pub fn go_to(stage: Stage) {
+  // A plate that's off the screen would never hear its stroke end.
+  painting.cancel()
+  @current = stage
+}

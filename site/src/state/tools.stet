@@ -54,6 +54,12 @@ fn effect_of_tool() -> Effect? {
   }
 }
 
+// Someone who picks a liquid means to use it, so a tool that would ignore it is put down.
+pub fn take_up(liquid: Liquid) {
+  palette.choose(liquid)
+  if @tool == :inspect or (@tool == :eraser and not @erases_one_liquid) { @tool = :brush }
+}
+
 pub fn pick(picked: Tool) { @tool = picked }
 pub fn set_fold(typed: Str) { @typed_fold = typed }
 pub fn set_direction(picked: Direction) { @direction = picked }

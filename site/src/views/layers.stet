@@ -6,6 +6,7 @@ import ../rules/liquid_draft { fresh_liquid }
 import ../rules/wording { stock_strength }
 import ../state/document
 import ../state/palette
+import ../state/tools
 import ./liquid_dialog { LiquidDialog }
 import ./swatch { Swatch }
 
@@ -88,7 +89,7 @@ view LiquidRow(liquid: Liquid) {
       class="plain pick"
       aria-label="Paint with {liquid.name}"
       aria-pressed={@is_chosen}
-      on.click={palette.choose(liquid)}
+      on.click={tools.take_up(liquid)}
     >
       <Swatch liquid={liquid}/>
       <span><strong>{liquid.name}</strong><small class="muted">{summary(liquid)}</small></span>

@@ -1,4 +1,4 @@
-import test_tabs { open_tab }
+import test_tabs { css, open_tab }
 import ../helpers { contents }
 
 with test_tabs
@@ -52,4 +52,13 @@ test "a blank needs only a name" {
   tab.click("Save")
   tab.click("Row G")
   expect contents(tab, "G1") == "Nothing"
+}
+
+test "reagents are pipetted in the order that they're listed in" {
+  tab = open_tab("/")
+  tab.focus(css("aside li:first-child button:not(.liquid button)"))
+  for pressed in ["space", "down", "space"] { tab.press(pressed) }
+  tab.click("Print")
+  expect tab.texts(css(".step-words")).last()
+    == "25 µL of T26 (Kinase 8 nM) into each of A1–F12, H1–H3"
 }

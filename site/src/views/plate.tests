@@ -76,8 +76,8 @@ test "the eraser spares a hidden layer, or takes just one liquid" {
   tab.click("Hide samples")
   tab.click("Row A")
   expect contents(tab, "A1") == "Compound A 100 µM" and contents(tab, "A12") == "empty"
+  tab.click("Only Compound A")
   tab.click("Paint with ATP")
-  tab.click("Only ATP")
   tab.click("Column 2")
   expect contents(tab, "H2") == "Compound A 100 µM, Kinase 2 nM"
 }
@@ -92,4 +92,22 @@ test "nothing is painted while a setting isn't a number that can be used" {
   tab.type("Fold at each step", "1")
   tab.click("Row G")
   expect tab.is_visible("Enter a whole fold from 2 to 20.") and tab.is_disabled("Undo")
+}
+
+test "picking a liquid to paint with puts down a tool that wouldn't use it" {
+  tab = open_tab("/")
+  tab.click("Eraser")
+  tab.click("Paint with Compound B")
+  tab.click("Row A")
+  expect contents(tab, "A1") == "Compound B 50 µM, Kinase 2 nM, ATP 10 µM"
+}
+
+test "a stroke is dropped if the plate leaves the screen under the finger" {
+  tab = open_tab("/")
+  tab.finger_down(well("G1"), 20.0, 20.0)
+  tab.click("Prepare")
+  tab.finger_up()
+  tab.click("Paint")
+  tab.tap(well("G5"))
+  expect contents(tab, "G1") == "empty" and contents(tab, "G5") == "Compound A 100 µM"
 }
