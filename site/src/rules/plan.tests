@@ -1,7 +1,7 @@
 import random
-import ./concentration { Amount, Concentration }
+import ./concentration { Amount, Concentration, Divisor }
 import ./experiment { Settings, paint_all }
-import ./grid { block, wells }
+import ./grid { Position, block, wells }
 import ./liquid { Liquid, LiquidId, Role }
 import ./well { Well }
 
@@ -185,5 +185,21 @@ test "no stock or tube is drawn for a recipe in too small a volume" (seed: u64) 
   set_time_limit(120s)
   for step in plan_for(random_plate(seed)).too_small {
     expect step.source == :diluent or step.targets[0] is :well(_)
+  }
+}
+
+test "any plate, however odd its numbers, gets a sound plan or a reason" (
+  settings: Settings,
+  liquids: List<(Liquid, Divisor, Position)>,
+) {
+  set_time_limit(120s)
+  var plate = Experiment("Odd", settings)
+  for (liquid, dilution, corner) in liquids {
+    id = plate.add(liquid)
+    for position in block(0, corner) {
+      plate.paint(position, id, Concentration(liquid.stock, divided_by: dilution))
+    }
+
+    if plan_for(plate).obstacles.is_empty() { expect_plan_makes_plate(plate) }
   }
 }

@@ -23,3 +23,12 @@ test "erasing a control flags all that it served" {
   tab.click("Column 11")
   expect tab.is_visible("No negative control for A1–F10") and tab.count(css(".flag")) == 63
 }
+
+test "the table and the inspector mark just the condition that lacks a control" {
+  tab = open_tab("/")
+  tab.resize(1400, 2400)
+  expect tab.texts(css(".conditions tr:has(.badge) td"))[1..] == ["H1–H3", "3"]
+  expect tab.count(css(".inspector .badge")) == 0
+  tab.hover(well("H2"))
+  expect tab.count(css(".inspector .badge")) == 1
+}

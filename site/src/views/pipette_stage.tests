@@ -67,4 +67,8 @@ test "the wells fill and the tubes empty as the steps are done" {
   expect tab.texts(well("B2")) == ["90"] and tab.count(well("B2", ".band")) == 2
   expect tab.count(css(".well.target")) == 2 and tab.count(css("#well-12.target")) == 1
   expect tab.attribute(css(".slot.source"), "aria-label") == "120 µL in T2 (Drug 20 µM)"
+
+  // The buffer is 40 of the well's 100 µL, and the tube's height is the root of 120 / 500.
+  expect tab.attribute(well("A1", ".band"), "style")?.contains("height: 40%") == true
+  expect tab.attribute(css(".slot.source .level"), "style")?.contains("height: 49%") == true
 }

@@ -111,3 +111,11 @@ test "a stroke is dropped if the plate leaves the screen under the finger" {
   tab.tap(well("G5"))
   expect contents(tab, "G1") == "empty" and contents(tab, "G5") == "Compound A 100 µM"
 }
+
+test "a series over several rows can run down the columns" {
+  tab = open_tab("/")
+  tab.click("Series")
+  tab.type("Direction", "Along columns")
+  tab.click("Whole plate")
+  expect tab.texts(well("A5", "text")) == ["100"] and tab.texts(well("C5", "text")) == ["25"]
+}

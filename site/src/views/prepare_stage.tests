@@ -66,3 +66,12 @@ test "there are no recipes for an empty plate, or while a supply is short" {
   empty.click("Prepare")
   expect empty.is_visible("The plate is empty, so there's nothing to mix or to pipette.")
 }
+
+test "a card marks the diluent of a stock that's barely diluted" {
+  tab = open_with(small_plate())
+  tab.click("Edit Drug")
+  enter(tab, "Stock concentration", "20.1")
+  tab.click("Prepare")
+  expect card(tab, 1).starts_with("Drug 20 µM | 0.85 µL Buffer Too small | 170 µL Drug stock")
+  expect tab.is_visible("0.85 µL of Buffer into T1 is too small to pipette")
+}
