@@ -12,7 +12,8 @@ pub view Help(on.close) {
       <p>
         <b>"Paint"</b>
         " what each well should hold at the end. Its sample is a disc, its reagents share the rim,"
-        " and its control is a square. Paler means weaker."
+        " and its control is a square. Fainter means weaker. The number is the concentration of the"
+        " reagent or the control that's picked, or else of the sample."
       </p>
       <p>
         <b>"Prepare"</b>
