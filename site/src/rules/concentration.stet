@@ -1,6 +1,8 @@
 // Concentrations are exact fractions, so that rounding never decides whether two wells match.
 import json { Json }
 
+part proofs/concentration
+
 pub type FourPlaces = Decimal(4)
 
 // A concentration as someone types it.
@@ -22,15 +24,38 @@ pub Concentration is Json
 
 pub fn Concentration.new(amount: Amount, divided_by: Divisor = 1) -> Concentration {
   claim result.parts * divided_by == amount.units * result.divisor
+  claim never panics
 
   common = amount.units.gcd(divided_by)
+  proof reducing_leaves_no_factor(amount.units, divided_by, common)
   Concentration { parts: amount.units / common, divisor: divided_by / common }
+}
+
+// Two concentrations match just when their values are equal, however each was reached.
+pub proof fn matches_by_value(a: Concentration, b: Concentration) {
+  claim (a == b) == (a.parts * b.divisor == b.parts * a.divisor)
+
+  if a.parts * b.divisor == b.parts * a.divisor {
+    lowest_terms_are_unique(a.parts, a.divisor, b.parts, b.divisor)
+  }
+}
+
+// The same holds of what's typed, so 10 ÷ 2 matches 5, and 100 ÷ 3 doesn't match 33.3333.
+pub proof fn dilutions_match_by_value(a: Amount, a_by: Divisor, b: Amount, b_by: Divisor) {
+  claim (Concentration(a, divided_by: a_by) == Concentration(b, divided_by: b_by))
+    == (a.units * b_by == b.units * a_by)
+
+  matches_by_value(Concentration(a, divided_by: a_by), Concentration(b, divided_by: b_by))
 }
 
 pub fn Concentration.to_float(self) -> F64 { F64(@parts) / 10_000.0 / F64(@divisor) }
 
 // The fold that dilutes this to exactly `weaker`, if there is one.
 pub fn Concentration.fold_to(self, weaker: Concentration) -> Fold? {
+  claim every fold: Fold {
+    (result == fold) == (@parts * weaker.divisor == fold * weaker.parts * @divisor)
+  }
+
   above = i128(@parts) * weaker.divisor
   below = i128(weaker.parts) * @divisor
   if above % below != 0 { return none }
