@@ -134,7 +134,7 @@ fn expect_well(plate: Experiment, well: Well, made: Contents) {
 fn pick<T: Copy>(edit rng: random.Rng, choices: [T]) -> T { choices[rng.below(choices.size)] }
 
 // The supplies are ample and the portions fit, so there's no reason to refuse this plate.
-fn random_plate(seed: u64) -> Experiment {
+pub fn random_plate(seed: u64) -> Experiment {
   var rng = random.new(seed)
   var plate = Experiment("Random", Settings {
     final_volume: pick<Microliters>(edit rng, [6, 20, 99.99, 200, 2000]),
@@ -152,7 +152,7 @@ fn add_random_liquid(edit plate: Experiment, edit rng: random.Rng) {
   stock = pick<Amount>(edit rng, [0.0007, 2, 33.3, 10_000, 1_000_000_000])
   portions_to_a_well = pick(edit rng, [6, 7, 10, 40])
   per_well = Microliters.units(plate.settings.final_volume.units / portions_to_a_well)
-  role = pick<Role>(edit rng, [:sample, :reagent, :reagent, :reagent, :negative, :blank])
+  role = pick<Role>(edit rng, [:sample, :reagent, :reagent, :reagent, :negative, :positive, :blank])
   id = plate.add(Liquid {
     name: "Any",
     role,

@@ -17,6 +17,10 @@ pub Well is Json
 
 pub fn Well.is_empty(self) -> Bool { @sample is none and @reagents.size == 0 and @control is none }
 
+pub spec fn Well.holds(self, dose: Dose) -> Bool {
+  @sample == dose or @control == dose or @reagents.get(dose.liquid) == dose.concentration
+}
+
 pub fn Well.put(edit self, layer: Layer, dose: Dose) {
   // Painting in one layer never disturbs another.
   claim @sample == if layer == :samples { some(dose) } else { old @sample }
@@ -57,16 +61,31 @@ pub fn Well.only(take self, layers: [Layer]) -> Well {
 
 // The sample, the control and then the reagents, in an order that doesn't depend on the painting's.
 pub fn Well.doses(self) -> List<Dose> {
+  claim every dose: Dose { result.has(dose) == @holds(dose) }
+
   [@sample, @control].filter_map(it => it) + @reagent_doses()
 }
 
 pub fn Well.reagent_doses(self) -> List<Dose> {
+  claim every dose: Dose {
+    result.has(dose) == (@reagents.get(dose.liquid) == dose.concentration)
+  }
+
+  claim every later in 0..result.size {
+    every earlier in 0..later { result[earlier].liquid < result[later].liquid }
+  }
+
   @reagents
     .map((liquid, concentration) => Dose { liquid, concentration })
     .sorted_by(it => it.liquid)
 }
 
 pub fn Well.concentration_of(self, liquid: LiquidId) -> Concentration? {
+  claim match result {
+    some(concentration) => @holds(Dose { liquid, concentration })
+    none => every concentration: Concentration { not @holds(Dose { liquid, concentration }) }
+  }
+
   if @sample is some(dose) and dose.liquid == liquid { return dose.concentration }
   if @control is some(dose) and dose.liquid == liquid { return dose.concentration }
   @reagents.get(liquid)
