@@ -1,6 +1,6 @@
 // Which conditions lack a control.
 import ./experiment { Experiment }
-import ./liquid { Role }
+import ./liquid { LiquidId, Role }
 import ./well { Well }
 
 pub type ControlKind = negative | positive
@@ -9,6 +9,16 @@ pub table serves_as(role: Role, kind: ControlKind) -> Bool {
   :negative or :blank | :negative => true
   :positive           | :positive => true
   _                   | _         => false
+}
+
+// A positive control never passes for a negative one, or the other way round.
+claim every role: Role {
+  not (serves_as(role, :negative) and serves_as(role, :positive))
+}
+
+// Every control is of one kind or the other, and no sample or reagent is.
+claim every role: Role {
+  (role.layer == :controls) == any kind: ControlKind { serves_as(role, kind) }
 }
 
 // A control shows what the reagents do without the sample, so it has the same reagents at the same
@@ -24,13 +34,26 @@ fn is_control_for(
   serves_as(role, kind) and candidate.sample is none and candidate.reagents == tested.reagents
 }
 
+// This is README.md's rule, spelled out apart from the code that looks for a control.
+pub spec fn lacks(experiment: Experiment, well: Well, kind: ControlKind) -> Bool {
+  well.sample is not none
+    and (kind == :negative or experiment.settings.needs_positive_control)
+    and not any other in experiment.wells {
+      other.sample is none
+        and other.reagents == well.reagents
+        and other.control is some(dose)
+        and is_of_kind(experiment, dose.liquid, kind)
+    }
+}
+
+pub spec fn is_of_kind(experiment: Experiment, id: LiquidId, kind: ControlKind) -> Bool {
+  role = experiment.find(id)?.role else return false
+  if kind == :positive { role == :positive } else { role is :negative | :blank }
+}
+
 // The kinds of control that a well needs, and that the plate doesn't have for it.
 pub fn missing_controls(experiment: Experiment, well: Well) -> List<ControlKind> {
-  claim every kind: ControlKind {
-    is_asked_for = kind == :negative or experiment.settings.needs_positive_control
-    is_there = any other in experiment.wells { is_control_for(experiment, other, well, kind) }
-    result.has(kind) == (well.sample is not none and is_asked_for and not is_there)
-  }
+  claim every kind: ControlKind { result.has(kind) == lacks(experiment, well, kind) }
 
   // A sample never passes unless there's a control to compare it with, which has its reagents.
   claim if well.sample is not none and result.is_empty() {

@@ -1,25 +1,83 @@
 // Gathers the wells that lack the same control, and paints that control for them.
-import ./controls { ControlKind, missing_controls, serves_as }
+import ./controls { ControlKind, is_of_kind, lacks, missing_controls, serves_as }
 import ./experiment { Experiment, blank_dose }
 import ./grid { Position, well_count }
 import ./liquid { Liquid }
 import ./liquid_draft { name_problem }
 import ./well { Dose }
 
+part proofs/gaps
+
 const usual_repeats = 3
 
 // One control with these reagents would serve all of these wells.
 pub data Gap { kind: ControlKind, reagents: List<Dose>, positions: List<Position> }
 
+// The wells that lack each kind of control, by their reagents.
+type Lacking = Map<(ControlKind, List<Dose>), List<Position>>
+
 pub fn control_gaps(plate: Experiment) -> List<Gap> {
-  var lacking = Map<(ControlKind, List<Dose>), List<Position>>()
+  // A well is flagged for a kind of control just when it lacks one.
+  claim every position: Position {
+    every kind: ControlKind {
+      is_flagged = any gap in result { gap.kind == kind and gap.positions.has(position) }
+      is_flagged == lacks(plate, plate.wells[position], kind)
+    }
+  }
+
+  // A flag names some wells, and asks for the reagents that each of them has.
+  claim every gap in result {
+    not gap.positions.is_empty()
+      and every position in gap.positions { gap.reagents == plate.wells[position].reagent_doses() }
+  }
+
+  // No control is asked for twice.
+  claim every later in 0..result.size {
+    every earlier in 0..later {
+      result[earlier].kind != result[later].kind
+        or result[earlier].reagents != result[later].reagents
+    }
+  }
+
+  var lacking: Lacking = Map()
   for position, well in plate.wells {
-    for kind in missing_controls(plate, well) {
+    invariant are_true_flags(plate, lacking)
+    invariant are_noted_before(plate, lacking, position)
+
+    missing = missing_controls(plate, well)
+    for done, kind in missing {
+      invariant are_true_flags(plate, lacking)
+      invariant are_noted_before(plate, lacking, position)
+      invariant every other in missing[..done] { is_noted(plate, lacking, position, other) }
+
       lacking.get_or_insert((kind, well.reagent_doses()), []).push(position)
     }
   }
 
   lacking.map((wanted, positions) => Gap { kind: wanted.0, reagents: wanted.1, positions })
+}
+
+// The wells that get a mark. One that lacks both kinds of control is listed twice.
+pub fn flagged_wells(gaps: [Gap]) -> List<Position> {
+  claim every position: Position {
+    result.has(position) == any gap in gaps { gap.positions.has(position) }
+  }
+
+  gaps.flat_map(it => it.positions)
+}
+
+// Whatever else its well holds, a sample never goes unmarked with nothing to compare it with.
+pub proof fn unmarked_samples_have_controls(plate: Experiment, position: Position) {
+  require plate.wells[position].sample is not none
+  claim if control_gaps(plate) returns gaps {
+    if flagged_wells(gaps) returns marked {
+      marked.has(position) or any other in plate.wells {
+        other.control is not none
+          and other.sample is none
+          and other.reagents == plate.wells[position].reagents
+      }
+    }
+  }
 }
 
 // The empty wells that come next after the gap's own. There are none for a positive control until

@@ -8,6 +8,28 @@ fn painted(names: Str) -> Experiment {
   plate
 }
 
+fn flags(plate: Experiment) -> List<Text> {
+  control_gaps(plate).map(it => "{it.kind.name}: {ranges(it.positions)}")
+}
+
+test "a control that shares a well with a sample serves nobody, and that sample is flagged" {
+  var plate = painted("A1–A2")
+  vehicle = plate.add(Liquid { name: "Vehicle", role: :negative })
+  paint_all(edit plate, "A2", vehicle, 1)
+  expect flags(plate) == ["negative: A1–A2"]
+}
+
+test "wells share a flag if their reagents match, in whatever order those were painted" {
+  var plate = painted("A1–A4")
+  dye = plate.add(Liquid { name: "Dye", role: :reagent })
+  salt = plate.add(Liquid { name: "Salt", role: :reagent })
+  paint_all(edit plate, "A1", dye, 1)
+  paint_all(edit plate, "A1–A3", salt, 1)
+  paint_all(edit plate, "A2", dye, 1)
+  paint_all(edit plate, "A3", dye, 1.0001)
+  expect flags(plate) == ["negative: A1–A2", "negative: A3", "negative: A4"]
+}
+
 test "a plate with no control gets blanks, in the next empty wells" {
   var plate = painted("A2, H10–H12")
   gap = control_gaps(plate)[0]

@@ -1,5 +1,5 @@
 // What the rules make of the experiment that's open.
-import ../rules/gaps { control_gaps }
+import ../rules/gaps { control_gaps, flagged_wells }
 import ../rules/plan { plan_for }
 import ../rules/repeats
 import ./document
@@ -8,7 +8,7 @@ import ./painting
 pub live conditions = repeats.conditions(document.experiment.wells)
 pub live plan = plan_for(document.experiment)
 pub live gaps = control_gaps(document.experiment)
-pub live uncontrolled = @gaps.flat_map(it => it.positions)
+pub live uncontrolled = flagged_wells(@gaps)
 
 // The wells that match the one under the cursor. An empty well has no repeats.
 pub live repeats_of_cursor =

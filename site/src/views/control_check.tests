@@ -24,6 +24,13 @@ test "erasing a control flags all that it served" {
   expect tab.is_visible("No negative control for A1–F10") and tab.count(css(".flag")) == 63
 }
 
+test "painting a sample over the controls flags their wells too" {
+  tab = open_tab("/")
+  tab.click("Column 11")
+  expect contents(tab, "A11") == "Compound A 100 µM, DMSO 1%, Kinase 2 nM, ATP 10 µM"
+  expect tab.is_visible("No negative control for A1–F11") and tab.count(well("A11", ".flag")) == 1
+}
+
 test "the table and the inspector mark just the condition that lacks a control" {
   tab = open_tab("/")
   tab.resize(1400, 2400)

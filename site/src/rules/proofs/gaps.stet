@@ -1,0 +1,31 @@
+// What the loops in gaps.stet keep true.
+part of gaps
+
+spec fn are_true_flags(plate: Experiment, lacking: Lacking) -> Bool {
+  every wanted, positions in lacking {
+    positions.size > 0 and every position in positions {
+      lacks(plate, plate.wells[position], wanted.0)
+        and wanted.1 == plate.wells[position].reagent_doses()
+    }
+  }
+}
+
+spec fn is_noted(
+  plate: Experiment,
+  lacking: Lacking,
+  position: Position,
+  kind: ControlKind,
+) -> Bool {
+  lacking.get((kind, plate.wells[position].reagent_doses())) is some(positions)
+    and positions.has(position)
+}
+
+spec fn are_noted_before(plate: Experiment, lacking: Lacking, end: Int) -> Bool {
+  every position: Position {
+    every kind: ControlKind {
+      if position < end and lacks(plate, plate.wells[position], kind) {
+        is_noted(plate, lacking, position, kind)
+      }
+    }
+  }
+}
