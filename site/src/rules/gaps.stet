@@ -84,11 +84,29 @@ pub proof fn unmarked_samples_have_controls(plate: Experiment, position: Positio
 // one has been painted, since only the technician knows what would work.
 pub fn Gap.room(self, plate: Experiment) -> List<Position> {
   claim every position in result { plate.wells[position].is_empty() }
+  claim every later in 0..result.size {
+    every earlier in 0..later { result[earlier] != result[later] }
+  }
+
+  // It offers a well for each that's flagged, up to three, unless the empty ones run out.
+  spec is_known = @kind == :negative or is_painted(plate, :positive)
+  spec wanted = if is_known { min(@positions.size, 3) } else { 0 }
+  claim result.size <= wanted
+  claim result.size == wanted or every position: Position {
+    result.has(position) or @positions.has(position) or not plate.wells[position].is_empty()
+  }
 
   var room = List<Position>()
   if @kind == :positive and painted_control(plate, @kind) is none { return room }
   last = @positions.last() else return room
   for offset in 1..well_count {
+    invariant every taken in room { wells_from(last, taken) < offset }
+    invariant room.size == min(@positions.size, usual_repeats) or every passed: Position {
+      if 0 < wells_from(last, passed) < offset and plate.wells[passed].is_empty() {
+        room.has(passed)
+      }
+    }
+
     position = (last + offset) % well_count
     if room.size < min(@positions.size, usual_repeats) and plate.wells[position].is_empty() {
       room.push(position)
@@ -107,7 +125,19 @@ pub fn Gap.fill(self, edit plate: Experiment) {
   }
 }
 
+spec fn is_painted(plate: Experiment, kind: ControlKind) -> Bool {
+  any well in plate.wells {
+    well.control is some(dose) and is_of_kind(plate, dose.liquid, kind)
+  }
+}
+
 fn painted_control(plate: Experiment, kind: ControlKind) -> Dose? {
+  claim match result {
+    some(dose) => is_of_kind(plate, dose.liquid, kind)
+      and any well in plate.wells { well.control == dose }
+    none => not is_painted(plate, kind)
+  }
+
   plate.wells
     .filter_map(it => it.control)
     .first_where(it => serves_as(plate.liquid(it.liquid).role, kind))

@@ -29,3 +29,8 @@ spec fn are_noted_before(plate: Experiment, lacking: Lacking, end: Int) -> Bool 
     }
   }
 }
+
+// How far on a well is, going round from H12 to A1.
+spec fn wells_from(start: Position, position: Position) -> Int {
+  if position >= start { position - start } else { position + well_count - start }
+}
