@@ -54,6 +54,14 @@ pub fn Experiment.find(self, id: LiquidId) -> read Liquid? {
   @liquids.first_where(it => it.id == id)
 }
 
+// Looking up what a well holds always finds a liquid, of the layer that it's in.
+pub proof fn doses_are_found(plate: Experiment, position: Position) {
+  spec well = plate.wells[position]
+  claim if well.sample is some(dose) { plate.find(dose.liquid)?.role.layer == Layer.samples }
+  claim if well.control is some(dose) { plate.find(dose.liquid)?.role.layer == Layer.controls }
+  claim every id, _ in well.reagents { plate.find(id)?.role.layer == Layer.reagents }
+}
+
 // For an id that came from one of this experiment's own wells.
 pub fn Experiment.liquid(self, id: LiquidId) -> read Liquid {
   @find(id) else panic("a well holds a liquid that isn't listed")
@@ -65,6 +73,10 @@ pub fn Experiment.liquids_in(self, layer: Layer) -> List<Liquid> {
 
 // Lists a liquid under an id of its own, and returns that.
 pub fn Experiment.add(edit self, liquid: Liquid) -> LiquidId {
+  claim (old self).find(result) is none
+  claim @liquids == old @liquids + [Liquid { ..liquid, id: result }]
+  claim identical(@wells, old @wells) and @settings == old @settings and @title == old @title
+
   var id = 1
   while @liquids.any(it => it.id == id) { id += 1 }
   @liquids.push(Liquid { ..liquid, id })

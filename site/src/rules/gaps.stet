@@ -1,10 +1,10 @@
 // Gathers the wells that lack the same control, and paints that control for them.
 import ./controls { ControlKind, is_of_kind, lacks, missing_controls, serves_as }
-import ./experiment { Experiment, blank_dose }
+import ./experiment { Experiment, blank_dose, doses_are_found }
 import ./grid { Position, well_count }
-import ./liquid { Liquid }
+import ./liquid { Liquid, Role }
 import ./liquid_draft { name_problem }
-import ./well { Dose }
+import ./well { Dose, Well }
 
 part proofs/gaps
 
@@ -31,6 +31,9 @@ pub fn control_gaps(plate: Experiment) -> List<Gap> {
       and every position in gap.positions { gap.reagents == plate.wells[position].reagent_doses() }
   }
 
+  // `fill` never refuses one of these.
+  claim every gap in result { gap.fits(plate) }
+
   // No control is asked for twice.
   claim every later in 0..result.size {
     every earlier in 0..later {
@@ -52,6 +55,10 @@ pub fn control_gaps(plate: Experiment) -> List<Gap> {
 
       lacking.get_or_insert((kind, well.reagent_doses()), []).push(position)
     }
+  }
+
+  prove every position: Position { has_only_reagents(plate, plate.wells[position]) } by {
+    doses_are_found(plate, position)
   }
 
   lacking.map((wanted, positions) => Gap { kind: wanted.0, reagents: wanted.1, positions })
@@ -118,11 +125,106 @@ pub fn Gap.room(self, plate: Experiment) -> List<Position> {
 
 // Uses a control that's on the plate already, or else a blank.
 pub fn Gap.fill(self, edit plate: Experiment) {
-  for position in @room(plate) {
-    control = painted_control(plate, @kind) else blank(edit plate)
-    plate.paint(position, control.liquid, control.concentration)
-    for dose in @reagents { plate.paint(position, dose.liquid, dose.concentration) }
+  require @fits(plate)
+
+  // It clears its flag, and raises no other.
+  spec offered = @room(old plate)
+  claim every position: Position {
+    well = (old plate).wells[position]
+    if not offered.is_empty() and well.reagent_doses() == @reagents {
+      not lacks(plate, plate.wells[position], @kind)
+    }
   }
+
+  claim every position: Position {
+    every kind: ControlKind {
+      if lacks(plate, plate.wells[position], kind) {
+        lacks(old plate, (old plate).wells[position], kind)
+      }
+    }
+  }
+
+  // Each well that was offered gets the control, and the others are left alone.
+  claim every position: Position {
+    if offered.has(position) {
+      @is_met_by(plate, plate.wells[position])
+    } else {
+      identical(plate.wells[position], (old plate).wells[position])
+    }
+  }
+
+  claim adds_at_most_a_blank(old plate, plate)
+
+  room = @room(plate)
+  for done, position in room {
+    invariant adds_at_most_a_blank(old plate, plate)
+    invariant @kind == :negative or room.is_empty() or is_painted(plate, :positive)
+    invariant every other: Position {
+      if room[..done].has(other) {
+        @is_met_by(plate, plate.wells[other])
+      } else {
+        identical(plate.wells[other], (old plate).wells[other])
+      }
+    }
+
+    control = painted_control(plate, @kind) else blank(edit plate)
+    @paint_well(edit plate, position, control)
+  }
+
+  if room.first() is some(first) {
+    prove every well in (old plate).wells {
+      if has_just(well, @reagents) { plate.wells[first].reagents == well.reagents }
+    } by {
+      same_doses_are_same_reagents(plate.wells[first], well, @reagents)
+    }
+  }
+}
+
+fn Gap.paint_well(self, edit plate: Experiment, position: Position, control: Dose) {
+  proved require @fits(plate) and plate.wells[position].is_empty()
+  proved require is_of_kind(plate, control.liquid, @kind)
+  claim @is_met_by(plate, plate.wells[position]) and changes_only(old plate, plate, position)
+
+  plate.paint(position, control.liquid, control.concentration)
+  for done, dose in @reagents {
+    invariant changes_only(old plate, plate, position)
+    invariant plate.wells[position].sample is none
+    invariant plate.wells[position].control?.liquid == control.liquid
+    invariant has_just(plate.wells[position], @reagents[..done])
+
+    plate.paint(position, dose.liquid, dose.concentration)
+  }
+}
+
+// The gap asks only for this plate's reagents, and for none twice.
+fn Gap.fits(self, plate: Experiment) -> Bool {
+  every later, dose in @reagents {
+    plate.find(dose.liquid)?.role == Role.reagent
+      and every earlier in 0..later { @reagents[earlier].liquid != dose.liquid }
+  }
+}
+
+spec fn Gap.is_met_by(self, plate: Experiment, well: Well) -> Bool {
+  well.sample is none
+    and has_just(well, @reagents)
+    and well.control is some(dose)
+    and is_of_kind(plate, dose.liquid, @kind)
+}
+
+spec fn has_just(well: Well, reagents: [Dose]) -> Bool {
+  every dose: Dose {
+    reagents.has(dose) == (well.reagents.get(dose.liquid) == dose.concentration)
+  }
+}
+
+spec fn adds_at_most_a_blank(before: Experiment, after: Experiment) -> Bool {
+  after.title == before.title
+    and after.settings == before.settings
+    and before.liquids.is_prefix_of(after.liquids)
+    and every index in before.liquids.size..after.liquids.size {
+      after.liquids[index].role == :blank
+        and every earlier in 0..index { after.liquids[earlier].role != :blank }
+    }
 }
 
 spec fn is_painted(plate: Experiment, kind: ControlKind) -> Bool {
@@ -144,6 +246,9 @@ fn painted_control(plate: Experiment, kind: ControlKind) -> Dose? {
 }
 
 fn blank(edit plate: Experiment) -> Dose {
+  claim is_of_kind(plate, result.liquid, :negative)
+  claim adds_at_most_a_blank(old plate, plate) and identical(plate.wells, (old plate).wells)
+
   var fresh = Liquid { name: "Blank", role: :blank, color: :slate }
   while name_problem(plate, fresh) is not none { fresh.name.add(" control") }
   liquid = plate.liquids.first_where(it => it.role == :blank)?.id else plate.add(fresh)

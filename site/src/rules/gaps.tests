@@ -1,5 +1,6 @@
+import ./concentration { Concentration }
 import ./experiment { paint_all }
-import ./grid { ranges }
+import ./grid { at, ranges }
 
 fn painted(names: Str) -> Experiment {
   var plate = Experiment("Test")
@@ -45,4 +46,27 @@ test "no control is offered on a full plate, or for a positive one that's never 
   var plate = painted("A1")
   plate.settings.needs_positive_control = true
   expect control_gaps(plate).map(it => it.room(plate).size) == [1, 0]
+}
+
+test "the last empty well is offered, and gets the control at the strength that's in use" {
+  var plate = painted("A3–A12, B1–H12")
+  dye = plate.add(Liquid { name: "Dye", role: :reagent })
+  vehicle = plate.add(Liquid { name: "Vehicle", role: :negative })
+  paint_all(edit plate, "A1", vehicle, 0.5)
+  paint_all(edit plate, "A3–A5", dye, 2)
+
+  var expected = copy plate
+  paint_all(edit expected, "A2", vehicle, 0.5)
+  paint_all(edit expected, "A2", dye, 2)
+  control_gaps(plate)[0].fill(edit plate)
+  expect plate == expected
+}
+
+test "a new blank doesn't take another liquid's name, and matches one that's painted by hand" {
+  var plate = painted("A1")
+  _ = plate.add(Liquid { name: "blank", role: :reagent })
+  control_gaps(plate)[0].fill(edit plate)
+  expect plate.liquids.map(it => it.name) == ["Drug", "blank", "Blank control"]
+  plate.paint(at("H1"), plate.liquids[2].id, Concentration(9))
+  expect plate.wells[at("A2")] == plate.wells[at("H1")]
 }

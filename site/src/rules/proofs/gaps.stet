@@ -34,3 +34,25 @@ spec fn are_noted_before(plate: Experiment, lacking: Lacking, end: Int) -> Bool 
 spec fn wells_from(start: Position, position: Position) -> Int {
   if position >= start { position - start } else { position + well_count - start }
 }
+
+spec fn changes_only(before: Experiment, after: Experiment, position: Position) -> Bool {
+  after.title == before.title
+    and after.settings == before.settings
+    and after.liquids == before.liquids
+    and every other: Position {
+      other == position or identical(after.wells[other], before.wells[other])
+    }
+}
+
+proof fn same_doses_are_same_reagents(a: Well, b: Well, reagents: [Dose]) {
+  claim if has_just(a, reagents) and has_just(b, reagents) { a.reagents == b.reagents }
+
+  if has_just(a, reagents) and has_just(b, reagents) {
+    prove every liquid, concentration in a.reagents { reagents.has(Dose { liquid, concentration }) }
+    prove every liquid, concentration in b.reagents { reagents.has(Dose { liquid, concentration }) }
+  }
+}
+
+spec fn has_only_reagents(plate: Experiment, well: Well) -> Bool {
+  every id, _ in well.reagents { plate.find(id)?.role == Role.reagent }
+}
