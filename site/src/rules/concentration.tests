@@ -33,3 +33,28 @@ test "a well's label is short" {
   expect Concentration(0.0005).short_text() == "5e-4"
   expect Concentration(99_999).short_text() == "1e5"
 }
+
+// Splits a unit such as "nM" into what it's a fraction of, and that fraction.
+fn in_base_unit(label: Str) -> (Text, F64) {
+  for (prefix, scale) in [("m", 1e-3), ("µ", 1e-6), ("n", 1e-9), ("p", 1e-12)] {
+    if label.strip_prefix(prefix) is some(base) { return (base, scale) }
+  }
+
+  (label, 1.0)
+}
+
+type Exponent = Int where -22 <= it <= 5
+type FourFigures = Int where 1000 <= it <= 9999
+
+test "a strength reads back to three figures, in whichever unit it's shown" (
+  figures: FourFigures,
+  exponent: Exponent,
+  unit: Unit,
+) {
+  value = F64(figures) * 10.0.powi(exponent)
+  text = strength_text(value, unit).replace(",", "").replace("%", " %").replace("×", " ×")
+  (number, label) = text.cut(' ')
+  (shown, meant) = (in_base_unit(label else ""), in_base_unit(unit.label))
+  expect shown.0 == meant.0
+  expect ((number.to_float() else 0.0) * shown.1 / (value * meant.1) - 1.0).abs() <= 0.005
+}

@@ -2,6 +2,7 @@ import random
 import ./concentration { Amount, Concentration, Divisor }
 import ./experiment { Settings, paint_all }
 import ./grid { Position, block, wells }
+import ./labels { Solute, solutes }
 import ./liquid { Liquid, LiquidId, Role }
 import ./well { Well }
 
@@ -77,16 +78,17 @@ type Contents { volume: F64 = 0.0, stocks: Map<LiquidId, F64> = Map() }
 
 fn follow(steps: [Step]) -> Map<Vessel, Contents> {
   var vessels = Map<Vessel, Contents>()
-  for step in steps {
-    for target in step.targets {
-      moved = draw(edit vessels, step.source, F64(step.volume.units))
-      edit contents = vessels.get_or_insert(target, Contents {})
-      contents.volume += moved.volume
-      for id, amount in moved.stocks { contents.stocks.get_or_insert(id, 0.0) += amount }
-    }
-  }
-
+  for step in steps { take_step(edit vessels, step) }
   vessels
+}
+
+fn take_step(edit vessels: Map<Vessel, Contents>, step: Step) {
+  for target in step.targets {
+    moved = draw(edit vessels, step.source, F64(step.volume.units))
+    edit contents = vessels.get_or_insert(target, Contents {})
+    contents.volume += moved.volume
+    for id, amount in moved.stocks { contents.stocks.get_or_insert(id, 0.0) += amount }
+  }
 }
 
 fn draw(edit vessels: Map<Vessel, Contents>, source: Vessel, volume: F64) -> Contents {
@@ -118,6 +120,42 @@ pub fn expect_plan_makes_plate(plate: Experiment) {
     expect drawn > 0 and drawn == plan.recipes[index].drawn.units
     expect left_over * 100.0 >= F64(drawn * plate.settings.waste)
   }
+
+  expect_true_tubes(plate, plan)
+}
+
+// Each tube is looked at just as it's finished, since one with no waste ends up empty.
+fn expect_true_tubes(plate: Experiment, plan: Plan) {
+  var vessels = Map<Vessel, Contents>(), done = 0
+  for index, recipe in plan.recipes {
+    var poured = List<(Vessel, Microliters)>()
+    while plan.steps[done].targets == [:tube(index)] {
+      take_step(edit vessels, plan.steps[done])
+      poured.push((plan.steps[done].source, plan.steps[done].volume))
+      done += 1
+    }
+
+    on_card = [(Vessel.diluent, recipe.diluent)]
+      + recipe.ingredients.map(it => (vessel_of(it.source, plan.recipes), it.volume))
+    expect poured == on_card.filter(it => it.1 > 0)
+
+    made = vessels.get(:tube(index)) else Contents {}
+    expect made.volume == F64(recipe.total().units) and recipe.total() >= 20
+    expect_label(plate, solutes(plate, recipe.solution), made)
+  }
+
+  expect plan.steps[done..].all(step => step.targets.all(it => it is :well(_)))
+}
+
+fn expect_label(plate: Experiment, label: [Solute], made: Contents) {
+  expect label.map(it => it.liquid).sorted() == made.stocks.keys().sorted()
+  for solute in label { expect_strength(plate, made, solute.liquid, solute.strength) }
+}
+
+fn expect_strength(plate: Experiment, made: Contents, id: LiquidId, wanted: F64) {
+  stock = F64(plate.liquid(id).stock.units) / 10_000.0
+  concentration = stock * (made.stocks.get(id) else 0.0) / made.volume
+  expect (concentration / wanted - 1.0).abs() < 0.01
 }
 
 fn expect_well(plate: Experiment, well: Well, made: Contents) {
@@ -125,9 +163,7 @@ fn expect_well(plate: Experiment, well: Well, made: Contents) {
   painted = well.doses().filter(it => plate.liquid(it.liquid).role != :blank)
   expect made.stocks.size == painted.size
   for dose in painted {
-    stock = F64(plate.liquid(dose.liquid).stock.units) / 10_000.0
-    concentration = stock * (made.stocks.get(dose.liquid) else 0.0) / made.volume
-    expect (concentration / dose.concentration.to_float() - 1.0).abs() < 0.01
+    expect_strength(plate, made, dose.liquid, dose.concentration.to_float())
   }
 }
 

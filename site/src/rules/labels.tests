@@ -1,0 +1,25 @@
+import ./experiment { paint_all }
+import ./liquid { Liquid }
+import ./plan { plan_for }
+
+test "each intermediate is labeled with what its steps put in it" {
+  var plate = Experiment("Test")
+  drug = plate.add(Liquid { name: "Drug", role: :sample, stock: 3000, per_well: 50 })
+  paint_all(edit plate, "A1–B1", drug, 0.0003)
+
+  // The stock is diluted a hundredfold twice, then tenfold, then fiftyfold, and twofold in the
+  // well.
+  plan = plan_for(plate)
+  expect plan.steps.map(it => step_text(plate, plan.recipes, it)) == [
+    "99 µL of Buffer into T1",
+    "1 µL of Drug stock into T1, and mix",
+    "99 µL of Buffer into T2",
+    "1 µL of T1 (Drug 30 µM) into T2, and mix",
+    "18 µL of Buffer into T3",
+    "2 µL of T2 (Drug 0.3 µM) into T3, and mix",
+    "107.8 µL of Buffer into T4",
+    "2.2 µL of T3 (Drug 30 nM) into T4, and mix",
+    "50 µL of Buffer into each of A1–B1",
+    "50 µL of T4 (Drug 0.6 nM) into each of A1–B1",
+  ]
+}
