@@ -2,7 +2,7 @@
 import ./experiment { Experiment }
 import ./grid { Position }
 import ./liquid { LiquidId }
-import ./portions { demand_of, top_up }
+import ./portions { demand_of, spare_room, top_up }
 import ./steps { Vessel }
 import ./volume { Microliters }
 import ./well { Well }
@@ -19,6 +19,10 @@ pub type Obstacle =
 
 // These are the ones that show before any recipe is worked out.
 pub fn layout_obstacles(experiment: Experiment) -> List<Obstacle> {
+  claim if result.is_empty() {
+    every position: Position { spare_room(experiment, position) >= 0 }
+  }
+
   var found = List<Obstacle>()
   if experiment.settings.final_volume > experiment.settings.well_capacity {
     found.push(:over_capacity)
@@ -40,6 +44,10 @@ pub fn layout_obstacles(experiment: Experiment) -> List<Obstacle> {
 }
 
 fn positions_where(experiment: Experiment, is_wanted: fn(Well) -> Bool) -> List<Position> {
+  claim every position: Position {
+    result.has(position) == is_wanted(experiment.wells[position])
+  }
+
   var found = List<Position>()
   for position, well in experiment.wells {
     if is_wanted(well) { found.push(position) }

@@ -1,10 +1,13 @@
 // Puts the recipes and the servings into one pipetting order, and has that rehearsed.
 import ./experiment { Experiment }
+import ./grid { Position }
 import ./obstacles { Need, Obstacle, layout_obstacles }
-import ./portions { Serving, servings, top_up }
+import ./portions { Serving, liquid_volume, servings, spare_room, top_up }
 import ./recipes { Recipe, Solution, recipes_for, solution_for }
-import ./steps { Bench, Mishap, Step, Vessel, is_safe, rehearse }
+import ./steps { Bench, Mishap, Step, Vessel, change_in, is_safe, rehearse }
 import ./volume { Microliters }
+
+part proofs/plan
 
 const largest_tube: Microliters = 1_000_000
 const smaller_tubes: List<Microliters> = [500, 1500, 5000, 15_000, 50_000, 250_000]
@@ -26,14 +29,20 @@ pub fn plan_for(experiment: Experiment) -> Plan {
     result.too_small.has(step) == (step.volume < experiment.settings.pipette_minimum)
   }
 
+  // Unless there's a reason, each painted well ends at its final volume, and the others stay dry.
+  claim if result.obstacles.is_empty() {
+    every position: Position {
+      gain(result.steps, position) == final_level(experiment, position)
+    }
+  }
+
   obstacles = layout_obstacles(experiment)
   if not obstacles.is_empty() { return Plan { obstacles } }
 
   served = servings(experiment)
   recipes = recipes_for(experiment, served)
   tube_sizes = recipes.map(it => tube_for(it.total()))
-  steps =
-    mixing_steps(recipes) + top_up_steps(experiment) + serving_steps(experiment, served, recipes)
+  steps = steps_for(experiment, served, recipes)
   bench = Bench { experiment, tube_sizes }
   needs = needs_of(bench, steps)
   if rehearse(bench, steps) is some(mishap) {
@@ -44,12 +53,32 @@ pub fn plan_for(experiment: Experiment) -> Plan {
   Plan { recipes, tube_sizes, steps, too_small, needs }
 }
 
+// How much these steps leave in a well, in hundredths of a microliter.
+spec fn gain(steps: [Step], position: Position) -> Int {
+  steps.sum(it => change_in(:well(position), it))
+}
+
+spec fn final_level(experiment: Experiment, position: Position) -> Int {
+  if experiment.wells[position].is_empty() { 0 } else { experiment.settings.final_volume.units }
+}
+
 fn tube_for(volume: Microliters) -> Microliters {
   smaller_tubes.first_where(size => size >= volume) else largest_tube
 }
 
+fn steps_for(experiment: Experiment, served: [Serving], recipes: [Recipe]) -> List<Step> {
+  claim every position: Position {
+    gain(result, position)
+      == max(spare_room(experiment, position), 0) + served.sum(it => it.volume_in(position))
+  }
+
+  mixing_steps(recipes) + top_up_steps(experiment) + serving_steps(experiment, served, recipes)
+}
+
 // The diluent goes in first, so that a small volume is pipetted into liquid.
 fn mixing_steps(recipes: [Recipe]) -> List<Step> {
+  claim every position: Position { gain(result, position) == 0 }
+
   var steps = List<Step>()
   for index, recipe in recipes {
     targets: List<Vessel> = [:tube(index)]
@@ -65,9 +94,20 @@ fn mixing_steps(recipes: [Recipe]) -> List<Step> {
   steps
 }
 
+type TopUp = Microliters where it > 0
+
 fn top_up_steps(experiment: Experiment) -> List<Step> {
-  var wells_for = Map<Microliters, List<Vessel>>()
+  claim every position: Position {
+    gain(result, position) == max(spare_room(experiment, position), 0)
+  }
+
+  var wells_for = Map<TopUp, List<Vessel>>()
   for position, well in experiment.wells {
+    invariant every other: Position {
+      topped_up(wells_for, other)
+        == if other < position { max(spare_room(experiment, other), 0) } else { 0 }
+    }
+
     volume = top_up(experiment, well)
     if volume > 0 { wells_for.get_or_insert(volume, []).push(:well(position)) }
   }
@@ -76,6 +116,10 @@ fn top_up_steps(experiment: Experiment) -> List<Step> {
 }
 
 fn serving_steps(experiment: Experiment, served: [Serving], recipes: [Recipe]) -> List<Step> {
+  claim every position: Position {
+    gain(result, position) == served.sum(it => it.volume_in(position))
+  }
+
   served.map(serving => Step {
     source: vessel_of(solution_for(experiment, serving.portion), recipes),
     targets: serving.positions.map(it => Vessel.well(it)),
@@ -100,9 +144,11 @@ fn needs_of(bench: Bench, steps: [Step]) -> List<Need> {
 
 // The rehearsal stops at the first supply that runs dry, but the technician is told of them all.
 fn explain(mishap: Mishap, needs: [Need]) -> List<Obstacle> {
+  claim not result.is_empty()
+
+  short = needs.filter(it => it.volume > it.on_hand)
   match mishap {
-    :runs_dry(:stock(_) | :diluent) =>
-      needs.filter(it => it.volume > it.on_hand).map(it => Obstacle.short(it))
+    :runs_dry(:stock(_) | :diluent) if not short.is_empty() => short.map(it => Obstacle.short(it))
     :overflows(:tube(_)) => [:no_tube_big_enough]
     else => panic("the planner's own volumes don't add up")
   }

@@ -40,7 +40,7 @@ pub spec fn level_after(bench: Bench, steps: [Step], vessel: Vessel) -> Int {
   bench.at_start(vessel).units + steps.sum(step => change_in(vessel, step))
 }
 
-spec fn change_in(vessel: Vessel, step: Step) -> Int {
+pub spec fn change_in(vessel: Vessel, step: Step) -> Int {
   gained = step.volume.units * step.targets.count(it => it == vessel)
   lost = if step.source == vessel { step.volume.units * step.targets.size } else { 0 }
   gained - lost
