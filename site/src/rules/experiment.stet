@@ -51,6 +51,10 @@ pub fn Experiment.new(title: Str, settings: Settings = Settings {}) -> Experimen
 }
 
 pub fn Experiment.find(self, id: LiquidId) -> read Liquid? {
+  claim every liquid: Liquid {
+    (result == liquid) == (liquid.id == id and @liquids.has(liquid))
+  }
+
   @liquids.first_where(it => it.id == id)
 }
 

@@ -1,9 +1,9 @@
 // The reasons why a plate can't be made as it's painted.
 import ./experiment { Experiment }
 import ./grid { Position }
-import ./liquid { LiquidId }
-import ./portions { demand_of, spare_room, top_up }
-import ./steps { Vessel }
+import ./liquid { LiquidId, Role }
+import ./portions { demand_of, is_beyond_stock, spare_room, top_up }
+import ./steps { Vessel, supply_of }
 import ./volume { Microliters }
 import ./well { Well }
 
@@ -17,10 +17,43 @@ pub type Obstacle =
   | short(Need)
   | no_tube_big_enough
 
+// What the obstacle says about the plate is so, and it names just the wells at fault. How much the
+// recipes would take, of a supply or of a tube, isn't judged here.
+pub spec fn Obstacle.is_true_of(self, experiment: Experiment) -> Bool {
+  match self {
+    :over_capacity => experiment.settings.final_volume > experiment.settings.well_capacity
+    :crowded(positions) => not positions.is_empty() and every position: Position {
+      positions.has(position) == (spare_room(experiment, position) < 0)
+    }
+    :too_strong(id, positions) => not positions.is_empty() and every position: Position {
+      positions.has(position) == is_too_strong_in(experiment, experiment.wells[position], id)
+    }
+    :short(need) =>
+      need.volume > need.on_hand and need.on_hand.units == supply_of(experiment, need.vessel)
+    :no_tube_big_enough => true
+  }
+}
+
+spec fn is_too_strong_in(experiment: Experiment, well: Well, id: LiquidId) -> Bool {
+  experiment.find(id)?.role != Role.blank
+    and any dose in well.doses() { dose.liquid == id and is_beyond_stock(experiment, dose) }
+}
+
+pub spec fn is_strong_enough(experiment: Experiment, id: LiquidId) -> Bool {
+  every position: Position {
+    not is_too_strong_in(experiment, experiment.wells[position], id)
+  }
+}
+
 // These are the ones that show before any recipe is worked out.
 pub fn layout_obstacles(experiment: Experiment) -> List<Obstacle> {
+  claim every obstacle in result { obstacle.is_true_of(experiment) }
   claim if result.is_empty() {
     every position: Position { spare_room(experiment, position) >= 0 }
+  }
+
+  claim if result.is_empty() {
+    every liquid in experiment.liquids { is_strong_enough(experiment, liquid.id) }
   }
 
   var found = List<Obstacle>()
@@ -28,19 +61,47 @@ pub fn layout_obstacles(experiment: Experiment) -> List<Obstacle> {
     found.push(:over_capacity)
   }
 
-  crowded = positions_where(experiment, well => top_up(experiment, well) < 0)
+  crowded = crowded_wells(experiment)
   if not crowded.is_empty() { found.push(:crowded(crowded)) }
 
-  for liquid in experiment.liquids {
-    if liquid.role == :blank { continue }
-    too_strong = positions_where(experiment, well => {
-      well.doses().any(it => it.liquid == liquid.id and demand_of(experiment, it) == :too_strong)
-    })
+  for done, liquid in experiment.liquids {
+    invariant every obstacle in found { obstacle.is_true_of(experiment) }
+    invariant if found.is_empty() {
+      every position: Position { spare_room(experiment, position) >= 0 }
+    }
 
+    invariant if found.is_empty() {
+      every earlier in experiment.liquids[..done] { is_strong_enough(experiment, earlier.id) }
+    }
+
+    too_strong = too_strong_wells(experiment, liquid.id)
     if not too_strong.is_empty() { found.push(:too_strong(liquid.id, too_strong)) }
   }
 
   found
+}
+
+fn crowded_wells(experiment: Experiment) -> List<Position> {
+  claim every position: Position {
+    result.has(position) == (spare_room(experiment, position) < 0)
+  }
+
+  positions_where(experiment, well => top_up(experiment, well) < 0)
+}
+
+fn too_strong_wells(experiment: Experiment, id: LiquidId) -> List<Position> {
+  claim every position: Position {
+    result.has(position) == is_too_strong_in(experiment, experiment.wells[position], id)
+  }
+
+  positions_where(experiment, well => asks_too_much(experiment, well, id))
+}
+
+fn asks_too_much(experiment: Experiment, well: Well, id: LiquidId) -> Bool {
+  claim result == is_too_strong_in(experiment, well, id)
+
+  well.doses().any(it => it.liquid == id and demand_of(experiment, it) == :too_strong)
+    and experiment.liquid(id).role != :blank
 }
 
 fn positions_where(experiment: Experiment, is_wanted: fn(Well) -> Bool) -> List<Position> {

@@ -1,10 +1,10 @@
 // Puts the recipes and the servings into one pipetting order, and has that rehearsed.
 import ./experiment { Experiment }
 import ./grid { Position }
-import ./obstacles { Need, Obstacle, layout_obstacles }
+import ./obstacles { Need, Obstacle, is_strong_enough, layout_obstacles }
 import ./portions { Serving, liquid_volume, servings, spare_room, top_up }
 import ./recipes { Recipe, Solution, recipes_for, solution_for }
-import ./steps { Bench, Mishap, Step, Vessel, change_in, is_safe, rehearse }
+import ./steps { Bench, Mishap, Step, Vessel, change_in, is_safe, rehearse, supply_of }
 import ./volume { Microliters }
 
 part proofs/plan
@@ -28,6 +28,17 @@ pub fn plan_for(experiment: Experiment) -> Plan {
   claim every step in result.steps {
     result.too_small.has(step) == (step.volume < experiment.settings.pipette_minimum)
   }
+
+  claim every step in result.too_small { result.steps.has(step) }
+
+  // A reason is never made up, and a stock that's too weak for its wells never goes unnoticed.
+  claim every obstacle in result.obstacles { obstacle.is_true_of(experiment) }
+  claim if result.obstacles.is_empty() {
+    every liquid in experiment.liquids { is_strong_enough(experiment, liquid.id) }
+  }
+
+  // The list to fetch has each stock that's used, and the diluent, with just what the steps draw.
+  claim if result.obstacles.is_empty() { lists_needs(experiment, result.steps, result.needs) }
 
   // Unless there's a reason, each painted well ends at its final volume, and the others stay dry.
   claim if result.obstacles.is_empty() {
@@ -132,7 +143,28 @@ pub fn vessel_of(solution: Solution, recipes: [Recipe]) -> Vessel {
   :tube(recipes.find_where(it => it.solution == solution) else panic("a solution has no recipe"))
 }
 
+spec fn drawn_from(steps: [Step], vessel: Vessel) -> Int {
+  steps.sum(it => if it.source == vessel { it.volume.units * it.targets.size } else { 0 })
+}
+
+spec fn lists_needs(experiment: Experiment, steps: [Step], needs: [Need]) -> Bool {
+  are_right = every need in needs {
+    need.volume.units == drawn_from(steps, need.vessel)
+      and need.on_hand.units == supply_of(experiment, need.vessel)
+  }
+
+  are_right
+    and is_covered(steps, needs, :diluent)
+    and every liquid in experiment.liquids { is_covered(steps, needs, :stock(liquid.id)) }
+}
+
+spec fn is_covered(steps: [Step], needs: [Need], vessel: Vessel) -> Bool {
+  drawn_from(steps, vessel) <= 0 or any need in needs { need.vessel == vessel }
+}
+
 fn needs_of(bench: Bench, steps: [Step]) -> List<Need> {
+  claim lists_needs(bench.experiment, steps, result)
+
   supplies = bench.experiment.liquids.map(it => Vessel.stock(it.id)) + [Vessel.diluent]
   needs = supplies.map(vessel => {
     drawn = steps.sum(it => if it.source == vessel { it.drawn() } else { 0 })
@@ -145,6 +177,10 @@ fn needs_of(bench: Bench, steps: [Step]) -> List<Need> {
 // The rehearsal stops at the first supply that runs dry, but the technician is told of them all.
 fn explain(mishap: Mishap, needs: [Need]) -> List<Obstacle> {
   claim not result.is_empty()
+  claim every obstacle in result {
+    obstacle == :no_tube_big_enough
+      or (obstacle is :short(need) and needs.has(need) and need.volume > need.on_hand)
+  }
 
   short = needs.filter(it => it.volume > it.on_hand)
   match mishap {

@@ -139,7 +139,16 @@ table layer_turn(layer: Layer) -> Int {
 // What a dose asks of its stock. A `neat` one is the stock itself, undiluted.
 pub type Demand = diluted | neat | too_strong
 
+// Even undiluted, the liquid's volume in a well would bring less of it than the dose asks for.
+pub spec fn is_beyond_stock(experiment: Experiment, dose: Dose) -> Bool {
+  liquid = experiment.find(dose.liquid) else return false
+  dose.concentration.parts * experiment.settings.final_volume.units
+    > liquid.stock.units * liquid.per_well.units * dose.concentration.divisor
+}
+
 pub fn demand_of(experiment: Experiment, dose: Dose) -> Demand {
+  claim (result == :too_strong) == is_beyond_stock(experiment, dose)
+
   liquid = experiment.liquid(dose.liquid)
   wanted = i128(dose.concentration.parts) * experiment.settings.final_volume.units
   most = i128(liquid.stock.units) * liquid.per_well.units * dose.concentration.divisor

@@ -19,7 +19,19 @@ pub fn Step.poured_into(self, vessel: Vessel) -> Int {
 // What's on the bench before the first step.
 pub data Bench { experiment: read Experiment, tube_sizes: List<Microliters> }
 
+// What the technician has said that she has.
+pub spec fn supply_of(experiment: Experiment, vessel: Vessel) -> Int {
+  if vessel == :diluent { return experiment.settings.diluent_on_hand.units }
+  if vessel is :stock(id) and experiment.find(id) is some(liquid) {
+    liquid.on_hand.units
+  } else {
+    0
+  }
+}
+
 pub fn Bench.at_start(self, vessel: Vessel) -> Microliters {
+  claim result.units == supply_of(@experiment, vessel)
+
   match vessel {
     :diluent => @experiment.settings.diluent_on_hand
     :stock(id) => @experiment.find(id)?.on_hand else 0
