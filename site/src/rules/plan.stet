@@ -2,10 +2,11 @@
 import ./experiment { Experiment }
 import ./grid { Position }
 import ./obstacles { Need, Obstacle, is_strong_enough, layout_obstacles }
-import ./portions { Serving, liquid_volume, servings, spare_room, top_up }
+import ./portions { Serving, amount_served, is_neat, servings, spare_room, times_painted, top_up }
 import ./recipes { Recipe, Solution, recipes_for, solution_for }
 import ./steps { Bench, Mishap, Step, Vessel, change_in, is_safe, rehearse, supply_of }
 import ./volume { Microliters }
+import ./well { Dose }
 
 part proofs/plan
 
@@ -47,6 +48,18 @@ pub fn plan_for(experiment: Experiment) -> Plan {
     }
   }
 
+  // Each well gets each of its doses once, and nothing else but diluent.
+  claim if result.obstacles.is_empty() {
+    every position: Position {
+      every dose: Dose {
+        times_given(experiment, result.recipes, result.steps, position, dose)
+          == times_painted(experiment, experiment.wells[position], dose)
+      }
+    }
+  }
+
+  claim every step in result.steps { has_purpose(experiment, result.recipes, step) }
+
   obstacles = layout_obstacles(experiment)
   if not obstacles.is_empty() { return Plan { obstacles } }
 
@@ -73,22 +86,59 @@ spec fn final_level(experiment: Experiment, position: Position) -> Int {
   if experiment.wells[position].is_empty() { 0 } else { experiment.settings.final_volume.units }
 }
 
+// How many times a step gives each target this dose, from a stock that's just strong enough or a
+// tube that's labeled for it. That a tube is mixed to match its label is only tested.
+spec fn doses_in(experiment: Experiment, recipes: [Recipe], step: Step, dose: Dose) -> Int {
+  match step.source {
+    :stock(id) => Int(id == dose.liquid and is_neat(experiment, dose, step.volume))
+    :tube(index)
+      if recipes.get(index)?.solution is some(:working(portion))
+        and portion.volume == step.volume => portion.doses.count(it => it == dose)
+    else => 0
+  }
+}
+
+spec fn times_given(
+  experiment: Experiment,
+  recipes: [Recipe],
+  steps: [Step],
+  position: Position,
+  dose: Dose,
+) -> Int {
+  steps.sum(
+    step => doses_in(experiment, recipes, step, dose)
+      * step.targets.count(it => it == :well(position))
+  )
+}
+
+spec fn has_purpose(experiment: Experiment, recipes: [Recipe], step: Step) -> Bool {
+  gives_no_dose(step) or any dose: Dose { doses_in(experiment, recipes, step, dose) > 0 }
+}
+
+spec fn gives_no_dose(step: Step) -> Bool { step.source == :diluent or step.targets is [:tube(_)] }
+
 fn tube_for(volume: Microliters) -> Microliters {
   smaller_tubes.first_where(size => size >= volume) else largest_tube
 }
 
 fn steps_for(experiment: Experiment, served: [Serving], recipes: [Recipe]) -> List<Step> {
+  proved require every serving in served { serving.portion.has_own_volume(experiment) }
   claim every position: Position {
     gain(result, position)
-      == max(spare_room(experiment, position), 0) + served.sum(it => it.volume_in(position))
+      == max(spare_room(experiment, position), 0) + amount_served(served, position, :volume)
   }
 
-  mixing_steps(recipes) + top_up_steps(experiment) + serving_steps(experiment, served, recipes)
+  claim gives_as_served(experiment, recipes, result, served)
+
+  preparing = mixing_steps(recipes) + top_up_steps(experiment)
+  proof preparing_gives_nothing(experiment, recipes, preparing)
+  preparing + serving_steps(experiment, served, recipes)
 }
 
 // The diluent goes in first, so that a small volume is pipetted into liquid.
 fn mixing_steps(recipes: [Recipe]) -> List<Step> {
   claim every position: Position { gain(result, position) == 0 }
+  claim every step in result { gives_no_dose(step) }
 
   var steps = List<Step>()
   for index, recipe in recipes {
@@ -108,6 +158,7 @@ fn mixing_steps(recipes: [Recipe]) -> List<Step> {
 type TopUp = Microliters where it > 0
 
 fn top_up_steps(experiment: Experiment) -> List<Step> {
+  claim every step in result { gives_no_dose(step) }
   claim every position: Position {
     gain(result, position) == max(spare_room(experiment, position), 0)
   }
@@ -127,18 +178,34 @@ fn top_up_steps(experiment: Experiment) -> List<Step> {
 }
 
 fn serving_steps(experiment: Experiment, served: [Serving], recipes: [Recipe]) -> List<Step> {
+  proved require every serving in served { serving.portion.has_own_volume(experiment) }
   claim every position: Position {
-    gain(result, position) == served.sum(it => it.volume_in(position))
+    gain(result, position) == amount_served(served, position, :volume)
   }
 
-  served.map(serving => Step {
+  claim gives_as_served(experiment, recipes, result, served)
+
+  served.map(it => serving_step(experiment, it, recipes))
+}
+
+fn serving_step(experiment: Experiment, serving: Serving, recipes: [Recipe]) -> Step {
+  claim if serving.portion.has_own_volume(experiment) {
+    carries_out(experiment, recipes, result, serving)
+  }
+
+  Step {
     source: vessel_of(solution_for(experiment, serving.portion), recipes),
     targets: serving.positions.map(it => Vessel.well(it)),
     volume: serving.portion.volume,
-  })
+  }
 }
 
 pub fn vessel_of(solution: Solution, recipes: [Recipe]) -> Vessel {
+  claim match solution {
+    :stock(id) => result == :stock(id)
+    else => result is :tube(index) and recipes.get(index)?.solution == solution
+  }
+
   if solution is :stock(id) { return :stock(id) }
   :tube(recipes.find_where(it => it.solution == solution) else panic("a solution has no recipe"))
 }

@@ -1,7 +1,8 @@
 // The first step backward from the finished plate: what has to be pipetted into each well.
+import ./concentration { matches_by_value }
 import ./experiment { Experiment }
 import ./grid { Position }
-import ./liquid { Layer, LiquidId }
+import ./liquid { Layer, LiquidId, Role }
 import ./volume { Microliters }
 import ./well { Dose, Well }
 
@@ -35,19 +36,62 @@ spec fn dose_volume(experiment: Experiment, dose: Dose) -> Int {
   if liquid.role == :blank { 0 } else { liquid.per_well.units }
 }
 
-pub spec fn Serving.volume_in(self, position: Position) -> Int {
-  @portion.volume.units * @positions.count(it => it == position)
+// It's 1 if the well is painted with this dose, unless that's a blank, and otherwise 0.
+pub spec fn times_painted(experiment: Experiment, well: Well, dose: Dose) -> Int {
+  if experiment.find(dose.liquid)?.role == Role.blank { return 0 }
+  well.doses().count(it => it == dose)
+}
+
+// The things that have to add up in a well: its volume, and how many times it gets each dose.
+pub type Measure = volume | times(Dose)
+
+pub spec fn Portion.amount(self, measure: Measure) -> Int {
+  if measure is :times(dose) { @doses.count(it => it == dose) } else { @volume.units }
+}
+
+pub spec fn Serving.amount_in(self, position: Position, measure: Measure) -> Int {
+  @portion.amount(measure) * @positions.count(it => it == position)
+}
+
+pub spec fn amount_served(served: [Serving], position: Position, measure: Measure) -> Int {
+  served.sum(it => it.amount_in(position, measure))
+}
+
+spec fn amount_painted(experiment: Experiment, well: Well, measure: Measure) -> Int {
+  match measure {
+    :volume => liquid_volume(experiment, well)
+    :times(dose) => times_painted(experiment, well, dose)
+  }
+}
+
+// A liquid that goes in by itself does so at its own volume.
+pub spec fn Portion.has_own_volume(self, experiment: Experiment) -> Bool {
+  @doses.size > 1 or experiment.find(@doses[0].liquid)?.per_well.units == @volume.units
 }
 
 fn portions_of(experiment: Experiment, well: Well) -> List<Portion> {
-  claim result.sum(it => it.volume.units) == liquid_volume(experiment, well)
+  claim every measure: Measure {
+    result.sum(it => it.amount(measure)) == amount_painted(experiment, well, measure)
+  }
+
+  claim every portion in result { portion.has_own_volume(experiment) }
 
   var portions = List<Portion>(), premixed = List<Dose>(), premixed_volume: Microliters = 0
   doses = well.doses()
   for done, dose in doses {
-    invariant portions.sum(it => it.volume.units) + premixed_volume.units
+    invariant portions.sum(it => it.amount(:volume)) + premixed_volume.units
       == doses[..done].sum(it => dose_volume(experiment, it))
     invariant premixed.size > 0 or premixed_volume == 0
+    invariant premixed.size != 1
+      or experiment.find(premixed[0].liquid)?.per_well.units == premixed_volume.units
+    invariant every other: Dose {
+      portions.sum(it => it.amount(:times(other))) + premixed.count(it => it == other)
+        == if experiment.find(other.liquid)?.role == Role.blank {
+          0
+        } else {
+          doses[..done].count(it => it == other)
+        }
+    }
 
     liquid = experiment.liquid(dose.liquid)
     if liquid.role == :blank { continue }
@@ -77,29 +121,30 @@ pub fn top_up(experiment: Experiment, well: Well) -> Microliters {
   room
 }
 
+type WellsFor = Map<Portion, List<Position>>
+
 // These are in pipetting order. Each liquid goes from weak to strong, so that what clings to a tip
 // does the least harm.
 pub fn servings(experiment: Experiment) -> List<Serving> {
   claim every position: Position {
-    result.sum(it => it.volume_in(position))
-      == liquid_volume(experiment, experiment.wells[position])
+    every measure: Measure {
+      amount_served(result, position, measure)
+        == amount_painted(experiment, experiment.wells[position], measure)
+    }
   }
 
-  var wells_for = Map<Portion, List<Position>>()
+  claim every serving in result { serving.portion.has_own_volume(experiment) }
+
+  var wells_for: WellsFor = Map()
   for position, well in experiment.wells {
-    invariant every other: Position {
-      noted_volume(wells_for, other)
-        == if other < position { liquid_volume(experiment, experiment.wells[other]) } else { 0 }
-    }
+    invariant are_noted_before(experiment, wells_for, position)
+    invariant every noted, _ in wells_for { noted.has_own_volume(experiment) }
 
     portions = portions_of(experiment, well)
     spec before = wells_for
     for done, portion in portions {
-      invariant every other: Position {
-        noted_volume(wells_for, other)
-          == noted_volume(before, other)
-            + if other == position { portions[..done].sum(it => it.volume.units) } else { 0 }
-      }
+      invariant adds_portions(before, wells_for, position, portions[..done])
+      invariant every noted, _ in wells_for { noted.has_own_volume(experiment) }
 
       wells_for.get_or_insert(portion, []).push(position)
     }
@@ -107,19 +152,10 @@ pub fn servings(experiment: Experiment) -> List<Serving> {
 
   var found = wells_for.map((portion, positions) => Serving { portion, positions })
   spec unsorted = found
-  prove every position: Position {
-    unsorted.sum(it => it.volume_in(position)) == noted_volume(wells_for, position)
-  }
-
+  prove serves_as_noted(unsorted, wells_for)
   found.sort_by(it => it.portion.doses[0].concentration.to_float())
   found.sort_by(it => it.portion.doses.map(dose => turn_of(experiment, dose.liquid)).sorted())
-  prove is_permutation(found, unsorted)
-  prove every position: Position {
-    found.sum(it => it.volume_in(position)) == unsorted.sum(it => it.volume_in(position))
-  } by {
-    permutation_sum(found, unsorted, it => it.volume_in(position))
-  }
-
+  proof order_changes_no_amount(found, unsorted)
   found
 }
 
@@ -146,8 +182,18 @@ pub spec fn is_beyond_stock(experiment: Experiment, dose: Dose) -> Bool {
     > liquid.stock.units * liquid.per_well.units * dose.concentration.divisor
 }
 
+// This much of the undiluted stock gives a finished well exactly this dose.
+pub spec fn is_neat(experiment: Experiment, dose: Dose, volume: Microliters) -> Bool {
+  liquid = experiment.find(dose.liquid) else return false
+  dose.concentration.parts * experiment.settings.final_volume.units
+    == liquid.stock.units * volume.units * dose.concentration.divisor
+}
+
 pub fn demand_of(experiment: Experiment, dose: Dose) -> Demand {
   claim (result == :too_strong) == is_beyond_stock(experiment, dose)
+  claim if experiment.find(dose.liquid) is some(listed) {
+    (result == :neat) == is_neat(experiment, dose, listed.per_well)
+  }
 
   liquid = experiment.liquid(dose.liquid)
   wanted = i128(dose.concentration.parts) * experiment.settings.final_volume.units

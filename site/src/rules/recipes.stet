@@ -2,7 +2,7 @@
 import ./blend { blend }
 import ./experiment { Experiment, Percent }
 import ./liquid { LiquidId }
-import ./portions { Portion, Serving, demand_of, turn_of }
+import ./portions { Portion, Serving, demand_of, is_neat, one_dose_is_neat, turn_of }
 import ./volume { Microliters }
 import ./well { Dose }
 
@@ -41,7 +41,19 @@ pub fn with_waste(volume: Microliters, waste: Percent) -> Microliters {
 }
 
 pub fn solution_for(experiment: Experiment, portion: Portion) -> Solution {
-  if portion.doses is [dose] and demand_of(experiment, dose) == :neat { return :stock(dose.liquid) }
+  claim match result {
+    :stock(id) => not portion.has_own_volume(experiment) or every dose: Dose {
+      portion.amount(:times(dose))
+        == Int(id == dose.liquid and is_neat(experiment, dose, portion.volume))
+    }
+    else => result == :working(portion)
+  }
+
+  if portion.doses is [dose] and demand_of(experiment, dose) == :neat {
+    proof one_dose_is_neat(experiment, dose, portion.volume)
+    return :stock(dose.liquid)
+  }
+
   :working(portion)
 }
 

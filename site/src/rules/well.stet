@@ -62,6 +62,7 @@ pub fn Well.only(take self, layers: [Layer]) -> Well {
 // The sample, the control and then the reagents, in an order that doesn't depend on the painting's.
 pub fn Well.doses(self) -> List<Dose> {
   claim every dose: Dose { result.has(dose) == @holds(dose) }
+  claim result.size == Int(@sample is not none) + Int(@control is not none) + @reagents.size
 
   [@sample, @control].filter_map(it => it) + @reagent_doses()
 }
