@@ -3,7 +3,7 @@ import json { Json }
 import ./concentration { Concentration }
 import ./grid { Position, well_count }
 import ./liquid { Layer, Liquid, LiquidId, Supply, WellVolume }
-import ./well { Dose, Well }
+import ./well { Dose, Well, is_cleared, is_without }
 
 pub type Percent = Int where 0 <= it <= 100
 
@@ -103,6 +103,9 @@ pub fn Experiment.update(edit self, liquid: Liquid) {
 
 // Takes a liquid off the list, and out of every well.
 pub fn Experiment.remove(edit self, id: LiquidId) {
+  claim @liquids == (old @liquids).filter(it => it.id != id)
+  claim every position: Position { is_without((old @wells)[position], @wells[position], id) }
+
   for edit well in @wells { well.remove(id) }
   @liquids.retain(it => it.id != id)
 }
@@ -112,7 +115,27 @@ pub fn Experiment.reorder(edit self, ids: [LiquidId]) {
   @liquids.sort_by(it => ids.find(it.id).map(at => at + 1) else 0)
 }
 
+pub spec fn changes_only(before: Experiment, after: Experiment, position: Position) -> Bool {
+  after.title == before.title
+    and after.settings == before.settings
+    and after.liquids == before.liquids
+    and every other: Position {
+      other == position or identical(after.wells[other], before.wells[other])
+    }
+}
+
 pub fn Experiment.paint(edit self, position: Position, id: LiquidId, strength: Concentration) {
+  claim changes_only(old self, self, position)
+  claim if @find(id) is some(liquid) {
+    @wells[position].holds(
+      if liquid.role == :blank {
+        blank_dose(id)
+      } else {
+        Dose { liquid: id, concentration: strength }
+      }
+    )
+  }
+
   role = @find(id)?.role else return
   dose = if role == :blank { blank_dose(id) } else { Dose { liquid: id, concentration: strength } }
   @wells[position].put(role.layer, dose)
@@ -122,9 +145,15 @@ pub fn Experiment.paint(edit self, position: Position, id: LiquidId, strength: C
 pub fn blank_dose(liquid: LiquidId) -> Dose { Dose { liquid, concentration: Concentration(1) } }
 
 pub fn Experiment.erase_liquid(edit self, position: Position, id: LiquidId) {
+  claim changes_only(old self, self, position)
+  claim is_without((old @wells)[position], @wells[position], id)
+
   @wells[position].remove(id)
 }
 
 pub fn Experiment.erase_layer(edit self, position: Position, layer: Layer) {
+  claim changes_only(old self, self, position)
+  claim is_cleared((old @wells)[position], @wells[position], layer)
+
   @wells[position].clear(layer)
 }

@@ -1,6 +1,6 @@
 // Gathers the wells that lack the same control, and paints that control for them.
 import ./controls { ControlKind, is_of_kind, lacks, missing_controls, serves_as }
-import ./experiment { Experiment, blank_dose, doses_are_found }
+import ./experiment { Experiment, blank_dose, changes_only, doses_are_found }
 import ./grid { Position, well_count }
 import ./liquid { Liquid, Role }
 import ./liquid_draft { name_problem }

@@ -22,6 +22,8 @@ pub fn repeats_of(wells: [Well], position: Position) -> List<Position> {
     result.has(other) == all_match(wells[other], wells[position])
   }
 
+  claim every i in 1..result.size { result[i - 1] < result[i] }
+
   var found = List<Position>()
   for other in 0..well_count {
     if wells[other] == wells[position] { found.push(other) }
@@ -38,6 +40,15 @@ pub fn conditions(wells: [Well]) -> List<Condition> {
     every at: Position {
       condition.positions.has(at) == all_match(wells[at], condition.contents)
     }
+  }
+
+  // The page counts a condition's wells, and shows it by its first.
+  claim every condition in result {
+    not condition.contents.is_empty()
+      and wells[condition.first] == condition.contents
+      and every i in 1..condition.positions.size {
+        condition.positions[i - 1] < condition.positions[i]
+      }
   }
 
   // No painted well is overlooked, and no condition is listed twice.

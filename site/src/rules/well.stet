@@ -37,13 +37,33 @@ pub fn Well.put(edit self, layer: Layer, dose: Dose) {
   }
 }
 
+pub spec fn is_without(before: Well, after: Well, liquid: LiquidId) -> Bool {
+  every dose: Dose {
+    after.holds(dose) == (before.holds(dose) and dose.liquid != liquid)
+  }
+}
+
 pub fn Well.remove(edit self, liquid: LiquidId) {
+  claim is_without(old self, self, liquid)
+
   if @sample?.liquid == liquid { @sample = none }
   if @control?.liquid == liquid { @control = none }
   _ = @reagents.swap_remove(liquid)
 }
 
+pub spec fn is_cleared(before: Well, after: Well, layer: Layer) -> Bool {
+  after.sample == (if layer == :samples { none } else { before.sample })
+    and after.control == (if layer == :controls { none } else { before.control })
+    and if layer == :reagents {
+      after.reagents.size == 0
+    } else {
+      after.reagents == before.reagents
+    }
+}
+
 pub fn Well.clear(edit self, layer: Layer) {
+  claim is_cleared(old self, self, layer)
+
   match layer {
     :samples => @sample = none
     :reagents => @reagents = Map()

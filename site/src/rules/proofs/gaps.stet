@@ -35,15 +35,6 @@ spec fn wells_from(start: Position, position: Position) -> Int {
   if position >= start { position - start } else { position + well_count - start }
 }
 
-spec fn changes_only(before: Experiment, after: Experiment, position: Position) -> Bool {
-  after.title == before.title
-    and after.settings == before.settings
-    and after.liquids == before.liquids
-    and every other: Position {
-      other == position or identical(after.wells[other], before.wells[other])
-    }
-}
-
 proof fn same_doses_are_same_reagents(a: Well, b: Well, reagents: [Dose]) {
   claim if has_just(a, reagents) and has_just(b, reagents) { a.reagents == b.reagents }
 
