@@ -89,6 +89,13 @@ pub fn Experiment.add(edit self, liquid: Liquid) -> LiquidId {
 
 // A liquid can't move to another layer, so a change that asks for that is ignored.
 pub fn Experiment.update(edit self, liquid: Liquid) {
+  // Editing a liquid repaints nothing, except the wells of a control that becomes a blank.
+  claim every position: Position {
+    (was, now) = ((old @wells)[position], @wells[position])
+    is_blanked = liquid.role == :blank and was.control?.liquid == liquid.id
+    now == if is_blanked { Well { ..was, control: blank_dose(liquid.id) } } else { was }
+  }
+
   index = @liquids.find_where(it => it.id == liquid.id) else return
   if @liquids[index].role.layer != liquid.role.layer { return }
   @liquids[index] = liquid
