@@ -50,7 +50,7 @@ test "a volume that no dilution can enlarge gets a warning" {
     == [Step { source: :diluent, targets: [:well(0), :well(1)], volume: 0.5 }]
 }
 
-test "a mix that would take over a liter is refused" {
+test "a mix is refused only if it would take over a liter" {
   var plate = Experiment("Test", Settings { pipette_minimum: 2500, diluent_on_hand: 10_000_000 })
   trace = plate.add(Liquid {
     name: "Trace",
@@ -70,6 +70,12 @@ test "a mix that would take over a liter is refused" {
 
   for id in [trace, bulk] { paint_all(edit plate, "A1", id, 1) }
   expect plan_for(plate).obstacles == [:no_tube_big_enough]
+
+  // The trace is 1/901 of the mix, so 1,105 µL of it makes 995.6 mL, and 1,110 µL makes 1,000.1 mL.
+  plate.settings.pipette_minimum = 1110
+  expect plan_for(plate).obstacles == [:no_tube_big_enough]
+  plate.settings.pipette_minimum = 1105
+  expect_plan_makes_plate(plate)
 }
 
 // The rest of this file follows a plan forward as a technician would, keeping track of how much of
@@ -219,8 +225,32 @@ test "following the steps makes the plate that was painted, with the waste to sp
 
 test "no stock or tube is drawn for a recipe in too small a volume" (seed: u64) {
   set_time_limit(120s)
-  for step in plan_for(random_plate(seed)).too_small {
+  plan = plan_for(random_plate(seed))
+  for step in plan.too_small {
     expect step.source == :diluent or step.targets[0] is :well(_)
+
+    // Nor is the diluent, unless it's under about a twentieth of its tube.
+    if step.targets is [:tube(index)] { expect step.volume * 19 < plan.recipes[index].total() }
+  }
+}
+
+test "a plate gets its plan with just what it needs, and a reason with any less" (seed: u64) {
+  set_time_limit(120s)
+  var plate = random_plate(seed)
+  plan = plan_for(plate)
+  for need in plan.needs { set_supply(edit plate, need.vessel, need.volume) }
+  expect plan_for(plate).steps == plan.steps
+
+  short = plan.needs.map(it => Need { ..it, on_hand: it.volume - 0.01 })
+  for need in short { set_supply(edit plate, need.vessel, need.on_hand) }
+  expect plan_for(plate).obstacles == short.map(it => Obstacle.short(it))
+}
+
+fn set_supply(edit plate: Experiment, vessel: Vessel, on_hand: Microliters) {
+  if vessel is :stock(id) {
+    plate.update(Liquid { ..plate.liquid(id), on_hand })
+  } else {
+    plate.settings.diluent_on_hand = on_hand
   }
 }
 

@@ -34,6 +34,26 @@ test "samples go first, from weak to strong, and reagents last, in their listed 
     == ["40 µL", "40 µL", "65 µL", "0 µL"]
 }
 
+test "controls go between the samples and the reagents, and only reagents are premixed" {
+  var plate = Experiment("Test")
+  for (name, role) in [("Dye", Role.reagent), ("Vehicle", Role.negative), ("Drug", Role.sample)] {
+    id = plate.add(Liquid { name, role, is_premixed: true })
+    paint_all(edit plate, "A1", id, 1)
+  }
+
+  expect describe(plate) == ["25 µL Drug to A1", "25 µL Vehicle to A1", "25 µL Dye to A1"]
+}
+
+test "a master mix takes the turn of its earliest reagent" {
+  var plate = Experiment("Test")
+  dye = plate.add(Liquid { name: "Dye", role: :reagent, is_premixed: true })
+  salt = plate.add(Liquid { name: "Salt", role: :reagent, is_premixed: true })
+  starter = plate.add(Liquid { name: "Starter", role: :reagent })
+  for id in [dye, salt, starter] { paint_all(edit plate, "A1", id, 1) }
+  plate.reorder([salt, starter, dye])
+  expect describe(plate) == ["50 µL Dye + Salt to A1", "25 µL Starter to A1"]
+}
+
 test "a quarter of a well can bring at most a quarter of the stock's strength" {
   var plate = Experiment("Test")
   liquid = plate.add(Liquid { name: "Drug", role: :sample, stock: 1000, per_well: 25 })

@@ -19,6 +19,16 @@ test "each tube of a series holds enough for its wells, for the next tube and fo
   expect volumes(plate) == [[41, 164], [86, 86], [55, 55]]
 }
 
+test "even the steepest series is made from tube to tube" {
+  var plate = Experiment("Test")
+  drug = plate.add(Liquid { name: "Drug", role: :sample, stock: 1000, per_well: 50 })
+  paint_all(edit plate, "A1–B1", drug, 100)
+  paint_all(edit plate, "A2–B2", drug, 5)
+
+  // The second takes a twentieth of its 110 µL from the first, which needs (100 + 5.5) × 1.1.
+  expect volumes(plate) == [[24, 96], [5.5, 104.5]]
+}
+
 test "too little stock to measure is diluted first, in as many tubes as it takes" {
   var plate = Experiment("Test")
   drug = plate.add(Liquid { name: "Drug", role: :sample, stock: 100_000, per_well: 50 })
