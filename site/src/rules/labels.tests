@@ -1,6 +1,6 @@
 import ./experiment { paint_all }
 import ./liquid { Liquid }
-import ./plan { plan_for }
+import ./plan { plan_for, random_plate }
 
 test "each intermediate is labeled with what its steps put in it" {
   var plate = Experiment("Test")
@@ -22,4 +22,11 @@ test "each intermediate is labeled with what its steps put in it" {
     "50 µL of Buffer into each of A1–B1",
     "50 µL of T4 (Drug 0.6 nM) into each of A1–B1",
   ]
+}
+
+test "the shelves have every tube once, in the order of mixing" (seed: u64) {
+  set_time_limit(120s)
+  plate = random_plate(seed)
+  recipes = plan_for(plate).recipes
+  expect shelves(plate, recipes).flat_map(it => it.tubes) == List.filled_by(recipes.size, it => it)
 }
