@@ -38,3 +38,32 @@ test "a wide series is repeated across its direction" {
 test "the steepest series fits in a row" {
   expect labels_after(drag(:series(drug, 0.0001, 20, :along_rows), ["A1", "A12"]), "A12") == "5e-19"
 }
+
+test "each well of any series is exactly one fold weaker than the one before" (
+  from: Position,
+  to: Position,
+  amount: Amount,
+  fold: Fold,
+  direction: Direction,
+) {
+  var plate = Experiment("Test")
+  expect plate.add(Liquid { name: "Drug", role: :sample }) == drug
+  var stroke = Stroke(:series(drug, amount, fold, direction), from)
+  stroke.extend(to)
+  stroke.apply(edit plate)
+
+  // The block is listed row by row, from where the drag began.
+  painted = block(from, to)
+  width = painted.count(it => row_of(it) == row_of(from))
+  goes_across = width == painted.size or (width > 1 and direction == :along_rows)
+  expect plate.wells.count(it => not it.is_empty()) == painted.size
+  for index, position in painted {
+    here = plate.wells[position].concentration_of(drug) else panic("a well was skipped")
+    if (if goes_across { index % width == 0 } else { index < width }) {
+      expect here == Concentration(amount)
+    } else {
+      previous = plate.wells[painted[index - if goes_across { 1 } else { width }]]
+      expect previous.concentration_of(drug)?.fold_to(here) == fold
+    }
+  }
+}
