@@ -117,7 +117,14 @@ pub fn top_up(experiment: Experiment, well: Well) -> Microliters {
 
   if well.is_empty() { return 0 }
   var room: Microliters = experiment.settings.final_volume
-  for portion in portions_of(experiment, well) { room -= portion.volume }
+  portions = portions_of(experiment, well)
+  for done, portion in portions {
+    invariant room.units + portions[..done].sum(it => it.amount(:volume))
+      == experiment.settings.final_volume.units
+
+    room -= portion.volume
+  }
+
   room
 }
 

@@ -17,6 +17,11 @@ pub Well is Json
 
 pub fn Well.is_empty(self) -> Bool { @sample is none and @reagents.size == 0 and @control is none }
 
+// Many claims make an exception of an empty well, so a painted one must never pass for one.
+pub proof fn only_unpainted_wells_are_empty(well: Well) {
+  claim well.is_empty() == well.doses().is_empty()
+}
+
 pub spec fn Well.holds(self, dose: Dose) -> Bool {
   @sample == dose or @control == dose or @reagents.get(dose.liquid) == dose.concentration
 }
