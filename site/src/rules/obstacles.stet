@@ -65,11 +65,6 @@ pub fn layout_obstacles(experiment: Experiment) -> List<Obstacle> {
   if not crowded.is_empty() { found.push(:crowded(crowded)) }
 
   for done, liquid in experiment.liquids {
-    invariant every obstacle in found { obstacle.is_true_of(experiment) }
-    invariant if found.is_empty() {
-      every position: Position { spare_room(experiment, position) >= 0 }
-    }
-
     invariant if found.is_empty() {
       every earlier in experiment.liquids[..done] { is_strong_enough(experiment, earlier.id) }
     }

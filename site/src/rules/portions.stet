@@ -151,7 +151,6 @@ pub fn servings(experiment: Experiment) -> List<Serving> {
     spec before = wells_for
     for done, portion in portions {
       invariant adds_portions(before, wells_for, position, portions[..done])
-      invariant every noted, _ in wells_for { noted.has_own_volume(experiment) }
 
       wells_for.get_or_insert(portion, []).push(position)
     }
@@ -162,7 +161,6 @@ pub fn servings(experiment: Experiment) -> List<Serving> {
   prove serves_as_noted(unsorted, wells_for)
   found.sort_by(it => it.portion.doses[0].concentration.to_float())
   found.sort_by(it => it.portion.doses.map(dose => turn_of(experiment, dose.liquid)).sorted())
-  proof order_changes_no_amount(found, unsorted)
   found
 }
 

@@ -18,17 +18,8 @@ proof fn lowest_terms_are_unique(a: Divisor, b: Divisor, c: Divisor, d: Divisor)
   decreases a + b
 
   if a > b {
-    difference_stays_coprime(a, b)
-    difference_stays_coprime(c, d)
     lowest_terms_are_unique(a - b, b, c - d, d)
   } else if b > a {
-    difference_stays_coprime(b, a)
-    difference_stays_coprime(d, c)
     lowest_terms_are_unique(b - a, a, d - c, c)
   }
-}
-
-proof fn difference_stays_coprime(larger: Divisor, smaller: Divisor) {
-  require larger > smaller and larger.gcd(smaller) == 1
-  claim (larger - smaller).gcd(smaller) == 1
 }

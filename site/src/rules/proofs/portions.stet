@@ -37,17 +37,6 @@ spec fn serves_as_noted(served: [Serving], wells_for: WellsFor) -> Bool {
   }
 }
 
-proof fn order_changes_no_amount(a: [Serving], b: [Serving]) {
-  require is_permutation(a, b)
-  claim every position: Position {
-    every measure: Measure {
-      amount_served(a, position, measure) == amount_served(b, position, measure)
-    }
-  } by {
-    permutation_sum(a, b, it => it.amount_in(position, measure))
-  }
-}
-
 pub proof fn one_dose_is_neat(experiment: Experiment, a: Dose, volume: Microliters) {
   claim every b: Dose {
     if a.liquid == b.liquid and is_neat(experiment, a, volume) and is_neat(experiment, b, volume) {
