@@ -23,30 +23,65 @@ a screen reader, or at a real bench.
 
 ## The rules, and how each is checked
 
-**Wells are repeats only when their contents and concentrations all match.** It's proved that a
-condition has all the wells that match it and no others, and that each painted well is in exactly
-one. Concentrations are exact fractions, so 100 ÷ 3 doesn't match 33.3333. That a value matches
-however it was reached, as 10 ÷ 2 does 5, is only tested.
+The proofs are about the values that the rules return. That the rules always do return, and don't
+stop with an error, is only tested. So is all that the page draws, and how it takes the pointer, the
+keys, files and other tabs.
 
-**A sample that lacks a control is flagged.** It's proved that a kind of control is reported missing
-for a well just when it's needed and the plate has none, by the definition below. It's also proved
-that no sample passes without a control well that has its reagents and no sample. Which controls
-count as negative or positive, and gathering the reports into flags, are only tested.
+**Wells are repeats only when their contents and concentrations all match.**
 
-**No step overfills a well or a tube, or draws more than its source holds.** This is checked for
-every plan, by rehearsing its steps. It's proved that the rehearsal passes exactly the safe lists of
-steps, and that no other list leaves the planner. A plate that can't be made gets a reason, and no
-steps. That a plate which can be made does get its steps is only tested.
+- Proved: a condition lists each well that matches it once, and no others, and each painted well is
+  in exactly one condition. Two concentrations match just when their values are equal, however they
+  were reached. So 10 ÷ 2 matches 5, and 100 ÷ 3 doesn't match 33.3333.
 
-**A volume too small for the pipette gets an intermediate dilution or a clear warning.** It's proved
-that a plan's list of warnings has exactly its steps that are below the pipette's limit. That
-intermediates spare the recipes from such draws is only tested.
+**A sample that lacks a control is flagged.**
 
-**The steps make the plate that was painted.** This is only tested. Random plates' steps are
-followed forward, and each well has to reach its final volume exactly and each concentration to
-within 1%, with the allowance for waste left in every tube.
+- Proved: a well is flagged for a kind of control just when it needs one and the plate has none, by
+  the definition below, and its flag asks for its own reagents. Whatever else its well holds, no
+  sample goes unflagged without a control well that has its reagents and no sample.
+- Proved: "Add it" offers an empty well for each flagged one, up to three, unless the empty wells
+  run out or it's for a positive control and the plate has none to copy. It puts the control and the
+  reagents in those wells, clears its flag, and raises no other. It leaves the other wells, the
+  settings and the liquids alone, except that it may list a blank if there's none.
+- Only tested: which empty wells are offered, and which control is copied, at what strength.
 
-What the page draws, and how it takes the pointer, the keys, files and other tabs, is only tested.
+**No step overfills a well or a tube, or draws more than its source holds.**
+
+- Checked on every plan, by rehearsing its steps. If the rehearsal fails and the cause isn't a short
+  supply or an overfull tube, that's a bug in the planner, which stops with an error.
+- Proved: the rehearsal passes exactly the safe lists of steps, and no other list leaves the
+  planner. A plate that's refused gets no steps. When there are steps, the stocks to fetch have just
+  the volumes that those draw.
+- Proved: a refusal for overfull wells, crowded wells or a stock that's too weak is true, and the
+  last two name just the wells at fault. A plate with a stock that's too weak is always refused.
+- Only tested: that a refusal for a short supply, or for a mix of over a liter, has the right amount
+  behind it, and so that a plate which can be made does get its steps.
+
+**A volume too small for the pipette gets an intermediate dilution or a clear warning.**
+
+- Proved: a plan's list of warnings has exactly its steps that are below the pipette's limit.
+- Only tested: that intermediates spare the recipes from such draws.
+
+**The steps make the plate that was painted.**
+
+- Proved: unless the plate is refused with a reason, each painted well ends at exactly its final
+  volume, and the others stay dry. A well gets each of its liquids once, and nothing else but
+  diluent. Each comes from a stock of exactly the right strength, or from the tube that's meant for
+  that concentration.
+- Only tested: what's in the tubes, since recipes are worked out in floating point. Random plates'
+  steps are followed forward. Each tube has to be mixed as its card says before it's used, match its
+  label to within 1%, and keep the allowance for waste. Each well has to reach its concentrations to
+  within 1%. The order in which liquids reach the wells is tested on examples.
+
+**Painting changes only what it's meant to.**
+
+- Proved: painting or erasing a well leaves the others alone, and painting in one layer leaves the
+  other layers. Deleting a liquid takes just that one out of the wells. Editing one repaints
+  nothing, except that a control which becomes a blank loses its strength.
+- Only tested: which wells a stroke covers, and that a series steps down by exactly its fold.
+
+**The CSV map has what was painted.**
+
+- Only tested: random plates' maps are read back, cell by cell.
 
 ## What the brief left open
 
@@ -65,12 +100,14 @@ What the page draws, and how it takes the pointer, the keys, files and other tab
 - Where a dilution is too gentle for a tenfold intermediate, or is a step of a series, a larger
   batch is mixed instead. The warning is for a volume that goes into a well, or for the diluent of
   a stock that's barely diluted.
+- In the CSV map, a liquid that a well doesn't have is 0. A blank has no strength, so it's 1.
 - Volumes are kept to 0.01 µL. The pipette has no upper limit, since a bench has several.
 
 ## The code
 
-site/src/rules has the rules and their claims, with no vars or views. Start at plan.stet.
-site/src/state has the vars, and site/src/views draws them.
+site/src/rules has the rules and their claims, with no vars or views. Start at plan.stet. Its
+folder proofs/ has the lemmas and loop invariants. site/src/state has the vars, and site/src/views
+draws them.
 
 The page uses Stet's look, icons, data_table, sortable, undo, uploads, dialog, menus, tabs, toasts,
 tooltips and shortcuts. It leaves these:

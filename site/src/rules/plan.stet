@@ -32,7 +32,7 @@ pub fn plan_for(experiment: Experiment) -> Plan {
 
   claim every step in result.too_small { result.steps.has(step) }
 
-  // A reason is never made up, and a stock that's too weak for its wells never goes unnoticed.
+  // What a reason says of the wells is true, and a stock that's too weak never goes unnoticed.
   claim every obstacle in result.obstacles { obstacle.is_true_of(experiment) }
   claim if result.obstacles.is_empty() {
     every liquid in experiment.liquids { is_strong_enough(experiment, liquid.id) }
