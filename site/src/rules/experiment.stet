@@ -143,6 +143,13 @@ pub fn Experiment.paint(edit self, position: Position, id: LiquidId, strength: C
     )
   }
 
+  // The well's other layers stay as they were.
+  spec was = (old @wells)[position]
+  spec layer = (old self).find(id)?.role.layer
+  claim layer == Layer.samples or @wells[position].sample == was.sample
+  claim layer == Layer.reagents or @wells[position].reagents == was.reagents
+  claim layer == Layer.controls or @wells[position].control == was.control
+
   role = @find(id)?.role else return
   dose = if role == :blank { blank_dose(id) } else { Dose { liquid: id, concentration: strength } }
   @wells[position].put(role.layer, dose)
