@@ -1,5 +1,5 @@
 import test_tabs { css, open_tab }
-import ../helpers { contents }
+import ../helpers { contents, enter }
 
 with test_tabs
 
@@ -61,4 +61,13 @@ test "reagents are pipetted in the order that they're listed in" {
   tab.click("Print")
   expect tab.texts(css(".step-words")).last()
     == "25 µL of T26 (Kinase 8 nM) into each of A1–F12, H1–H3"
+}
+
+test "a form that was left open doesn't take back another tab's edit" {
+  (first, second) = (open_tab("/"), open_tab("/"))
+  first.click("Edit ATP")
+  second.click("Edit ATP")
+  enter(second, "Stock concentration", "100000")
+  enter(first, "Stock on hand", "900")
+  expect second.texts("Paint with ATP") == ["ATP 100,000 µM stock"]
 }
