@@ -1,5 +1,8 @@
+import json
 import test_tabs { css, open_tab }
-import ../helpers { contents, enter }
+import ../helpers { contents, enter, open_with, small_plate }
+import ../rules/examples { Example }
+import ../rules/experiment { Experiment }
 
 with test_tabs
 
@@ -70,4 +73,41 @@ test "a form that was left open doesn't take back another tab's edit" {
   enter(second, "Stock concentration", "100000")
   enter(first, "Stock on hand", "900")
   expect second.texts("Paint with ATP") == ["ATP 100,000 µM stock"]
+}
+
+type OtherTabsChange = edits_it | reuses_its_id | replaces_the_plate
+
+fn drug_changed(change: OtherTabsChange) -> Experiment {
+  var plate = small_plate()
+  drug = copy plate.liquids[0]
+  match change {
+    :edits_it => plate.update(Liquid { ..drug, per_well: 20 })
+    :reuses_its_id => {
+      plate.remove(drug.id)
+      expect plate.add(Liquid { name: "Extract", role: :sample }) == drug.id
+    }
+    :replaces_the_plate => plate = Example.standard_curve.experiment()
+  }
+
+  plate
+}
+
+test "a form changes no liquid but the one that it was opened on" {
+  tab = open_with(small_plate())
+  tab.click("Edit Drug")
+  elsewhere = json.encode(drug_changed(each(OtherTabsChange.all)))
+  tab.store(:local, "experiment", elsewhere)
+  button = each("Save", "Delete")
+  if tab.is_enabled(button) { tab.click(button) }
+  expect tab.stored(:local, "experiment") == elsewhere
+}
+
+test "a form can still be saved after another tab has changed something else" {
+  var plate = small_plate()
+  tab = open_with(plate)
+  tab.click("Edit Drug")
+  plate.title = "Tuesday"
+  tab.store(:local, "experiment", json.encode(plate))
+  enter(tab, "Name", "Extract")
+  expect tab.value("Plate name") == "Tuesday" and contents(tab, "A1") == "Extract 10 µM, Dye 1×"
 }
