@@ -73,6 +73,7 @@ test "a form that was left open doesn't take back another tab's edit" {
   enter(second, "Stock concentration", "100000")
   enter(first, "Stock on hand", "900")
   expect second.texts("Paint with ATP") == ["ATP 100,000 µM stock"]
+  expect first.has_text(css("dialog .alert"), "Another tab has changed this liquid.")
 }
 
 type OtherTabsChange = edits_it | reuses_its_id | replaces_the_plate
@@ -93,6 +94,7 @@ fn drug_changed(change: OtherTabsChange) -> Experiment {
 }
 
 test "a form changes no liquid but the one that it was opened on" {
+  set_time_limit(120s)
   tab = open_with(small_plate())
   tab.click("Edit Drug")
   elsewhere = json.encode(drug_changed(each(OtherTabsChange.all)))

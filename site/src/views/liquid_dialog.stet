@@ -12,6 +12,9 @@ pub view LiquidDialog(liquid: Liquid, on.close) {
   var draft = LiquidDraft(liquid)
   var has_tried = false
   live is_new = document.experiment.find(liquid.id) is none
+
+  // Another tab may have edited this liquid, or given its id to a different one.
+  live is_outdated = not @is_new and document.experiment.find(liquid.id) != liquid
   live title = if @is_new { "Add to the {liquid.role.layer.name}" } else { "Edit {liquid.name}" }
   live naming_problem = name_problem(document.experiment, @draft.liquid)
 
@@ -52,12 +55,17 @@ pub view LiquidDialog(liquid: Liquid, on.close) {
           "Premix it in a master mix"
         </label>
       }
+      if @is_outdated {
+        <p class="alert warning" role="alert">
+          "Another tab has changed this liquid. Cancel, and open it again to see it as it is now."
+        </p>
+      }
       <footer>
         if not @is_new {
-          <button type="button" class="ghost danger delete" on.click={delete()}>"Delete"</button>
+          <button type="button" class="ghost danger delete" disabled={@is_outdated} on.click={delete()}>"Delete"</button>
         }
         <button type="button" on.click={on.close()}>"Cancel"</button>
-        <button class="primary">"Save"</button>
+        <button class="primary" disabled={@is_outdated}>"Save"</button>
       </footer>
     </form>
   </dialog.AlertDialog>
