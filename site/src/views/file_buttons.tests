@@ -58,3 +58,20 @@ test "a saved plate that can't be read is owned up to" {
   tab.reload()
   expect tab.is_visible("The plate that was saved here couldn't be read, so this is an example.")
 }
+
+fn tick(tab: BrowserTab, count: Int) {
+  tab.click("Pipette")
+  for _ in 0..count { tab.click("Done") }
+}
+
+fn place(tab: BrowserTab) -> Text {
+  tab.click("Pipette")
+  tab.texts(css(".instruction .muted, .alert")).join(" | ")
+}
+
+test "Undo brings back a replaced plate with her place in its steps" {
+  tab = open_with(small_plate())
+  tick(tab, 7)
+  for label in ["New", "Empty plate", "Replace", "Undo"] { tab.click(label) }
+  expect place(tab) == "Step 8 of 10"
+}
