@@ -1,5 +1,7 @@
+import json
 import test_tabs { BrowserTab, css, open_tab }
-import ../helpers { contents, open_with, small_plate }
+import ../helpers { contents, enter, open_with, small_plate }
+import ../rules/examples { Example }
 
 with test_tabs
 
@@ -74,4 +76,30 @@ test "Undo brings back a replaced plate with her place in its steps" {
   tick(tab, 7)
   for label in ["New", "Empty plate", "Replace", "Undo"] { tab.click(label) }
   expect place(tab) == "Step 8 of 10"
+}
+
+test "each plate keeps its own place through Undo and Redo, even if the two are alike" {
+  set_time_limit(120s)
+  tab = open_with(small_plate())
+  tick(tab, 3)
+  open_file(tab, json.encode(each(small_plate(), Example.standard_curve.experiment())))
+  tab.click("Replace")
+  tick(tab, 1)
+  tab.click("Undo")
+  expect place(tab) == "Step 4 of 10"
+
+  tick(tab, 2)
+  tab.click("Redo")
+  expect place(tab).starts_with("Step 2 of") and tab.count(css(".alert")) == 0
+  tab.click("Undo")
+  tab.reload()
+  expect place(tab) == "Step 6 of 10"
+}
+
+test "undoing an edit doesn't take back what's been pipetted since" {
+  tab = open_with(small_plate())
+  enter(tab, "Plate name", "Monday")
+  tick(tab, 3)
+  tab.click("Undo")
+  expect place(tab) == "Step 4 of 10"
 }
