@@ -10,8 +10,9 @@ end. It checks the controls, and works backward to what to mix and the order to 
    recipe for each tube, and a list of the stocks to fetch.
 3. **Pipette.** Tick off the steps as the wells fill on the screen, or print a bench sheet.
 
-The browser keeps one plate, and your place in its steps. Export saves a plate as a file or as a CSV
-map, New has three examples, and Help lists the keys. There's no server.
+The browser keeps one plate, and your place in its steps. If you replace the plate, Undo brings both
+back until you reload. Export saves a plate as a file or as a CSV map, New has three examples, and
+Help lists the keys. There's no server.
 
     stet run --watch    # serves the page, and prints its address
     stet prove          # proves the claims

@@ -8,7 +8,6 @@ import ../rules/experiment { Experiment }
 import ../rules/plate_map { plate_map_csv }
 import ./document
 import ./palette
-import ./progress
 import ./stage
 import ./tools
 
@@ -37,8 +36,7 @@ fn replace_with(plate: Experiment) {
     return
   }
 
-  document.change(it => it = plate)
-  progress.go_to(0)
+  document.begin_plate(plate)
   palette.reset()
   tools.reset()
   stage.go_to(:paint)

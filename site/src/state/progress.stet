@@ -6,7 +6,7 @@ import ./document
 import ./findings
 
 // The steps are saved in words, so that a tick counts only while the plan still says the same.
-data Ticked { steps: List<Text> = [] }
+pub data Ticked { steps: List<Text> = [] }
 Ticked is Json
 
 live ticked = storage.slot("ticked-steps", Ticked {})
@@ -14,8 +14,9 @@ live ticked = storage.slot("ticked-steps", Ticked {})
 live sentences =
   findings.plan.steps.map(it => step_text(document.experiment, findings.plan.recipes, it))
 
-pub live done: Size = shared_start(@ticked.value.steps, @sentences)
-pub live outdated = @ticked.value.steps.size - @done
+pub live ticks = @ticked.value
+pub live done: Size = shared_start(@ticks.steps, @sentences)
+pub live outdated = @ticks.steps.size - @done
 pub live next_step = findings.plan.steps.get(@done)
 
 fn shared_start(a: [Text], b: [Text]) -> Size {
@@ -27,3 +28,5 @@ fn shared_start(a: [Text], b: [Text]) -> Size {
 pub fn go_to(count: Int) {
   if 0 <= count <= @sentences.size { @ticked.set(Ticked { steps: @sentences[..count] }) }
 }
+
+pub fn set_ticks(restored: Ticked) { @ticked.set(restored) }
