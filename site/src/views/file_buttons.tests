@@ -2,6 +2,7 @@ import json
 import test_tabs { BrowserTab, css, open_tab }
 import ../helpers { contents, enter, open_with, small_plate }
 import ../rules/examples { Example }
+import ../rules/experiment { Settings }
 
 with test_tabs
 
@@ -102,4 +103,10 @@ test "undoing an edit doesn't take back what's been pipetted since" {
   tick(tab, 3)
   tab.click("Undo")
   expect place(tab) == "Step 4 of 10"
+}
+
+test "her bench's settings aren't replaced without asking, though she has no liquids yet" {
+  tab = open_with(Experiment("", Settings { pipette_minimum: 5 }))
+  for label in ["New", "Empty plate"] { tab.click(label) }
+  expect tab.is_visible("Replace this plate?")
 }
