@@ -110,3 +110,20 @@ test "her bench's settings aren't replaced without asking, though she has no liq
   for label in ["New", "Empty plate"] { tab.click(label) }
   expect tab.is_visible("Replace this plate?")
 }
+
+test "replacing a plate asks first just when she has changed something in it" {
+  set_time_limit(120s)
+  fresh = each(Experiment(""), Example.standard_curve.experiment())
+  var named = copy fresh, set_up = copy fresh, stocked = copy fresh
+  named.title = "Monday"
+  set_up.settings.waste += 1
+  _ = stocked.add(small_plate().liquids[0])
+
+  tab = open_tab("/")
+  for plate in [named, set_up, stocked, fresh] {
+    tab.store(:local, "experiment", json.encode(plate))
+    for label in ["New", "Empty plate"] { tab.click(label) }
+    expect tab.is_visible("Replace this plate?") == (plate != fresh)
+    tab.press("escape")
+  }
+}
