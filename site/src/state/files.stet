@@ -43,7 +43,7 @@ fn replace_with(plate: Experiment) {
 }
 
 fn has_own_work() -> Bool {
-  not document.experiment.liquids.is_empty()
+  document.experiment != Experiment("")
     and Example.all.all(it => it.experiment() != document.experiment)
 }
 
