@@ -72,3 +72,11 @@ test "the wells fill and the tubes empty as the steps are done" {
   expect tab.attribute(well("A1", ".band"), "style")?.contains("height: 40%") == true
   expect tab.attribute(css(".slot.source .level"), "style")?.contains("height: 49%") == true
 }
+
+test "holding N down ticks just one step" {
+  tab = after_steps(0)
+  tab.key_down("n")
+  for _ in 0..5 { tab.key_repeat("n") }
+  tab.key_up("n")
+  expect instruction(tab).starts_with("Step 2 of 10")
+}
