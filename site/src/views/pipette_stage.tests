@@ -80,3 +80,21 @@ test "holding N down ticks just one step" {
   tab.key_up("n")
   expect instruction(tab).starts_with("Step 2 of 10")
 }
+
+test "no key that's held down moves her place by more than a step" {
+  tab = after_steps(4)
+  for (button, held, step) in [
+    ("Done", "p", 4),
+    ("Done", "n", 5),
+    ("Done", "enter", 6),
+    ("Back", "enter", 5),
+    ("Done", "space", 6),
+    ("Back", "space", 5),
+  ] {
+    tab.focus(button)
+    tab.key_down(held)
+    for _ in 0..2 { tab.key_repeat(held) }
+    tab.key_up(held)
+    expect instruction(tab).starts_with("Step {step} of 10")
+  }
+}
