@@ -37,6 +37,8 @@ pub fn press(event: KeyEvent) {
   match command {
     :pick(tool) => tools.pick(tool)
     :cancel => {}
+    // A key that's held down would pass steps that nobody has read.
+    :next_step | :previous_step if event.repeat => {}
     :next_step => progress.go_to(progress.done + 1)
     :previous_step => progress.go_to(progress.done - 1)
     :undo => document.undo_change()
