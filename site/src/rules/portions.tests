@@ -61,3 +61,13 @@ test "a quarter of a well can bring at most a quarter of the stock's strength" {
   expect demand_of(plate, Dose { liquid, concentration: Concentration(250) }) == :neat
   expect demand_of(plate, Dose { liquid, concentration: Concentration(250.0001) }) == :too_strong
 }
+
+test "master mixes go from weak to strong in a reagent that isn't their first" {
+  var plate = Experiment("Test")
+  enzyme = plate.add(Liquid { name: "Taq", role: :reagent, is_premixed: true })
+  salt = plate.add(Liquid { name: "Mg", role: :reagent, is_premixed: true })
+  paint_all(edit plate, "A1–A2", enzyme, 10)
+  paint_all(edit plate, "A1", salt, 80)
+  paint_all(edit plate, "A2", salt, 40)
+  expect describe(plate) == ["50 µL Taq + Mg to A2", "50 µL Taq + Mg to A1"]
+}
