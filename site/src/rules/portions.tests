@@ -2,6 +2,7 @@ import ./concentration { Concentration }
 import ./experiment { paint_all }
 import ./grid { ranges }
 import ./liquid { Liquid }
+import ./plan { random_plate }
 import ./volume { volume_text }
 
 fn describe(plate: Experiment) -> List<Text> {
@@ -70,4 +71,21 @@ test "master mixes go from weak to strong in a reagent that isn't their first" {
   paint_all(edit plate, "A1", salt, 80)
   paint_all(edit plate, "A2", salt, 40)
   expect describe(plate) == ["50 µL Taq + Mg to A2", "50 µL Taq + Mg to A1"]
+}
+
+test "of two portions of the same liquids, the later is stronger in something" (seed: u64) {
+  set_time_limit(120s)
+  portions = servings(random_plate(seed)).map(it => it.portion.doses)
+  for index, later in portions {
+    for earlier in portions[..index] {
+      if earlier.map(it => it.liquid) != later.map(it => it.liquid) { continue }
+      expect any i in 0..later.size {
+        is_stronger(later[i].concentration, earlier[i].concentration)
+      }
+    }
+  }
+}
+
+fn is_stronger(a: Concentration, b: Concentration) -> Bool {
+  i128(a.parts) * b.divisor > i128(b.parts) * a.divisor
 }
