@@ -71,7 +71,8 @@ keys, files and other tabs.
 - Only tested: what's in the tubes, since recipes are worked out in floating point. Random plates'
   steps are followed forward. Each tube has to be mixed as its card says before it's used, match its
   label to within 1%, and keep the allowance for waste. Each well has to reach its concentrations to
-  within 1%. The order in which liquids reach the wells is tested on examples.
+  within 1%, and each liquid or master mix has to go from weak to strong. The order of the different
+  liquids is tested on examples.
 
 **Painting changes only what it's meant to.**
 

@@ -159,7 +159,7 @@ pub fn servings(experiment: Experiment) -> List<Serving> {
   var found = wells_for.map((portion, positions) => Serving { portion, positions })
   spec unsorted = found
   prove serves_as_noted(unsorted, wells_for)
-  found.sort_by(it => it.portion.doses[0].concentration.to_float())
+  found.sort_by(it => it.portion.doses.map(dose => dose.concentration.to_float()))
   found.sort_by(it => it.portion.doses.map(dose => turn_of(experiment, dose.liquid)).sorted())
   found
 }
