@@ -113,3 +113,12 @@ test "a form can still be saved after another tab has changed something else" {
   enter(tab, "Name", "Extract")
   expect tab.value("Plate name") == "Tuesday" and contents(tab, "A1") == "Extract 10 µM, Dye 1×"
 }
+
+test "a blank that's made a real control says what strength its wells will get" {
+  tab = open_with(small_plate())
+  tab.click("Add it in B3–B5")
+  tab.click("Edit Blank")
+  tab.type("Kind of control", "Negative, such as the sample's solvent")
+  expect tab.texts(css("dialog .alert"))
+    == ["A blank has no strength, so its wells will get 1 µM until you repaint them."]
+}
