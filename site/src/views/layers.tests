@@ -122,3 +122,23 @@ test "a blank that's made a real control says what strength its wells will get" 
   expect tab.texts(css("dialog .alert"))
     == ["A blank has no strength, so its wells will get 1 µM until you repaint them."]
 }
+
+test "a form warns just when saving it will change what a well holds" {
+  set_time_limit(120s)
+  tab = open_tab("/")
+  for (field, typed) in [
+    ("Stock concentration", "500"),
+    ("Unit", "nM"),
+    ("Kind of control", "Negative, such as the sample's solvent"),
+    ("Kind of control", "Blank, a negative one that adds nothing"),
+    ("Kind of control", "Blank, a negative one that adds nothing"),
+    ("Kind of control", "Positive, which is known to work"),
+  ] {
+    before = contents(tab, "A12")
+    tab.click("Edit Staurosporine")
+    tab.type(field, typed)
+    has_warned = tab.is_visible(css("dialog .alert"))
+    tab.click("Save")
+    expect has_warned == (contents(tab, "A12") != before)
+  }
+}
