@@ -36,6 +36,18 @@ pub fn name_problem(plate: Experiment, liquid: Liquid) -> Str? {
   if is_taken { "Another liquid has that name." } else { none }
 }
 
+// What an edit will do to the wells that have the liquid, if it does anything.
+pub fn edit_warning(before: Liquid, after: Liquid) -> Text? {
+  match (before.role == :blank, after.role == :blank) {
+    (true, false) =>
+      "A blank has no strength, so its wells will get 1 {after.unit.label} until you repaint them."
+    (false, true) => "A blank has no strength, so its wells will lose theirs."
+    (false, false) if after.unit != before.unit =>
+      "Painted wells keep their numbers, so 1 {before.unit.label} becomes 1 {after.unit.label}."
+    else => none
+  }
+}
+
 // A new liquid gets the least used color, and a quarter of the well.
 pub fn fresh_liquid(plate: Experiment, layer: Layer) -> Liquid {
   Liquid {

@@ -3,7 +3,7 @@ import widgets/dialog
 import ../rules/concentration { Unit }
 import ../rules/entry { amount_problem, supply_problem, well_volume_problem }
 import ../rules/liquid { Color, Liquid }
-import ../rules/liquid_draft { LiquidDraft, name_problem }
+import ../rules/liquid_draft { LiquidDraft, edit_warning, name_problem }
 import ../state/document
 import ../state/liquids
 import ./field { NumberField }
@@ -44,10 +44,8 @@ pub view LiquidDialog(liquid: Liquid, on.close) {
       <ColorChoice color={edit @draft.liquid.color}/>
       if liquid.role.layer == :controls { <ControlKindChoice liquid={edit @draft.liquid}/> }
       if @draft.liquid.role != :blank { <Quantities draft={edit @draft}/> }
-      if not @is_new and @draft.liquid.unit != liquid.unit {
-        <p class="alert warning">
-          "Painted wells keep their numbers, so 1 {liquid.unit.label} becomes 1 {@draft.liquid.unit.label}."
-        </p>
+      if not @is_new and edit_warning(liquid, @draft.liquid) is some(warning) {
+        <p class="alert warning">{warning}</p>
       }
       if liquid.role == :reagent {
         <label>
