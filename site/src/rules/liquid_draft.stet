@@ -1,4 +1,5 @@
 // A liquid while its form is being filled in.
+import unicode
 import ./entry { entry_text, read_amount, read_supply, read_well_volume }
 import ./experiment { Experiment }
 import ./liquid { Color, Layer, Liquid, Role }
@@ -18,7 +19,7 @@ pub fn LiquidDraft.new(liquid: Liquid) -> LiquidDraft {
 
 // It's none while a number can't be read. A blank's numbers aren't asked for.
 pub fn LiquidDraft.finished(self) -> Liquid? {
-  named = Liquid { ..@liquid, name: @liquid.name.trim() }
+  named = Liquid { ..@liquid, name: unicode.trim(@liquid.name) }
   if named.role == :blank { return named }
   Liquid {
     ..named,
@@ -30,11 +31,14 @@ pub fn LiquidDraft.finished(self) -> Liquid? {
 
 // Two liquids with one name would be mistaken for each other in a recipe.
 pub fn name_problem(plate: Experiment, liquid: Liquid) -> Str? {
-  name = liquid.name.trim()
+  name = name_key(liquid.name)
   if name.is_empty() { return "Give it a name." }
-  is_taken = plate.liquids.any(it => it.id != liquid.id and it.name.equals_no_case_ascii(name))
+  is_taken = plate.liquids.any(it => it.id != liquid.id and name_key(it.name) == name)
   if is_taken { "Another liquid has that name." } else { none }
 }
+
+// The page shows any run of spaces as one.
+fn name_key(name: Str) -> Text { unicode.name_key(unicode.words(name).join(" ")) }
 
 // What an edit will do to the wells that have the liquid, if it does anything.
 pub fn edit_warning(before: Liquid, after: Liquid) -> Text? {

@@ -1,4 +1,5 @@
 // The volumes and limits that the recipes are worked out from.
+import unicode
 import ../rules/entry {
   entry_text, percent_problem, read_percent, read_supply, read_well_volume, supply_problem,
   well_volume_problem,
@@ -53,7 +54,8 @@ fn set_waste(typed: Str) {
 }
 
 fn name_diluent(typed: Str) {
-  if not typed.is_blank() { document.change(it => it.settings.diluent = typed.trim()) }
+  name = unicode.trim(typed)
+  if not name.is_empty() { document.change(it => it.settings.diluent = name) }
 }
 
 fn set_diluent_on_hand(typed: Str) {

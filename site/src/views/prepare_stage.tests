@@ -75,3 +75,10 @@ test "a card marks the diluent of a stock that's barely diluted" {
   expect card(tab, 1).starts_with("Drug 20 µM | 0.85 µL Buffer Too small | 170 µL Drug stock")
   expect tab.is_visible("0.85 µL of Buffer into T1 is too small to pipette")
 }
+
+test "the diluent keeps its name if the new one wouldn't show" {
+  tab = open_with(small_plate())
+  tab.click("Prepare")
+  enter(tab, "Diluent", " \u{a0}")
+  expect tab.value("Diluent") == "Buffer"
+}
