@@ -60,7 +60,14 @@ pub view LiquidDialog(liquid: Liquid, on.close) {
       }
       <footer>
         if not @is_new {
-          <button type="button" class="ghost danger delete" disabled={@is_outdated} on.click={delete()}>"Delete"</button>
+          <button
+            type="button"
+            class="ghost danger delete"
+            disabled={@is_outdated}
+            on.click={delete()}
+          >
+            "Delete"
+          </button>
         }
         <button type="button" on.click={on.close()}>"Cancel"</button>
         <button class="primary" disabled={@is_outdated}>"Save"</button>
