@@ -2,7 +2,8 @@ import json
 import test_tabs { BrowserTab, css, open_tab }
 import ../helpers { contents, enter, open_with, small_plate }
 import ../rules/examples { Example }
-import ../rules/experiment { Settings }
+import ../rules/experiment { Settings, paint_all }
+import ../rules/liquid { Liquid }
 
 with test_tabs
 
@@ -126,4 +127,14 @@ test "replacing a plate asks first just when she has changed something in it" {
     expect tab.is_visible("Replace this plate?") == (plate != fresh)
     tab.press("escape")
   }
+}
+
+test "a blank's wells are repeats, though a file gives them different strengths" {
+  var plate = Experiment("Edited")
+  water = plate.add(Liquid { name: "Water", role: :negative })
+  paint_all(edit plate, "A1", water, 2)
+  paint_all(edit plate, "A2", water, 3)
+  tab = open_tab("/")
+  open_file(tab, json.encode(plate).replace(`"negative"`, `"blank"`))
+  expect tab.is_visible("2 repeats: A1–A2")
 }
