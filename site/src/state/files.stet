@@ -5,6 +5,7 @@ import widgets/dialog
 import widgets/toasts
 import ../rules/examples { Example }
 import ../rules/experiment { Experiment }
+import ../rules/plate_file { read_plate }
 import ../rules/plate_map { plate_map_csv }
 import ./document
 import ./palette
@@ -21,7 +22,7 @@ pub action open(file: File) {
   skip if running
 
   text = await Files.read_text(file)
-  if text is some(text_read) and json.try_decode<Experiment>(text_read) is some(plate) {
+  if text is some(text_read) and read_plate(text_read) is some(plate) {
     await replace_with(plate)
   } else {
     toasts.show("That isn't a plate file from this page, or it's damaged.", kind: :error)
