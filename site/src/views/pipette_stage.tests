@@ -98,3 +98,7 @@ test "no key that's held down moves her place by more than a step" {
     expect instruction(tab).starts_with("Step {step} of 10")
   }
 }
+
+test "the rack shows how much is in each tube, without a pointer" {
+  expect after_steps(8).texts(css(".slot small")) == ["T1", "16.5", "T2", "120", "T3", "10"]
+}
