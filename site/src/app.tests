@@ -67,6 +67,16 @@ test "every stage fits a phone" {
   }
 }
 
+// A tube in the rack is left out, since its tip only repeats what the screen says.
+test "the keyboard can reach every tip" {
+  tab = open_tab("/")
+  for name in ["Paint", "Prepare", "Pipette"] {
+    tab.click(name)
+    expect tab.count(css("[data-tip]")) > 0
+    expect tab.texts(css(":is([data-tip], [title]):not(button, [tabindex='0'], .slot)")) == []
+  }
+}
+
 test "clicking and typing at random breaks nothing" {
   set_time_limit(120s)
   tab = open_tab("/")
