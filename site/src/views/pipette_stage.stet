@@ -22,7 +22,7 @@ pub view PipetteStage() {
       <div class="easel stack">
         <NextStep/>
         <FillingPlate/>
-        <p class="hint muted">"The numbers are the microliters in each well so far."</p>
+        <p class="hint muted">"The numbers are the microliters in each well and tube so far."</p>
       </div>
       <div class="margin stack">
         <VolumeCheck/>

@@ -36,6 +36,7 @@ view RackTube(index: Size, label: Str) {
   >
     <TubeArt index={index} level={@level}/>
     <small>{@name}</small>
+    <small class="muted">{Microliters.units(@level).text().without_trailing_zeros()}</small>
   </div>
 }
 

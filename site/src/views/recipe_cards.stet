@@ -55,6 +55,7 @@ view RecipeCard(index: Size, recipe: Recipe, size: Microliters) {
       if recipe.solution is :intermediate(_, _) {
         <span
           class="badge primary"
+          tabindex="0"
           data-tip="Straight from the stock, the volume would be too small to measure."
         >
           "Intermediate dilution"
