@@ -76,10 +76,13 @@ keys, files and other tabs.
 
 **Painting changes only what it's meant to.**
 
-- Proved: painting or erasing a well leaves the others alone, and painting in one layer leaves the
-  other layers. Deleting a liquid takes just that one out of the wells. Editing one repaints
-  nothing, except that a control which becomes a blank loses its strength.
-- Only tested: which wells a stroke covers, and that a series steps down by exactly its fold.
+- Proved: painting or erasing a well leaves the others alone, and painting leaves the well's other
+  layers and other reagents. Deleting a liquid takes just that one out of the wells. Reordering the
+  reagents changes no well and no liquid.
+- Proved: editing a liquid changes no other, and the wells keep their numbers. The exception is a
+  control that becomes a blank. Its wells lose their strengths, and get 1 if it's changed back.
+- Only tested: which wells a stroke covers, that a series steps down by exactly its fold, and that
+  the form warns of an edit that changes what a well holds, such as a new unit.
 
 **The CSV map has what was painted.**
 

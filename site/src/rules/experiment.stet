@@ -96,6 +96,13 @@ pub fn Experiment.update(edit self, liquid: Liquid) {
     now == if is_blanked { Well { ..was, control: blank_dose(liquid.id) } } else { was }
   }
 
+  // The edit is saved, and nothing else on the bench changes.
+  claim @settings == old @settings and @liquids.size == (old @liquids).size
+  claim every at, listed in old @liquids {
+    is_edited = listed.id == liquid.id and listed.role.layer == liquid.role.layer
+    @liquids[at] == if is_edited { liquid } else { listed }
+  }
+
   index = @liquids.find_where(it => it.id == liquid.id) else return
   if @liquids[index].role.layer != liquid.role.layer { return }
   @liquids[index] = liquid
@@ -110,7 +117,7 @@ pub fn Experiment.update(edit self, liquid: Liquid) {
 
 // Takes a liquid off the list, and out of every well.
 pub fn Experiment.remove(edit self, id: LiquidId) {
-  claim @liquids == (old @liquids).filter(it => it.id != id)
+  claim @liquids == (old @liquids).filter(it => it.id != id) and @settings == old @settings
   claim every position: Position { is_without((old @wells)[position], @wells[position], id) }
 
   for edit well in @wells { well.remove(id) }
@@ -119,6 +126,9 @@ pub fn Experiment.remove(edit self, id: LiquidId) {
 
 // Puts these liquids last, in this order, which is the one in which they're pipetted.
 pub fn Experiment.reorder(edit self, ids: [LiquidId]) {
+  claim identical(@wells, old @wells) and @settings == old @settings
+  claim every liquid: Liquid { @liquids.has(liquid) == (old @liquids).has(liquid) }
+
   @liquids.sort_by(it => ids.find(it.id).map(at => at + 1) else 0)
 }
 
@@ -143,12 +153,15 @@ pub fn Experiment.paint(edit self, position: Position, id: LiquidId, strength: C
     )
   }
 
-  // The well's other layers stay as they were.
+  // The well's other layers, and its other reagents, stay as they were.
   spec was = (old @wells)[position]
   spec layer = (old self).find(id)?.role.layer
   claim layer == Layer.samples or @wells[position].sample == was.sample
   claim layer == Layer.reagents or @wells[position].reagents == was.reagents
   claim layer == Layer.controls or @wells[position].control == was.control
+  claim every other: LiquidId {
+    other == id or @wells[position].reagents.get(other) == was.reagents.get(other)
+  }
 
   role = @find(id)?.role else return
   dose = if role == :blank { blank_dose(id) } else { Dose { liquid: id, concentration: strength } }
