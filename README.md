@@ -22,6 +22,28 @@ Help lists the keys. There's no server.
 Stet's pages are experimental. This one has been tried only in Chromium, and not with a printer or
 a screen reader, or at a real bench.
 
+## Questions for the owner
+
+The brief doesn't settle these. Each could spoil an experiment, so decide them before a release.
+
+1. **Should a stock that's pipetted straight into wells get the allowance for waste?** Only tubes
+   do. Four wells of 10 µL pass with exactly 40 µL on hand, so the last may come up short. The same
+   goes for the diluent. The page could warn, or refuse.
+2. **Should editing a stock's concentration untick the steps that drew from it?** They stay ticked,
+   and their tubes are relabeled. That's right for a corrected number, and wrong for another vial.
+3. **Should a vehicle control have to match its sample's solvent?** Any negative control will do, at
+   any strength, and "Add it" copies the first one that's painted. Matching would need each stock's
+   solvent to be entered.
+4. **Should recipes spare a scarce stock?** They keep to round volumes and to steps of 10 or 100. So
+   a plate can be refused for want of 2 µL where 1 µL would do, and three wells can take 500 µL of a
+   premixed reagent in place of 33 µL. Other folds would save stock, with odder recipes.
+5. **Should a rounded concentration be marked?** 100 ÷ 3 and a typed 33.3 aren't repeats, but both
+   read "33.3 µM", and their tubes differ only by number. The first could read "≈33.3 µM".
+6. **Should moving your place in the steps ask first?** "Start over" or a click on a step does it at
+   once, and Undo doesn't bring it back.
+7. **Should Open refuse a file in which two liquids share a name?** The form refuses that, but a
+   file that's been edited by hand opens, and its steps can't tell the two stocks apart.
+
 ## The rules, and how each is checked
 
 The proofs are about the values that the rules return. That the rules always do return, and don't
@@ -43,7 +65,8 @@ keys, files and other tabs.
   run out or it's for a positive control and the plate has none to copy. It puts the control and the
   reagents in those wells, clears its flag, and raises no other. It leaves the other wells, the
   settings and the liquids alone, except that it may list a blank if there's none.
-- Only tested: which empty wells are offered, and which control is copied, at what strength.
+- Only tested: which empty wells are offered, and which control is copied, at what strength. If
+  that control doesn't fit beside the reagents, it's the volume check that says so.
 
 **No step overfills a well or a tube, or draws more than its source holds.**
 
@@ -55,7 +78,7 @@ keys, files and other tabs.
 - Proved: a refusal for overfull wells, crowded wells or a stock that's too weak is true, and the
   last two name just the wells at fault. A plate with a stock that's too weak is always refused.
 - Only tested: that a refusal for a short supply, or for a mix of over a liter, has the right amount
-  behind it, and so that a plate which can be made does get its steps.
+  behind it. That's the amount for this page's recipes, and thriftier ones might do with less.
 
 **A volume too small for the pipette gets an intermediate dilution or a clear warning.**
 
