@@ -29,8 +29,9 @@ The brief doesn't settle these. Each could spoil an experiment, so decide them b
 1. **Should a stock that's pipetted straight into wells get the allowance for waste?** Only tubes
    do. Four wells of 10 µL pass with exactly 40 µL on hand, so the last may come up short. The same
    goes for the diluent. The page could warn, or refuse.
-2. **Should editing a stock's concentration untick the steps that drew from it?** They stay ticked,
-   and their tubes are relabeled. That's right for a corrected number, and wrong for another vial.
+2. **Should editing a stock's concentration untick the steps that drew from it?** If their volumes
+   are the same they stay ticked, and their tubes are relabeled. That's right for a corrected
+   number, and wrong for another vial.
 3. **Should a vehicle control have to match its sample's solvent?** Any negative control will do, at
    any strength, and "Add it" copies the first one that's painted. Matching would need each stock's
    solvent to be entered.
