@@ -1,5 +1,7 @@
-import ./experiment { paint_all }
+import ./concentration { Amount }
+import ./experiment { Settings, paint_all }
 import ./liquid { Liquid }
+import ./plan { expect_plan_makes_plate, plan_for }
 import ./portions { servings }
 
 // Each tube's ingredients, followed by its diluent.
@@ -51,4 +53,32 @@ test "a stock that's already the right strength needs no tube" {
   drug = plate.add(Liquid { name: "Drug", role: :sample, stock: 1000, per_well: 25 })
   paint_all(edit plate, "A1", drug, 250)
   expect volumes(plate).is_empty()
+}
+
+// Wells of 20 µL, which each get 10 µL of an undiluted Mix, premixed with one other reagent.
+pub fn qpcr_plate(wells: Str, other: Liquid, amount: Amount) -> Experiment {
+  var plate = Experiment("qPCR", Settings { final_volume: 20 })
+  mix = Liquid { name: "Mix", role: :reagent, unit: :times, stock: 2, per_well: 10 }
+  ids = [mix, other].map(it => plate.add(Liquid { ..it, is_premixed: true }))
+  paint_all(edit plate, wells, ids[0], 1)
+  paint_all(edit plate, wells, ids[1], amount)
+  plate
+}
+
+fn probe_plate(amount: Amount, pipette_minimum: Microliters) -> Experiment {
+  probe = Liquid { name: "Probe", role: :reagent, stock: 100, per_well: 1 }
+  var plate = qpcr_plate("A1–A3", probe, amount)
+  plate.settings.pipette_minimum = pipette_minimum
+  plate
+}
+
+test "three qPCR wells take little more Mix than the 33 µL that they need" {
+  (probe, pipette_minimum, most) =
+    each<(Amount, Microliters, Microliters)>((0.5, 1, 40), (0.3, 1, 40), (0.5, 2, 40), (0.5, 5, 55))
+
+  plate = probe_plate(probe, pipette_minimum)
+  plan = plan_for(plate)
+  expect plan.needs[0].vessel == :stock(1) and plan.needs[0].volume <= most
+  expect plan.too_small.is_empty()
+  expect_plan_makes_plate(plate)
 }
