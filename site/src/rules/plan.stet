@@ -13,12 +13,16 @@ part proofs/plan
 const largest_tube: Microliters = 1_000_000
 const smaller_tubes: List<Microliters> = [500, 1500, 5000, 15_000, 50_000, 250_000]
 
+// A master mix that holds over twice what it needs.
+pub data Oversized { tube: Size, holds: Microliters, needs: Microliters }
+
 // The tube `:tube(i)` has the recipe and the size at index i.
 pub data Plan {
   recipes: List<Recipe> = [],
   tube_sizes: List<Microliters> = [],
   steps: List<Step> = [],
   too_small: List<Step> = [],
+  oversized: List<Oversized> = [],
   needs: List<Need> = [],
   obstacles: List<Obstacle> = [],
 }
@@ -31,6 +35,9 @@ pub fn plan_for(experiment: Experiment) -> Plan {
   }
 
   claim every step in result.too_small { result.steps.has(step) }
+
+  // No master mix holds over twice what it needs without a warning, and each warning is true.
+  claim lists_oversized(experiment, result.recipes, result.steps, result.oversized)
 
   // What a reason says of the wells is true, and a stock that's too weak never goes unnoticed.
   claim every obstacle in result.obstacles { obstacle.is_true_of(experiment) }
@@ -212,6 +219,38 @@ pub fn vessel_of(solution: Solution, recipes: [Recipe]) -> Vessel {
 
 spec fn drawn_from(steps: [Step], vessel: Vessel) -> Int {
   steps.sum(it => if it.source == vessel { it.volume.units * it.targets.size } else { 0 })
+}
+
+spec fn mixed_in(steps: [Step], tube: Size) -> Int {
+  steps.sum(step => step.volume.units * step.targets.count(it => it == :tube(tube)))
+}
+
+// What's drawn from it with the allowance for waste, rounded up, or 20 µL if that's more.
+spec fn needed_in(experiment: Experiment, steps: [Step], tube: Size) -> Int {
+  max((drawn_from(steps, :tube(tube)) * (100 + experiment.settings.waste)).ceil_div(100), 2000)
+}
+
+spec fn lists_oversized(
+  experiment: Experiment,
+  recipes: [Recipe],
+  steps: [Step],
+  listed: [Oversized],
+) -> Bool {
+  are_true = every it in listed {
+    is_oversized(experiment, recipes, steps, it.tube)
+      and it.holds.units == mixed_in(steps, it.tube)
+      and it.needs.units == needed_in(experiment, steps, it.tube)
+  }
+
+  are_true and every tube in 0..recipes.size {
+    not is_oversized(experiment, recipes, steps, tube) or any it in listed { it.tube == tube }
+  }
+}
+
+spec fn is_oversized(experiment: Experiment, recipes: [Recipe], steps: [Step], tube: Size) -> Bool {
+  recipes.get(tube)?.solution is some(:working(portion))
+    and portion.doses.size > 1
+    and mixed_in(steps, tube) > 2 * needed_in(experiment, steps, tube)
 }
 
 spec fn lists_needs(experiment: Experiment, steps: [Step], needs: [Need]) -> Bool {

@@ -1,7 +1,7 @@
 import ./concentration { Amount }
 import ./experiment { Settings, paint_all }
 import ./liquid { Liquid }
-import ./plan { expect_plan_makes_plate, plan_for }
+import ./plan { expect_plan_makes_plate, plan_for, random_plate }
 import ./portions { servings }
 
 // Each tube's ingredients, followed by its diluent.
@@ -81,4 +81,32 @@ test "three qPCR wells take little more Mix than the 33 µL that they need" {
   expect plan.needs[0].vessel == :stock(1) and plan.needs[0].volume <= most
   expect plan.too_small.is_empty()
   expect_plan_makes_plate(plate)
+}
+
+// The fifth that's allowed here is for rounding, and for a dilution that's too gentle to make.
+fn expect_no_needless_enlarging(plate: Experiment) {
+  smallest = F64(max(plate.settings.pipette_minimum.units, 100))
+  for recipe in recipes_for(plate, servings(plate)) {
+    :working(portion) = recipe.solution else continue
+    needed = max(F64(recipe.drawn.units * (100 + plate.settings.waste)) / 100.0, 2000.0)
+    smaller = F64(recipe.total().units) / 1.2
+    if portion.doses.size == 1 or smaller <= needed { continue }
+
+    // This is how much of each stock the smaller mix would have in it.
+    finished = smaller / F64(portion.volume.units) * F64(plate.settings.final_volume.units)
+    stocks = portion.doses.map(dose => {
+      stock = F64(plate.liquid(dose.liquid).stock.units) / 10_000.0
+      finished * dose.concentration.to_float() / stock
+    })
+
+    is_overfull = stocks.map(it => max(it, smallest)).sum() > smaller
+    lacks_diluent =
+      stocks.all(it => it >= smallest) and smaller / 25.0 < smaller - stocks.sum() < smallest
+    expect is_overfull or lacks_diluent
+  }
+}
+
+test "a master mix is enlarged only if a smaller one couldn't be pipetted" (seed: u64) {
+  set_time_limit(120s)
+  expect_no_needless_enlarging(random_plate(seed))
 }
