@@ -2,7 +2,7 @@
 import ./concentration { Concentration, strength_text }
 import ./experiment { Experiment }
 import ./liquid { Color, LiquidId }
-import ./recipes { Recipe, Solution, strength_in }
+import ./recipes { Decades, Recipe, Solution, fold_of, strength_in }
 import ./steps { Step, Vessel }
 import ./volume { volume_text }
 import ./wording { destination_text, vessel_name }
@@ -13,7 +13,7 @@ pub data Solute { liquid: LiquidId, strength: F64 }
 pub fn solutes(plate: Experiment, solution: Solution) -> List<Solute> {
   match solution {
     :stock(id) => [diluted_stock(plate, id, 0)]
-    :intermediate(id, tenfold_steps) => [diluted_stock(plate, id, tenfold_steps)]
+    :intermediate(id, decades) => [diluted_stock(plate, id, decades)]
     :working(portion) => portion.doses.map(it => Solute {
       liquid: it.liquid,
       strength: strength_in(plate, portion, it),
@@ -21,10 +21,10 @@ pub fn solutes(plate: Experiment, solution: Solution) -> List<Solute> {
   }
 }
 
-fn diluted_stock(plate: Experiment, liquid: LiquidId, tenfold_steps: Int) -> Solute {
+fn diluted_stock(plate: Experiment, liquid: LiquidId, decades: Decades) -> Solute {
   Solute {
     liquid,
-    strength: Concentration(plate.liquid(liquid).stock).to_float() / 10.0.powi(tenfold_steps),
+    strength: Concentration(plate.liquid(liquid).stock).to_float() / fold_of(decades),
   }
 }
 

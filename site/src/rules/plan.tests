@@ -64,11 +64,13 @@ test "a mix is refused only if it would take over a liter" {
     name: "Bulk",
     role: :reagent,
     per_well: 90,
-    on_hand: 9000,
+    on_hand: 10_000_000,
     is_premixed: true,
   })
 
-  for id in [trace, bulk] { paint_all(edit plate, "A1", id, 1) }
+  // Both go in undiluted, so there's no room to dilute the trace.
+  paint_all(edit plate, "A1", trace, 1)
+  paint_all(edit plate, "A1", bulk, 900)
   expect plan_for(plate).obstacles == [:no_tube_big_enough]
 
   // The trace is 1/901 of the mix, so 1,105 µL of it makes 995.6 mL, and 1,110 µL makes 1,000.1 mL.

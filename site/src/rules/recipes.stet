@@ -3,6 +3,7 @@ import ./blend { blend }
 import ./experiment { Experiment, Percent }
 import ./liquid { LiquidId }
 import ./portions { Portion, Serving, demand_of, is_neat, one_dose_is_neat, turn_of }
+import ./predilution { prediluted }
 import ./volume { Microliters }
 import ./well { Dose }
 
@@ -12,10 +13,24 @@ const least_tube_volume: Microliters = 20
 // Below this, rounding a master mix's parts to a hundredth could put them off by over 1%.
 const least_mix_part: Microliters = 1
 
+// How far a stock is diluted, in tenfold steps. For a master mix it needn't be whole, so 0.301… is
+// twofold. It isn't a float, so that mixes that want the same fold share a tube.
+pub type Decades = Decimal(12)
+
+const decade: Decades = 1
+
+pub fn fold_of(decades: Decades) -> F64 { 10.0.pow(F64(decades.units) / F64(decade.units)) }
+
+fn decades_of(fold: F64) -> Decades {
+  Decades.from_float(fold.log10(), :half_even) else panic("a fold is out of range")
+}
+
 pub type Solution =
   | stock(LiquidId)
-  | intermediate(liquid: LiquidId, tenfold_steps: Int)
+  | intermediate(liquid: LiquidId, decades: Decades)
   | working(Portion)
+
+pub fn Solution.is_master_mix(self) -> Bool { self is :working(portion) and portion.doses.size > 1 }
 
 pub data Ingredient { source: Solution, volume: Microliters }
 
@@ -81,7 +96,7 @@ pub fn recipes_for(experiment: Experiment, servings: [Serving]) -> List<Recipe> 
 fn mixing_turn(experiment: Experiment, solution: Solution) -> (Bool, (Int, Int), Int, F64) {
   match solution {
     :stock(id) => (false, turn_of(experiment, id), 0, 0.0)
-    :intermediate(id, tenfold_steps) => (false, turn_of(experiment, id), 1, F64(tenfold_steps))
+    :intermediate(id, decades) => (false, turn_of(experiment, id), 1, F64(decades.units))
     :working(portion) => {
       dose = portion.doses[0]
       (portion.doses.size > 1, turn_of(experiment, dose.liquid), 2, -dose.concentration.to_float())
@@ -97,16 +112,16 @@ fn recipe_for(
   others: [Solution],
 ) -> Recipe? {
   at_least = max(with_waste(drawn, experiment.settings.waste), least_tube_volume)
-  is_mix = solution is :working(mixed) and mixed.doses.size > 1
+  is_mix = solution.is_master_mix()
   smallest = max(experiment.settings.pipette_minimum, if is_mix { least_mix_part } else { 0 })
   measurable_share = F64(smallest.units) / F64(at_least.units)
 
   parts: List<Part> = match solution {
     :stock(_) => return none
-    :intermediate(id, tenfold_steps) => [intermediate_part(id, tenfold_steps)]
+    :intermediate(id, decades) => [intermediate_part(id, decades)]
+    :working(portion) if is_mix => mix_parts(experiment, portion, measurable_share)
     :working(portion) if serial_part(portion, others) is some(part) => [part]
-    :working(portion) =>
-      portion.doses.map(it => stock_part(experiment, portion, it, measurable_share))
+    :working(portion) => [stock_part(experiment, portion, measurable_share)]
   }
 
   volumes = blend(parts.map(it => it.share), at_least, smallest)
@@ -131,32 +146,46 @@ fn serial_part(portion: Portion, others: [Solution]) -> Part? {
   candidates.max_by(it => it.share)
 }
 
-// Takes a dose from its stock, or from an intermediate dilution if that would be too little to
-// measure. An intermediate never fills more than half of the room that its liquid has in the tube.
-fn stock_part(experiment: Experiment, portion: Portion, dose: Dose, measurable_share: F64) -> Part {
-  liquid = experiment.liquid(dose.liquid)
-  room = F64(liquid.per_well.units) / F64(portion.volume.units)
-  var share = strength_in(experiment, portion, dose) / (F64(liquid.stock.units) / 10_000.0)
-  var tenfold_steps = 0
-  while share < measurable_share and share * 10.0 <= room / 2.0 {
+// Takes a single liquid from its stock, or from an intermediate dilution if that would be too
+// little to measure. An intermediate never fills more than half of the tube.
+fn stock_part(experiment: Experiment, portion: Portion, measurable_share: F64) -> Part {
+  dose = portion.doses[0]
+  var share = stock_share(experiment, portion, dose)
+  var decades: Decades = 0
+  while share < measurable_share and share * 10.0 <= 0.5 {
     share *= 10.0
-    tenfold_steps += 1
+    decades += 1
   }
 
-  Part { source: diluted(dose.liquid, tenfold_steps), share }
+  Part { source: diluted(dose.liquid, decades), share }
 }
 
-// No intermediate is more than a hundred times weaker than its source.
-fn intermediate_part(id: LiquidId, tenfold_steps: Int) -> Part {
-  if tenfold_steps % 2 == 0 {
-    Part { source: diluted(id, tenfold_steps - 2), share: 0.01 }
-  } else {
-    Part { source: diluted(id, tenfold_steps - 1), share: 0.1 }
-  }
+fn mix_parts(experiment: Experiment, portion: Portion, measurable_share: F64) -> List<Part> {
+  neat = portion.doses.map(it => stock_share(experiment, portion, it))
+  shares = prediluted(neat, measurable_share)
+  List.filled_by(neat.size, i => Part {
+    source: diluted(portion.doses[i].liquid, decades_of(shares[i] / neat[i])),
+    share: shares[i],
+  })
 }
 
-fn diluted(id: LiquidId, tenfold_steps: Int) -> Solution {
-  if tenfold_steps == 0 { :stock(id) } else { :intermediate(id, tenfold_steps) }
+// How much of its tube a dose would fill, straight from the stock.
+fn stock_share(experiment: Experiment, portion: Portion, dose: Dose) -> F64 {
+  stock = experiment.liquid(dose.liquid).stock
+  strength_in(experiment, portion, dose) / (F64(stock.units) / 10_000.0)
+}
+
+// No intermediate is more than a hundred times weaker than its source. A part of a decade goes
+// along with a whole one, since by itself it could be too gentle a step.
+fn intermediate_part(id: LiquidId, decades: Decades) -> Part {
+  whole = decades.to_int(:floor)
+  is_even = decades == decade * whole and whole % 2 == 0
+  before = decade * if is_even { whole - 2 } else { max(whole - 1, 0) }
+  Part { source: diluted(id, before), share: 1.0 / fold_of(decades - before) }
+}
+
+fn diluted(id: LiquidId, decades: Decades) -> Solution {
+  if decades == 0 { :stock(id) } else { :intermediate(id, decades) }
 }
 
 // How strong a dose has to be in its tube, given that the rest of the well will dilute it.

@@ -83,6 +83,29 @@ test "three qPCR wells take little more Mix than the 33 µL that they need" {
   expect_plan_makes_plate(plate)
 }
 
+test "a premixed reagent is diluted tenfold if that serves, and otherwise by whatever fold does" {
+  expect volumes(probe_plate(0.3, 1)) == [[2, 18], [33.34, 2, 1.34]]
+
+  // The 1.34 µL of diluent is now too little, so it goes in with the Probe, at 1 in 16⅔.
+  expect volumes(probe_plate(0.3, 2)) == [[2, 31.34], [33, 3.3, 0]]
+  expect volumes(probe_plate(1, 1)) == [[4, 16], [33, 3.3, 0]]
+
+  // Even all of the diluent makes only 3.3 µL, so the mix is enlarged as well.
+  expect volumes(probe_plate(0.5, 5)) == [[5, 45], [50, 5, 0]]
+}
+
+pub fn enzyme_plate(wells: Str) -> Experiment {
+  enzyme = Liquid { name: "Enzyme", role: :reagent, unit: :times, stock: 200, per_well: 0.1 }
+  qpcr_plate(wells, enzyme, 1)
+}
+
+test "a reagent that fills its own volume can be diluted only if another leaves room" {
+  var plate = enzyme_plate("A1–A3")
+  expect volumes(plate) == [[100, 1, 0]]
+  paint_all(edit plate, "A1–A3", 1, 0.5)
+  expect volumes(plate) == [[2, 18], [16.5, 3.3, 13.53]]
+}
+
 // The fifth that's allowed here is for rounding, and for a dilution that's too gentle to make.
 fn expect_no_needless_enlarging(plate: Experiment) {
   smallest = F64(max(plate.settings.pipette_minimum.units, 100))
