@@ -1,8 +1,9 @@
 import ./plan { expect_plan_makes_plate, plan_for }
+import ./warnings { cautions }
 
-test "every example can be made, with nothing too small to pipette" {
+test "every example can be made, with no warning" {
   for example in Example.all {
     expect_plan_makes_plate(example.experiment())
-    expect plan_for(example.experiment()).too_small.is_empty()
+    expect cautions(example.experiment(), plan_for(example.experiment())).is_empty()
   }
 }

@@ -3,7 +3,7 @@ import ./experiment { Experiment }
 import ./grid { Position }
 import ./obstacles { Need, Obstacle, is_strong_enough, layout_obstacles }
 import ./portions { Serving, amount_served, is_neat, servings, spare_room, times_painted, top_up }
-import ./recipes { Recipe, Solution, recipes_for, solution_for }
+import ./recipes { Recipe, Solution, recipes_for, solution_for, tube_need }
 import ./steps { Bench, Mishap, Step, Vessel, change_in, is_safe, rehearse, supply_of }
 import ./volume { Microliters }
 import ./well { Dose }
@@ -81,7 +81,8 @@ pub fn plan_for(experiment: Experiment) -> Plan {
   }
 
   too_small = steps.filter(it => it.volume < experiment.settings.pipette_minimum)
-  Plan { recipes, tube_sizes, steps, too_small, needs }
+  oversized = oversized_mixes(experiment, recipes, steps)
+  Plan { recipes, tube_sizes, steps, too_small, oversized, needs }
 }
 
 // How much these steps leave in a well, in hundredths of a microliter.
@@ -230,6 +231,10 @@ spec fn needed_in(experiment: Experiment, steps: [Step], tube: Size) -> Int {
   max((drawn_from(steps, :tube(tube)) * (100 + experiment.settings.waste)).ceil_div(100), 2000)
 }
 
+spec fn Oversized.has_true_volumes(self, experiment: Experiment, steps: [Step]) -> Bool {
+  @holds.units == mixed_in(steps, @tube) and @needs.units == needed_in(experiment, steps, @tube)
+}
+
 spec fn lists_oversized(
   experiment: Experiment,
   recipes: [Recipe],
@@ -237,9 +242,7 @@ spec fn lists_oversized(
   listed: [Oversized],
 ) -> Bool {
   are_true = every it in listed {
-    is_oversized(experiment, recipes, steps, it.tube)
-      and it.holds.units == mixed_in(steps, it.tube)
-      and it.needs.units == needed_in(experiment, steps, it.tube)
+    is_oversized(experiment, recipes, steps, it.tube) and it.has_true_volumes(experiment, steps)
   }
 
   are_true and every tube in 0..recipes.size {
@@ -251,6 +254,38 @@ spec fn is_oversized(experiment: Experiment, recipes: [Recipe], steps: [Step], t
   recipes.get(tube)?.solution is some(:working(portion))
     and portion.doses.size > 1
     and mixed_in(steps, tube) > 2 * needed_in(experiment, steps, tube)
+}
+
+fn oversized_mixes(experiment: Experiment, recipes: [Recipe], steps: [Step]) -> List<Oversized> {
+  claim lists_oversized(experiment, recipes, steps, result)
+
+  var found = List<Oversized>()
+  for tube in 0..recipes.size {
+    if oversized_mix(experiment, recipes, steps, tube) is some(mix) { found.push(mix) }
+  }
+
+  found
+}
+
+fn oversized_mix(
+  experiment: Experiment,
+  recipes: [Recipe],
+  steps: [Step],
+  tube: Size,
+) -> Oversized? {
+  claim (result is not none) == is_oversized(experiment, recipes, steps, tube)
+  claim if result is some(mix) { mix.tube == tube and mix.has_true_volumes(experiment, steps) }
+
+  if not recipes[tube].solution.is_master_mix() { return none }
+  holds = Microliters.units(steps.sum(it => it.poured_into(:tube(tube))))
+  needs = tube_need(taken_from(steps, :tube(tube)), experiment.settings.waste)
+  if holds > needs * 2 { Oversized { tube, holds, needs } } else { none }
+}
+
+fn taken_from(steps: [Step], vessel: Vessel) -> Microliters {
+  claim result.units == drawn_from(steps, vessel)
+
+  Microliters.units(steps.sum(it => if it.source == vessel { it.drawn() } else { 0 }))
 }
 
 spec fn lists_needs(experiment: Experiment, steps: [Step], needs: [Need]) -> Bool {
@@ -273,8 +308,7 @@ fn needs_of(bench: Bench, steps: [Step]) -> List<Need> {
 
   supplies = bench.experiment.liquids.map(it => Vessel.stock(it.id)) + [Vessel.diluent]
   needs = supplies.map(vessel => {
-    drawn = steps.sum(it => if it.source == vessel { it.drawn() } else { 0 })
-    Need { vessel, volume: Microliters.units(drawn), on_hand: bench.at_start(vessel) }
+    Need { vessel, volume: taken_from(steps, vessel), on_hand: bench.at_start(vessel) }
   })
 
   needs.filter(it => it.volume > 0)

@@ -55,6 +55,10 @@ pub fn with_waste(volume: Microliters, waste: Percent) -> Microliters {
   Microliters.units((volume.units * (100 + waste)).ceil_div(100))
 }
 
+pub fn tube_need(drawn: Microliters, waste: Percent) -> Microliters {
+  max(with_waste(drawn, waste), least_tube_volume)
+}
+
 pub fn solution_for(experiment: Experiment, portion: Portion) -> Solution {
   claim match result {
     :stock(id) => not portion.has_own_volume(experiment) or every dose: Dose {
@@ -111,7 +115,7 @@ fn recipe_for(
   drawn: Microliters,
   others: [Solution],
 ) -> Recipe? {
-  at_least = max(with_waste(drawn, experiment.settings.waste), least_tube_volume)
+  at_least = tube_need(drawn, experiment.settings.waste)
   is_mix = solution.is_master_mix()
   smallest = max(experiment.settings.pipette_minimum, if is_mix { least_mix_part } else { 0 })
   measurable_share = F64(smallest.units) / F64(at_least.units)

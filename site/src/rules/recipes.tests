@@ -3,6 +3,7 @@ import ./experiment { Settings, paint_all }
 import ./liquid { Liquid }
 import ./plan { expect_plan_makes_plate, plan_for, random_plate }
 import ./portions { servings }
+import ./warnings { cautions }
 
 // Each tube's ingredients, followed by its diluent.
 fn volumes(plate: Experiment) -> List<List<Microliters>> {
@@ -79,7 +80,7 @@ test "three qPCR wells take little more Mix than the 33 µL that they need" {
   plate = probe_plate(probe, pipette_minimum)
   plan = plan_for(plate)
   expect plan.needs[0].vessel == :stock(1) and plan.needs[0].volume <= most
-  expect plan.too_small.is_empty()
+  expect cautions(plate, plan).is_empty()
   expect_plan_makes_plate(plate)
 }
 

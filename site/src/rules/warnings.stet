@@ -4,6 +4,7 @@ import ./experiment { Experiment }
 import ./grid { ranges }
 import ./liquid { Liquid }
 import ./obstacles { Obstacle }
+import ./plan { Oversized, Plan }
 import ./steps { Step }
 import ./volume { volume_text }
 import ./wording { targets_text, vessel_name }
@@ -44,7 +45,13 @@ fn too_strong_advice(plate: Experiment, liquid: Liquid) -> Text {
   "{volume_text(liquid.per_well)} of its stock gives {reach}. Paint it weaker, or edit it to raise its volume in each well."
 }
 
-pub fn too_small_warning(plate: Experiment, step: Step) -> Warning {
+// These don't stop the plate from being made.
+pub fn cautions(plate: Experiment, plan: Plan) -> List<Warning> {
+  plan.too_small.map(it => too_small_warning(plate, it))
+    + plan.oversized.map(it => oversized_warning(plate, it))
+}
+
+fn too_small_warning(plate: Experiment, step: Step) -> Warning {
   source = vessel_name(plate, step.source)
   remedy = match (step.source, step.targets[0]) {
     (:diluent, :well(_)) => "Change the liquids' volumes in each well to leave more room, or none."
@@ -55,5 +62,13 @@ pub fn too_small_warning(plate: Experiment, step: Step) -> Warning {
   Warning {
     title: "{volume_text(step.volume)} of {source} into {targets_text(plate, step)} is too small to pipette",
     advice: "Your pipette starts at {volume_text(plate.settings.pipette_minimum)}. {remedy}",
+  }
+}
+
+fn oversized_warning(plate: Experiment, mix: Oversized) -> Warning {
+  tube = vessel_name(plate, :tube(mix.tube))
+  Warning {
+    title: "{tube} holds {volume_text(mix.holds)} and needs {volume_text(mix.needs)}",
+    advice: "A smaller master mix would have a part that's too little to measure. Raise a premixed reagent's volume in each well, which leaves room for diluent, or paint more wells with this mix.",
   }
 }

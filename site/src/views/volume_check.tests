@@ -1,5 +1,6 @@
 import test_tabs { BrowserTab, css, open_tab }
-import ../helpers { enter }
+import ../helpers { enter, open_with }
+import ../rules/recipes { enzyme_plate }
 
 with test_tabs
 
@@ -54,4 +55,21 @@ test "a setting that can't be used changes nothing, and a field follows Undo" {
   expect tab.is_visible("Enter a whole number from 0 to 100. It's still 20.")
   tab.click("Undo")
   expect tab.value("Allowance for waste") == "10" and tab.is_disabled("Undo")
+}
+
+test "a master mix that holds over twice what it needs is named, here and on the bench sheet" {
+  tab = open_with(enzyme_plate("A1–A3"))
+  expect warnings(tab).size == 2 and warnings(tab)[0] == "T1 holds 101 µL and needs 33.33 µL"
+  tab.click("Print")
+  expect tab.texts(css("dialog .notice strong")) == ["T1 holds 101 µL and needs 33.33 µL"]
+  expect tab.texts(css("dialog .step-words"))[..2]
+    == ["100 µL of Mix stock into T1, and mix", "1 µL of Enzyme stock into T1, and mix"]
+}
+
+test "either way out of an oversized master mix works" {
+  tab = open_with(enzyme_plate("A1–A3"))
+  expect warnings(tab)[1].contains("Raise a premixed reagent's volume in each well")
+  edit_liquid(tab, "Enzyme", "Volume in each well", "1")
+  expect warnings(tab).is_empty()
+  expect warnings(open_with(enzyme_plate("A1–A12"))).is_empty()
 }
