@@ -102,3 +102,23 @@ test "no key that's held down moves her place by more than a step" {
 test "the rack shows how much is in each tube, without a pointer" {
   expect after_steps(8).texts(css(".slot small")) == ["T1", "16.5", "T2", "120", "T3", "10"]
 }
+
+fn edit_drug(tab: BrowserTab, fill_in: fn()) {
+  for label in ["Paint", "Edit Drug"] { tab.click(label) }
+  fill_in()
+  for label in ["Save", "Pipette"] { tab.click(label) }
+}
+
+test "a stock's new concentration unticks the steps from its first draw on, until that's undone" {
+  set_time_limit(120s)
+  tab = after_steps(7)
+  edit_drug(tab, () => tab.type("Stock concentration", "20000"))
+  expect instruction(tab) == "Step 2 of 10 | 2 µL of Drug stock | into T1, and mix"
+  expect tab.has_text(css(".alert"), "unticks 6 steps")
+  tab.click("Undo")
+  expect instruction(tab).starts_with("Step 8 of 10") and tab.count(css(".alert")) == 0
+
+  edit_drug(tab, () => tab.click("rose"))
+  edit_drug(tab, () => tab.type("Stock on hand", "2"))
+  expect instruction(tab).starts_with("Step 8 of 10") and tab.count(css(".alert")) == 0
+}
