@@ -3,7 +3,8 @@ import storage
 import extra/undo
 import ../rules/examples { Example }
 import ../rules/experiment { Experiment }
-import ./progress { Ticked }
+import ../rules/ticks { Ticked }
+import ./progress
 
 // What Undo can go back to. `plate_number` goes up whenever another plate is opened or started.
 type Version { experiment: Experiment, plate_number: Int, ticks: Ticked }
