@@ -1,22 +1,39 @@
 // Which of the steps that she has ticked still count, now that the plate may have changed.
 import json { Json }
+import ./concentration { Amount, Unit }
 import ./experiment { Experiment }
+import ./liquid { Liquid, LiquidId }
 import ./steps { Step }
 
-// The steps are saved in words, so that a tick counts only while the plan still says the same.
-pub data Ticked { steps: List<Text> = [] }
+// A stock as it was labeled when she drew from it.
+pub data Vial { id: LiquidId, name: Text, concentration: Amount, unit: Unit }
+
+// The steps are saved in words, so that a tick counts only while the plan still says the same. The
+// words don't give a stock's strength, so `vials` does. It's none if an older page saved the ticks.
+pub data Ticked { steps: List<Text> = [], vials: List<Vial>? = none }
+
+pub Vial is Json
 pub Ticked is Json
 
-pub fn Ticked.new(plate: Experiment, sentences: [Text]) -> Ticked { Ticked { steps: sentences } }
+pub fn Ticked.new(plate: Experiment, sentences: [Text]) -> Ticked {
+  Ticked { steps: sentences, vials: plate.liquids.map(vial_of) }
+}
+
+fn vial_of(liquid: Liquid) -> Vial {
+  Vial { id: liquid.id, name: liquid.name, concentration: liquid.stock, unit: liquid.unit }
+}
 
 // `sentences` has each of the plate's `steps` in words.
 pub fn Ticked.steps_done(self, plate: Experiment, steps: [Step], sentences: [Text]) -> Size {
-  var count = 0
-  while count < min(@steps.size, sentences.size) and @steps[count] == sentences[count] {
-    count += 1
+  for index, step in steps {
+    if @steps.get(index) != sentences[index] or @has_other_vial(plate, step) { return index }
   }
 
-  count
+  steps.size
+}
+
+fn Ticked.has_other_vial(self, plate: Experiment, step: Step) -> Bool {
+  step.source is :stock(id) and plate.find(id) is some(liquid) and @vials?.has(vial_of(liquid)) == false
 }
 
 // Whatever has been edited since she ticked it, a draw from a stock counts as done only if that
@@ -34,4 +51,20 @@ pub proof fn no_tick_outlasts_its_stock(
       then.find(id)?.stock == liquid.stock and then.find(id)?.unit == liquid.unit
     }
   }
+}
+
+// If the steps read the same, an edit to nothing but colors or amounts on hand leaves every tick.
+pub proof fn other_edits_untick_nothing(
+  then: Experiment,
+  now: Experiment,
+  steps: [Step],
+  sentences: [Text],
+  count: Size,
+) {
+  require count <= steps.size == sentences.size
+  require every liquid in now.liquids {
+    any was in then.liquids { was == Liquid { ..liquid, color: was.color, on_hand: was.on_hand } }
+  }
+
+  claim Ticked(then, sentences[..count]).steps_done(now, steps, sentences) == count
 }

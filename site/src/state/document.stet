@@ -53,6 +53,7 @@ pub fn redo_change() {
 
 // Undoing an edit doesn't take anything out of a well, so the ticks change only with the plate.
 fn show(version: Version) {
+  progress.note_vials()
   @saved.set(version.experiment)
   if version.plate_number != @plate_number { progress.set_ticks(version.ticks) }
   @plate_number = version.plate_number

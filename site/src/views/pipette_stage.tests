@@ -1,4 +1,5 @@
-import test_tabs { BrowserTab, css }
+import json
+import test_tabs { BrowserTab, css, open_tab }
 import ../helpers { contents, enter, open_with, small_plate, well }
 
 with test_tabs
@@ -120,5 +121,35 @@ test "a stock's new concentration unticks the steps from its first draw on, unti
 
   edit_drug(tab, () => tab.click("rose"))
   edit_drug(tab, () => tab.type("Stock on hand", "2"))
+  expect instruction(tab).starts_with("Step 8 of 10") and tab.count(css(".alert")) == 0
+}
+
+test "a stock's new unit unticks its draw, in every tab and after a reload" {
+  set_time_limit(120s)
+  (tab, other) = (after_steps(2), open_tab("/"))
+  edit_drug(other, () => other.type("Unit", "mM"))
+  expect instruction(tab).starts_with("Step 2 of 10")
+  tab.reload()
+  tab.click("Pipette")
+  expect tab.has_text(css(".alert"), "unticks 1 step.")
+
+  // Once she has drawn from the new stock, it's going back to the old one that unticks the step.
+  tab.click("Done")
+  expect instruction(other).starts_with("Step 3 of 10")
+  other.click("Undo")
+  expect instruction(tab).starts_with("Step 2 of 10")
+}
+
+test "a place that was saved without its stocks is kept, until one of those changes" {
+  set_time_limit(120s)
+  tab = after_steps(0)
+  ticked = json.encode(tab.texts(css(".step-words"))[..7])
+  tab.store(:local, "ticked-steps", `{"steps":` + ticked + "}")
+  tab.reload()
+  tab.click("Pipette")
+  expect instruction(tab).starts_with("Step 8 of 10") and tab.count(css(".alert")) == 0
+  edit_drug(tab, () => tab.type("Stock concentration", "20000"))
+  expect instruction(tab).starts_with("Step 2 of 10")
+  tab.click("Undo")
   expect instruction(tab).starts_with("Step 8 of 10") and tab.count(css(".alert")) == 0
 }
