@@ -22,29 +22,6 @@ Help lists the keys. There's no server.
 Stet's pages are experimental. This one has been tried only in Chromium, and not with a printer or
 a screen reader, or at a real bench.
 
-## Questions for the owner
-
-The brief doesn't settle these. Each could spoil an experiment, so decide them before a release.
-
-1. **Should a stock that's pipetted straight into wells get the allowance for waste?** Only tubes
-   do. Four wells of 10 µL pass with exactly 40 µL on hand, so the last may come up short. The same
-   goes for the diluent. The page could warn, or refuse.
-2. **Should editing a stock's concentration untick the steps that drew from it?** If their volumes
-   are the same they stay ticked, and their tubes are relabeled. That's right for a corrected
-   number, and wrong for another vial.
-3. **Should a vehicle control have to match its sample's solvent?** Any negative control will do, at
-   any strength, and "Add it" copies the first one that's painted. Matching would need each stock's
-   solvent to be entered.
-4. **Should recipes spare a scarce stock?** They keep to round volumes and to steps of 10 or 100. So
-   a plate can be refused for want of 2 µL where 1 µL would do, and three wells can take 500 µL of a
-   premixed reagent in place of 33 µL. Other folds would save stock, with odder recipes.
-5. **Should a rounded concentration be marked?** 100 ÷ 3 and a typed 33.3 aren't repeats, but both
-   read "33.3 µM", and their tubes differ only by number. The first could read "≈33.3 µM".
-6. **Should moving your place in the steps ask first?** "Start over" or a click on a step does it at
-   once, and Undo doesn't bring it back.
-7. **Should Open refuse a file in which two liquids share a name?** The form refuses that, but a
-   file that's been edited by hand opens, and its steps can't tell the two stocks apart.
-
 ## The rules, and how each is checked
 
 The proofs are about the values that the rules return. That the rules always do return, and don't
@@ -86,6 +63,13 @@ keys, files and other tabs.
 - Proved: a plan's list of warnings has exactly its steps that are below the pipette's limit.
 - Only tested: that intermediates spare the recipes from such draws.
 
+**No master mix holds over twice what it needs without a warning.**
+
+- Proved: a plan lists just the master mixes whose steps put in over twice what they need, each with
+  what it holds and what it needs.
+- Only tested: that a mix is over a fifth larger than it needs only if a smaller one couldn't be
+  pipetted, however its reagents were diluted.
+
 **The steps make the plate that was painted.**
 
 - Proved: unless the plate is refused with a reason, each painted well ends at exactly its final
@@ -97,6 +81,14 @@ keys, files and other tabs.
   label to within 1%, and keep the allowance for waste. Each well has to reach its concentrations to
   within 1%, and each liquid or master mix has to go from weak to strong. The order of the different
   liquids is tested on examples.
+
+**A draw from a stock stays ticked only while that stock has the concentration that it had then.**
+
+- Proved: whatever is edited, such a step counts as done only if its stock has the concentration and
+  the unit that were saved with the ticks. If only colors or amounts on hand have changed, and the
+  steps read the same, every tick counts.
+- Only tested: that the page saves the stocks with each tick, and that Undo brings ticks back. So is
+  a place that an older page saved, which is taken to be for the stocks that the plate has now.
 
 **Painting changes only what it's meant to.**
 
@@ -112,23 +104,43 @@ keys, files and other tabs.
 
 - Only tested: random plates' maps are read back, cell by cell.
 
-## What the brief left open
+## Other rules, and limits
 
 - A well has at most one sample and one control, and any number of reagents. Painted concentrations
   are those in the finished well, in the same unit as the stock.
 - A sample's control is a well with a control in it, the same reagents at the same concentrations,
   and no sample. A negative one is always needed, and a blank counts as one. A switch asks for a
   positive one too. A well with no sample needs no control.
+- The solvent that a stock carries with it, such as DMSO, isn't tracked. So any negative control
+  will do, at any strength, and it's up to you to match a vehicle to its sample.
 - Each liquid goes into its wells at one volume, from tubes that are diluted to suit, and one
-  diluent tops the wells up. The solvent that a stock carries with it, such as DMSO, isn't tracked.
+  diluent tops the wells up.
 - A series has a whole fold from 2 to 20, and is made in tubes, each from the one before.
 - The tubes are mixed first. Then the wells get the diluent, the samples, the controls, and the
   reagents in their listed order, each from weak to strong. Premixed reagents go in together.
-- The allowance for waste is added to every tube, and no tube has under 20 µL. It isn't added to a
-  stock or the diluent, which are drawn straight from their own containers.
-- Where a dilution is too gentle for a tenfold intermediate, or is a step of a series, a larger
-  batch is mixed instead. The warning is for a volume that goes into a well, or for the diluent of
-  a stock that's barely diluted.
+- A tube needs what's drawn from it plus the allowance for waste, or 20 µL if that's more.
+- Each stock, and the diluent, has an exact amount needed and an amount to fetch. That's what goes
+  into tubes, plus what goes straight into wells with the allowance added, rounded up to 0.01 µL.
+  Less than the amount needed is refused. Less than the amount to fetch gets the same steps, and a
+  warning.
+- Where a single liquid's dilution is too gentle for a tenfold intermediate, or is a step of a
+  series, a larger batch is mixed instead. A volume is left too small, with a warning, only if it
+  goes into a well or is the diluent of a tube that's barely diluted.
+- No reagent in a master mix is under the pipette's limit, or under 1 µL. One that would be is
+  diluted first, with some of the mix's diluent: in tenfold steps if those fit, and otherwise by any
+  fold from 1.06 up. The mix is enlarged only if that isn't enough, or to make its diluent
+  measurable. One that then holds over twice what it needs gets its steps, and a warning.
+- Recipes don't take the least possible stock. They keep to round volumes, and an intermediate is at
+  least 20 µL, which is mostly stock if its fold is gentle. So a plate can be refused for want of
+  2 µL where 1 µL would do.
+- Changing a stock's concentration or unit unticks the first step that drew from it, and all that
+  follow. Its color or amount on hand unticks nothing while the plate can still be made.
+- "Start over" asks first, and so does a click in the list that would move you more than one step.
+  Done, Back, N and P never ask.
+- Where a well's concentration is given with its unit, "≈" marks a figure that isn't exact. The
+  small numbers in the wells, the tubes' labels and the CSV map have no such mark.
+- No two liquids may have names that differ only in case or spacing, and Open refuses a file in
+  which they do. Such a plate still opens if the browser already keeps it.
 - In the CSV map, a liquid that a well doesn't have is 0. A blank has no strength, so it's 1.
 - Volumes are kept to 0.01 µL. The pipette has no upper limit, since a bench has several.
 
