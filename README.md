@@ -58,6 +58,12 @@ keys, files and other tabs.
 - Only tested: that a refusal for a short supply, or for a mix of over a liter, has the right amount
   behind it. That's the amount for this page's recipes, and thriftier ones might do with less.
 
+**A supply with no refusal or warning is enough for every draw, and for the waste.**
+
+- Proved: when there are steps, each amount to fetch is what they draw, plus the allowance on what
+  goes straight into wells, rounded up. A plan calls a supply scant just when there's the amount
+  needed but not that much. Any other stock, or diluent, covers its draws and that allowance.
+
 **A volume too small for the pipette gets an intermediate dilution or a clear warning.**
 
 - Proved: a plan's list of warnings has exactly its steps that are below the pipette's limit.

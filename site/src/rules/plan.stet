@@ -3,8 +3,8 @@ import ./experiment { Experiment }
 import ./grid { Position }
 import ./obstacles { Need, Obstacle, is_strong_enough, layout_obstacles }
 import ./portions { Serving, amount_served, is_neat, servings, spare_room, times_painted, top_up }
-import ./recipes { Recipe, Solution, recipes_for, solution_for, tube_need }
-import ./steps { Bench, Mishap, Step, Vessel, change_in, is_safe, rehearse, supply_of }
+import ./recipes { Recipe, Solution, recipes_for, solution_for, tube_need, with_waste }
+import ./steps { Bench, Mishap, Step, Vessel, change_in, is_safe, level_after, rehearse, supply_of }
 import ./volume { Microliters }
 import ./well { Dose }
 
@@ -24,6 +24,8 @@ pub data Plan {
   too_small: List<Step> = [],
   oversized: List<Oversized> = [],
   needs: List<Need> = [],
+  // The supplies that are enough for the steps, but not for the waste.
+  scant: List<Need> = [],
   obstacles: List<Obstacle> = [],
 }
 
@@ -47,6 +49,18 @@ pub fn plan_for(experiment: Experiment) -> Plan {
 
   // The list to fetch has each stock that's used, and the diluent, with just what the steps draw.
   claim if result.obstacles.is_empty() { lists_needs(experiment, result.steps, result.needs) }
+
+  // A supply is called scant just when she has what's needed, but less than there is to fetch.
+  claim every need: Need {
+    result.scant.has(need)
+      == (result.needs.has(need) and need.volume <= need.on_hand < need.to_fetch)
+  }
+
+  // Unless she's told, no supply runs out, though each draw for a well wastes its whole allowance.
+  claim lasts_or_is_scant(experiment, result, :diluent)
+  claim every liquid in experiment.liquids {
+    lasts_or_is_scant(experiment, result, :stock(liquid.id))
+  }
 
   // Unless there's a reason, each painted well ends at its final volume, and the others stay dry.
   claim if result.obstacles.is_empty() {
@@ -76,13 +90,15 @@ pub fn plan_for(experiment: Experiment) -> Plan {
   steps = steps_for(experiment, served, recipes)
   bench = Bench { experiment, tube_sizes }
   needs = needs_of(bench, steps)
+  scant = needs.filter(it => it.volume <= it.on_hand < it.to_fetch)
   if rehearse(bench, steps) is some(mishap) {
-    return Plan { needs, obstacles: explain(mishap, needs) }
+    return Plan { needs, scant, obstacles: explain(mishap, needs) }
   }
 
+  proof supplies_last(bench, steps)
   too_small = steps.filter(it => it.volume < experiment.settings.pipette_minimum)
   oversized = oversized_mixes(experiment, recipes, steps)
-  Plan { recipes, tube_sizes, steps, too_small, oversized, needs }
+  Plan { recipes, tube_sizes, steps, too_small, oversized, needs, scant }
 }
 
 // How much these steps leave in a well, in hundredths of a microliter.
@@ -288,9 +304,31 @@ fn taken_from(steps: [Step], vessel: Vessel) -> Microliters {
   Microliters.units(steps.sum(it => if it.source == vessel { it.drawn() } else { 0 }))
 }
 
+spec fn drawn_for_wells(steps: [Step], vessel: Vessel) -> Int {
+  steps.sum(step => if step.source == vessel {
+    step.volume.units * step.targets.count(it => it is :well(_))
+  } else {
+    0
+  })
+}
+
+fn taken_for_wells(steps: [Step], vessel: Vessel) -> Microliters {
+  claim result.units == drawn_for_wells(steps, vessel)
+
+  Microliters.units(steps.sum(it => if it.source == vessel { it.poured_into_wells() } else { 0 }))
+}
+
+spec fn lasts_or_is_scant(experiment: Experiment, plan: Plan, vessel: Vessel) -> Bool {
+  spare = supply_of(experiment, vessel) - drawn_from(plan.steps, vessel)
+  spare * 100 >= drawn_for_wells(plan.steps, vessel) * experiment.settings.waste
+    or any need in plan.scant { need.vessel == vessel }
+}
+
 spec fn lists_needs(experiment: Experiment, steps: [Step], needs: [Need]) -> Bool {
   are_right = every need in needs {
     need.volume.units == drawn_from(steps, need.vessel)
+      and need.to_fetch.units - need.volume.units
+        == (drawn_for_wells(steps, need.vessel) * experiment.settings.waste).ceil_div(100)
       and need.on_hand.units == supply_of(experiment, need.vessel)
   }
 
@@ -308,7 +346,10 @@ fn needs_of(bench: Bench, steps: [Step]) -> List<Need> {
 
   supplies = bench.experiment.liquids.map(it => Vessel.stock(it.id)) + [Vessel.diluent]
   needs = supplies.map(vessel => {
-    Need { vessel, volume: taken_from(steps, vessel), on_hand: bench.at_start(vessel) }
+    volume = taken_from(steps, vessel)
+    for_wells = taken_for_wells(steps, vessel)
+    to_fetch = volume - for_wells + with_waste(for_wells, bench.experiment.settings.waste)
+    Need { vessel, volume, to_fetch, on_hand: bench.at_start(vessel) }
   })
 
   needs.filter(it => it.volume > 0)

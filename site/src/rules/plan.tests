@@ -29,9 +29,50 @@ test "every supply that's short is named, and there are no steps" {
   plan = plan_for(two_wells(Settings { waste: 20, diluent_on_hand: 195 }))
   expect plan.steps.is_empty()
   expect plan.obstacles == [
-    :short(Need { vessel: :stock(1), volume: 24, on_hand: 22 }),
-    :short(Need { vessel: :diluent, volume: 196, on_hand: 195 }),
+    :short(Need { vessel: :stock(1), volume: 24, to_fetch: 24, on_hand: 22 }),
+    :short(Need { vessel: :diluent, volume: 196, to_fetch: 216, on_hand: 195 }),
   ]
+}
+
+// Four wells, which each get 10 µL of undiluted ATP, and 90 µL of diluent.
+pub fn atp_plate(on_hand: Microliters, settings: Settings = Settings {}) -> Experiment {
+  var plate = Experiment("Test", settings)
+  atp = plate.add(Liquid { name: "ATP", role: :reagent, stock: 100, on_hand, per_well: 10 })
+  paint_all(edit plate, "A1–A4", atp, 10)
+  plate
+}
+
+fn amounts(plate: Experiment) -> List<(Microliters, Microliters)> {
+  plan_for(plate).needs.map(it => (it.volume, it.to_fetch))
+}
+
+test "the amount to fetch adds the allowance to just what goes straight into wells" {
+  var plate = atp_plate(1000)
+  expect amounts(plate) == [(40, 44), (360, 396)]
+  paint_all(edit plate, "B1–B4", 1, 5)
+  expect plan_for(plate).steps[..2].map(it => it.volume) == [22, 22]
+  expect amounts(plate) == [(62, 66), (742, 814)]
+
+  // The wells get 0.02 µL of diluent in all, and a tenth of that is rounded up.
+  (needed, to_fetch) = amounts(two_wells(Settings { final_volume: 50.01 }))[1]
+  expect to_fetch == needed + 0.01
+}
+
+test "a supply with too little to spare gets a warning, and the same steps" {
+  ample = plan_for(atp_plate(44))
+  expect ample.steps.size == 2 and ample.scant.is_empty()
+  tight = plan_for(atp_plate(each<Microliters>(40, 43.99)))
+  expect tight.steps == ample.steps and tight.scant.map(it => it.vessel) == [:stock(1)]
+
+  wasteless = plan_for(atp_plate(40, Settings { waste: 0 }))
+  expect wasteless.steps == ample.steps and wasteless.scant.is_empty()
+}
+
+test "a short supply is refused, and doesn't hide another that's scant" {
+  plan = plan_for(atp_plate(39.99, Settings { diluent_on_hand: 360 }))
+  expect plan.obstacles
+    == [:short(Need { vessel: :stock(1), volume: 40, to_fetch: 44, on_hand: 39.99 })]
+  expect plan.scant.map(it => it.vessel) == [:diluent]
 }
 
 test "a plate that can't be made says why" {

@@ -16,6 +16,8 @@ pub fn Step.poured_into(self, vessel: Vessel) -> Int {
   @volume.units * @targets.count(it => it == vessel)
 }
 
+pub fn Step.poured_into_wells(self) -> Int { @volume.units * @targets.count(it => it is :well(_)) }
+
 // What's on the bench before the first step.
 pub data Bench { experiment: read Experiment, tube_sizes: List<Microliters> }
 

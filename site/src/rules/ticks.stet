@@ -33,7 +33,9 @@ pub fn Ticked.steps_done(self, plate: Experiment, steps: [Step], sentences: [Tex
 }
 
 fn Ticked.has_other_vial(self, plate: Experiment, step: Step) -> Bool {
-  step.source is :stock(id) and plate.find(id) is some(liquid) and @vials?.has(vial_of(liquid)) == false
+  step.source is :stock(id)
+    and plate.find(id) is some(liquid)
+    and @vials?.has(vial_of(liquid)) == false
 }
 
 // Whatever has been edited since she ticked it, a draw from a stock counts as done only if that
@@ -63,7 +65,9 @@ pub proof fn other_edits_untick_nothing(
 ) {
   require count <= steps.size == sentences.size
   require every liquid in now.liquids {
-    any was in then.liquids { was == Liquid { ..liquid, color: was.color, on_hand: was.on_hand } }
+    any was in then.liquids {
+      was == Liquid { ..liquid, color: was.color, on_hand: was.on_hand }
+    }
   }
 
   claim Ticked(then, sentences[..count]).steps_done(now, steps, sentences) == count

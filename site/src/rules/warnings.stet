@@ -3,7 +3,7 @@ import ./concentration { strength_text }
 import ./experiment { Experiment }
 import ./grid { ranges }
 import ./liquid { Liquid }
-import ./obstacles { Obstacle }
+import ./obstacles { Need, Obstacle }
 import ./plan { Oversized, Plan }
 import ./steps { Step }
 import ./volume { volume_text }
@@ -49,6 +49,7 @@ fn too_strong_advice(plate: Experiment, liquid: Liquid) -> Text {
 pub fn cautions(plate: Experiment, plan: Plan) -> List<Warning> {
   plan.too_small.map(it => too_small_warning(plate, it))
     + plan.oversized.map(it => oversized_warning(plate, it))
+    + plan.scant.map(it => scant_warning(plate, it))
 }
 
 fn too_small_warning(plate: Experiment, step: Step) -> Warning {
@@ -70,5 +71,12 @@ fn oversized_warning(plate: Experiment, mix: Oversized) -> Warning {
   Warning {
     title: "{tube} holds {volume_text(mix.holds)} and needs {volume_text(mix.needs)}",
     advice: "A smaller master mix would have a part that's too little to measure. Raise a premixed reagent's volume in each well, which leaves room for diluent, or paint more wells with this mix.",
+  }
+}
+
+fn scant_warning(plate: Experiment, need: Need) -> Warning {
+  Warning {
+    title: "{vessel_name(plate, need.vessel)} may run short",
+    advice: "You have {volume_text(need.on_hand)}. Fetch {volume_text(need.to_fetch)} to allow for waste, or the last well may not get its share.",
   }
 }

@@ -6,7 +6,15 @@ import ../rules/wording { stock_strength, vessel_name }
 import ../state/document
 import ../state/findings
 
-pub data NeedRow { id: Int, name: Text, strength: Text, needed: Microliters, on_hand: Microliters }
+pub data NeedRow {
+  id: Int,
+  name: Text,
+  strength: Text,
+  needed: Microliters,
+  to_fetch: Microliters,
+  on_hand: Microliters,
+}
+
 pub NeedRow is fields.Fields
 
 fn need_row(id: Int) -> NeedRow {
@@ -20,6 +28,7 @@ fn need_row(id: Int) -> NeedRow {
       ""
     },
     needed: need.volume,
+    to_fetch: need.to_fetch,
     on_hand: need.on_hand,
   }
 }
@@ -27,7 +36,8 @@ fn need_row(id: Int) -> NeedRow {
 pub view Needs() {
   live columns = [
     data_table.column("name", "Liquid", cell_class: "wrap"),
-    data_table.column("needed", "Needed", width: 104),
+    data_table.column("needed", "Needed", width: 112),
+    data_table.column("to_fetch", "To fetch", width: 112),
     data_table.column("on_hand", "On hand", width: 96),
   ]
   live rows = List.filled_by(findings.plan.needs.size, it => need_row(it))
@@ -37,12 +47,12 @@ pub view Needs() {
     table={@table}
     label="Stocks to fetch"
     empty="There's nothing to fetch yet."
-    cards={false}
     class="needs"
   >
     view cell(row, field) {
       match field {
         "needed" => <b class.danger={row.needed > row.on_hand}>{volume_text(row.needed)}</b>
+        "to_fetch" => <b>{volume_text(row.to_fetch)}</b>
         "on_hand" => <span class="muted">{volume_text(row.on_hand)}</span>
         else => <span>
           "{row.name} " <small class="muted" style.display="block">{row.strength}</small>

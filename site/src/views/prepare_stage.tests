@@ -25,12 +25,15 @@ test "the recipes and the stocks are those worked out by hand" {
   expect tab.texts(css(".needs td")) == [
     "Drug stock 10,000 µM",
     "2 µL",
+    "2 µL",
     "1 mL",
     "Dye stock 10×",
     "40 µL",
+    "44 µL",
     "1 mL",
     "Buffer",
     "404.5 µL",
+    "420.5 µL",
     "50 mL",
   ]
 }
@@ -81,4 +84,14 @@ test "the diluent keeps its name if the new one wouldn't show" {
   tab.click("Prepare")
   enter(tab, "Diluent", " \u{a0}")
   expect tab.value("Diluent") == "Buffer"
+}
+
+test "the list of stocks shows all three volumes without scrolling, on a desk or a phone" {
+  set_time_limit(120s)
+  tab = open_with(Example.dose_response.experiment())
+  tab.click("Prepare")
+  for width in [1280, 360] {
+    tab.resize(width, 800)
+    expect not tab.overflows_horizontally(css(".needs"))
+  }
 }

@@ -1,5 +1,7 @@
 import test_tabs { BrowserTab, css, open_tab }
 import ../helpers { enter, open_with }
+import ../rules/experiment { Settings }
+import ../rules/plan { atp_plate }
 import ../rules/recipes { enzyme_plate }
 
 with test_tabs
@@ -72,4 +74,23 @@ test "either way out of an oversized master mix works" {
   edit_liquid(tab, "Enzyme", "Volume in each well", "1")
   expect warnings(tab).is_empty()
   expect warnings(open_with(enzyme_plate("A1–A12"))).is_empty()
+}
+
+test "a scant supply is named with what to fetch, here and on the bench sheet" {
+  tab = open_with(atp_plate(43.99, Settings { diluent_on_hand: 360 }))
+  expected: List<Text> = [
+    "ATP stock may run short",
+    "You have 43.99 µL. Fetch 44 µL to allow for waste, or the last well may not get its share.",
+    "Buffer may run short",
+    "You have 360 µL. Fetch 396 µL to allow for waste, or the last well may not get its share.",
+  ]
+  expect warnings(tab) == expected
+  tab.click("Print")
+  expect tab.texts(css("dialog .notice :is(strong, span)")) == expected
+  expect tab.texts(css("dialog .needs :is(th, td)")).chunks(4).map(it => it.join(" | ")) == [
+    "Liquid | Needed | To fetch | On hand",
+    "ATP stock 100 µM | 40 µL | 44 µL | 43.99 µL",
+    "Buffer | 360 µL | 396 µL | 360 µL",
+  ]
+  expect tab.count(css("dialog ol li")) == 2
 }

@@ -44,3 +44,33 @@ proof fn preparing_gives_nothing(experiment: Experiment, recipes: [Recipe], step
     every dose: Dose { times_given(experiment, recipes, steps, position, dose) == 0 }
   }
 }
+
+// Nothing can be poured back into a supply, so safe steps draw no more in all than it began with.
+proof fn supply_only_falls(bench: Bench, steps: [Step], done: Size, vessel: Vessel) {
+  require is_safe(bench, steps) and done <= steps.size and vessel is :diluent | :stock(_)
+  claim 0
+    <= level_after(bench, steps[..done], vessel)
+    == supply_of(bench.experiment, vessel) - drawn_from(steps[..done], vessel)
+
+  if done > 0 { supply_only_falls(bench, steps, done - 1, vessel) }
+}
+
+proof fn supplies_last(bench: Bench, steps: [Step]) {
+  require is_safe(bench, steps)
+  claim every vessel: Vessel {
+    if vessel is :diluent | :stock(_) {
+      0
+        <= drawn_for_wells(steps, vessel)
+        <= drawn_from(steps, vessel)
+        <= supply_of(bench.experiment, vessel)
+    }
+  }
+
+  prove every vessel: Vessel {
+    if vessel is :diluent | :stock(_) {
+      drawn_from(steps, vessel) <= supply_of(bench.experiment, vessel)
+    }
+  } by {
+    if vessel is :diluent | :stock(_) { supply_only_falls(bench, steps, steps.size, vessel) }
+  }
+}
