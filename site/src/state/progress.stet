@@ -1,5 +1,7 @@
 // How far through the pipetting the technician is.
 import storage
+import widgets/dialog
+import widgets/toasts
 import ../rules/labels { step_text }
 import ../rules/ticks { Ticked }
 import ./document
@@ -18,6 +20,40 @@ pub live next_step = findings.plan.steps.get(@done)
 pub fn go_to(count: Int) {
   if 0 <= count <= @sentences.size {
     @ticked.set(Ticked(document.experiment, @sentences[..count]))
+  }
+}
+
+pub action start_over() {
+  skip if running
+
+  await ask_to_go(0, "Start over")
+}
+
+pub action pick_step(index: Size) {
+  skip if running
+
+  if (index - @done).abs() <= 1 { return go_to(index) }
+  await ask_to_go(index, "Go to step {index + 1}")
+}
+
+fn ask_to_go(count: Size, question: Text) {
+  (plate, from) = (copy document.experiment, @done)
+  place = if @next_step is none {
+    "You've done the last step, step {from}."
+  } else {
+    "You're at step {from + 1} of {@sentences.size}."
+  }
+
+  detail = "{place} This puts you at step {count + 1}, and Undo won't bring your place back."
+  if not await dialog.confirm("{question}?", detail: detail, accept: "Go to step {count + 1}") {
+    return
+  }
+
+  // Another tab may have changed the steps meanwhile, and she hasn't agreed to tick those.
+  if document.experiment == plate and @done == from {
+    go_to(count)
+  } else {
+    toasts.show("The plate or your place changed while you were asked, so you haven't been moved.")
   }
 }
 

@@ -32,7 +32,7 @@ pub view PipetteStage() {
             <button
               class="ghost small end"
               disabled={progress.done == 0 and progress.outdated == 0}
-              on.click={progress.go_to(0)}
+              on.click={progress.start_over()}
             >
               "Start over"
             </button>

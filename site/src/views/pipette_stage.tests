@@ -37,7 +37,7 @@ test "her place is kept through a reload, and the keys stop at either end" {
   expect instruction(tab) == "The plate is ready." and tab.is_disabled("Done")
   tab.click("Back")
   expect instruction(tab).starts_with("Step 10 of 10")
-  tab.click("Start over")
+  for label in ["Start over", "Go to step 1"] { tab.click(label) }
   tab.press("p")
   expect instruction(tab).starts_with("Step 1 of 10")
 }
@@ -59,6 +59,7 @@ test "a step that's too small says so when its turn comes" {
   tab = open_with(plate)
   tab.click("Pipette")
   tab.click("10 10 µL of Dye stock into each of A1–B2 Too small")
+  tab.click("Go to step 10")
   expect tab.is_visible("Too small for your pipette") and tab.count(css("#steps .badge")) == 1
 }
 
@@ -152,4 +153,51 @@ test "a place that was saved without its stocks is kept, until one of those chan
   expect instruction(tab).starts_with("Step 2 of 10")
   tab.click("Undo")
   expect instruction(tab).starts_with("Step 8 of 10") and tab.count(css(".alert")) == 0
+}
+
+fn click_step(tab: BrowserTab, number: Int) {
+  tab.click(css(".step-words", text: tab.texts(css(".step-words"))[number - 1]))
+}
+
+test "a click in the list asks first just when it would move her more than a step" {
+  set_time_limit(120s)
+  tab = after_steps(7)
+  number = each(6..=10)
+  click_step(tab, number)
+  if number is 6 | 10 {
+    expect tab.has_text(css("dialog"), "You're at step 8 of 10. This puts you at step {number},")
+    tab.click("Cancel")
+    expect instruction(tab).starts_with("Step 8 of 10")
+    click_step(tab, number)
+    tab.click("Go to step {number}")
+  }
+
+  expect tab.count(css("dialog")) == 0 and instruction(tab).starts_with("Step {number} of 10")
+}
+
+test "Start over always asks, and declining changes nothing, whatever keys she has pressed" {
+  set_time_limit(120s)
+  (count, place) = each(
+    (1, "You're at step 2 of 10."),
+    (7, "You're at step 8 of 10."),
+    (10, "You've done the last step, step 10."),
+  )
+  tab = after_steps(count)
+  saved = tab.stored(:local, "ticked-steps")
+  tab.click("Start over")
+  expect tab.has_text(css("dialog"), "{place} This puts you at step 1,")
+  for pressed in ["n", "p", "p", "escape"] { tab.press(pressed) }
+  expect tab.stored(:local, "ticked-steps") == saved
+  for label in ["Start over", "Go to step 1"] { tab.click(label) }
+  expect instruction(tab).starts_with("Step 1 of 10")
+}
+
+test "accepting ticks nothing if another tab has changed the plate since she was asked" {
+  set_time_limit(120s)
+  (tab, other) = (after_steps(7), open_tab("/"))
+  click_step(tab, 10)
+  edit_drug(other, () => other.type("Stock concentration", "20000"))
+  tab.click("Go to step 10")
+  expect instruction(tab).starts_with("Step 2 of 10")
+  expect tab.has_text(css("body"), "so you haven't been moved.")
 }

@@ -20,7 +20,7 @@ pub view StepList() {
           class="plain"
           class.done={index < progress.done}
           aria-current={index == progress.done}
-          on.click={progress.go_to(index)}
+          on.click={progress.pick_step(index)}
         >
           <span class="ordinal muted">
             if index < progress.done { <Icon name={icons.check}/> } else { "{index + 1} " }
