@@ -5,9 +5,9 @@ with test_tabs
 
 test "the plate draws each layer of the example" {
   tab = open_tab("/")
-  expect contents(tab, "B2") == "Compound A 33.3 µM, Kinase 2 nM, ATP 10 µM"
+  expect contents(tab, "B2") == "Compound A ≈33.3 µM, Kinase 2 nM, ATP 10 µM"
   expect contents(tab, "G1") == "empty"
-  expect tab.texts(well("D3", "text")) == ["12.5"]
+  expect tab.texts(well("D3", "text")) == ["12.5"] and tab.texts(well("B2", "text")) == ["33.3"]
   expect tab.texts(well("A11", "text")) == ["−"] and tab.texts(well("A12", "text")) == ["+"]
   expect tab.count(css(".wells .sample")) == 63 and tab.count(css(".wells .reagent")) == 150
   expect tab.attribute(well("D1", ".sample"), "fill") == "#f2558c"

@@ -94,7 +94,16 @@ table thousandth_of(unit: Unit) -> Unit? {
 
 // A value that could have been typed is shown in full, and any other to three figures.
 pub fn Concentration.text_in(self, unit: Unit) -> Text {
-  strength_text(@to_float(), unit, figures: if @divisor == 1 { 14 } else { 3 })
+  if @divisor == 1 { return strength_text(@to_float(), unit, figures: 14) }
+  mark = if @fits_three_figures() { "" } else { "≈" }
+  "{mark}{strength_text(@to_float(), unit, figures: 3)}"
+}
+
+// Moves the point until there are three figures before it, and sees whether any are left after it.
+fn Concentration.fits_three_figures(self) -> Bool {
+  var shifted: Int = @parts
+  while shifted < 100 * @divisor { shifted *= 10 }
+  shifted % @divisor == 0
 }
 
 // Moves to a smaller unit where that saves zeros, as with 41.2 nM for 0.0412 µM.

@@ -19,11 +19,11 @@ test "only a whole fold from 2 to 20 links two concentrations" {
 
 test "concentrations read as they're written at the bench" {
   expect Concentration(12.3456).text_in(:micromolar) == "12.3456 µM"
-  expect Concentration(10, divided_by: 3).text_in(:micromolar) == "3.33 µM"
-  expect Concentration(10, divided_by: 243).text_in(:micromolar) == "41.2 nM"
+  expect Concentration(10, divided_by: 3).text_in(:micromolar) == "≈3.33 µM"
+  expect Concentration(10, divided_by: 243).text_in(:micromolar) == "≈41.2 nM"
   expect Concentration(0.0007).text_in(:mg_per_ml) == "0.7 µg/mL"
   expect Concentration(500_000).text_in(:cells_per_ml) == "500,000 cells/mL"
-  expect Concentration(1, divided_by: 300_000).text_in(:percent) == "3.33e-6%"
+  expect Concentration(1, divided_by: 300_000).text_in(:percent) == "≈3.33e-6%"
 }
 
 test "a well's label is short" {
@@ -57,4 +57,45 @@ test "a strength reads back to three figures, in whichever unit it's shown" (
   (shown, meant) = (in_base_unit(label else ""), in_base_unit(unit.label))
   expect shown.0 == meant.0
   expect ((number.to_float() else 0.0) * shown.1 / (value * meant.1) - 1.0).abs() <= 0.005
+}
+
+test "a figure that's been rounded is marked, and one that's exact isn't" {
+  expect [1, 3, 9].map(it => Concentration(100, divided_by: it).text_in(:micromolar))
+    == ["100 µM", "≈33.3 µM", "≈11.1 µM"]
+  expect Concentration(33.3).text_in(:micromolar) == "33.3 µM"
+  expect [64, 128].map(it => Concentration(100, divided_by: it).text_in(:micromolar))
+    == ["1.5625 µM", "≈0.781 µM"]
+  expect Concentration(0.0001, divided_by: 2).text_in(:micromolar) == "50 pM"
+}
+
+// Reads the figure back as whole digits and a power of ten, and compares that with the fraction.
+fn is_exactly(text: Str, concentration: Concentration, unit: Unit) -> Bool {
+  spaced = text.replace("≈", "").replace(",", "").replace("%", " %").replace("×", " ×")
+  (number, label) = spaced.cut(' ')
+  (figure, exponent) = number.cut('e')
+  unit_power = (in_base_unit(label else "").1 / in_base_unit(unit.label).1).log10().round()
+  power =
+    4 + (exponent?.to_int() else 0) + unit_power.to_int_clamped() - (figure.cut('.').1?.size else 0)
+  digits = i128(figure.replace(".", "").to_int() else panic("{text} has no figure"))
+  var shown = digits * concentration.divisor, exact = i128(concentration.parts)
+  for _ in 0..power.abs() {
+    if power > 0 { shown *= 10 } else { exact *= 10 }
+  }
+
+  shown == exact
+}
+
+test "along any series, the mark is there just when the figure isn't the exact value" (
+  amount: Amount,
+  any_fold: Fold,
+  unit: Unit,
+) {
+  // Only folds such as these give figures that end.
+  for fold in [2, 5, 10, Int(any_fold)] {
+    for step in 0..12 {
+      concentration = Concentration(amount, divided_by: fold.pow(step))
+      text = concentration.text_in(unit)
+      expect text.starts_with("≈") != is_exactly(text, concentration, unit)
+    }
+  }
 }

@@ -16,7 +16,8 @@ fn row_of(condition: Condition) -> ConditionRow {
   ConditionRow {
     first: condition.first,
     wells: grid.ranges(condition.positions),
-    contents: doses_text(document.experiment, condition.contents.doses()),
+    // This is only sorted by, and the mark would set a rounded figure apart from its neighbors.
+    contents: doses_text(document.experiment, condition.contents.doses()).replace("≈", ""),
     repeats: condition.positions.size,
   }
 }

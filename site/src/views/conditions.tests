@@ -1,5 +1,6 @@
 import test_tabs { css, open_tab }
-import ../helpers { well }
+import ../helpers { open_with, small_plate, well }
+import ../rules/concentration { Concentration }
 
 with test_tabs
 
@@ -29,6 +30,22 @@ test "inspecting a well names its contents, marks its repeats and paints nothing
 
 test "a condition's row points out its wells" {
   tab = open_tab("/")
-  tab.click("Compound A 11.1 µM Kinase 2 nM, ATP 10 µM")
+  tab.click("Compound A ≈11.1 µM Kinase 2 nM, ATP 10 µM")
   expect tab.is_visible("3 repeats: A3–C3")
+}
+
+test "a rounded concentration is marked here and on the bench sheet, and sorts by its figure" {
+  set_time_limit(120s)
+  var plate = small_plate()
+  plate.paint(2, 1, Concentration(20, divided_by: 3))
+  tab = open_with(plate)
+  tab.click("Contents")
+  expect tab.texts(css(".row-link")) == [
+    "Drug 5 µM Lacks a control Dye 1×",
+    "Drug ≈6.67 µM Lacks a control",
+    "Drug 10 µM Lacks a control Dye 1×",
+  ]
+  tab.click("Print")
+  expect tab.texts(css(".legend li"))[2] == "A3 Drug ≈6.67 µM Lacks a control"
+  expect tab.texts(css("dialog h4")).has("Drug 13.3 µM")
 }
