@@ -37,6 +37,18 @@ pub fn name_problem(plate: Experiment, liquid: Liquid) -> Str? {
   if is_taken { "Another liquid has that name." } else { none }
 }
 
+// A name that two liquids have, which only a plate that didn't come through the form can.
+pub fn shared_name(plate: Experiment) -> Text? {
+  var seen = Map<Text, Text>()
+  for liquid in plate.liquids {
+    name = name_key(liquid.name)
+    if seen.get(name) is some(first) { return first }
+    seen[name] = liquid.name
+  }
+
+  none
+}
+
 // The page shows any run of spaces as one.
 fn name_key(name: Str) -> Text { unicode.name_key(unicode.words(name).join(" ")) }
 

@@ -13,3 +13,12 @@ test "a name has to show, and any that reads differently will do" {
   expect problem_with("\u{a0}") == "Give it a name."
   expect ["Éosine B", "ÉosineY", "Eosine Y"].all(it => problem_with(it) is none)
 }
+
+test "two of a plate's liquids share a name just when the form would have refused the second" {
+  name = each("Éosine Y", " Éosine\u{a0} Y", "éosine y", "E\u{301}osine Y", "ÉosineY", "Eosine Y")
+  var plate = Experiment("Test")
+  _ = plate.add(Liquid { name: "Éosine Y", role: :sample })
+  _ = plate.add(Liquid { name: "Dye", role: :reagent })
+  _ = plate.add(Liquid { name, role: :blank })
+  expect shared_name(plate) == problem_with(name).map(_ => plate.liquids[0].name)
+}

@@ -5,6 +5,7 @@ import widgets/dialog
 import widgets/toasts
 import ../rules/examples { Example }
 import ../rules/experiment { Experiment }
+import ../rules/liquid_draft { shared_name }
 import ../rules/plate_file { read_plate }
 import ../rules/plate_map { plate_map_csv }
 import ./document
@@ -22,12 +23,16 @@ pub action open(file: File) {
   skip if running
 
   text = await Files.read_text(file)
-  if text is some(text_read) and read_plate(text_read) is some(plate) {
-    await replace_with(plate)
-  } else {
-    toasts.show("That isn't a plate file from this page, or it's damaged.", kind: :error)
+  plate = read_plate(text else "")
+    else return refuse("That isn't a plate file from this page, or it's damaged.")
+  if shared_name(plate) is some(name) {
+    return refuse("Two liquids in that file are named “{name}”. Rename one, and open it again.")
   }
+
+  await replace_with(plate)
 }
+
+fn refuse(reason: Str) { toasts.show(reason, kind: :error) }
 
 fn replace_with(plate: Experiment) {
   detail =

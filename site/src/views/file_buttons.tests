@@ -138,3 +138,27 @@ test "a blank's wells are repeats, though a file gives them different strengths"
   open_file(tab, json.encode(plate).replace(`"negative"`, `"blank"`))
   expect tab.is_visible("2 repeats: A1–A2")
 }
+
+fn plate_with_twins() -> Experiment {
+  var plate = small_plate()
+  _ = plate.add(Liquid { name: "drug", role: :sample })
+  plate
+}
+
+test "a file in which two liquids share a name is refused, and changes nothing" {
+  tab = open_with(small_plate())
+  enter(tab, "Plate name", "Monday")
+  tick(tab, 7)
+  open_file(tab, json.encode(plate_with_twins()))
+  expect tab.is_visible("Two liquids in that file are named “Drug”. Rename one, and open it again.")
+  expect not tab.is_visible("Replace this plate?")
+  expect tab.value("Plate name") == "Monday" and place(tab) == "Step 8 of 10"
+  tab.click("Undo")
+  expect tab.value("Plate name") == "Small" and tab.is_disabled("Undo")
+}
+
+test "a plate that the browser keeps still opens, though two of its liquids share a name" {
+  tab = open_with(plate_with_twins())
+  tab.reload()
+  expect tab.is_visible("Paint with Drug") and tab.is_visible("Paint with drug")
+}
