@@ -133,9 +133,10 @@ keys, files and other tabs.
   series, a larger batch is mixed instead. A volume is left too small, with a warning, only if it
   goes into a well or is the diluent of a tube that's barely diluted.
 - No reagent in a master mix is under the pipette's limit, or under 1 µL. One that would be is
-  diluted first, with some of the mix's diluent: in tenfold steps if those fit, and otherwise by any
-  fold from 1.06 up. The mix is enlarged only if that isn't enough, or to make its diluent
-  measurable. One that then holds over twice what it needs gets its steps, and a warning.
+  diluted first, with some of the mix's diluent: by a round fold if one fits, so that mixes can
+  share the tube, and otherwise by any fold from 1.06 up. The mix is enlarged only if that isn't
+  enough, or to make its diluent measurable. One that then holds over twice what it needs gets its
+  steps, and a warning.
 - Recipes don't take the least possible stock. They keep to round volumes, and an intermediate is at
   least 20 µL, which is mostly stock if its fold is gentle. So a plate can be refused for want of
   2 µL where 1 µL would do.

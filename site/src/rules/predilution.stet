@@ -1,6 +1,15 @@
 // Chooses how far to dilute a master mix's reagents beforehand, so that the mix can stay small.
 // Everything here is a share, which is a fraction of the mix.
 
+// Round folds let many mixes draw on one intermediate. The first of these lists that fits is used,
+// since a steeper fold takes less stock. Tenfold steps go with any of them.
+const round_folds: List<List<F64>> = [
+  [],
+  [5.0],
+  [2.0, 5.0],
+  [1.1, 1.25, 1.5, 2.0, 2.5, 3.0, 4.0, 5.0, 6.0, 8.0],
+]
+
 // A gentler dilution has too little diluent for `blend` to make that measurable.
 const least_fold = 1.06
 
@@ -12,14 +21,26 @@ const slack = 1.0 - 1e-9
 // `measurable`, there isn't enough diluent, and the mix has to be enlarged.
 pub fn prediluted(neat: [F64], measurable: F64) -> List<F64> {
   enough = measurable * slack
+  for folds in round_folds {
+    var shares = neat.map(it => raised(it, enough, folds))
+    diluent = 1.0 - shares.sum()
+    if diluent < slack - 1.0 { continue }
 
-  // Tenfold steps come first, since several mixes can then draw on the same intermediate.
-  tenfold = neat.map(it => raised_tenfold(it, enough))
-  if tenfold.sum() + enough <= 1.0 { tenfold } else { with_all_diluent(neat, thin_below: enough) }
+    // If what's left of the diluent is too little to pipette, one of the dilutions takes that too.
+    if diluent < enough and neat.find_where(it => it < enough) is some(thin) {
+      shares[thin] += diluent
+    }
+
+    return shares
+  }
+
+  with_all_diluent(neat, thin_below: enough)
 }
 
-fn raised_tenfold(share: F64, enough: F64) -> F64 {
-  if share < enough { raised_tenfold(share * 10.0, enough) } else { share }
+// Takes the least of `folds` that serves, after as many tenfold steps as that needs.
+fn raised(share: F64, enough: F64, folds: [F64]) -> F64 {
+  if share >= enough { return share }
+  raised(share * (folds.first_where(it => share * it >= enough) else 10.0), enough, folds)
 }
 
 // The thin reagents take up all of the diluent, which leaves no drop of it to pipette. They end at
@@ -34,7 +55,8 @@ fn with_all_diluent(neat: [F64], thin_below: F64) -> List<F64> {
 
 expect prediluted([0.5, 0.25], 0.25) == [0.5, 0.25]
 expect prediluted([0.5, 0.015625], 0.125) == [0.5, 0.15625]
-expect prediluted([0.75, 0.0625], 0.125) == [0.75, 0.25]
+expect prediluted([0.75, 0.0625], 0.125) == [0.75, 0.125]
+expect prediluted([0.75, 0.0625], 0.1875) == [0.75, 0.25]
 expect prediluted([0.75, 0.0625, 0.03125], 0.25) == [0.75, 0.125, 0.125]
 expect prediluted([0.75, 0.1875, 0.03125], 0.25) == [0.75, 0.1875, 0.0625]
 expect prediluted([0.9375, 0.0625], 0.125) == [0.9375, 0.0625]

@@ -1,4 +1,4 @@
-import ./concentration { Amount }
+import ./concentration { Amount, Concentration }
 import ./experiment { Settings, paint_all }
 import ./liquid { Liquid }
 import ./plan { expect_plan_makes_plate, plan_for, random_plate }
@@ -105,6 +105,17 @@ test "a reagent that fills its own volume can be diluted only if another leaves 
   expect volumes(plate) == [[100, 1, 0]]
   paint_all(edit plate, "A1–A3", 1, 0.5)
   expect volumes(plate) == [[2, 18], [16.5, 3.3, 13.53]]
+}
+
+test "mixes that have no room for a tenfold dilution still share an intermediate" {
+  var plate = probe_plate(2, 1)
+  plate.update(Liquid { ..plate.liquid(2), per_well: 2 })
+  for (position, amount) in [(0, Amount(0.9)), (1, Amount(0.88)), (2, Amount(0.86))] {
+    plate.paint(position, 1, Concentration(amount))
+  }
+
+  // Each mix of 20 µL would take 0.67 µL of the Probe's stock, and has about 5 µL of diluent.
+  expect volumes(plate).size == 4 and volumes(plate)[0] == [4, 16]
 }
 
 // The fifth that's allowed here is for rounding, and for a dilution that's too gentle to make.
