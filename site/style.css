@@ -15,6 +15,7 @@ html, body { background: var(--desk) }
 
 h2 { font-size: 1rem; margin: 0 }
 h3 { font-size: 0.875rem; margin: 0 }
+dialog h2 + p { margin-top: 0.5rem }
 
 .panel {
   display: flex;
