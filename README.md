@@ -94,7 +94,8 @@ keys, files and other tabs.
   the unit that were saved with the ticks. If only colors or amounts on hand have changed, and the
   steps read the same, every tick counts.
 - Only tested: that the page saves the stocks with each tick, and that Undo brings ticks back. So is
-  a place that an older page saved, which is taken to be for the stocks that the plate has now.
+  a place that an older page saved. It's taken to be for the stocks that the plate has now, and like
+  any other, it counts as far as the steps still read the same.
 
 **Painting changes only what it's meant to.**
 
@@ -111,6 +112,8 @@ keys, files and other tabs.
 - Only tested: random plates' maps are read back, cell by cell.
 
 ## Other rules, and limits
+
+These are only tested, except where a proof is named above.
 
 - A well has at most one sample and one control, and any number of reagents. Painted concentrations
   are those in the finished well, in the same unit as the stock.
