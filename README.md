@@ -120,8 +120,6 @@ These are only tested, except where a proof is named above.
 - A sample's control is a well with a control in it, the same reagents at the same concentrations,
   and no sample. A negative one is always needed, and a blank counts as one. A switch asks for a
   positive one too. A well with no sample needs no control.
-- The solvent that a stock carries with it, such as DMSO, isn't tracked. So any negative control
-  will do, at any strength, and it's up to you to match a vehicle to its sample.
 - Each liquid goes into its wells at one volume, from tubes that are diluted to suit, and one
   diluent tops the wells up.
 - A series has a whole fold from 2 to 20, and is made in tubes, each from the one before.
@@ -143,8 +141,9 @@ These are only tested, except where a proof is named above.
 - Recipes don't take the least possible stock. They keep to round volumes, and an intermediate is at
   least 20 µL, which is mostly stock if its fold is gentle. So a plate can be refused for want of
   2 µL where 1 µL would do.
-- Changing a stock's concentration or unit unticks the first step that drew from it, and all that
-  follow. Its color or amount on hand unticks nothing while the plate can still be made.
+- Changing a stock's concentration, unit or percentage of solvent unticks the first step that drew
+  from it, and all that follow. Its color or amount on hand unticks nothing while the plate can
+  still be made.
 - "Start over" asks first, and so does a click in the list that would move you more than one step.
   Done, Back, N and P never ask.
 - Where a well's concentration is given with its unit, "≈" marks a figure that isn't exact. The
@@ -153,6 +152,36 @@ These are only tested, except where a proof is named above.
   which they do. Such a plate still opens if the browser already keeps it.
 - In the CSV map, a liquid that a well doesn't have is 0. A blank has no strength, so it's 1.
 - Volumes are kept to 0.01 µL. The pipette has no upper limit, since a bench has several.
+
+### The solvent
+
+- A plate has just one solvent, so a second, such as ethanol beside DMSO, can't be tracked. It has a
+  name (at first DMSO), an amount on hand (1,000 µL), a limit in a well (1%), and a switch, "Even
+  out the solvent" (off). Each liquid but a blank says what percentage of its stock is solvent (0).
+  Percentages run from 0 to 100, with up to two decimals. All this is saved, exported and undone
+  with the plate.
+- A well carries the sum, over its liquids, of painted concentration ÷ stock concentration × that
+  percentage. With the switch off, that's its level, and the solvent changes no volume. With it on,
+  every painted well's level, a blank's too, is the most that any well carries. Levels play no part
+  in which wells are repeats.
+- If any well carries solvent, the line under the plate and the bench sheet give each well's level,
+  with "≈" as for concentrations, and the CSV map has it in a last column. A tube that holds solvent
+  has its percentage on its label.
+- One warning names the wells that carry more than the limit, the highest level and the limit. You
+  still get your steps.
+- A sample that has negative controls needs one of them within 0.01 percentage point of its own
+  level, inclusive. One flag names all the samples that fail this, with a button that turns the
+  switch on. "Add it" takes no notice of levels, and may leave its samples with this flag.
+- With the switch on, solvent replaces some of the diluent, and every painted concentration and
+  volume stays. It goes into a well's top-up, or into tubes with a liquid that carries solvent,
+  master mixes included. Other liquids' tubes get none, since it could harm cells. A series is still
+  made tube from tube.
+- A well's room is its top-up, plus each solvent-carrying liquid's volume in the well less the stock
+  in that volume. If the solvent that a well lacks exceeds its room, the plate is refused.
+- The solvent that's added is a supply of its own, such as "Neat DMSO", listed when it's used. The
+  rules for amounts needed and to fetch, for waste, and for volumes too small to pipette apply to it.
+- Plates, files and places from before the solvent was tracked open with none in any stock, and the
+  same steps and ticks.
 
 ## The code
 
