@@ -2,7 +2,7 @@
 import json { Json }
 import ./concentration { Concentration }
 import ./grid { Position, well_count }
-import ./liquid { Layer, Liquid, LiquidId, Supply, WellVolume }
+import ./liquid { Layer, Liquid, LiquidId, Percentage, Supply, WellVolume }
 import ./well { Dose, Well, is_cleared, is_without }
 
 pub type Percent = Int where 0 <= it <= 100
@@ -15,6 +15,10 @@ pub data Settings {
   diluent: Text = "Buffer",
   diluent_on_hand: Supply = 50_000,
   needs_positive_control: Bool = false,
+  solvent: Text = "DMSO",
+  solvent_on_hand: Supply = 1000,
+  solvent_limit: Percentage = 1,
+  evens_solvent: Bool = false,
 }
 
 pub type Experiment {

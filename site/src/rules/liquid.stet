@@ -36,6 +36,11 @@ pub table Color | css: Literal {
 pub type WellVolume = Microliters where 0.1 <= it <= 2500
 pub type Supply = Microliters where 0 <= it <= 10_000_000
 
+pub type TwoPlaces = Decimal(2)
+
+// How much of a stock, or of a well, is solvent.
+pub type Percentage = TwoPlaces where 0 <= it <= 100
+
 pub data Liquid {
   key id: LiquidId = 0,
   name: Text,
@@ -48,6 +53,8 @@ pub data Liquid {
   per_well: WellVolume = 25,
   // The reagents that say this reach each well together, in a master mix.
   is_premixed: Bool = false,
+  // How much of the stock is the plate's solvent. A blank has no stock, so its figure is ignored.
+  solvent: Percentage = 0,
 }
 
 pub Role is Json

@@ -1,12 +1,12 @@
 // A liquid while its form is being filled in.
 import unicode
-import ./entry { entry_text, read_amount, read_supply, read_well_volume }
+import ./entry { entry_text, read_amount, read_percentage, read_supply, read_well_volume }
 import ./experiment { Experiment }
 import ./liquid { Color, Layer, Liquid, Role }
 import ./volume { Microliters }
 
 // `liquid` has the choices that can't be mistyped.
-pub data LiquidDraft { liquid: Liquid, stock: Text, on_hand: Text, per_well: Text }
+pub data LiquidDraft { liquid: Liquid, stock: Text, on_hand: Text, per_well: Text, solvent: Text }
 
 pub fn LiquidDraft.new(liquid: Liquid) -> LiquidDraft {
   LiquidDraft {
@@ -14,6 +14,7 @@ pub fn LiquidDraft.new(liquid: Liquid) -> LiquidDraft {
     stock: entry_text(liquid.stock),
     on_hand: entry_text(liquid.on_hand),
     per_well: entry_text(liquid.per_well),
+    solvent: entry_text(liquid.solvent),
   }
 }
 
@@ -26,6 +27,7 @@ pub fn LiquidDraft.finished(self) -> Liquid? {
     stock: try read_amount(@stock),
     on_hand: try read_supply(@on_hand),
     per_well: try read_well_volume(@per_well),
+    solvent: try read_percentage(@solvent),
   }
 }
 

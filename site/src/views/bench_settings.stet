@@ -1,7 +1,7 @@
 // The volumes and limits that the recipes are worked out from.
 import unicode
 import ../rules/entry {
-  entry_text, percent_problem, read_percent, read_supply, read_well_volume, supply_problem,
+  entry_text, percent_problem, percentage_problem, read_percent, read_percentage, read_supply, read_well_volume, supply_problem,
   well_volume_problem,
 }
 import ../rules/liquid { WellVolume }
@@ -45,7 +45,30 @@ pub view BenchSettings() {
       problem_with={supply_problem}
       on.enter={set_diluent_on_hand(value)}
     />
+    <SolventSettings/>
   </aside>
+}
+
+view SolventSettings() {
+  live settings = document.experiment.settings
+
+  <label>
+    "Solvent" <input maxlength="40" value={@settings.solvent} on.change={name_solvent(value)}/>
+  </label>
+  <Setting
+    label="Solvent on hand"
+    unit="µL"
+    saved={entry_text(@settings.solvent_on_hand)}
+    problem_with={supply_problem}
+    on.enter={set_solvent_on_hand(value)}
+  />
+  <Setting
+    label="Limit of solvent in a well"
+    unit="%"
+    saved={entry_text(@settings.solvent_limit)}
+    problem_with={percentage_problem}
+    on.enter={set_solvent_limit(value)}
+  />
 }
 
 fn set_waste(typed: Str) {
@@ -61,6 +84,21 @@ fn name_diluent(typed: Str) {
 fn set_diluent_on_hand(typed: Str) {
   volume = read_supply(typed) else return
   document.change(it => it.settings.diluent_on_hand = volume)
+}
+
+fn name_solvent(typed: Str) {
+  name = unicode.trim(typed)
+  if not name.is_empty() { document.change(it => it.settings.solvent = name) }
+}
+
+fn set_solvent_on_hand(typed: Str) {
+  volume = read_supply(typed) else return
+  document.change(it => it.settings.solvent_on_hand = volume)
+}
+
+fn set_solvent_limit(typed: Str) {
+  limit = read_percentage(typed) else return
+  document.change(it => it.settings.solvent_limit = limit)
 }
 
 view VolumeSetting(label: Str, volume: WellVolume, on.set: WellVolume) {

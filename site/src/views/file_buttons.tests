@@ -162,3 +162,22 @@ test "a plate that the browser keeps still opens, though two of its liquids shar
   tab.reload()
   expect tab.is_visible("Paint with Drug") and tab.is_visible("Paint with drug")
 }
+
+test "a stock's solvent is exported, and neither the form nor Open takes over 100%" {
+  set_time_limit(120s)
+  tab = open_with(small_plate())
+  tab.click("Edit Drug")
+  expect tab.value("Solvent in the stock") == "0"
+  enter(tab, "Solvent in the stock", "100.01")
+  expect tab.is_visible("Enter 0 to 100, with up to two decimals.")
+  enter(tab, "Solvent in the stock", "99.99")
+  for label in ["Export", "Plate file, to open here again", "Undo"] { tab.click(label) }
+  exported = tab.downloads()[0].body.utf8_lossy()
+
+  open_file(tab, exported.replace("99.99", each("100.01", "99.999", "-1")))
+  expect tab.is_visible("That isn't a plate file from this page, or it's damaged.")
+  expect tab.is_disabled("Undo")
+  open_file(tab, exported)
+  for label in ["Replace", "Edit Drug"] { tab.click(label) }
+  expect tab.value("Solvent in the stock") == "99.99"
+}

@@ -1,7 +1,7 @@
 // The form that adds a liquid, or changes one.
 import widgets/dialog
 import ../rules/concentration { Unit }
-import ../rules/entry { amount_problem, supply_problem, well_volume_problem }
+import ../rules/entry { amount_problem, percentage_problem, supply_problem, well_volume_problem }
 import ../rules/liquid { Color, Liquid }
 import ../rules/liquid_draft { LiquidDraft, edit_warning, name_problem }
 import ../state/document
@@ -129,6 +129,13 @@ view Quantities(edit draft: LiquidDraft) {
       typed={edit @draft.per_well}
       problem={well_volume_problem(@draft.per_well)}
       hint="The stock is diluted to suit."
+    />
+    <NumberField
+      label="Solvent in the stock"
+      unit="%"
+      typed={edit @draft.solvent}
+      problem={percentage_problem(@draft.solvent)}
+      hint="It's 100 if it comes in neat {document.experiment.settings.solvent}."
     />
   </div>
 }

@@ -95,3 +95,26 @@ test "the list of stocks shows all three volumes without scrolling, on a desk or
     expect not tab.overflows_horizontally(css(".needs"))
   }
 }
+
+fn solvent_settings(tab: BrowserTab) -> List<Text> {
+  ["Solvent", "Solvent on hand", "Limit of solvent in a well"].map(it => tab.value(it))
+}
+
+test "the solvent's settings are saved and undone with the plate" {
+  set_time_limit(120s)
+  tab = open_with(small_plate())
+  tab.click("Prepare")
+  enter(tab, "Solvent", " ")
+  enter(tab, "Limit of solvent in a well", "100.01")
+  expect tab.is_visible("Enter 0 to 100, with up to two decimals. It's still 1.")
+  enter(tab, "Limit of solvent in a well", "0.25")
+  tab.click("Undo")
+  expect solvent_settings(tab) == ["DMSO", "1000", "1"] and tab.is_disabled("Undo")
+
+  tab.click("Redo")
+  enter(tab, "Solvent", "Ethanol")
+  enter(tab, "Solvent on hand", "12.5")
+  tab.reload()
+  tab.click("Prepare")
+  expect solvent_settings(tab) == ["Ethanol", "12.5", "0.25"]
+}
