@@ -1,7 +1,7 @@
 import json
 import test_tabs { BrowserTab, css, open_tab }
 import ./rules/experiment { Experiment, paint_all }
-import ./rules/grid { at }
+import ./rules/grid { at, wells }
 import ./rules/liquid { Liquid }
 
 // A well, or a part of its drawing.
@@ -10,6 +10,17 @@ pub fn well(name: Str, part: Str = "") -> Text { css("#well-{at(name)} {part}") 
 pub fn contents(tab: BrowserTab, name: Str) -> Text {
   label = tab.attribute(well(name), "aria-label") else ""
   label.strip_prefix("{name}: ") else panic("the well has another's name")
+}
+
+// What the line under the plate says of the solvent, as she points at each of these wells.
+pub fn levels_shown(tab: BrowserTab, names: Str) -> List<Text> {
+  var shown = List<Text>()
+  for position in wells(names) {
+    tab.hover(css("#well-{position}"))
+    shown += tab.texts(css(".inspector .level"))
+  }
+
+  shown
 }
 
 pub fn enter(tab: BrowserTab, field: Str, typed: Str) {

@@ -1,6 +1,7 @@
 import ./concentration { Concentration }
 import ./experiment { paint_all }
 import ./plan { random_plate }
+import ./solvent { dyed_pair, evened }
 import ./well { Well }
 
 test "the map has every layer of every painted well, and a blank counts as 1" {
@@ -28,6 +29,15 @@ test "the map has every layer of every painted well, and a blank counts as 1" {
     "C2,6,0,0,0,0,1",
     "H12,1,10,2,0,0,0",
   ]
+}
+
+test "the last column has each well's level of solvent" {
+  expect plate_map_csv(dyed_pair(0.49)).lines() == [
+    "Well,Condition,Dye (×),Drug (µM),Vehicle (%),Total DMSO (%)",
+    "A1,1,1,50,0,1",
+    "A2,2,1,0,0.49,0.99",
+  ]
+  expect plate_map_csv(evened(dyed_pair(0.49))).lines()[2] == "A2,2,1,0,0.49,1"
 }
 
 test "an empty plate's map has only its headings" {

@@ -1,8 +1,10 @@
 // How the page names things.
 import ./concentration { Concentration }
 import ./experiment { Experiment }
+import ./fraction { Fraction }
 import ./grid { ranges }
 import ./liquid { Liquid }
+import ./solvent { level_text }
 import ./steps { Step, Vessel }
 import ./well { Dose }
 
@@ -14,6 +16,11 @@ pub fn dose_text(experiment: Experiment, dose: Dose) -> Text {
 
 pub fn doses_text(experiment: Experiment, doses: [Dose]) -> Text {
   doses.map(it => dose_text(experiment, it)).join(", ")
+}
+
+// It says "total", since a control may have the solvent's name.
+pub fn solvent_text(experiment: Experiment, level: Fraction) -> Text {
+  "Total {experiment.settings.solvent} {level_text(level)}"
 }
 
 pub fn stock_strength(liquid: Liquid) -> Text { Concentration(liquid.stock).text_in(liquid.unit) }

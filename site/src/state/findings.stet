@@ -2,11 +2,13 @@
 import ../rules/gaps { control_gaps, flagged_wells }
 import ../rules/plan { plan_for }
 import ../rules/repeats
+import ../rules/solvent { shown_levels }
 import ./document
 import ./painting
 
 pub live conditions = repeats.conditions(document.experiment.wells)
 pub live plan = plan_for(document.experiment)
+pub live levels = shown_levels(document.experiment)
 pub live gaps = control_gaps(document.experiment)
 pub live uncontrolled = flagged_wells(@gaps)
 

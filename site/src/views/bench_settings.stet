@@ -1,8 +1,8 @@
 // The volumes and limits that the recipes are worked out from.
 import unicode
 import ../rules/entry {
-  entry_text, percent_problem, percentage_problem, read_percent, read_percentage, read_supply, read_well_volume, supply_problem,
-  well_volume_problem,
+  entry_text, percent_problem, percentage_problem, read_percent, read_percentage, read_supply,
+  read_well_volume, supply_problem, well_volume_problem,
 }
 import ../rules/liquid { WellVolume }
 import ../state/document

@@ -3,7 +3,7 @@ import widgets/dialog
 import ../rules/grid
 import ../rules/shading { Shading }
 import ../rules/volume { volume_text }
-import ../rules/wording { doses_text }
+import ../rules/wording { doses_text, solvent_text }
 import ../state/document
 import ../state/findings
 import ./needs { Needs }
@@ -58,6 +58,9 @@ view Legend() {
       <li>
         <b>{grid.ranges(condition.positions)}</b>
         " {doses_text(document.experiment, condition.contents.doses())} "
+        if findings.levels is some(levels) {
+          "· {solvent_text(document.experiment, levels[condition.first])} "
+        }
         if findings.uncontrolled.has(condition.first) {
           <span class="badge warning">"Lacks a control"</span>
         }

@@ -1,6 +1,6 @@
 // What's in the well under the cursor.
 import ../rules/grid
-import ../rules/wording { dose_text }
+import ../rules/wording { dose_text, solvent_text }
 import ../state/document
 import ../state/findings
 import ../state/painting
@@ -18,6 +18,9 @@ pub view Inspector() {
             <Swatch liquid={document.experiment.liquid(dose.liquid)}/>
             " {dose_text(document.experiment, dose)}"
           </span>
+        }
+        if not @doses.is_empty() and findings.levels is some(levels) {
+          <span class="level">{solvent_text(document.experiment, levels[painting.cursor])}</span>
         }
       </p>
       <p class="muted">
