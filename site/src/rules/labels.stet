@@ -2,7 +2,7 @@
 import ./concentration { Concentration, strength_text }
 import ./experiment { Experiment }
 import ./liquid { Color, LiquidId }
-import ./recipes { Decades, Recipe, Solution, fold_of, strength_in }
+import ./recipes { Decades, Recipe, Solution, fold_of, solvent_share, strength_in }
 import ./steps { Step, Vessel }
 import ./volume { volume_text }
 import ./wording { destination_text, vessel_name }
@@ -34,7 +34,9 @@ pub fn tube_label(plate: Experiment, solution: Solution) -> Text {
     "{liquid.name} {strength_text(solute.strength, liquid.unit)}"
   })
 
-  names.join(" + ")
+  share = solvent_share(plate, solution)
+  if share == 0.0 { return names.join(" + ") }
+  "{names.join(" + ")}, total {plate.settings.solvent} {strength_text(share * 100.0, :percent)}"
 }
 
 // A tube's number means little by itself, so its label follows it.

@@ -1,6 +1,7 @@
 import ./experiment { paint_all }
 import ./liquid { Liquid }
 import ./plan { plan_for, random_plate }
+import ./solvent { add_painted }
 
 test "each intermediate is labeled with what its steps put in it" {
   var plate = Experiment("Test")
@@ -21,6 +22,21 @@ test "each intermediate is labeled with what its steps put in it" {
     "2.2 µL of T3 (Drug 30 nM) into T4, and mix",
     "50 µL of Buffer into each of A1–B1",
     "50 µL of T4 (Drug 0.6 nM) into each of A1–B1",
+  ]
+}
+
+test "just the tubes that hold solvent have its percentage on their labels" {
+  var plate = Experiment("Test")
+  premixed = Liquid { name: "Salt", role: :reagent, stock: 100, per_well: 10, is_premixed: true }
+  add_painted(edit plate, solvent.drug, "A1–B1", 10)
+  add_painted(edit plate, Liquid { name: "Serum", role: :sample }, "A2", 50)
+  add_painted(edit plate, premixed, "A1–B1", 5)
+  add_painted(edit plate, Liquid { ..premixed, name: "Dye", solvent: 50 }, "A1–B1", 2)
+  expect plan_for(plate).recipes.map(it => tube_label(plate, it.solution)) == [
+    "Drug 1,000 µM, total DMSO 10%",
+    "Drug 20 µM, total DMSO 0.2%",
+    "Serum 200 µM",
+    "Salt 25 µM + Dye 10 µM, total DMSO 5%",
   ]
 }
 

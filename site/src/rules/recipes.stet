@@ -4,6 +4,7 @@ import ./experiment { Experiment, Percent }
 import ./liquid { LiquidId }
 import ./portions { Portion, Serving, demand_of, is_neat, one_dose_is_neat, turn_of }
 import ./predilution { prediluted }
+import ./solvent { solvent_of }
 import ./volume { Microliters }
 import ./well { Dose }
 
@@ -196,4 +197,17 @@ fn diluted(id: LiquidId, decades: Decades) -> Solution {
 pub fn strength_in(experiment: Experiment, portion: Portion, dose: Dose) -> F64 {
   dose.concentration.to_float() * F64(experiment.settings.final_volume.units)
     / F64(portion.volume.units)
+}
+
+// How much of a solution is solvent, from 0 to 1.
+pub fn solvent_share(experiment: Experiment, solution: Solution) -> F64 {
+  match solution {
+    :stock(id) => F64(solvent_of(experiment.liquid(id)).units) / 10_000.0
+    :intermediate(id, decades) => solvent_share(experiment, :stock(id)) / fold_of(decades)
+    :working(portion) => portion.doses
+      .map(
+        it => stock_share(experiment, portion, it) * solvent_share(experiment, :stock(it.liquid))
+      )
+      .sum()
+  }
 }

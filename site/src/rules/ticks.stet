@@ -2,11 +2,17 @@
 import json { Json }
 import ./concentration { Amount, Unit }
 import ./experiment { Experiment }
-import ./liquid { Liquid, LiquidId }
+import ./liquid { Liquid, LiquidId, Percentage }
 import ./steps { Step }
 
 // A stock as it was labeled when she drew from it.
-pub data Vial { id: LiquidId, name: Text, concentration: Amount, unit: Unit }
+pub data Vial {
+  id: LiquidId,
+  name: Text,
+  concentration: Amount,
+  unit: Unit,
+  solvent: Percentage = 0,
+}
 
 // The steps are saved in words, so that a tick counts only while the plan still says the same. The
 // words don't give a stock's strength, so `vials` does. It's none if an older page saved the ticks.
@@ -20,7 +26,13 @@ pub fn Ticked.new(plate: Experiment, sentences: [Text]) -> Ticked {
 }
 
 fn vial_of(liquid: Liquid) -> Vial {
-  Vial { id: liquid.id, name: liquid.name, concentration: liquid.stock, unit: liquid.unit }
+  Vial {
+    id: liquid.id,
+    name: liquid.name,
+    concentration: liquid.stock,
+    unit: liquid.unit,
+    solvent: liquid.solvent,
+  }
 }
 
 // `sentences` has each of the plate's `steps` in words.
@@ -39,7 +51,7 @@ fn Ticked.has_other_vial(self, plate: Experiment, step: Step) -> Bool {
 }
 
 // Whatever has been edited since she ticked it, a draw from a stock counts as done only if that
-// stock has the concentration and the unit that it had then.
+// stock has the concentration, the unit and the percentage of solvent that it had then.
 pub proof fn no_tick_outlasts_its_stock(
   then: Experiment,
   ticked: [Text],
@@ -50,7 +62,9 @@ pub proof fn no_tick_outlasts_its_stock(
   require steps.size == sentences.size
   claim every step in steps[..Ticked(then, ticked).steps_done(now, steps, sentences)] {
     if step.source is :stock(id) and now.find(id) is some(liquid) {
-      then.find(id)?.stock == liquid.stock and then.find(id)?.unit == liquid.unit
+      then.find(id)?.stock == liquid.stock
+        and then.find(id)?.unit == liquid.unit
+        and then.find(id)?.solvent == liquid.solvent
     }
   }
 }

@@ -1,6 +1,6 @@
 import json
 import test_tabs { BrowserTab, css, open_tab }
-import ../helpers { contents, enter, open_with, small_plate, well }
+import ../helpers { contents, enter, levels_shown, open_with, small_plate, well }
 
 with test_tabs
 
@@ -151,6 +151,33 @@ test "a place that was saved without its stocks is kept, until one of those chan
   expect instruction(tab).starts_with("Step 8 of 10") and tab.count(css(".alert")) == 0
   edit_drug(tab, () => tab.type("Stock concentration", "20000"))
   expect instruction(tab).starts_with("Step 2 of 10")
+  tab.click("Undo")
+  expect instruction(tab).starts_with("Step 8 of 10") and tab.count(css(".alert")) == 0
+}
+
+// Takes out of the browser's storage what the page didn't save before it tracked the solvent.
+fn forget_solvent(tab: BrowserTab, key: Str) {
+  settings =
+    `,"solvent":"DMSO","solvent_on_hand":1000.00,"solvent_limit":1.00,"evens_solvent":false`
+  saved = (tab.stored(:local, key) else "").replace(settings, "").replace(`,"solvent":0.00`, "")
+  expect saved.contains("Drug") and not saved.contains("solvent")
+  tab.store(:local, key, saved)
+}
+
+test "an older plate keeps its place, until a stock's solvent changes" {
+  set_time_limit(120s)
+  tab = after_steps(7)
+  for key in ["experiment", "ticked-steps"] { forget_solvent(tab, key) }
+  tab.reload()
+  expect levels_shown(tab, "A1").is_empty()
+  for label in ["Export", "Plate map, for a spreadsheet", "Pipette"] { tab.click(label) }
+  expect tab.downloads()[0].body.utf8_lossy().lines()[..2]
+    == ["Well,Condition,Drug (µM),Dye (×)", "A1,1,10,1"]
+  expect instruction(tab).starts_with("Step 8 of 10") and tab.count(css(".alert")) == 0
+
+  edit_drug(tab, () => tab.type("Solvent in the stock", "100"))
+  expect instruction(tab) == "Step 2 of 10 | 2 µL of Drug stock | into T1, and mix"
+  expect tab.has_text(css(".alert"), "unticks 6 steps")
   tab.click("Undo")
   expect instruction(tab).starts_with("Step 8 of 10") and tab.count(css(".alert")) == 0
 }
