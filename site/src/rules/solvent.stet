@@ -1,6 +1,6 @@
 // How much solvent each well has. A level is an exact percentage of the well's volume.
 import ./concentration { strength_text }
-import ./experiment { Experiment }
+import ./experiment { Experiment, positions_where }
 import ./fraction { Fraction, Ratio }
 import ./grid { Position, well_count }
 import ./liquid { Liquid, Percentage, Role }
@@ -31,6 +31,7 @@ pub spec fn carried_at(plate: Experiment, position: Position) -> Ratio {
 // The most that any of the first `count` wells carries.
 pub spec fn most_among(plate: Experiment, count: Int) -> Ratio {
   claim result.below > 0
+  claim result.above == 0 or any position: Position { result == carried_at(plate, position) }
   decreases count
 
   if not (0 < count <= well_count) { return Ratio { above: 0, below: 1 } }
@@ -86,6 +87,22 @@ pub fn levels_of(plate: Experiment) -> List<Fraction> {
   plate.wells.map(well => {
     if plate.settings.evens_solvent and not well.is_empty() { most } else { carried(plate, well) }
   })
+}
+
+// Evening out may bring other wells over the limit too, but these are the ones to change.
+pub fn wells_over_limit(plate: Experiment) -> List<Position> {
+  spec allowed = Ratio { above: plate.settings.solvent_limit.units, below: 100 }
+  claim every position: Position {
+    result.has(position) == carried_at(plate, position).exceeds(allowed)
+  }
+
+  // No well ends over the limit without a warning, whether or not the solvent is evened out.
+  claim every position: Position {
+    if level_at(plate, position).exceeds(allowed) { not result.is_empty() }
+  }
+
+  limit = Fraction(plate.settings.solvent_limit.units, below: 100)
+  positions_where(plate, well => carried(plate, well).exceeds(limit))
 }
 
 // Levels are shown only if some well carries solvent.

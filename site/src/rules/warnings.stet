@@ -1,10 +1,12 @@
 // Puts what's wrong with a plan's volumes into words, with a way out of each.
 import ./concentration { strength_text }
+import ./entry { entry_text }
 import ./experiment { Experiment }
 import ./grid { ranges }
 import ./liquid { Liquid }
 import ./obstacles { Need, Obstacle }
 import ./plan { Oversized, Plan }
+import ./solvent { level_text, most_carried, wells_over_limit }
 import ./steps { Step }
 import ./volume { volume_text }
 import ./wording { targets_text, vessel_name }
@@ -47,9 +49,20 @@ fn too_strong_advice(plate: Experiment, liquid: Liquid) -> Text {
 
 // These don't stop the plate from being made.
 pub fn cautions(plate: Experiment, plan: Plan) -> List<Warning> {
-  plan.too_small.map(it => too_small_warning(plate, it))
+  [limit_warning(plate)].filter_map(it => it)
+    + plan.too_small.map(it => too_small_warning(plate, it))
     + plan.oversized.map(it => oversized_warning(plate, it))
     + plan.scant.map(it => scant_warning(plate, it))
+}
+
+fn limit_warning(plate: Experiment) -> Warning? {
+  over = wells_over_limit(plate)
+  if over.is_empty() { return none }
+  evened = if plate.settings.evens_solvent { ", which evening out gives to every well" } else { "" }
+  Warning {
+    title: "Too much {plate.settings.solvent} in {ranges(over)}",
+    advice: "The highest level is {level_text(most_carried(plate))}{evened}, and your limit is {entry_text(plate.settings.solvent_limit)}%. Paint these wells weaker, use stronger stocks, or raise the limit.",
+  }
 }
 
 fn too_small_warning(plate: Experiment, step: Step) -> Warning {

@@ -3,6 +3,7 @@ import ../helpers { enter, open_with }
 import ../rules/experiment { Settings }
 import ../rules/plan { atp_plate }
 import ../rules/recipes { enzyme_plate }
+import ../rules/solvent { dyed_pair }
 
 with test_tabs
 
@@ -93,4 +94,17 @@ test "a scant supply is named with what to fetch, here and on the bench sheet" {
     "Buffer | 360 µL | 396 µL | 360 µL",
   ]
   expect tab.count(css("dialog ol li")) == 2
+}
+
+test "too much solvent is named here and on the bench sheet, until the limit is raised" {
+  tab = open_with(dyed_pair(0.51))
+  expect warnings(tab) == [
+    "Too much DMSO in A2",
+    "The highest level is 1.01%, and your limit is 1%. Paint these wells weaker, use stronger stocks, or raise the limit.",
+  ]
+  tab.click("Print")
+  expect tab.texts(css("dialog .notice strong")) == ["Too much DMSO in A2"]
+  for label in ["Close", "Prepare"] { tab.click(label) }
+  enter(tab, "Limit of solvent in a well", "1.01")
+  expect warnings(tab).is_empty()
 }
