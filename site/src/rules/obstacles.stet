@@ -3,6 +3,7 @@ import ./experiment { Experiment, positions_where }
 import ./grid { Position }
 import ./liquid { LiquidId, Role }
 import ./portions { demand_of, is_beyond_stock, spare_room, top_up }
+import ./solvent_room { cramped_wells, is_cramped }
 import ./steps { Vessel, supply_of }
 import ./volume { Microliters }
 import ./well { Well }
@@ -15,6 +16,7 @@ pub type Obstacle =
   | over_capacity
   | crowded(List<Position>)
   | too_strong(LiquidId, List<Position>)
+  | no_room_for_solvent(List<Position>)
   | short(Need)
   | no_tube_big_enough
 
@@ -29,6 +31,8 @@ pub spec fn Obstacle.is_true_of(self, experiment: Experiment) -> Bool {
     :too_strong(id, positions) => not positions.is_empty() and every position: Position {
       positions.has(position) == is_too_strong_in(experiment, experiment.wells[position], id)
     }
+    :no_room_for_solvent(positions) => not positions.is_empty()
+      and every position: Position { positions.has(position) == is_cramped(experiment, position) }
     :short(need) =>
       need.volume > need.on_hand and need.on_hand.units == supply_of(experiment, need.vessel)
     :no_tube_big_enough => true
@@ -57,6 +61,10 @@ pub fn layout_obstacles(experiment: Experiment) -> List<Obstacle> {
     every liquid in experiment.liquids { is_strong_enough(experiment, liquid.id) }
   }
 
+  claim if result.is_empty() {
+    every position: Position { not is_cramped(experiment, position) }
+  }
+
   var found = List<Obstacle>()
   if experiment.settings.final_volume > experiment.settings.well_capacity {
     found.push(:over_capacity)
@@ -74,7 +82,10 @@ pub fn layout_obstacles(experiment: Experiment) -> List<Obstacle> {
     if not too_strong.is_empty() { found.push(:too_strong(liquid.id, too_strong)) }
   }
 
-  found
+  // The room for solvent means little until the liquids fit, and their stocks are strong enough.
+  if not found.is_empty() { return found }
+  cramped = cramped_wells(experiment)
+  if cramped.is_empty() { [] } else { [:no_room_for_solvent(cramped)] }
 }
 
 fn crowded_wells(experiment: Experiment) -> List<Position> {

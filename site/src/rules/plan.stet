@@ -4,6 +4,7 @@ import ./grid { Position }
 import ./obstacles { Need, Obstacle, is_strong_enough, layout_obstacles }
 import ./portions { Serving, amount_served, is_neat, servings, spare_room, times_painted, top_up }
 import ./recipes { Recipe, Solution, recipes_for, solution_for, tube_need, with_waste }
+import ./solvent_room { is_cramped }
 import ./steps { Bench, Mishap, Step, Vessel, change_in, is_safe, level_after, rehearse, supply_of }
 import ./volume { Microliters }
 import ./well { Dose }
@@ -45,6 +46,11 @@ pub fn plan_for(experiment: Experiment) -> Plan {
   claim every obstacle in result.obstacles { obstacle.is_true_of(experiment) }
   claim if result.obstacles.is_empty() {
     every liquid in experiment.liquids { is_strong_enough(experiment, liquid.id) }
+  }
+
+  // Nor does a well that lacks more solvent than it has room for.
+  claim if result.obstacles.is_empty() {
+    every position: Position { not is_cramped(experiment, position) }
   }
 
   // The list to fetch has each stock that's used, and the diluent, with just what the steps draw.

@@ -28,6 +28,10 @@ pub fn obstacle_warning(plate: Experiment, obstacle: Obstacle) -> Warning {
       title: "{plate.liquid(id).name} is too strong in {ranges(positions)}",
       advice: too_strong_advice(plate, plate.liquid(id)),
     }
+    :no_room_for_solvent(positions) => Warning {
+      title: "There's no room to even out the {plate.settings.solvent} in {ranges(positions)}",
+      advice: "Every well has to reach {level_text(most_carried(plate))}. Edit a liquid there that has no {plate.settings.solvent} to lower its volume in each well, paint the wells that carry the most weaker, or turn off “Even out the solvent”.",
+    }
     :short(need) => Warning {
       title: "There isn't enough {vessel_name(plate, need.vessel)}",
       advice: "The plate takes {volume_text(need.volume)}, and you have {volume_text(need.on_hand)}.",

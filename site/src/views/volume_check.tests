@@ -4,6 +4,7 @@ import ../rules/experiment { Settings }
 import ../rules/plan { atp_plate }
 import ../rules/recipes { enzyme_plate }
 import ../rules/solvent { dyed_pair }
+import ../rules/solvent_room { serum_plate }
 
 with test_tabs
 
@@ -106,5 +107,13 @@ test "too much solvent is named here and on the bench sheet, until the limit is 
   expect tab.texts(css("dialog .notice strong")) == ["Too much DMSO in A2"]
   for label in ["Close", "Prepare"] { tab.click(label) }
   enter(tab, "Limit of solvent in a well", "1.01")
+  expect warnings(tab).is_empty()
+}
+
+test "a well with no room for its solvent is named, with a way out that works" {
+  tab = open_with(serum_plate(100))
+  expect warnings(tab)[0] == "There's no room to even out the DMSO in B1"
+  expect warnings(tab)[1].contains("lower its volume in each well")
+  edit_liquid(tab, "Serum", "Volume in each well", "99")
   expect warnings(tab).is_empty()
 }
