@@ -1,8 +1,9 @@
 // What's written on each tube.
 import ./concentration { Concentration, strength_text }
+import ./decades { Decades, fold_of }
 import ./experiment { Experiment }
 import ./liquid { Color, LiquidId }
-import ./recipes { Decades, Recipe, Solution, fold_of, solvent_share, strength_in }
+import ./recipes { Recipe, Solution, solvent_share, strength_in }
 import ./steps { Step, Vessel }
 import ./volume { volume_text }
 import ./wording { destination_text, vessel_name }
@@ -12,6 +13,7 @@ pub data Solute { liquid: LiquidId, strength: F64 }
 
 pub fn solutes(plate: Experiment, solution: Solution) -> List<Solute> {
   match solution {
+    :neat_solvent | :diluted_solvent(_) => []
     :stock(id) => [diluted_stock(plate, id, 0)]
     :intermediate(id, decades) => [diluted_stock(plate, id, decades)]
     :working(portion) => portion.doses.map(it => Solute {
@@ -36,7 +38,9 @@ pub fn tube_label(plate: Experiment, solution: Solution) -> Text {
 
   share = solvent_share(plate, solution)
   if share == 0.0 { return names.join(" + ") }
-  "{names.join(" + ")}, total {plate.settings.solvent} {strength_text(share * 100.0, :percent)}"
+  level = "{plate.settings.solvent} {strength_text(share * 100.0, :percent)}"
+  if names.is_empty() { return "{level} in {plate.settings.diluent}" }
+  "{names.join(" + ")}, total {level}"
 }
 
 // A tube's number means little by itself, so its label follows it.
@@ -51,24 +55,30 @@ pub fn step_text(plate: Experiment, recipes: [Recipe], step: Step) -> Text {
   "{volume_text(step.volume)} of {source} {destination_text(plate, step)}"
 }
 
-// A master mix takes the color of its first reagent, and the diluent has none.
+// A master mix takes the color of its first reagent, and the diluent and the solvent have none.
 pub fn color_of(plate: Experiment, recipes: [Recipe], vessel: Vessel) -> Color? {
   match vessel {
     :stock(id) => plate.liquid(id).color
-    :tube(index) => plate.liquid(solutes(plate, recipes[index].solution)[0].liquid).color
-    :diluent | :well(_) => none
+    :tube(index) => plate.liquid(try solutes(plate, recipes[index].solution).first()?.liquid).color
+    :diluent | :solvent | :well(_) => none
   }
 }
 
-// The tubes of one liquid, or with none, the master mixes.
-pub data Shelf { liquid: LiquidId?, tubes: List<Size> }
+pub type Holding = solvent | liquid(LiquidId) | master_mixes
+
+pub data Shelf { holding: Holding, tubes: List<Size> }
 
 pub fn shelves(plate: Experiment, recipes: [Recipe]) -> List<Shelf> {
-  var tubes_of = Map<LiquidId?, List<Size>>()
+  var tubes_of = Map<Holding, List<Size>>()
   for index, recipe in recipes {
-    liquid = if solutes(plate, recipe.solution) is [only] { some(only.liquid) } else { none }
-    tubes_of.get_or_insert(liquid, []).push(index)
+    holding: Holding = match solutes(plate, recipe.solution) {
+      [] => :solvent
+      [only] => :liquid(only.liquid)
+      else => :master_mixes
+    }
+
+    tubes_of.get_or_insert(holding, []).push(index)
   }
 
-  tubes_of.map((liquid, tubes) => Shelf { liquid, tubes })
+  tubes_of.map((holding, tubes) => Shelf { holding, tubes })
 }

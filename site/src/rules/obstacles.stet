@@ -8,8 +8,8 @@ import ./steps { Vessel, supply_of }
 import ./volume { Microliters }
 import ./well { Well }
 
-// How much of a stock, or of the diluent, the whole plate takes. `to_fetch` adds the allowance for
-// waste to what goes straight into wells. What goes into tubes has that already.
+// How much of a stock, the solvent or the diluent the whole plate takes. `to_fetch` adds the
+// allowance for waste to what goes straight into wells. What goes into tubes has that already.
 pub data Need { vessel: Vessel, volume: Microliters, to_fetch: Microliters, on_hand: Microliters }
 
 pub type Obstacle =

@@ -1,9 +1,10 @@
 // Puts the recipes and the servings into one pipetting order, and has that rehearsed.
+import ./evening { are_within_top_ups, top_up_solvents }
 import ./experiment { Experiment }
-import ./grid { Position }
+import ./grid { Position, well_count }
 import ./obstacles { Need, Obstacle, is_strong_enough, layout_obstacles }
 import ./portions { Serving, amount_served, is_neat, servings, spare_room, times_painted, top_up }
-import ./recipes { Recipe, Solution, recipes_for, solution_for, tube_need, with_waste }
+import ./recipes { Ingredient, Recipe, Solution, recipes_for, solution_for, tube_need, with_waste }
 import ./solvent_room { is_cramped }
 import ./steps { Bench, Mishap, Step, Vessel, change_in, is_safe, level_after, rehearse, supply_of }
 import ./volume { Microliters }
@@ -53,7 +54,7 @@ pub fn plan_for(experiment: Experiment) -> Plan {
     every position: Position { not is_cramped(experiment, position) }
   }
 
-  // The list to fetch has each stock that's used, and the diluent, with just what the steps draw.
+  // The list to fetch has each supply that's used, with just what the steps draw.
   claim if result.obstacles.is_empty() { lists_needs(experiment, result.steps, result.needs) }
 
   // A supply is called scant just when she has what's needed, but less than there is to fetch.
@@ -64,6 +65,7 @@ pub fn plan_for(experiment: Experiment) -> Plan {
 
   // Unless she's told, no supply runs out, though each draw for a well wastes its whole allowance.
   claim lasts_or_is_scant(experiment, result, :diluent)
+  claim lasts_or_is_scant(experiment, result, :solvent)
   claim every liquid in experiment.liquids {
     lasts_or_is_scant(experiment, result, :stock(liquid.id))
   }
@@ -75,7 +77,7 @@ pub fn plan_for(experiment: Experiment) -> Plan {
     }
   }
 
-  // Each well gets each of its doses once, and nothing else but diluent.
+  // Each well gets each of its doses once, and nothing else but diluent and solvent.
   claim if result.obstacles.is_empty() {
     every position: Position {
       every dose: Dose {
@@ -91,9 +93,10 @@ pub fn plan_for(experiment: Experiment) -> Plan {
   if not obstacles.is_empty() { return Plan { obstacles } }
 
   served = servings(experiment)
-  recipes = recipes_for(experiment, served)
+  solvents = top_up_solvents(experiment, served)
+  recipes = recipes_for(experiment, served, top_ups: solvents)
   tube_sizes = recipes.map(it => tube_for(it.total()))
-  steps = steps_for(experiment, served, recipes)
+  steps = steps_for(experiment, served, solvents, recipes)
   bench = Bench { experiment, tube_sizes }
   needs = needs_of(bench, steps)
   scant = needs.filter(it => it.volume <= it.on_hand < it.to_fetch)
@@ -142,16 +145,30 @@ spec fn times_given(
 }
 
 spec fn has_purpose(experiment: Experiment, recipes: [Recipe], step: Step) -> Bool {
-  gives_no_dose(step) or any dose: Dose { doses_in(experiment, recipes, step, dose) > 0 }
+  gives_no_dose(recipes, step) or any dose: Dose { doses_in(experiment, recipes, step, dose) > 0 }
 }
 
-spec fn gives_no_dose(step: Step) -> Bool { step.source == :diluent or step.targets is [:tube(_)] }
+spec fn gives_no_dose(recipes: [Recipe], step: Step) -> Bool {
+  is_filler(recipes, step.source) or step.targets is [:tube(_)]
+}
+
+// It holds nothing but diluent and solvent.
+spec fn is_filler(recipes: [Recipe], vessel: Vessel) -> Bool {
+  vessel is :diluent | :solvent
+    or (vessel is :tube(index) and recipes.get(index)?.solution is some(:diluted_solvent(_)))
+}
 
 fn tube_for(volume: Microliters) -> Microliters {
   smaller_tubes.first_where(size => size >= volume) else largest_tube
 }
 
-fn steps_for(experiment: Experiment, served: [Serving], recipes: [Recipe]) -> List<Step> {
+fn steps_for(
+  experiment: Experiment,
+  served: [Serving],
+  solvents: [Ingredient?],
+  recipes: [Recipe],
+) -> List<Step> {
+  proved require are_within_top_ups(experiment, solvents)
   proved require every serving in served { serving.portion.has_own_volume(experiment) }
   claim every position: Position {
     gain(result, position)
@@ -160,7 +177,7 @@ fn steps_for(experiment: Experiment, served: [Serving], recipes: [Recipe]) -> Li
 
   claim gives_as_served(experiment, recipes, result, served)
 
-  preparing = mixing_steps(recipes) + top_up_steps(experiment)
+  preparing = mixing_steps(recipes) + top_up_steps(experiment, solvents, recipes)
   proof preparing_gives_nothing(experiment, recipes, preparing)
   preparing + serving_steps(experiment, served, recipes)
 }
@@ -168,7 +185,7 @@ fn steps_for(experiment: Experiment, served: [Serving], recipes: [Recipe]) -> Li
 // The diluent goes in first, so that a small volume is pipetted into liquid.
 fn mixing_steps(recipes: [Recipe]) -> List<Step> {
   claim every position: Position { gain(result, position) == 0 }
-  claim every step in result { gives_no_dose(step) }
+  claim every step in result { gives_no_dose(recipes, step) }
 
   var steps = List<Step>()
   for index, recipe in recipes {
@@ -185,26 +202,52 @@ fn mixing_steps(recipes: [Recipe]) -> List<Step> {
   steps
 }
 
-type TopUp = Microliters where it > 0
-
-fn top_up_steps(experiment: Experiment) -> List<Step> {
-  claim every step in result { gives_no_dose(step) }
+// Every well gets its diluent, and then any solvent that takes the place of the rest.
+fn top_up_steps(experiment: Experiment, solvents: [Ingredient?], recipes: [Recipe]) -> List<Step> {
+  proved require are_within_top_ups(experiment, solvents)
+  claim every step in result { gives_no_dose(recipes, step) }
   claim every position: Position {
     gain(result, position) == max(spare_room(experiment, position), 0)
   }
 
-  var wells_for = Map<TopUp, List<Vessel>>()
-  for position, well in experiment.wells {
-    invariant every other: Position {
-      topped_up(wells_for, other)
-        == if other < position { max(spare_room(experiment, other), 0) } else { 0 }
-    }
+  of_solvent = solvents.map(added => match added {
+    some(it) => Pour { source: vessel_of(it.source, recipes), volume: it.volume }
+    none => Pour { source: :solvent, volume: 0 }
+  })
 
-    volume = top_up(experiment, well)
-    if volume > 0 { wells_for.get_or_insert(volume, []).push(:well(position)) }
+  of_diluent = List.filled_by(well_count, position => Pour {
+    source: :diluent,
+    volume: top_up(experiment, experiment.wells[position]) - of_solvent[position].volume,
+  })
+
+  pouring_steps(of_diluent) + pouring_steps(of_solvent)
+}
+
+type Pour { source: Vessel, volume: Microliters }
+
+// `pours` has one for each well. Wells that get the same share a step.
+fn pouring_steps(pours: [Pour]) -> List<Step> {
+  proved require pours.size == well_count and every pour in pours { pour.source is not :well(_) }
+  claim every step in result {
+    any pour in pours { pour.source == step.source }
   }
 
-  wells_for.map((volume, targets) => Step { source: :diluent, targets, volume })
+  claim every position: Position {
+    gain(result, position) == max(pours[position].volume.units, 0)
+  }
+
+  var wells_for = Map<Pour, List<Vessel>>()
+  for position, pour in pours {
+    invariant every noted, _ in wells_for { pours.has(noted) and noted.volume > 0 }
+    invariant every other: Position {
+      topped_up(wells_for, other)
+        == if other < position { max(pours[other].volume.units, 0) } else { 0 }
+    }
+
+    if pour.volume > 0 { wells_for.get_or_insert(pour, []).push(:well(position)) }
+  }
+
+  wells_for.map((pour, targets) => Step { source: pour.source, targets, volume: pour.volume })
 }
 
 fn serving_steps(experiment: Experiment, served: [Serving], recipes: [Recipe]) -> List<Step> {
@@ -233,10 +276,12 @@ fn serving_step(experiment: Experiment, serving: Serving, recipes: [Recipe]) -> 
 pub fn vessel_of(solution: Solution, recipes: [Recipe]) -> Vessel {
   claim match solution {
     :stock(id) => result == :stock(id)
+    :neat_solvent => result == :solvent
     else => result is :tube(index) and recipes.get(index)?.solution == solution
   }
 
   if solution is :stock(id) { return :stock(id) }
+  if solution == :neat_solvent { return :solvent }
   :tube(recipes.find_where(it => it.solution == solution) else panic("a solution has no recipe"))
 }
 
@@ -340,6 +385,7 @@ spec fn lists_needs(experiment: Experiment, steps: [Step], needs: [Need]) -> Boo
 
   are_right
     and is_covered(steps, needs, :diluent)
+    and is_covered(steps, needs, :solvent)
     and every liquid in experiment.liquids { is_covered(steps, needs, :stock(liquid.id)) }
 }
 
@@ -350,7 +396,8 @@ spec fn is_covered(steps: [Step], needs: [Need], vessel: Vessel) -> Bool {
 fn needs_of(bench: Bench, steps: [Step]) -> List<Need> {
   claim lists_needs(bench.experiment, steps, result)
 
-  supplies = bench.experiment.liquids.map(it => Vessel.stock(it.id)) + [Vessel.diluent]
+  supplies =
+    bench.experiment.liquids.map(it => Vessel.stock(it.id)) + [Vessel.solvent, Vessel.diluent]
   needs = supplies.map(vessel => {
     volume = taken_from(steps, vessel)
     for_wells = taken_for_wells(steps, vessel)
@@ -371,7 +418,8 @@ fn explain(mishap: Mishap, needs: [Need]) -> List<Obstacle> {
 
   short = needs.filter(it => it.volume > it.on_hand)
   match mishap {
-    :runs_dry(:stock(_) | :diluent) if not short.is_empty() => short.map(it => Obstacle.short(it))
+    :runs_dry(:stock(_) | :solvent | :diluent) if not short.is_empty() =>
+      short.map(it => Obstacle.short(it))
     :overflows(:tube(_)) => [:no_tube_big_enough]
     else => panic("the planner's own volumes don't add up")
   }

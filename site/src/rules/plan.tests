@@ -4,6 +4,7 @@ import ./experiment { Settings, paint_all }
 import ./grid { Position, block, wells }
 import ./labels { Solute, solutes }
 import ./liquid { Liquid, LiquidId, Role }
+import ./recipes
 import ./well { Well }
 
 // Two wells, which each get 50 µL of a fifth of the stock, and 50 µL of diluent.
@@ -122,8 +123,8 @@ test "a mix is refused only if it would take over a liter" {
 }
 
 // The rest of this file follows a plan forward as a technician would, keeping track of how much of
-// each stock is in each vessel. It shares no arithmetic with the planner.
-type Contents { volume: F64 = 0.0, stocks: Map<LiquidId, F64> = Map() }
+// each stock, and of added solvent, is in each vessel. It shares no arithmetic with the planner.
+type Contents { volume: F64 = 0.0, stocks: Map<LiquidId, F64> = Map(), added: F64 = 0.0 }
 
 fn follow(steps: [Step]) -> Map<Vessel, Contents> {
   var vessels = Map<Vessel, Contents>()
@@ -136,6 +137,7 @@ fn take_step(edit vessels: Map<Vessel, Contents>, step: Step) {
     moved = draw(edit vessels, step.source, F64(step.volume.units))
     edit contents = vessels.get_or_insert(target, Contents {})
     contents.volume += moved.volume
+    contents.added += moved.added
     for id, amount in moved.stocks { contents.stocks.get_or_insert(id, 0.0) += amount }
   }
 }
@@ -143,12 +145,15 @@ fn take_step(edit vessels: Map<Vessel, Contents>, step: Step) {
 fn draw(edit vessels: Map<Vessel, Contents>, source: Vessel, volume: F64) -> Contents {
   var moved = Contents { volume }
   if source is :stock(id) { moved.stocks[id] = volume }
+  if source == :solvent { moved.added = volume }
   if source is not :tube(_) { return moved }
 
   edit tube = vessels.get_or_insert(source, Contents {})
   expect tube.volume >= volume
   for id, amount in tube.stocks { moved.stocks[id] = amount * volume / tube.volume }
   for id, amount in moved.stocks { tube.stocks.get_or_insert(id, 0.0) -= amount }
+  moved.added = tube.added * volume / tube.volume
+  tube.added -= moved.added
   tube.volume -= volume
   moved
 }
@@ -157,8 +162,16 @@ pub fn expect_plan_makes_plate(plate: Experiment) {
   plan = plan_for(plate)
   expect plan.obstacles.is_empty()
   vessels = follow(plan.steps)
+  most = plate.wells.map(it => painted_solvent(plate, it)).max() else 0.0
   for position, well in plate.wells {
-    expect_well(plate, well, vessels.get(:well(position)) else Contents {})
+    made = vessels.get(:well(position)) else Contents {}
+    expect_well(plate, well, made)
+    if well.is_empty() { continue }
+    expect_solvent(
+      plate,
+      made,
+      if plate.settings.evens_solvent { most } else { painted_solvent(plate, well) },
+    )
   }
 
   for index in 0..plan.recipes.size {
@@ -191,6 +204,11 @@ fn expect_true_tubes(plate: Experiment, plan: Plan) {
     made = vessels.get(:tube(index)) else Contents {}
     expect made.volume == F64(recipe.total().units) and recipe.total() >= 20
     expect_label(plate, solutes(plate, recipe.solution), made)
+    expect_solvent(plate, made, recipes.solvent_share(plate, recipe.solution) * 100.0)
+
+    // Solvent is added only with the switch on, and never to a tube whose liquids carry none.
+    is_spared = made.stocks.size > 0 and made.stocks.all((id, _) => plate.liquid(id).solvent == 0)
+    if is_spared or not plate.settings.evens_solvent { expect made.added == 0.0 }
   }
 
   expect plan.steps[done..].all(step => step.targets.all(it => it is :well(_)))
@@ -205,6 +223,25 @@ fn expect_strength(plate: Experiment, made: Contents, id: LiquidId, wanted: F64)
   stock = F64(plate.liquid(id).stock.units) / 10_000.0
   concentration = stock * (made.stocks.get(id) else 0.0) / made.volume
   expect (concentration / wanted - 1.0).abs() < 0.01
+}
+
+fn stock_solvent(plate: Experiment, id: LiquidId) -> F64 {
+  if plate.liquid(id).role == :blank { 0.0 } else { F64(plate.liquid(id).solvent.units) / 100.0 }
+}
+
+fn painted_solvent(plate: Experiment, well: Well) -> F64 {
+  var percentage = 0.0
+  for dose in well.doses() {
+    stock = F64(plate.liquid(dose.liquid).stock.units) / 10_000.0
+    percentage += dose.concentration.to_float() / stock * stock_solvent(plate, dose.liquid)
+  }
+
+  percentage
+}
+
+fn expect_solvent(plate: Experiment, made: Contents, percentage: F64) {
+  from_stocks = made.stocks.map((id, volume) => volume * stock_solvent(plate, id)).sum()
+  expect ((from_stocks + made.added * 100.0) / made.volume - percentage).abs() <= percentage * 0.01
 }
 
 fn expect_well(plate: Experiment, well: Well, made: Contents) {
@@ -292,6 +329,8 @@ test "a plate gets its plan with just what it needs, and a reason with any less"
 fn set_supply(edit plate: Experiment, vessel: Vessel, on_hand: Microliters) {
   if vessel is :stock(id) {
     plate.update(Liquid { ..plate.liquid(id), on_hand })
+  } else if vessel == :solvent {
+    plate.settings.solvent_on_hand = on_hand
   } else {
     plate.settings.diluent_on_hand = on_hand
   }

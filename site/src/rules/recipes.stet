@@ -1,10 +1,12 @@
 // Works backward from what the wells get to the tubes that have to be mixed.
 import ./blend { blend }
+import ./decades { Decades, decade, decades_of, fold_of }
 import ./experiment { Experiment, Percent }
 import ./liquid { LiquidId }
 import ./portions { Portion, Serving, demand_of, is_neat, one_dose_is_neat, turn_of }
 import ./predilution { prediluted }
 import ./solvent { solvent_of }
+import ./solvent_fill { solvent_at }
 import ./volume { Microliters }
 import ./well { Dose }
 
@@ -14,22 +16,14 @@ const least_tube_volume: Microliters = 20
 // Below this, rounding a master mix's parts to a hundredth could put them off by over 1%.
 const least_mix_part: Microliters = 1
 
-// How far a stock is diluted, in tenfold steps. For a master mix it needn't be whole, so 0.301… is
-// twofold. It isn't a float, so that mixes that want the same fold share a tube.
-pub type Decades = Decimal(12)
-
-const decade: Decades = 1
-
-pub fn fold_of(decades: Decades) -> F64 { 10.0.pow(F64(decades.units) / F64(decade.units)) }
-
-fn decades_of(fold: F64) -> Decades {
-  Decades.from_float(fold.log10(), :half_even) else panic("a fold is out of range")
-}
-
 pub type Solution =
   | stock(LiquidId)
   | intermediate(liquid: LiquidId, decades: Decades)
   | working(Portion)
+  | neat_solvent
+  | diluted_solvent(Decades)
+
+pub fn Solution.is_solvent(self) -> Bool { self is :neat_solvent | :diluted_solvent(_) }
 
 pub fn Solution.is_master_mix(self) -> Bool { self is :working(portion) and portion.doses.size > 1 }
 
@@ -78,11 +72,16 @@ pub fn solution_for(experiment: Experiment, portion: Portion) -> Solution {
 }
 
 // The recipes come in the order in which they're mixed. No dose may be too strong for its stock.
-pub fn recipes_for(experiment: Experiment, servings: [Serving]) -> List<Recipe> {
+pub fn recipes_for(
+  experiment: Experiment,
+  servings: [Serving],
+  top_ups: [Ingredient?] = [],
+) -> List<Recipe> {
   var wanted = Map.of(
     servings,
     it => (solution_for(experiment, it.portion), it.portion.volume * it.positions.size),
   )
+  for it in top_ups.filter_map(it => it) { wanted.get_or_insert(it.source, 0) += it.volume }
   var recipes = List<Recipe>()
 
   // Whichever tube is mixed last has no other waiting on it, so its volume is known.
@@ -96,10 +95,12 @@ pub fn recipes_for(experiment: Experiment, servings: [Serving]) -> List<Recipe> 
   recipes.reversed()
 }
 
-// Each liquid is mixed from strong to weak, and master mixes come after them all. So a solution
-// always has a later turn than those that it's made from.
+// The solvent and then each liquid are mixed from strong to weak, and master mixes come after them
+// all. So a solution always has a later turn than those that it's made from.
 fn mixing_turn(experiment: Experiment, solution: Solution) -> (Bool, (Int, Int), Int, F64) {
   match solution {
+    :neat_solvent => (false, (-1, 0), 0, 0.0)
+    :diluted_solvent(decades) => (false, (-1, 0), 1, F64(decades.units))
     :stock(id) => (false, turn_of(experiment, id), 0, 0.0)
     :intermediate(id, decades) => (false, turn_of(experiment, id), 1, F64(decades.units))
     :working(portion) => {
@@ -122,7 +123,8 @@ fn recipe_for(
   measurable_share = F64(smallest.units) / F64(at_least.units)
 
   parts: List<Part> = match solution {
-    :stock(_) => return none
+    :stock(_) | :neat_solvent => return none
+    :diluted_solvent(decades) => [solvent_part(decades, measurable_share)]
     :intermediate(id, decades) => [intermediate_part(id, decades)]
     :working(portion) if is_mix => mix_parts(experiment, portion, measurable_share)
     :working(portion) if serial_part(portion, others) is some(part) => [part]
@@ -180,13 +182,22 @@ fn stock_share(experiment: Experiment, portion: Portion, dose: Dose) -> F64 {
   strength_in(experiment, portion, dose) / (F64(stock.units) / 10_000.0)
 }
 
+fn intermediate_part(id: LiquidId, decades: Decades) -> Part {
+  before = step_before(decades)
+  Part { source: diluted(id, before), share: 1.0 / fold_of(decades - before) }
+}
+
+fn solvent_part(decades: Decades, measurable_share: F64) -> Part {
+  before = if fold_of(decades) * measurable_share <= 1.0 { 0 } else { step_before(decades) }
+  Part { source: solvent_at(before), share: 1.0 / fold_of(decades - before) }
+}
+
 // No intermediate is more than a hundred times weaker than its source. A part of a decade goes
 // along with a whole one, since by itself it could be too gentle a step.
-fn intermediate_part(id: LiquidId, decades: Decades) -> Part {
+fn step_before(decades: Decades) -> Decades {
   whole = decades.to_int(:floor)
   is_even = decades == decade * whole and whole % 2 == 0
-  before = decade * if is_even { whole - 2 } else { max(whole - 1, 0) }
-  Part { source: diluted(id, before), share: 1.0 / fold_of(decades - before) }
+  decade * if is_even { whole - 2 } else { max(whole - 1, 0) }
 }
 
 fn diluted(id: LiquidId, decades: Decades) -> Solution {
@@ -202,6 +213,8 @@ pub fn strength_in(experiment: Experiment, portion: Portion, dose: Dose) -> F64 
 // How much of a solution is solvent, from 0 to 1.
 pub fn solvent_share(experiment: Experiment, solution: Solution) -> F64 {
   match solution {
+    :neat_solvent => 1.0
+    :diluted_solvent(decades) => 1.0 / fold_of(decades)
     :stock(id) => F64(solvent_of(experiment.liquid(id)).units) / 10_000.0
     :intermediate(id, decades) => solvent_share(experiment, :stock(id)) / fold_of(decades)
     :working(portion) => portion.doses

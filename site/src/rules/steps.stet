@@ -4,7 +4,7 @@ import ./grid { Position }
 import ./liquid { LiquidId }
 import ./volume { Microliters }
 
-pub type Vessel = diluent | stock(LiquidId) | tube(Size) | well(Position)
+pub type Vessel = diluent | solvent | stock(LiquidId) | tube(Size) | well(Position)
 
 // Moves `volume` from the source into each of the targets.
 pub data Step { source: Vessel, targets: List<Vessel>, volume: Microliters } where volume >= 0
@@ -24,6 +24,7 @@ pub data Bench { experiment: read Experiment, tube_sizes: List<Microliters> }
 // What the technician has said that she has.
 pub spec fn supply_of(experiment: Experiment, vessel: Vessel) -> Int {
   if vessel == :diluent { return experiment.settings.diluent_on_hand.units }
+  if vessel == :solvent { return experiment.settings.solvent_on_hand.units }
   if vessel is :stock(id) and experiment.find(id) is some(liquid) {
     liquid.on_hand.units
   } else {
@@ -36,6 +37,7 @@ pub fn Bench.at_start(self, vessel: Vessel) -> Microliters {
 
   match vessel {
     :diluent => @experiment.settings.diluent_on_hand
+    :solvent => @experiment.settings.solvent_on_hand
     :stock(id) => @experiment.find(id)?.on_hand else 0
     :tube(_) | :well(_) => 0
   }
@@ -44,7 +46,7 @@ pub fn Bench.at_start(self, vessel: Vessel) -> Microliters {
 // Nothing may be poured back into a stock, or into a tube that isn't there.
 fn Bench.capacity(self, vessel: Vessel) -> Microliters {
   match vessel {
-    :diluent | :stock(_) => 0
+    :diluent | :solvent | :stock(_) => 0
     :tube(index) => @tube_sizes.get(index) else 0
     :well(_) => @experiment.settings.well_capacity
   }

@@ -7,7 +7,7 @@ import ./liquid { Liquid }
 import ./obstacles { Need, Obstacle }
 import ./plan { Oversized, Plan }
 import ./solvent { level_text, most_carried, wells_over_limit }
-import ./steps { Step }
+import ./steps { Step, Vessel }
 import ./volume { volume_text }
 import ./wording { targets_text, vessel_name }
 
@@ -54,7 +54,7 @@ fn too_strong_advice(plate: Experiment, liquid: Liquid) -> Text {
 // These don't stop the plate from being made.
 pub fn cautions(plate: Experiment, plan: Plan) -> List<Warning> {
   [limit_warning(plate)].filter_map(it => it)
-    + plan.too_small.map(it => too_small_warning(plate, it))
+    + plan.too_small.map(it => too_small_warning(plate, plan, it))
     + plan.oversized.map(it => oversized_warning(plate, it))
     + plan.scant.map(it => scant_warning(plate, it))
 }
@@ -69,11 +69,13 @@ fn limit_warning(plate: Experiment) -> Warning? {
   }
 }
 
-fn too_small_warning(plate: Experiment, step: Step) -> Warning {
+fn too_small_warning(plate: Experiment, plan: Plan, step: Step) -> Warning {
   source = vessel_name(plate, step.source)
-  remedy = match (step.source, step.targets[0]) {
-    (:diluent, :well(_)) => "Change the liquids' volumes in each well to leave more room, or none."
-    (_, :well(_)) => "Raise the liquid's volume in each well."
+  is_top_up = step.source is :diluent | :solvent or holds_just_solvent(plan, step.source)
+  remedy = match step.targets[0] {
+    :well(_) if is_top_up => "Change the liquids' volumes in each well to leave more room, or none."
+    :well(_) => "Raise the liquid's volume in each well."
+    tube if holds_just_solvent(plan, tube) => "The {plate.settings.solvent} is barely diluted, so change the liquids' volumes in each well to leave more room for it."
     else => "The stock is barely diluted, so raise the liquid's volume in each well."
   }
 
@@ -81,6 +83,10 @@ fn too_small_warning(plate: Experiment, step: Step) -> Warning {
     title: "{volume_text(step.volume)} of {source} into {targets_text(plate, step)} is too small to pipette",
     advice: "Your pipette starts at {volume_text(plate.settings.pipette_minimum)}. {remedy}",
   }
+}
+
+fn holds_just_solvent(plan: Plan, vessel: Vessel) -> Bool {
+  vessel is :tube(index) and plan.recipes[index].solution.is_solvent()
 }
 
 fn oversized_warning(plate: Experiment, mix: Oversized) -> Warning {

@@ -28,6 +28,7 @@ pub fn stock_strength(liquid: Liquid) -> Text { Concentration(liquid.stock).text
 pub fn vessel_name(experiment: Experiment, vessel: Vessel) -> Text {
   match vessel {
     :diluent => experiment.settings.diluent
+    :solvent => "Neat {experiment.settings.solvent}"
     :stock(id) => "{experiment.liquid(id).name} stock"
     :tube(index) => "T{index + 1}"
     :well(position) => grid.name(position)

@@ -14,11 +14,13 @@ pub view RecipeCards() {
   for shelf in shelves(document.experiment, findings.plan.recipes) key shelf.tubes[0] {
     <section class="shelf">
       <h3>
-        if shelf.liquid is some(id) {
-          <Swatch liquid={document.experiment.liquid(id)}/>
-          " {document.experiment.liquid(id).name}"
-        } else {
-          "Master mixes"
+        match shelf.holding {
+          :solvent => "To even out the {document.experiment.settings.solvent}"
+          :liquid(id) => {
+            <Swatch liquid={document.experiment.liquid(id)}/>
+            " {document.experiment.liquid(id).name}"
+          }
+          :master_mixes => "Master mixes"
         }
       </h3>
       <div class="cards">

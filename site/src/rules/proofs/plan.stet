@@ -1,9 +1,9 @@
 // What the loops in plan.stet keep true.
 part of plan
 
-spec fn topped_up(wells_for: Map<TopUp, List<Vessel>>, position: Position) -> Int {
+spec fn topped_up(wells_for: Map<Pour, List<Vessel>>, position: Position) -> Int {
   wells_for.entry_list()
-    .sum(entry => entry.key.units * entry.value.count(it => it == :well(position)))
+    .sum(entry => entry.key.volume.units * entry.value.count(it => it == :well(position)))
 }
 
 spec fn carries_out(
@@ -39,7 +39,7 @@ spec fn gives_as_served(
 }
 
 proof fn preparing_gives_nothing(experiment: Experiment, recipes: [Recipe], steps: [Step]) {
-  require every step in steps { gives_no_dose(step) }
+  require every step in steps { gives_no_dose(recipes, step) }
   claim every position: Position {
     every dose: Dose { times_given(experiment, recipes, steps, position, dose) == 0 }
   }
@@ -47,7 +47,7 @@ proof fn preparing_gives_nothing(experiment: Experiment, recipes: [Recipe], step
 
 // Nothing can be poured back into a supply, so safe steps draw no more in all than it began with.
 proof fn supply_only_falls(bench: Bench, steps: [Step], done: Size, vessel: Vessel) {
-  require is_safe(bench, steps) and done <= steps.size and vessel is :diluent | :stock(_)
+  require is_safe(bench, steps) and done <= steps.size and vessel is :diluent | :solvent | :stock(_)
   claim 0
     <= level_after(bench, steps[..done], vessel)
     == supply_of(bench.experiment, vessel) - drawn_from(steps[..done], vessel)
@@ -58,7 +58,7 @@ proof fn supply_only_falls(bench: Bench, steps: [Step], done: Size, vessel: Vess
 proof fn supplies_last(bench: Bench, steps: [Step]) {
   require is_safe(bench, steps)
   claim every vessel: Vessel {
-    if vessel is :diluent | :stock(_) {
+    if vessel is :diluent | :solvent | :stock(_) {
       0
         <= drawn_for_wells(steps, vessel)
         <= drawn_from(steps, vessel)
@@ -67,10 +67,12 @@ proof fn supplies_last(bench: Bench, steps: [Step]) {
   }
 
   prove every vessel: Vessel {
-    if vessel is :diluent | :stock(_) {
+    if vessel is :diluent | :solvent | :stock(_) {
       drawn_from(steps, vessel) <= supply_of(bench.experiment, vessel)
     }
   } by {
-    if vessel is :diluent | :stock(_) { supply_only_falls(bench, steps, steps.size, vessel) }
+    if vessel is :diluent | :solvent | :stock(_) {
+      supply_only_falls(bench, steps, steps.size, vessel)
+    }
   }
 }
