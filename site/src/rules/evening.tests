@@ -1,7 +1,16 @@
-import ./labels { step_text }
+import ./concentration { Concentration }
+import ./grid { row_name }
+import ./labels { step_text, tube_label }
+import ./liquid { Liquid }
 import ./obstacles { Need }
 import ./plan { expect_plan_makes_plate, plan_for }
-import ./solvent { blank, evened, short_series, trace_pair }
+import ./repeats { conditions }
+import ./solvent {
+  add_painted, add_series, blank, crossed_series, drug, evened, readings, short_series, trace_pair,
+  vehicle,
+}
+import ./recipes { Solution }
+import ./well { Dose }
 import ./solvent_room { serum_plate }
 import ./warnings { caution_titles }
 
@@ -55,4 +64,113 @@ test "solvent that no dilution can make measurable gets a warning" {
   plate.settings.pipette_minimum = 2
   expect caution_titles(plate) == ["1 µL of Neat DMSO into B1 is too small to pipette"]
   expect caution_titles(serum_plate(98.98)) == ["0.4 µL of Buffer into T1 is too small to pipette"]
+}
+
+fn labels_of(plate: Experiment) -> List<Text> {
+  plan_for(plate).recipes.map(it => tube_label(plate, it.solution))
+}
+
+// A tube that has a stronger one a whole fold away is made from one of the nearest such.
+fn expect_tube_from_tube(plate: Experiment) {
+  recipes = plan_for(plate).recipes
+  doses = recipes.filter_map(it => lone_dose(it.solution))
+  for recipe in recipes {
+    dose = lone_dose(recipe.solution) else continue
+    folds = doses
+      .filter(it => it.liquid == dose.liquid)
+      .filter_map(it => it.concentration.fold_to(dose.concentration))
+    sources = recipe.ingredients.filter_map(it => lone_dose(it.source))
+    expect sources.first()?.concentration.fold_to(dose.concentration) == folds.min()
+  }
+}
+
+fn lone_dose(solution: Solution) -> Dose? {
+  if solution is :working(portion) and portion.doses is [dose] { dose } else { none }
+}
+
+fn expect_even(plate: Experiment) {
+  expect_plan_makes_plate(plate)
+  expect_tube_from_tube(plate)
+  expect caution_titles(plate).is_empty()
+}
+
+test "a series is diluted with solvent at its own level, as worked out by hand" {
+  // T3 and T4 would have had 88.8 µL of Buffer between them, which is 97.7 µL with the waste.
+  expect sentences(evened(short_series()))[..8] == [
+    "98 µL of Buffer into T1",
+    "2 µL of Neat DMSO into T1, and mix",
+    "83.3 µL of Buffer into T2",
+    "1.7 µL of Drug stock into T2, and mix",
+    "52 µL of T1 (DMSO 2% in Buffer) into T3, and mix",
+    "26 µL of T2 (Drug 200 µM, total DMSO 2%) into T3, and mix",
+    "36.8 µL of T1 (DMSO 2% in Buffer) into T4, and mix",
+    "18.4 µL of T3 (Drug 66.7 µM, total DMSO 2%) into T4, and mix",
+  ]
+}
+
+const cells = Liquid {
+  name: "Cells",
+  role: :reagent,
+  unit: :cells_per_ml,
+  stock: 1_000_000,
+  per_well: 50,
+}
+
+// Eight compounds have a row each, and the cells leave no top-up.
+pub fn screening_plate() -> Experiment {
+  var plate = Experiment("Screen")
+  for row in 0..8 {
+    name = row_name(row)
+    add_series(edit plate, Liquid { ..drug, name: "Drug {name}" }, "{name}1–{name}11", 10, 3)
+  }
+
+  add_painted(edit plate, vehicle, "A12–H12", 0.1)
+  add_painted(edit plate, cells, "A1–H12", 50_000)
+  plate
+}
+
+test "a full plate with no top-up is evened out with little extra work, and the cells are spared" {
+  plain = plan_for(screening_plate())
+  expect plain.recipes.size == 99 and plain.steps.size == 288
+
+  plate = evened(screening_plate())
+  expect_even(plate)
+  expect readings(plate, "A1–H12").all(it => it == "0.1%")
+  expect labels_of(plate).last() == "Cells 100,000 cells/mL"
+  expect plan_for(plate).recipes.size <= 102 and plan_for(plate).steps.size <= 300
+}
+
+test "two series that cross are evened out with a tube for each strength, as before" {
+  plate = evened(crossed_series())
+  expect_even(plate)
+  expect readings(plate, "A1–C3, D1").all(it => it == "1%") and conditions(plate.wells).size == 10
+  expect labels_of(plate).count(it => not it.starts_with("DMSO"))
+    == labels_of(crossed_series()).size
+}
+
+test "series that run opposite ways are still made tube from tube" {
+  var plate = Experiment("Opposed")
+  add_series(edit plate, drug, "A1–A6", 50, 2)
+  add_series(edit plate, Liquid { ..drug, name: "Inhibitor", role: :reagent }, "A6–A1", 50, 2)
+  expect_even(evened(plate))
+}
+
+test "one strength gets two tubes if its wells need different amounts, and have no top-up" {
+  var plate = Experiment("Shared")
+  add_painted(edit plate, drug, "A1–A2", 50)
+  add_painted(edit plate, Liquid { ..drug, name: "Inhibitor", role: :reagent }, "A1", 50)
+  add_painted(edit plate, cells, "A2", 50_000)
+  expect_even(evened(plate))
+  expect labels_of(evened(plate)).filter(it => it.starts_with("Drug 100 µM")).sorted()
+    == ["Drug 100 µM, total DMSO 1%", "Drug 100 µM, total DMSO 2%"]
+}
+
+test "a compound that goes in at 1 µL is diluted in neat solvent, however weak it is" {
+  var plate = Experiment("Pinned")
+  add_series(edit plate, Liquid { ..drug, per_well: 1 }, "A1–A12", 100, 3)
+  plate.paint(12, 1, Concentration(0.0001, divided_by: 7))
+  add_painted(edit plate, Liquid { ..cells, per_well: 99 }, "A1–A12, B1", 50_000)
+  expect_even(evened(plate))
+  expect labels_of(evened(plate)).count(it => not it.ends_with("total DMSO 100%")) == 1
+  expect labels_of(evened(plate)).size == labels_of(plate).size
 }

@@ -15,7 +15,7 @@ pub fn solutes(plate: Experiment, solution: Solution) -> List<Solute> {
   match solution {
     :neat_solvent | :diluted_solvent(_) => []
     :stock(id) => [diluted_stock(plate, id, 0)]
-    :intermediate(id, decades) => [diluted_stock(plate, id, decades)]
+    :intermediate(id, decades, _) => [diluted_stock(plate, id, decades)]
     :working(portion) => portion.doses.map(it => Solute {
       liquid: it.liquid,
       strength: strength_in(plate, portion, it),

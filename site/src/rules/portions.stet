@@ -1,5 +1,7 @@
 // The first step backward from the finished plate: what has to be pipetted into each well.
 import ./concentration { matches_by_value }
+import ./decades { Decades }
+import ./evening { tube_strengths }
 import ./experiment { Experiment }
 import ./grid { Position }
 import ./liquid { Layer, LiquidId, Role }
@@ -9,7 +11,9 @@ import ./well { Dose, Well }
 part proofs/portions
 
 // What goes into a well in one push of the pipette. One that has several doses is a master mix.
-pub data Portion { doses: List<Dose>, volume: Microliters } where doses.size > 0
+// If solvent is added to its tube, `solvent` is how far from neat the whole of that then is.
+pub data Portion { doses: List<Dose>, volume: Microliters, solvent: Decades? = none }
+  where doses.size > 0
 
 // A portion, and all the wells that get it.
 pub data Serving { portion: Portion, positions: List<Position> }
@@ -69,7 +73,7 @@ pub spec fn Portion.has_own_volume(self, experiment: Experiment) -> Bool {
   @doses.size > 1 or experiment.find(@doses[0].liquid)?.per_well.units == @volume.units
 }
 
-fn portions_of(experiment: Experiment, well: Well) -> List<Portion> {
+pub fn portions_of(experiment: Experiment, well: Well) -> List<Portion> {
   claim every measure: Measure {
     result.sum(it => it.amount(measure)) == amount_painted(experiment, well, measure)
   }
@@ -142,12 +146,14 @@ pub fn servings(experiment: Experiment) -> List<Serving> {
 
   claim every serving in result { serving.portion.has_own_volume(experiment) }
 
+  strengths = tube_strengths(experiment)
   var wells_for: WellsFor = Map()
   for position, well in experiment.wells {
     invariant are_noted_before(experiment, wells_for, position)
     invariant every noted, _ in wells_for { noted.has_own_volume(experiment) }
 
     portions = portions_of(experiment, well)
+      .map(it => Portion { ..it, solvent: strengths.get((Position(position), it.doses[0].liquid)) })
     spec before = wells_for
     for done, portion in portions {
       invariant adds_portions(before, wells_for, position, portions[..done])

@@ -6,7 +6,7 @@ import ./liquid { LiquidId }
 import ./portions { Portion, Serving, demand_of, is_neat, one_dose_is_neat, turn_of }
 import ./predilution { prediluted }
 import ./solvent { solvent_of }
-import ./solvent_fill { solvent_at }
+import ./solvent_fill { solvent_at, with_solvent }
 import ./volume { Microliters }
 import ./well { Dose }
 
@@ -16,14 +16,32 @@ const least_tube_volume: Microliters = 20
 // Below this, rounding a master mix's parts to a hundredth could put them off by over 1%.
 const least_mix_part: Microliters = 1
 
+// An intermediate's `solvent` means what a portion's does.
 pub type Solution =
   | stock(LiquidId)
-  | intermediate(liquid: LiquidId, decades: Decades)
+  | intermediate(liquid: LiquidId, decades: Decades, solvent: Decades?)
   | working(Portion)
   | neat_solvent
   | diluted_solvent(Decades)
 
 pub fn Solution.is_solvent(self) -> Bool { self is :neat_solvent | :diluted_solvent(_) }
+
+// It's none unless solvent is added to a liquid's tube.
+pub fn Solution.strength(self) -> Decades? {
+  match self {
+    :intermediate(_, _, solvent) => solvent
+    :working(portion) => portion.solvent
+    else => none
+  }
+}
+
+pub fn Solution.at_strength(self, solvent: Decades?) -> Solution {
+  match self {
+    :intermediate(id, decades, _) => :intermediate(id, decades, solvent)
+    :working(portion) => :working(Portion { ..copy portion, solvent })
+    else => self
+  }
+}
 
 pub fn Solution.is_master_mix(self) -> Bool { self is :working(portion) and portion.doses.size > 1 }
 
@@ -102,7 +120,7 @@ fn mixing_turn(experiment: Experiment, solution: Solution) -> (Bool, (Int, Int),
     :neat_solvent => (false, (-1, 0), 0, 0.0)
     :diluted_solvent(decades) => (false, (-1, 0), 1, F64(decades.units))
     :stock(id) => (false, turn_of(experiment, id), 0, 0.0)
-    :intermediate(id, decades) => (false, turn_of(experiment, id), 1, F64(decades.units))
+    :intermediate(id, decades, _) => (false, turn_of(experiment, id), 1, F64(decades.units))
     :working(portion) => {
       dose = portion.doses[0]
       (portion.doses.size > 1, turn_of(experiment, dose.liquid), 2, -dose.concentration.to_float())
@@ -125,9 +143,9 @@ fn recipe_for(
   parts: List<Part> = match solution {
     :stock(_) | :neat_solvent => return none
     :diluted_solvent(decades) => [solvent_part(decades, measurable_share)]
-    :intermediate(id, decades) => [intermediate_part(id, decades)]
+    :intermediate(id, decades, _) => [intermediate_part(id, decades)]
     :working(portion) if is_mix => mix_parts(experiment, portion, measurable_share)
-    :working(portion) if serial_part(portion, others) is some(part) => [part]
+    :working(portion) if serial_part(experiment, portion, others) is some(part) => [part]
     :working(portion) => [stock_part(experiment, portion, measurable_share)]
   }
 
@@ -137,11 +155,11 @@ fn recipe_for(
     volume: volumes.parts[i],
   })
 
-  Recipe { solution, ingredients, diluent: volumes.diluent, drawn }
+  with_solvent(experiment, Recipe { solution, ingredients, diluent: volumes.diluent, drawn })
 }
 
-// A tube of a series is made from the nearest stronger one.
-fn serial_part(portion: Portion, others: [Solution]) -> Part? {
+// A tube of a series is made from the nearest stronger one, and of those, the nearest in solvent.
+fn serial_part(experiment: Experiment, portion: Portion, others: [Solution]) -> Part? {
   [dose] = portion.doses else return none
   candidates = others.filter_map(source => {
     :working(other) = source else return none
@@ -150,7 +168,8 @@ fn serial_part(portion: Portion, others: [Solution]) -> Part? {
     some(Part { source, share: 1.0 / F64(try stronger.concentration.fold_to(dose.concentration)) })
   })
 
-  candidates.max_by(it => it.share)
+  level = solvent_share(experiment, :working(portion))
+  candidates.max_by(it => (it.share, -(solvent_share(experiment, it.source) - level).abs()))
 }
 
 // Takes a single liquid from its stock, or from an intermediate dilution if that would be too
@@ -177,7 +196,7 @@ fn mix_parts(experiment: Experiment, portion: Portion, measurable_share: F64) ->
 }
 
 // How much of its tube a dose would fill, straight from the stock.
-fn stock_share(experiment: Experiment, portion: Portion, dose: Dose) -> F64 {
+pub fn stock_share(experiment: Experiment, portion: Portion, dose: Dose) -> F64 {
   stock = experiment.liquid(dose.liquid).stock
   strength_in(experiment, portion, dose) / (F64(stock.units) / 10_000.0)
 }
@@ -201,7 +220,7 @@ fn step_before(decades: Decades) -> Decades {
 }
 
 fn diluted(id: LiquidId, decades: Decades) -> Solution {
-  if decades == 0 { :stock(id) } else { :intermediate(id, decades) }
+  if decades == 0 { :stock(id) } else { :intermediate(id, decades, none) }
 }
 
 // How strong a dose has to be in its tube, given that the rest of the well will dilute it.
@@ -212,11 +231,12 @@ pub fn strength_in(experiment: Experiment, portion: Portion, dose: Dose) -> F64 
 
 // How much of a solution is solvent, from 0 to 1.
 pub fn solvent_share(experiment: Experiment, solution: Solution) -> F64 {
+  if solution.strength() is some(decades) { return 1.0 / fold_of(decades) }
   match solution {
     :neat_solvent => 1.0
     :diluted_solvent(decades) => 1.0 / fold_of(decades)
     :stock(id) => F64(solvent_of(experiment.liquid(id)).units) / 10_000.0
-    :intermediate(id, decades) => solvent_share(experiment, :stock(id)) / fold_of(decades)
+    :intermediate(id, decades, _) => solvent_share(experiment, :stock(id)) / fold_of(decades)
     :working(portion) => portion.doses
       .map(
         it => stock_share(experiment, portion, it) * solvent_share(experiment, :stock(it.liquid))

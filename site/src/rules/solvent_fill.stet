@@ -1,10 +1,81 @@
 // Puts solvent in place of some diluent, in volumes that a pipette can be set to.
 import ./decades { Decades, decade, decades_for_share }
-import ./recipes { Ingredient, Solution }
+import ./experiment { Experiment }
+import ./recipes { Ingredient, Recipe, Solution, solvent_share }
 import ./volume { Microliters }
 
 // A well has to end within a hundredth of its level, and other roundings take some of that.
 const tolerance = 0.004
+
+// A tube's strength is kept to five figures, so a smaller share of it than this is only rounding.
+const noise = 0.0001
+
+// The strength of a tube whose share of solvent is to be raised, or none if that's no change.
+pub fn raised_strength(carried: F64, wanted: F64) -> Decades? {
+  if wanted <= carried * (1.0 + noise) { none } else { decades_for_share(wanted) }
+}
+
+// Makes up the solvent that a recipe's ingredients don't bring. None of their volumes changes, and
+// nor does the tube's.
+pub fn with_solvent(plate: Experiment, take recipe: Recipe) -> Recipe {
+  strength = recipe.solution.strength() else return with_sources_in(plate, recipe, medium: 0.0)
+  share = solvent_share(plate, recipe.solution)
+  (wanted, space) = (share * F64(recipe.total().units), F64(recipe.diluent.units))
+
+  // The ingredients are made another way if they bring too much, or leave too much to add.
+  if not (-noise * wanted <= wanted - brought(plate, recipe) <= space + noise * wanted) {
+    recipe = with_sources_in(plate, recipe, medium: 0.0)
+    room =
+      space + recipe.ingredients.map(it => room_in(plate, it.source) * F64(it.volume.units)).sum()
+    medium = if room > 0.0 { min((wanted - brought(plate, recipe)) / room, 1.0) } else { 0.0 }
+    recipe = with_sources_in(plate, recipe, medium)
+  }
+
+  lacked = wanted - brought(plate, recipe)
+  if lacked <= noise * wanted or recipe.diluent == 0 { return recipe }
+
+  // A series that stays at one level is diluted with solvent of that strength, in no more steps.
+  added = if is_close(share * space, lacked) and not is_close(space, lacked) {
+    Ingredient { source: solvent_at(strength), volume: recipe.diluent }
+  } else {
+    solvent_for(recipe.diluent, lacked, plate.settings.pipette_minimum)
+  }
+
+  recipe.diluent -= added.volume
+  recipe.ingredients.insert(0, added)
+  recipe
+}
+
+fn brought(plate: Experiment, recipe: Recipe) -> F64 {
+  recipe.ingredients.map(it => solvent_share(plate, it.source) * F64(it.volume.units)).sum()
+}
+
+// `medium` is the share of solvent in all that dilutes an ingredient, if that one may have any.
+fn with_sources_in(plate: Experiment, take recipe: Recipe, medium: F64) -> Recipe {
+  for edit ingredient in recipe.ingredients {
+    carried = solvent_share(plate, ingredient.source.at_strength(none))
+    strength = raised_strength(carried, carried + medium * room_in(plate, ingredient.source))
+    ingredient.source = ingredient.source.at_strength(strength)
+  }
+
+  recipe
+}
+
+// The share of an ingredient that isn't stock. It's 0 for a liquid that carries no solvent.
+fn room_in(plate: Experiment, source: Solution) -> F64 {
+  id = match source {
+    :intermediate(liquid, _, _) => liquid
+    :working(portion) => portion.doses[0].liquid
+    else => return 0.0
+  }
+
+  of_stock = solvent_share(plate, :stock(id))
+  if of_stock == 0.0 {
+    0.0
+  } else {
+    1.0 - solvent_share(plate, source.at_strength(none)) / of_stock
+  }
+}
 
 // What to put in a space that would have been diluent, to give it `wanted` hundredths of a
 // microliter of solvent. The rest of the space stays diluent.
@@ -36,7 +107,7 @@ fn settable(exact: F64, space: Microliters, smallest: Microliters) -> Microliter
   if is_measurable and is_close(F64(nearest.units), exact) { nearest } else { none }
 }
 
-pub fn is_close(found: F64, wanted: F64) -> Bool { (found - wanted).abs() <= wanted * tolerance }
+fn is_close(found: F64, wanted: F64) -> Bool { (found - wanted).abs() <= wanted * tolerance }
 
 pub fn solvent_at(decades: Decades) -> Solution {
   if decades == 0 { :neat_solvent } else { :diluted_solvent(decades) }

@@ -54,7 +54,7 @@ view RecipeCard(index: Size, recipe: Recipe, size: Microliters) {
         "Uses {volume_text(recipe.drawn)} of {volume_text(recipe.total())}"
       </small>
       <small class="muted">"In a {volume_text(size)} tube"</small>
-      if recipe.solution is :intermediate(_, _) {
+      if recipe.solution is :intermediate(_, _, _) {
         <span
           class="badge primary"
           tabindex="0"
