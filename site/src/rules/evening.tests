@@ -1,9 +1,11 @@
+import random
 import ./concentration { Concentration }
-import ./grid { row_name }
+import ./grid { block, row_name }
+import ./experiment { Settings }
 import ./labels { step_text, tube_label }
-import ./liquid { Liquid }
+import ./liquid { Layer, Liquid, Percentage, Role }
 import ./obstacles { Need }
-import ./plan { expect_plan_makes_plate, plan_for }
+import ./plan { expect_plan_makes_plate, pick, plan_for, random_plate }
 import ./repeats { conditions }
 import ./solvent {
   add_painted, add_series, blank, crossed_series, drug, evened, readings, short_series, trace_pair,
@@ -11,7 +13,8 @@ import ./solvent {
 }
 import ./recipes { Solution }
 import ./well { Dose }
-import ./solvent_room { serum_plate }
+import ./solvent_room { cramped_wells, serum_plate }
+import ./volume { Microliters }
 import ./warnings { caution_titles }
 
 fn sentences(plate: Experiment) -> List<Text> {
@@ -173,4 +176,126 @@ test "a compound that goes in at 1 µL is diluted in neat solvent, however weak 
   expect_even(evened(plate))
   expect labels_of(evened(plate)).count(it => not it.ends_with("total DMSO 100%")) == 1
   expect labels_of(evened(plate)).size == labels_of(plate).size
+}
+
+// An inhibitor in 1 µL of DMSO falls tenfold along a row, premixed with a thin enzyme and its
+// salts.
+fn premixed_plate(final_volume: Microliters) -> Experiment {
+  var plate = Experiment("Premixed", Settings { final_volume, solvent_limit: 5 })
+  salts = Liquid { name: "Salts", role: :reagent, stock: 100, per_well: 18, is_premixed: true }
+  add_painted(edit plate, salts, "A1–B6", 18)
+  add_painted(edit plate, Liquid { ..salts, name: "Enzyme", per_well: 1 }, "A1–B6", 0.1)
+  inhibitor = Liquid { ..salts, name: "Inhibitor", per_well: 1, solvent: 100 }
+  add_series(edit plate, inhibitor, "A1–B6", 1, 10)
+  add_painted(edit plate, Liquid { ..cells, per_well: 80 }, "A1–B6", 50_000)
+  plate
+}
+
+test "a master mix takes the solvent that its wells have no top-up for, and stays small" {
+  plate = evened(premixed_plate(100))
+  expect_even(plate)
+  expect labels_of(plate).count(it => it.contains(" + ") and it.ends_with("total DMSO 5%")) == 6
+  expect labels_of(plate).filter(it => it.starts_with("Enzyme")).all(it => not it.contains("DMSO"))
+}
+
+test "a master mix is left as it was if the top-up will do" {
+  var plate = premixed_plate(100)
+  plate.update(Liquid { ..plate.liquid(4), per_well: 50 })
+  expect_even(evened(plate))
+  expect labels_of(evened(plate)).filter(it => not it.starts_with("DMSO")) == labels_of(plate)
+}
+
+fn with_random_solvent(take plate: Experiment, edit rng: random.Rng) -> Experiment {
+  plate.settings.solvent_on_hand = 10_000_000
+  for liquid in copy plate.liquids {
+    plate.update(Liquid {
+      ..liquid,
+      solvent: pick<Percentage>(edit rng, [0, 0.01, 33.33, 100, 100]),
+    })
+  }
+
+  plate
+}
+
+// A sample and four reagents overlap in a corner, and many wells have no top-up.
+fn tight_plate(edit rng: random.Rng) -> Experiment {
+  var plate = Experiment("Tight", Settings {
+    pipette_minimum: pick<Microliters>(edit rng, [0.1, 1, 2]),
+    diluent_on_hand: 10_000_000,
+  })
+
+  var left: Microliters = 100
+  for role in [Role.sample, Role.reagent, Role.reagent, Role.reagent, Role.reagent] {
+    per_well = if plate.liquids.size == 4 {
+      left
+    } else {
+      pick<Microliters>(edit rng, [0.5, 1, 5, 24])
+    }
+
+    left -= per_well
+    id = plate.add(Liquid {
+      ..drug,
+      role,
+      per_well,
+      on_hand: 10_000_000,
+      is_premixed: rng.below(2) == 0,
+    })
+
+    top = 10_000.ceil_div(per_well.units) * pick(edit rng, [1, 1, 3, 100])
+    (fold, is_down, is_rising) =
+      (pick(edit rng, [1, 2, 3, 10]), rng.below(2) == 0, rng.below(3) == 0)
+    for position in block(0, pick(edit rng, [39, 39, 38, 27])) {
+      along = if is_down { position / 12 } else { position % 12 }
+      dilution = top * fold.pow(if is_rising { 3 - along } else { along })
+      plate.paint(position, id, Concentration(drug.stock, divided_by: dilution))
+    }
+  }
+
+  plate
+}
+
+// The wells that have no room are wiped, so that what's left has to get its steps.
+fn random_even_plate(seed: u64) -> Experiment {
+  var rng = random.new(seed)
+  painted = if seed % 2 == 0 { tight_plate(edit rng) } else { random_plate(seed) }
+  var plate = evened(with_random_solvent(painted, edit rng))
+  for position in cramped_wells(plate) {
+    for layer in Layer.all { plate.erase_layer(position, layer) }
+  }
+
+  plate
+}
+
+test "any plate that has the room ends at one level, with its series tube from tube" (seed: u64) {
+  set_time_limit(120s)
+  plate = random_even_plate(seed)
+  expect_plan_makes_plate(plate)
+  expect_tube_from_tube(plate)
+}
+
+test "a volume is too small only for a well, or as the diluent of a barely diluted tube" (
+  seed: u64,
+) {
+  set_time_limit(120s)
+  plate = random_even_plate(seed)
+  plan = plan_for(plate)
+  for step in plan.too_small {
+    is_filler = step.source is :diluent | :solvent
+      or (step.source is :tube(source) and plan.recipes[source].solution.is_solvent())
+    match step.targets[0] {
+      :tube(index) => expect is_filler and step.volume * 19 < plan.recipes[index].total()
+      :well(position) => expect not is_filler or step.volume == top_up(plate, plate.wells[position])
+      else => panic("a step pours into a supply")
+    }
+  }
+}
+
+test "with the switch off, solvent changes no step, and each well ends at its own level" (
+  seed: u64,
+) {
+  set_time_limit(120s)
+  var rng = random.new(seed)
+  plate = with_random_solvent(random_plate(seed), edit rng)
+  expect plan_for(plate).steps == plan_for(random_plate(seed)).steps
+  expect_plan_makes_plate(plate)
 }

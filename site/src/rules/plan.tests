@@ -253,7 +253,7 @@ fn expect_well(plate: Experiment, well: Well, made: Contents) {
   }
 }
 
-fn pick<T: Copy>(edit rng: random.Rng, choices: [T]) -> T { choices[rng.below(choices.size)] }
+pub fn pick<T: Copy>(edit rng: random.Rng, choices: [T]) -> T { choices[rng.below(choices.size)] }
 
 // The supplies are ample and the portions fit, so there's no reason to refuse this plate.
 pub fn random_plate(seed: u64) -> Experiment {

@@ -37,6 +37,23 @@ pub fn prediluted(neat: [F64], measurable: F64) -> List<F64> {
   with_all_diluent(neat, thin_below: enough)
 }
 
+// As `prediluted`, where the share `solvent` of the mix is to be added solvent. That can dilute a
+// reagent that `carries` some, but the others have to make do with the rest of the diluent.
+pub fn prediluted_beside(solvent: F64, neat: [F64], carries: [Bool], measurable: F64) -> List<F64> {
+  shares = prediluted(neat, measurable)
+  kept = List.filled_by(neat.size, i => if carries[i] { neat[i] } else { shares[i] })
+  if solvent <= 0.0 or solvent <= 1.0 - kept.sum() { return shares }
+
+  // The solvent's share is set aside first, in the reagents that need diluting anyway if it can be.
+  takes = List.filled_by(neat.size, i => carries[i] and neat[i] < measurable * slack)
+  takers = takes.count(it => it)
+  if takers == 0 { return prediluted(neat + [solvent], measurable)[..neat.size] }
+  prediluted(
+    List.filled_by(neat.size, i => neat[i] + if takes[i] { solvent / F64(takers) } else { 0.0 }),
+    measurable,
+  )
+}
+
 // Takes the least of `folds` that serves, after as many tenfold steps as that needs.
 fn raised(share: F64, enough: F64, folds: [F64]) -> F64 {
   if share >= enough { return share }
@@ -60,3 +77,9 @@ expect prediluted([0.75, 0.0625], 0.1875) == [0.75, 0.25]
 expect prediluted([0.75, 0.0625, 0.03125], 0.25) == [0.75, 0.125, 0.125]
 expect prediluted([0.75, 0.1875, 0.03125], 0.25) == [0.75, 0.1875, 0.0625]
 expect prediluted([0.9375, 0.0625], 0.125) == [0.9375, 0.0625]
+
+expect prediluted_beside(0.125, [0.75, 0.0625], [false, true], 0.1875) == [0.75, 0.25]
+expect prediluted_beside(0.125, [0.75, 0.0625], [true, false], 0.1875) == [0.75, 0.125]
+
+expect prediluted_beside(0.1875, [0.5, 0.0625, 0.0625], [false, true, false], 0.25)
+  == [0.5, 0.25, 0.25]

@@ -4,7 +4,7 @@ import ./decades { Decades, decade, decades_of, fold_of }
 import ./experiment { Experiment, Percent }
 import ./liquid { LiquidId }
 import ./portions { Portion, Serving, demand_of, is_neat, one_dose_is_neat, turn_of }
-import ./predilution { prediluted }
+import ./predilution { prediluted_beside }
 import ./solvent { solvent_of }
 import ./solvent_fill { solvent_at, with_solvent }
 import ./volume { Microliters }
@@ -188,7 +188,10 @@ fn stock_part(experiment: Experiment, portion: Portion, measurable_share: F64) -
 
 fn mix_parts(experiment: Experiment, portion: Portion, measurable_share: F64) -> List<Part> {
   neat = portion.doses.map(it => stock_share(experiment, portion, it))
-  shares = prediluted(neat, measurable_share)
+  carries = portion.doses.map(it => solvent_of(experiment.liquid(it.liquid)) > 0)
+  mix = Solution.working(portion)
+  added = solvent_share(experiment, mix) - solvent_share(experiment, mix.at_strength(none))
+  shares = prediluted_beside(added, neat, carries, measurable_share)
   List.filled_by(neat.size, i => Part {
     source: diluted(portion.doses[i].liquid, decades_of(shares[i] / neat[i])),
     share: shares[i],
