@@ -5,6 +5,7 @@ import ./grid { Position, well_count }
 import ./obstacles { Need, Obstacle, is_strong_enough, layout_obstacles }
 import ./portions { Serving, amount_served, is_neat, servings, spare_room, times_painted, top_up }
 import ./recipes { Ingredient, Recipe, Solution, recipes_for, solution_for, tube_need, with_waste }
+import ./solvent_check { ends_at_levels }
 import ./solvent_room { is_cramped }
 import ./steps { Bench, Mishap, Step, Vessel, change_in, is_safe, level_after, rehearse, supply_of }
 import ./volume { Microliters }
@@ -89,6 +90,9 @@ pub fn plan_for(experiment: Experiment) -> Plan {
 
   claim every step in result.steps { has_purpose(experiment, result.recipes, step) }
 
+  // Each well ends with its level of solvent. This holds because every plan is checked for it.
+  claim if result.obstacles.is_empty() { ends_at_levels(experiment, result.steps) }
+
   obstacles = layout_obstacles(experiment)
   if not obstacles.is_empty() { return Plan { obstacles } }
 
@@ -103,6 +107,8 @@ pub fn plan_for(experiment: Experiment) -> Plan {
   if rehearse(bench, steps) is some(mishap) {
     return Plan { needs, scant, obstacles: explain(mishap, needs) }
   }
+
+  if not ends_at_levels(experiment, steps) { panic("the planner's own solvent doesn't add up") }
 
   proof supplies_last(bench, steps)
   too_small = steps.filter(it => it.volume < experiment.settings.pipette_minimum)
