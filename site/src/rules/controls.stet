@@ -1,6 +1,9 @@
 // Which conditions lack a control.
-import ./experiment { Experiment }
+import ./experiment { Experiment, positions_where }
+import ./fraction { Fraction, Ratio }
+import ./grid { Position, well_count }
 import ./liquid { LiquidId, Role }
+import ./solvent { level_at, levels_of }
 import ./well { Well }
 
 pub type ControlKind = negative | positive
@@ -74,4 +77,54 @@ pub fn missing_controls(experiment: Experiment, well: Well) -> List<ControlKind>
 
 fn has_control(experiment: Experiment, well: Well, kind: ControlKind) -> Bool {
   experiment.wells.any(other => is_control_for(experiment, other, well, kind))
+}
+
+// A negative control for the sample at `tested` is at `candidate`.
+pub spec fn is_negative_for(experiment: Experiment, candidate: Position, tested: Position) -> Bool {
+  (other, well) = (experiment.wells[candidate], experiment.wells[tested])
+  other.sample is none
+    and other.reagents == well.reagents
+    and other.control is some(dose)
+    and is_of_kind(experiment, dose.liquid, :negative)
+}
+
+// The two wells' levels of solvent are within 0.01 percentage point, inclusive.
+pub spec fn levels_match(experiment: Experiment, first: Position, second: Position) -> Bool {
+  apart = level_at(experiment, first).minus(level_at(experiment, second))
+  apart.above.abs() * 100 <= apart.below
+}
+
+spec fn is_unmatched(experiment: Experiment, position: Position) -> Bool {
+  has_some = any other: Position { is_negative_for(experiment, other, position) }
+  experiment.wells[position].sample is not none and has_some and every other: Position {
+    not (is_negative_for(experiment, other, position) and levels_match(experiment, other, position))
+  }
+}
+
+// The samples that have negative controls, but none with their level of solvent.
+pub fn unmatched_samples(experiment: Experiment) -> List<Position> {
+  claim every position: Position { result.has(position) == is_unmatched(experiment, position) }
+
+  // Turning the switch on always clears the flag.
+  claim if experiment.settings.evens_solvent { result.is_empty() }
+
+  levels = levels_of(experiment)
+  var found = List<Position>()
+  for position, well in experiment.wells {
+    if well.sample is none { continue }
+    controls = positions_where(experiment, it => is_control_for(experiment, it, well, :negative))
+    if not controls.is_empty() and not controls.any(it => are_close(levels[it], levels[position])) {
+      found.push(position)
+    }
+  }
+
+  found
+}
+
+fn are_close(first: Fraction, second: Fraction) -> Bool {
+  spec apart = first.ratio().minus(second.ratio())
+  claim result == (apart.above.abs() * 100 <= apart.below)
+
+  allowed = Fraction(1, below: 100)
+  not first.minus(second).exceeds(allowed) and not second.minus(first).exceeds(allowed)
 }

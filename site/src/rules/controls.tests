@@ -1,5 +1,8 @@
 import ./experiment { paint_all }
+import ./evening { screening_plate }
+import ./grid { ranges }
 import ./liquid { Liquid }
+import ./solvent { add_painted, dyed_pair, evened, short_series, trace_pair }
 
 test "a control counts only with the same reagents, and no sample" {
   var plate = Experiment("Test")
@@ -33,4 +36,30 @@ test "each kind of control stands only for itself, and a blank is a negative one
   paint_all(edit plate, "A2", blank, 1)
   expect missing_controls(plate, plate.wells[0]) == [:positive]
   expect missing_controls(plate, plate.wells[1]).is_empty()
+}
+
+fn unmatched(plate: Experiment) -> Text { ranges(unmatched_samples(plate)) }
+
+test "a sample needs a negative control with its level of solvent, which evening out gives it" {
+  plates = [short_series(), short_series(control: solvent.blank), screening_plate()]
+  expect plates.map(it => unmatched(it)) == ["A2–A3", "A1–A3", "A2–H11"]
+  expect plates.all(it => unmatched(evened(it)) == "")
+}
+
+test "a control may be just 0.01 percentage point off, either way" {
+  expect [dyed_pair(0.49), dyed_pair(0.51), trace_pair()].all(it => unmatched(it) == "")
+  expect [dyed_pair(0.4899), dyed_pair(0.5101)].all(it => unmatched(it) == "A1")
+}
+
+test "any one of a sample's own negative controls will do, and no other well" {
+  var plate = short_series()
+  add_painted(edit plate, Liquid { ..solvent.vehicle, role: :positive }, "B1", 0.11)
+  paint_all(edit plate, "B2", 2, 0.11)
+  add_painted(edit plate, Liquid { name: "Dye", role: :reagent }, "B2", 1)
+  paint_all(edit plate, "B3", 2, 0.33)
+  expect unmatched(plate) == "A3"
+
+  // A sample with no control at all has the other flag.
+  plate.remove(2)
+  expect unmatched(plate) == ""
 }

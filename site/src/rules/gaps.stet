@@ -1,5 +1,8 @@
 // Gathers the wells that lack the same control, and paints that control for them.
-import ./controls { ControlKind, is_of_kind, lacks, missing_controls, serves_as }
+import ./controls {
+  ControlKind, is_negative_for, is_of_kind, lacks, levels_match, missing_controls, serves_as,
+  unmatched_samples,
+}
 import ./experiment { Experiment, blank_dose, changes_only, doses_are_found }
 import ./grid { Position, well_count }
 import ./liquid { Liquid, Role }
@@ -87,6 +90,20 @@ pub proof fn unmarked_samples_have_controls(plate: Experiment, position: Positio
   }
 }
 
+// Nor does it go without either flag, unless one of its negative controls has its level of solvent.
+pub proof fn unflagged_samples_match_a_control(plate: Experiment, position: Position) {
+  require plate.wells[position].sample is not none
+  claim if control_gaps(plate) returns gaps {
+    if flagged_wells(gaps) returns marked {
+      if unmatched_samples(plate) returns unmatched {
+        marked.has(position) or unmatched.has(position) or any other: Position {
+          is_negative_for(plate, other, position) and levels_match(plate, other, position)
+        }
+      }
+    }
+  }
+}
+
 // The empty wells that come next after the gap's own. There are none for a positive control until
 // one has been painted, since only the technician knows what would work.
 pub fn Gap.room(self, plate: Experiment) -> List<Position> {
@@ -127,7 +144,7 @@ pub fn Gap.room(self, plate: Experiment) -> List<Position> {
 pub fn Gap.fill(self, edit plate: Experiment) {
   require @fits(plate)
 
-  // It clears its flag, and raises no other.
+  // It clears its flag, and leaves no other well lacking a control.
   spec offered = @room(old plate)
   claim every position: Position {
     well = (old plate).wells[position]

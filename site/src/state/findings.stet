@@ -1,4 +1,5 @@
 // What the rules make of the experiment that's open.
+import ../rules/controls { unmatched_samples }
 import ../rules/gaps { control_gaps, flagged_wells }
 import ../rules/plan { plan_for }
 import ../rules/repeats
@@ -11,6 +12,7 @@ pub live plan = plan_for(document.experiment)
 pub live levels = shown_levels(document.experiment)
 pub live gaps = control_gaps(document.experiment)
 pub live uncontrolled = flagged_wells(@gaps)
+pub live unmatched = unmatched_samples(document.experiment)
 
 // The wells that match the one under the cursor. An empty well has no repeats.
 pub live repeats_of_cursor =

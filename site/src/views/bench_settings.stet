@@ -69,6 +69,15 @@ view SolventSettings() {
     problem_with={percentage_problem}
     on.enter={set_solvent_limit(value)}
   />
+  <label>
+    <input
+      type="checkbox"
+      role="switch"
+      checked={@settings.evens_solvent}
+      on.change={document.change(it => it.settings.evens_solvent = checked)}
+    />
+    "Even out the solvent"
+  </label>
 }
 
 fn set_waste(typed: Str) {

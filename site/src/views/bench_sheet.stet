@@ -6,6 +6,7 @@ import ../rules/volume { volume_text }
 import ../rules/wording { doses_text, solvent_text }
 import ../state/document
 import ../state/findings
+import ./control_badges { ControlBadges }
 import ./needs { Needs }
 import ./plate_frame { PlateFrame }
 import ./recipe_cards { RecipeCards }
@@ -61,9 +62,7 @@ view Legend() {
         if findings.levels is some(levels) {
           "· {solvent_text(document.experiment, levels[condition.first])} "
         }
-        if findings.uncontrolled.has(condition.first) {
-          <span class="badge warning">"Lacks a control"</span>
-        }
+        <ControlBadges position={condition.first}/>
       </li>
     }
   </ul>

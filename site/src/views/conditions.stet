@@ -7,6 +7,7 @@ import ../rules/wording { dose_text, doses_text }
 import ../state/document
 import ../state/findings
 import ../state/painting
+import ./control_badges { ControlBadges }
 import ./swatch { Swatch }
 
 pub data ConditionRow { first: Int, wells: Text, contents: Text, repeats: Int }
@@ -65,7 +66,7 @@ view Contents(position: Position) {
   >
     <Swatch liquid={document.experiment.liquid(main.liquid)}/>
     " {dose_text(document.experiment, main)} "
-    if findings.uncontrolled.has(position) { <span class="badge warning">"Lacks a control"</span> }
+    <ControlBadges position={position}/>
     <small class="muted">{doses_text(document.experiment, @doses[1..])}</small>
   </button>
 }

@@ -21,8 +21,9 @@ pub view ControlCheck() {
         "Require positives too"
       </label>
     </header>
-    if not findings.gaps.is_empty() {
+    if not findings.gaps.is_empty() or not findings.unmatched.is_empty() {
       <div class="notices">
+        if not findings.unmatched.is_empty() { <SolventNotice/> }
         for index, gap in findings.gaps key index { <GapNotice gap={gap}/> }
       </div>
     } else if document.experiment.wells.any(it => it.sample is not none) {
@@ -52,5 +53,19 @@ view GapNotice(gap: Gap) {
         "Add it in {grid.ranges(@room)}"
       </button>
     }
+  </Notice>
+}
+
+view SolventNotice() {
+  live solvent = document.experiment.settings.solvent
+
+  <Notice
+    tone={:warning}
+    title="No control matches the {@solvent} in {grid.ranges(findings.unmatched)}"
+  >
+    "Each needs a negative control within 0.01 percentage point of its own level."
+    <button class="small" on.click={document.change(it => it.settings.evens_solvent = true)}>
+      "Even out the solvent"
+    </button>
   </Notice>
 }

@@ -1,5 +1,6 @@
 import test_tabs { css, open_tab }
-import ../helpers { contents, well }
+import ../helpers { contents, levels_shown, open_with, well }
+import ../rules/solvent { short_series }
 
 with test_tabs
 
@@ -38,4 +39,32 @@ test "the table and the inspector mark just the condition that lacks a control" 
   expect tab.count(css(".inspector .badge")) == 0
   tab.hover(well("H2"))
   expect tab.count(css(".inspector .badge")) == 1
+}
+
+test "one flag names the samples whose solvent no control matches, until it's evened out" {
+  set_time_limit(120s)
+  tab = open_with(short_series())
+  expect tab.texts(css(".notice strong")) == ["No control matches the DMSO in A2–A3"]
+  expect ["A1", "A2", "A3", "A4"].map(it => tab.count(well(it, ".flag"))) == [0, 1, 1, 0]
+  tab.click("Even out the solvent")
+  expect tab.count(css(".notice, .flag")) == 0
+  expect tab.is_visible("Every sample has a matching control.")
+  expect levels_shown(tab, "A1–A4") == List.filled(4, Text("Total DMSO 1%"))
+
+  tab.click("Undo")
+  expect tab.texts(css(".notice strong")) == ["No control matches the DMSO in A2–A3"]
+  tab.click("Print")
+  expect tab.texts(css(".legend li:has(.badge)")) == [
+    "A2 Drug ≈33.3 µM · Total DMSO ≈0.333% Solvent unmatched",
+    "A3 Drug ≈11.1 µM · Total DMSO ≈0.111% Solvent unmatched",
+  ]
+}
+
+test "a control that's added may leave its samples with the flag for their solvent" {
+  var plate = short_series()
+  plate.remove(2)
+  tab = open_with(plate)
+  expect tab.texts(css(".notice strong")) == ["No negative control for A1–A3"]
+  tab.click("Add it in A4–A6")
+  expect tab.texts(css(".notice strong")) == ["No control matches the DMSO in A1–A3"]
 }

@@ -4,6 +4,7 @@ import ../rules/wording { dose_text, solvent_text }
 import ../state/document
 import ../state/findings
 import ../state/painting
+import ./control_badges { ControlBadges }
 import ./swatch { Swatch }
 
 pub view Inspector() {
@@ -29,9 +30,7 @@ pub view Inspector() {
           1 => "No other well matches this one."
           count => "{count} repeats: {grid.ranges(findings.repeats_of_cursor)}"
         }
-        if findings.uncontrolled.has(painting.cursor) {
-          <span class="badge warning">"Lacks a control"</span>
-        }
+        <ControlBadges position={painting.cursor}/>
       </p>
     </div>
   </div>

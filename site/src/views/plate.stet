@@ -94,7 +94,9 @@ view PlateWell(position: Position) {
       shading={@shading}
       labeled={@labeled}
     />
-    if findings.uncontrolled.has(position) { <span class="flag">"!"</span> }
+    if findings.uncontrolled.has(position) or findings.unmatched.has(position) {
+      <span class="flag">"!"</span>
+    }
   </div>
 }
 

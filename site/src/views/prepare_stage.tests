@@ -2,6 +2,7 @@ import test_tabs { BrowserTab, css }
 import ../helpers { enter, open_with, small_plate }
 import ../rules/examples { Example }
 import ../rules/experiment { Experiment }
+import ../rules/solvent { short_series }
 
 with test_tabs
 
@@ -117,4 +118,20 @@ test "the solvent's settings are saved and undone with the plate" {
   tab.reload()
   tab.click("Prepare")
   expect solvent_settings(tab) == ["Ethanol", "12.5", "0.25"]
+}
+
+test "the switch adds the solvent to the recipes and the stocks, and outlasts a reload" {
+  set_time_limit(120s)
+  tab = open_with(short_series())
+  tab.click("Prepare")
+  expect not tab.is_checked("Even out the solvent") and not tab.has_text(css(".needs"), "Neat DMSO")
+  tab.click("Even out the solvent")
+  tab.reload()
+  tab.click("Prepare")
+  expect tab.texts(css(".shelf h3")) == ["To even out the DMSO", "Drug", "Vehicle"]
+  expect card(tab, 1)
+    == "DMSO 2% in Buffer | 98 µL Buffer | 2 µL Neat DMSO | Uses 88.8 µL of 100 µL | In a 500 µL tube"
+  expect card(tab, 3)
+    == "Drug 66.7 µM, total DMSO 2% | 52 µL T1 | 26 µL T2 | Uses 68.4 µL of 78 µL | In a 500 µL tube"
+  expect tab.texts(css(".needs td"))[8..12] == ["Neat DMSO", "2 µL", "2 µL", "1 mL"]
 }
