@@ -21,15 +21,24 @@ pub fn Example.experiment(self) -> Experiment {
   plate
 }
 
+// The opening example as it was before the solvent was tracked.
+pub fn older_opening_example() -> Experiment {
+  var plate = Example.dose_response.experiment()
+  plate.settings.evens_solvent = false
+  for liquid in copy plate.liquids { plate.update(Liquid { ..liquid, solvent: 0 }) }
+  plate
+}
+
 fn fill(edit plate: Experiment, from: Str, to: Str, effect: Effect) {
   Stroke.filling(effect, at(from), at(to)).apply(edit plate)
 }
 
 // Row H tries more ATP, and has no control for that, so that a newcomer sees a flag.
 fn dose_response(edit plate: Experiment) {
-  first = plate.add(Liquid { name: "Compound A", role: :sample, stock: 10_000, on_hand: 50 })
-  second =
-    plate.add(Liquid { name: "Compound B", role: :sample, color: :rose, stock: 5000, on_hand: 50 })
+  plate.settings.evens_solvent = true
+  compound = Liquid { name: "Compound A", role: :sample, stock: 10_000, on_hand: 50, solvent: 100 }
+  first = plate.add(compound)
+  second = plate.add(Liquid { ..compound, name: "Compound B", color: :rose, stock: 5000 })
   kinase = plate.add(Liquid {
     name: "Kinase",
     role: :reagent,
@@ -40,10 +49,22 @@ fn dose_response(edit plate: Experiment) {
   })
 
   atp = plate.add(Liquid { name: "ATP", role: :reagent, color: :violet, stock: 10_000 })
-  vehicle =
-    plate.add(Liquid { name: "DMSO", role: :negative, color: :slate, unit: :percent, stock: 100 })
-  inhibitor =
-    plate.add(Liquid { name: "Staurosporine", role: :positive, color: :green, on_hand: 25 })
+  vehicle = plate.add(Liquid {
+    name: "DMSO",
+    role: :negative,
+    color: :slate,
+    unit: :percent,
+    stock: 100,
+    solvent: 100,
+  })
+
+  inhibitor = plate.add(Liquid {
+    name: "Staurosporine",
+    role: :positive,
+    color: :green,
+    on_hand: 25,
+    solvent: 100,
+  })
 
   fill(edit plate, "A1", "C10", :series(first, 100, 3, :along_rows))
   fill(edit plate, "D1", "F10", :series(second, 50, 2, :along_rows))

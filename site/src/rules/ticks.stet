@@ -25,6 +25,11 @@ pub fn Ticked.new(plate: Experiment, sentences: [Text]) -> Ticked {
   Ticked { steps: sentences, vials: plate.liquids.map(vial_of) }
 }
 
+// She has ticked some steps, and none of the stocks had solvent then.
+pub fn Ticked.is_begun_without_solvent(self) -> Bool {
+  not @steps.is_empty() and @vials?.any(it => it.solvent > 0) != true
+}
+
 fn vial_of(liquid: Liquid) -> Vial {
   Vial {
     id: liquid.id,

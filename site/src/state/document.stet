@@ -1,7 +1,7 @@
 // The experiment that's open, which is saved in the browser at every change.
 import storage
 import extra/undo
-import ../rules/examples { Example }
+import ../rules/examples { Example, older_opening_example }
 import ../rules/experiment { Experiment }
 import ../rules/ticks { Ticked }
 import ./progress
@@ -23,6 +23,14 @@ pub live experiment = @saved.value
 pub live is_unreadable = @saved.is_unreadable
 pub live can_undo = @history.can_undo()
 pub live can_redo = @history.can_redo()
+
+// The opening example isn't saved until she edits it, but her place in it is. So a place from an
+// older page gets the example that it was for.
+task keep_older_example {
+  if @saved.found is none and not @is_unreadable and progress.ticks.is_begun_without_solvent() {
+    @saved.set(older_opening_example())
+  }
+}
 
 fn current() -> Version {
   Version { experiment: @experiment, plate_number: @plate_number, ticks: progress.ticks }

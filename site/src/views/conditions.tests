@@ -21,7 +21,8 @@ test "inspecting a well names its contents, marks its repeats and paints nothing
   tab = open_tab("/")
   tab.click("Inspect")
   tab.tap(well("E12"))
-  expect tab.texts(css(".doses > span")) == ["Staurosporine 5 µM", "Kinase 2 nM", "ATP 10 µM"]
+  expect tab.texts(css(".doses > span"))
+    == ["Staurosporine 5 µM", "Kinase 2 nM", "ATP 10 µM", "Total DMSO 1%"]
   expect tab.is_visible("6 repeats: A12–F12") and tab.count(css(".well.repeat")) == 6
   tab.tap(well("G1"))
   expect tab.is_visible("This well is empty.") and tab.count(css(".well.repeat")) == 0

@@ -63,7 +63,7 @@ test "reagents are pipetted in the order that they're listed in" {
   for pressed in ["space", "down", "space"] { tab.press(pressed) }
   tab.click("Print")
   expect tab.texts(css(".step-words")).last()
-    == "25 µL of T26 (Kinase 8 nM) into each of A1–F12, H1–H3"
+    == "25 µL of T27 (Kinase 8 nM) into each of A1–F12, H1–H3"
 }
 
 test "a form that was left open doesn't take back another tab's edit" {

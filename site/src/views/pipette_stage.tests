@@ -182,6 +182,29 @@ test "an older plate keeps its place, until a stock's solvent changes" {
   expect instruction(tab).starts_with("Step 8 of 10") and tab.count(css(".alert")) == 0
 }
 
+test "an older page's place in the opening example is kept, though that was never saved" {
+  set_time_limit(120s)
+  steps = `"steps":["206.4 µL of Buffer into T1","8.6 µL of Compound A stock into T1, and mix",`
+    + `"88 µL of Buffer into T2","44 µL of T1 (Compound A 400 µM) into T2, and mix"]`
+  vials = `,"vials":[{"id":1,"name":"Compound A","concentration":10000,"unit":"micromolar"}]`
+  tab = open_tab("/")
+  tab.store(:local, "ticked-steps", "\{" + steps + each(vials, "") + "}")
+  tab.reload()
+  expect levels_shown(tab, "A1").is_empty()
+  tab.click("Pipette")
+  expect instruction(tab).starts_with("Step 5 of 78") and tab.count(css(".alert")) == 0
+}
+
+test "a place in today's opening example doesn't bring back the older one" {
+  set_time_limit(120s)
+  tab = open_tab("/")
+  for label in ["Pipette", "Done"] { tab.click(label) }
+  tab.reload()
+  expect levels_shown(tab, "A1") == ["Total DMSO 1%"]
+  tab.click("Pipette")
+  expect instruction(tab).starts_with("Step 2 of") and tab.count(css(".alert")) == 0
+}
+
 fn click_step(tab: BrowserTab, number: Int) {
   tab.click(css(".step-words", text: tab.texts(css(".step-words"))[number - 1]))
 }
