@@ -1,5 +1,5 @@
 // Which conditions lack a control.
-import ./experiment { Experiment, positions_where }
+import ./experiment { Experiment }
 import ./fraction { Fraction, Ratio }
 import ./grid { Position, well_count }
 import ./liquid { LiquidId, Role }
@@ -110,15 +110,42 @@ pub fn unmatched_samples(experiment: Experiment) -> List<Position> {
 
   levels = levels_of(experiment)
   var found = List<Position>()
-  for position, well in experiment.wells {
-    if well.sample is none { continue }
-    controls = positions_where(experiment, it => is_control_for(experiment, it, well, :negative))
-    if not controls.is_empty() and not controls.any(it => are_close(levels[it], levels[position])) {
-      found.push(position)
+  for position in 0..well_count {
+    invariant every other: Position {
+      found.has(other) == (other < position and is_unmatched(experiment, other))
     }
+
+    if lacks_match(experiment, levels, position) { found.push(position) }
   }
 
   found
+}
+
+fn lacks_match(experiment: Experiment, levels: [Fraction], position: Position) -> Bool {
+  proved require levels.size == well_count
+  proved require every at: Position { levels[at].ratio() == level_at(experiment, at) }
+  claim result == is_unmatched(experiment, position)
+
+  well = experiment.wells[position]
+  if well.sample is none { return false }
+  var has_some = false
+  for candidate, other in experiment.wells {
+    invariant has_some == any earlier: Position {
+      earlier < candidate and is_negative_for(experiment, earlier, position)
+    }
+
+    invariant every earlier: Position {
+      if earlier < candidate and is_negative_for(experiment, earlier, position) {
+        not levels_match(experiment, earlier, position)
+      }
+    }
+
+    if not is_control_for(experiment, other, well, :negative) { continue }
+    if are_close(levels[candidate], levels[position]) { return false }
+    has_some = true
+  }
+
+  has_some
 }
 
 fn are_close(first: Fraction, second: Fraction) -> Bool {

@@ -188,16 +188,3 @@ pub fn Experiment.erase_layer(edit self, position: Position, layer: Layer) {
 
   @wells[position].clear(layer)
 }
-
-pub fn positions_where(experiment: Experiment, is_wanted: fn(Well) -> Bool) -> List<Position> {
-  claim every position: Position {
-    result.has(position) == is_wanted(experiment.wells[position])
-  }
-
-  var found = List<Position>()
-  for position, well in experiment.wells {
-    if is_wanted(well) { found.push(position) }
-  }
-
-  found
-}

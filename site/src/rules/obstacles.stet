@@ -1,5 +1,5 @@
 // The reasons why a plate can't be made as it's painted.
-import ./experiment { Experiment, positions_where }
+import ./experiment { Experiment }
 import ./grid { Position }
 import ./liquid { LiquidId, Role }
 import ./portions { demand_of, is_beyond_stock, spare_room, top_up }
@@ -109,4 +109,17 @@ fn asks_too_much(experiment: Experiment, well: Well, id: LiquidId) -> Bool {
 
   well.doses().any(it => it.liquid == id and demand_of(experiment, it) == :too_strong)
     and experiment.liquid(id).role != :blank
+}
+
+fn positions_where(experiment: Experiment, is_wanted: fn(Well) -> Bool) -> List<Position> {
+  claim every position: Position {
+    result.has(position) == is_wanted(experiment.wells[position])
+  }
+
+  var found = List<Position>()
+  for position, well in experiment.wells {
+    if is_wanted(well) { found.push(position) }
+  }
+
+  found
 }

@@ -229,7 +229,7 @@ fn top_up_steps(experiment: Experiment, solvents: [Ingredient?], recipes: [Recip
   pouring_steps(of_diluent) + pouring_steps(of_solvent)
 }
 
-type Pour { source: Vessel, volume: Microliters }
+type Pour { source: Vessel, volume: Microliters } where volume >= 0
 
 // `pours` has one for each well. Wells that get the same share a step.
 fn pouring_steps(pours: [Pour]) -> List<Step> {
@@ -238,16 +238,13 @@ fn pouring_steps(pours: [Pour]) -> List<Step> {
     any pour in pours { pour.source == step.source }
   }
 
-  claim every position: Position {
-    gain(result, position) == max(pours[position].volume.units, 0)
-  }
+  claim every position: Position { gain(result, position) == pours[position].volume.units }
 
   var wells_for = Map<Pour, List<Vessel>>()
   for position, pour in pours {
-    invariant every noted, _ in wells_for { pours.has(noted) and noted.volume > 0 }
+    invariant every noted, _ in wells_for { pours.has(noted) }
     invariant every other: Position {
-      topped_up(wells_for, other)
-        == if other < position { max(pours[other].volume.units, 0) } else { 0 }
+      topped_up(wells_for, other) == if other < position { pours[other].volume.units } else { 0 }
     }
 
     if pour.volume > 0 { wells_for.get_or_insert(pour, []).push(:well(position)) }

@@ -1,6 +1,6 @@
 // How much solvent each well has. A level is an exact percentage of the well's volume.
 import ./concentration { strength_text }
-import ./experiment { Experiment, positions_where }
+import ./experiment { Experiment }
 import ./fraction { Fraction, Ratio }
 import ./grid { Position, well_count }
 import ./liquid { Liquid, Percentage, Role }
@@ -37,6 +37,15 @@ pub spec fn most_among(plate: Experiment, count: Int) -> Ratio {
   if not (0 < count <= well_count) { return Ratio { above: 0, below: 1 } }
   (most, last) = (most_among(plate, count - 1), carried_at(plate, count - 1))
   if last.exceeds(most) { last } else { most }
+}
+
+// Evening out never asks a well for less solvent than it carries.
+pub proof fn none_carries_more(plate: Experiment, count: Int, position: Position) {
+  require position < count <= well_count
+  claim not carried_at(plate, position).exceeds(most_among(plate, count))
+  decreases count
+
+  if position < count - 1 { none_carries_more(plate, count - 1, position) }
 }
 
 pub spec fn level_at(plate: Experiment, position: Position) -> Ratio {
@@ -102,7 +111,16 @@ pub fn wells_over_limit(plate: Experiment) -> List<Position> {
   }
 
   limit = Fraction(plate.settings.solvent_limit.units, below: 100)
-  positions_where(plate, well => carried(plate, well).exceeds(limit))
+  var found = List<Position>()
+  for position, well in plate.wells {
+    invariant every other: Position {
+      found.has(other) == (other < position and carried_at(plate, other).exceeds(allowed))
+    }
+
+    if carried(plate, well).exceeds(limit) { found.push(position) }
+  }
+
+  found
 }
 
 // Levels are shown only if some well carries solvent.

@@ -1,6 +1,6 @@
 // Whether each well has room for the solvent that it lacks. Volumes are in hundredths of a
 // microliter.
-import ./experiment { Experiment, positions_where }
+import ./experiment { Experiment }
 import ./fraction { Fraction, Ratio }
 import ./grid { Position }
 import ./portions { spare_room, top_up }
@@ -38,15 +38,18 @@ pub fn cramped_wells(plate: Experiment) -> List<Position> {
 
   if not plate.settings.evens_solvent { return [] }
   level = most_carried(plate)
-  positions_where(
-    plate,
-    well => not well.is_empty() and lacked_in(plate, well, level).exceeds(room_in(plate, well)),
-  )
-}
+  var found = List<Position>()
+  for position, well in plate.wells {
+    invariant every other: Position {
+      found.has(other) == (other < position and is_cramped(plate, other))
+    }
 
-// How much solvent a well needs, beyond what it carries, to reach this level.
-pub fn lacked_in(plate: Experiment, well: Well, level: Fraction) -> Fraction {
-  level.minus(carried(plate, well)).times(plate.settings.final_volume.units, below: 100)
+    if well.is_empty() { continue }
+    lacked = level.minus(carried(plate, well)).times(plate.settings.final_volume.units, below: 100)
+    if lacked.exceeds(room_in(plate, well)) { found.push(position) }
+  }
+
+  found
 }
 
 fn room_in(plate: Experiment, well: Well) -> Fraction {
