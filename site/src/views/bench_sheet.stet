@@ -60,7 +60,9 @@ view Legend() {
         <b>{grid.ranges(condition.positions)}</b>
         " {doses_text(document.experiment, condition.contents.doses())} "
         if findings.levels is some(levels) {
-          "· {solvent_text(document.experiment, levels[condition.first])} "
+          <span class="level">
+            "· {solvent_text(document.experiment, levels[condition.first])}"
+          </span> " "
         }
         <ControlBadges position={condition.first}/>
       </li>

@@ -4,7 +4,7 @@
 .picture { display: flex; flex-direction: column; align-items: center; gap: 0.3rem; min-width: 1.8rem; color: var(--primary-text) }
 
 h3 { break-after: avoid }
-h4 { margin: 0; font-size: 1em; line-height: inherit }
+h4 { margin: 0; font-size: 1em; line-height: inherit; text-wrap: wrap }
 ul { margin: 0.25rem 0; padding: 0; list-style: none }
 li { display: flex; align-items: baseline; gap: 0.4rem }
 b { flex: none; min-width: 3.8rem; font-variant-numeric: tabular-nums }
