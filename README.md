@@ -5,9 +5,10 @@ end. It checks the controls, and works backward to what to mix and the order to 
 
 1. **Paint.** Add samples, reagents and controls, and brush them on in separate layers. With the
    Series tool, drag along a row to make stepwise dilutions. Identical wells are grouped as repeats,
-   and those that lack a control are flagged, usually with a button that adds it.
-2. **Prepare.** Set the final volume, your pipette's limit and an allowance for waste. You get a
-   recipe for each tube, and a list of the stocks to fetch.
+   and those that lack a control are flagged, usually with a button that adds it. So are those whose
+   solvent, such as DMSO, no control matches.
+2. **Prepare.** Set the final volume, your pipette's limit, an allowance for waste, and whether to
+   even out the solvent. You get a recipe for each tube, and a list of the stocks to fetch.
 3. **Pipette.** Tick off the steps as the wells fill on the screen, or print a bench sheet.
 
 The browser keeps one plate, and your place in its steps. If you replace the plate, Undo brings both
@@ -41,10 +42,28 @@ keys, files and other tabs.
   sample goes unflagged without a control well that has its reagents and no sample.
 - Proved: "Add it" offers an empty well for each flagged one, up to three, unless the empty wells
   run out or it's for a positive control and the plate has none to copy. It puts the control and the
-  reagents in those wells, clears its flag, and raises no other. It leaves the other wells, the
-  settings and the liquids alone, except that it may list a blank if there's none.
+  reagents in those wells, clears its flag, and leaves no other well lacking a control. It leaves
+  the other wells, the settings and the liquids alone, except that it may list a blank if there's
+  none.
 - Only tested: which empty wells are offered, and which control is copied, at what strength. If
   that control doesn't fit beside the reagents, it's the volume check that says so.
+
+**No sample goes unflagged unless one of its negative controls matches its level of solvent.**
+
+- Proved: levels are worked out exactly, by the definition below. A sample gets the solvent's flag
+  just when it has negative controls and none is within 0.01 percentage point, and never with the
+  switch on. A sample with neither flag has a negative control that's within that.
+
+**Following the steps leaves every painted well with its level of solvent, to within a hundredth.**
+
+- Checked on every plan, by following the solvent through its steps in floating point. If a well is
+  off, that's a bug in the planner, which stops with an error. It's proved that no steps skip this
+  check, but the check itself is only tested, and so is that the planner always passes it.
+- Proved: a plate is refused if a well lacks more solvent than it has room for, and a refusal for
+  that names just those wells. The wells over the limit are found exactly, and if any well's level
+  is over it, there are some to name.
+- Only tested: that a plate with the room gets its steps, that the switch adds no solvent when it's
+  off, that other liquids' tubes get none, that a series goes tube from tube, and the extra work.
 
 **No step overfills a well or a tube, or draws more than its source holds.**
 
@@ -62,7 +81,7 @@ keys, files and other tabs.
 
 - Proved: when there are steps, each amount to fetch is what they draw, plus the allowance on what
   goes straight into wells, rounded up. A plan calls a supply scant just when there's the amount
-  needed but not that much. Any other stock, or diluent, covers its draws and that allowance.
+  needed but not that much. Any other supply covers its draws and that allowance.
 
 **A volume too small for the pipette gets an intermediate dilution or a clear warning.**
 
@@ -74,14 +93,14 @@ keys, files and other tabs.
 - Proved: a plan lists just the master mixes whose steps put in over twice what they need, each with
   what it holds and what it needs.
 - Only tested: that a mix is over a fifth larger than it needs only if a smaller one couldn't be
-  pipetted, however its reagents were diluted.
+  pipetted, however its reagents were diluted. That leaves out a mix that solvent is added to.
 
 **The steps make the plate that was painted.**
 
 - Proved: unless the plate is refused with a reason, each painted well ends at exactly its final
   volume, and the others stay dry. A well gets each of its liquids once, and nothing else but
-  diluent. Each comes from a stock of exactly the right strength, or from the tube that's meant for
-  that concentration.
+  diluent and solvent. Each comes from a stock of exactly the right strength, or from a tube that's
+  meant for that concentration.
 - Only tested: what's in the tubes, since recipes are worked out in floating point. Random plates'
   steps are followed forward. Each tube has to be mixed as its card says before it's used, match its
   label to within 1%, and keep the allowance for waste. Each well has to reach its concentrations to
@@ -90,9 +109,9 @@ keys, files and other tabs.
 
 **A draw from a stock stays ticked only while that stock has the concentration that it had then.**
 
-- Proved: whatever is edited, such a step counts as done only if its stock has the concentration and
-  the unit that were saved with the ticks. If only colors or amounts on hand have changed, and the
-  steps read the same, every tick counts.
+- Proved: whatever is edited, such a step counts as done only if its stock has the concentration, the
+  unit and the percentage of solvent that were saved with the ticks. If only colors or amounts on
+  hand have changed, and the steps read the same, every tick counts.
 - Only tested: that the page saves the stocks with each tick, and that Undo brings ticks back. So is
   a place that an older page saved. It's taken to be for the stocks that the plate has now, and like
   any other, it counts as far as the steps still read the same.
@@ -123,8 +142,9 @@ These are only tested, except where a proof is named above.
 - Each liquid goes into its wells at one volume, from tubes that are diluted to suit, and one
   diluent tops the wells up.
 - A series has a whole fold from 2 to 20, and is made in tubes, each from the one before.
-- The tubes are mixed first. Then the wells get the diluent, the samples, the controls, and the
-  reagents in their listed order, each from weak to strong. Premixed reagents go in together.
+- The tubes are mixed first. Then the wells get the diluent, any solvent, the samples, the controls,
+  and the reagents in their listed order, each from weak to strong. Premixed reagents go in
+  together.
 - A tube needs what's drawn from it plus the allowance for waste, or 20 µL if that's more.
 - Each stock, and the diluent, has an exact amount needed and an amount to fetch. That's what goes
   into tubes, plus what goes straight into wells with the allowance added, rounded up to 0.01 µL.
@@ -176,12 +196,19 @@ These are only tested, except where a proof is named above.
   volume stays. It goes into a well's top-up, or into tubes with a liquid that carries solvent,
   master mixes included. Other liquids' tubes get none, since it could harm cells. A series is still
   made tube from tube.
+- To keep the work small, a liquid's own tubes are first brought to one level, as high as all its
+  wells allow, so that one tube of diluted solvent serves a whole series. The top-up takes what's
+  still lacking. Only what it can't take goes into a master mix, or into a second tube of the same
+  concentration. A well that lacks under a thousandth of its level is left as it is.
 - A well's room is its top-up, plus each solvent-carrying liquid's volume in the well less the stock
-  in that volume. If the solvent that a well lacks exceeds its room, the plate is refused.
+  in that volume. If the solvent that a well lacks exceeds its room, the plate is refused. Those
+  wells are named once the plate's volumes fit and its stocks are strong enough.
 - The solvent that's added is a supply of its own, such as "Neat DMSO", listed when it's used. The
-  rules for amounts needed and to fetch, for waste, and for volumes too small to pipette apply to it.
+  rules for amounts needed and to fetch, for waste, and for volumes too small to pipette apply to
+  it. So a tube that's over 95% solvent may get a warning for its diluent. A control that's named
+  DMSO is a separate stock.
 - Plates, files and places from before the solvent was tracked open with none in any stock, and the
-  same steps and ticks.
+  same steps and ticks. That includes a place in the opening example as it was then.
 
 ## The code
 
