@@ -98,5 +98,13 @@ test "no level is shown for solvent that's in no well, or that a blank had as a 
 test "a level reads just as a concentration of the same value does" (amount: Amount, by: Divisor) {
   divisor = each<Divisor>(by, 1, 3, 64, 3125, 2_000_000)
   level = Fraction(amount.units, below: divisor).times(1, below: 10_000)
-  expect level_text(level) == Concentration(amount, divided_by: divisor).text_in(:percent)
+  (text, expected) =
+    (level_text(level), Concentration(amount, divided_by: divisor).text_in(:percent))
+
+  // These two differ only for a value that's halfway between two figures, which may go either way.
+  rounded =
+    [1.0 - 1e-14, 1.0 + 1e-14].map(it => "≈{strength_text(level.to_float() * it, :percent)}")
+  expect text == expected or (rounded.has(text) and rounded.has(expected))
 }
+
+expect level_text(Fraction(1195, below: 100_000_000_000)) == "≈1.19e-8%"
