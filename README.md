@@ -8,7 +8,8 @@ end. It checks the controls, and works backward to what to mix and the order to 
    and those that lack a control are flagged, usually with a button that adds it. So are those whose
    solvent, such as DMSO, no control matches.
 2. **Prepare.** Set the final volume, your pipette's limit, an allowance for waste, and whether to
-   even out the solvent. You get a recipe for each tube, and a list of the stocks to fetch.
+   even out the solvent and to fill the empty edge wells. You get a recipe for each tube, and a list
+   of the stocks to fetch.
 3. **Pipette.** Tick off the steps as the wells fill on the screen, or print a bench sheet.
 
 The browser keeps one plate, and your place in its steps. If you replace the plate, Undo brings both
@@ -209,6 +210,20 @@ These are only tested, except where a proof is named above.
   DMSO is a separate stock.
 - Plates, files and places from before the solvent was tracked open with none in any stock, and the
   same steps and ticks. That includes a place in the opening example as it was then.
+
+### The edge wells
+
+- The edge is rows A and H and columns 1 and 12, where wells dry out in the incubator. With "Fill
+  the empty edge wells" on, each edge well that isn't painted gets 200 µL of the diluent and nothing
+  else, whatever the final volume.
+- That's one step of its own, after all the others, and the amounts needed and to fetch include it.
+  There's no such step if every edge well is painted, or if nothing is.
+- No step may overfill a well. So if there are edge wells to fill and a well holds under 200 µL, the
+  plate is refused, and you're told to turn the switch off. They're never given less instead.
+- These wells are still unpainted. They aren't a condition or a control, they have no level of
+  solvent, the CSV map leaves them out, and "Add it" may offer them. Under Pipette they're hatched.
+- The switch is saved, exported and undone with the plate. It's off in a new plate, in the examples,
+  and in whatever an older page saved.
 
 ## The code
 
