@@ -255,7 +255,7 @@ fn tight_plate(edit rng: random.Rng) -> Experiment {
 }
 
 // The wells that have no room are wiped, so that what's left has to get its steps.
-fn random_even_plate(seed: u64) -> Experiment {
+pub fn random_even_plate(seed: u64) -> Experiment {
   var rng = random.new(seed)
   painted = if seed % 2 == 0 { tight_plate(edit rng) } else { random_plate(seed) }
   var plate = evened(with_random_solvent(painted, edit rng))

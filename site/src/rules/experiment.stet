@@ -19,6 +19,7 @@ pub data Settings {
   solvent_on_hand: Supply = 1000,
   solvent_limit: Percentage = 1,
   evens_solvent: Bool = false,
+  fills_edges: Bool = false,
 }
 
 pub type Experiment {

@@ -1,4 +1,5 @@
 // The reasons why a plate can't be made as it's painted.
+import ./edges { edge_volume, edges_to_fill, is_edge_to_fill }
 import ./experiment { Experiment }
 import ./grid { Position }
 import ./liquid { LiquidId, Role }
@@ -14,6 +15,7 @@ pub data Need { vessel: Vessel, volume: Microliters, to_fetch: Microliters, on_h
 
 pub type Obstacle =
   | over_capacity
+  | edges_over_capacity
   | crowded(List<Position>)
   | too_strong(LiquidId, List<Position>)
   | no_room_for_solvent(List<Position>)
@@ -25,6 +27,8 @@ pub type Obstacle =
 pub spec fn Obstacle.is_true_of(self, experiment: Experiment) -> Bool {
   match self {
     :over_capacity => experiment.settings.final_volume > experiment.settings.well_capacity
+    :edges_over_capacity => experiment.settings.well_capacity < 200
+      and any position: Position { is_edge_to_fill(experiment, position) }
     :crowded(positions) => not positions.is_empty() and every position: Position {
       positions.has(position) == (spare_room(experiment, position) < 0)
     }
@@ -68,6 +72,10 @@ pub fn layout_obstacles(experiment: Experiment) -> List<Obstacle> {
   var found = List<Obstacle>()
   if experiment.settings.final_volume > experiment.settings.well_capacity {
     found.push(:over_capacity)
+  }
+
+  if edge_volume > experiment.settings.well_capacity and not edges_to_fill(experiment).is_empty() {
+    found.push(:edges_over_capacity)
   }
 
   crowded = crowded_wells(experiment)

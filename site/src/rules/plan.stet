@@ -1,4 +1,5 @@
 // Puts the recipes and the servings into one pipetting order, and has that rehearsed.
+import ./edges { edge_volume, edges_to_fill, is_edge_to_fill }
 import ./evening { are_within_top_ups, top_up_solvents }
 import ./experiment { Experiment }
 import ./grid { Position, well_count }
@@ -71,7 +72,8 @@ pub fn plan_for(experiment: Experiment) -> Plan {
     lasts_or_is_scant(experiment, result, :stock(liquid.id))
   }
 
-  // Unless there's a reason, each painted well ends at its final volume, and the others stay dry.
+  // Unless there's a reason, each painted well ends at its final volume and each edge well that's
+  // to be filled at 200 µL, and the others stay dry.
   claim if result.obstacles.is_empty() {
     every position: Position {
       gain(result.steps, position) == final_level(experiment, position)
@@ -122,7 +124,15 @@ spec fn gain(steps: [Step], position: Position) -> Int {
 }
 
 spec fn final_level(experiment: Experiment, position: Position) -> Int {
-  if experiment.wells[position].is_empty() { 0 } else { experiment.settings.final_volume.units }
+  if experiment.wells[position].is_empty() {
+    edge_fill(experiment, position)
+  } else {
+    experiment.settings.final_volume.units
+  }
+}
+
+spec fn edge_fill(experiment: Experiment, position: Position) -> Int {
+  if is_edge_to_fill(experiment, position) { 20_000 } else { 0 }
 }
 
 // How many times a step gives each target this dose, from a stock that's just strong enough or a
@@ -178,14 +188,16 @@ fn steps_for(
   proved require every serving in served { serving.portion.has_own_volume(experiment) }
   claim every position: Position {
     gain(result, position)
-      == max(spare_room(experiment, position), 0) + amount_served(served, position, :volume)
+      == max(spare_room(experiment, position), 0)
+        + amount_served(served, position, :volume)
+        + edge_fill(experiment, position)
   }
 
   claim gives_as_served(experiment, recipes, result, served)
 
   preparing = mixing_steps(recipes) + top_up_steps(experiment, solvents, recipes)
   proof preparing_gives_nothing(experiment, recipes, preparing)
-  preparing + serving_steps(experiment, served, recipes)
+  preparing + serving_steps(experiment, served, recipes) + edge_steps(experiment)
 }
 
 // The diluent goes in first, so that a small volume is pipetted into liquid.
@@ -274,6 +286,14 @@ fn serving_step(experiment: Experiment, serving: Serving, recipes: [Recipe]) -> 
     targets: serving.positions.map(it => Vessel.well(it)),
     volume: serving.portion.volume,
   }
+}
+
+// One step fills all the empty edge wells, if there are any to fill.
+fn edge_steps(experiment: Experiment) -> List<Step> {
+  claim every position: Position { gain(result, position) == edge_fill(experiment, position) }
+
+  targets = edges_to_fill(experiment).map(it => Vessel.well(it))
+  if targets.is_empty() { [] } else { [Step { source: :diluent, targets, volume: edge_volume }] }
 }
 
 pub fn vessel_of(solution: Solution, recipes: [Recipe]) -> Vessel {

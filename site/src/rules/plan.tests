@@ -165,8 +165,12 @@ pub fn expect_plan_makes_plate(plate: Experiment) {
   most = plate.wells.map(it => painted_solvent(plate, it)).max() else 0.0
   for position, well in plate.wells {
     made = vessels.get(:well(position)) else Contents {}
+    if well.is_empty() {
+      expect made == Contents { volume: if is_filled(plate, position) { 20_000.0 } else { 0.0 } }
+      continue
+    }
+
     expect_well(plate, well, made)
-    if well.is_empty() { continue }
     expect_solvent(
       plate,
       made,
@@ -184,6 +188,13 @@ pub fn expect_plan_makes_plate(plate: Experiment) {
   }
 
   expect_true_tubes(plate, plan)
+}
+
+// Whether an unpainted well is to get diluent.
+fn is_filled(plate: Experiment, position: Position) -> Bool {
+  plate.settings.fills_edges
+    and not wells("B2–G11").has(position)
+    and plate.wells.any(it => not it.is_empty())
 }
 
 // Each tube is looked at just as it's finished, since one with no waste ends up empty.
@@ -245,7 +256,7 @@ fn expect_solvent(plate: Experiment, made: Contents, percentage: F64) {
 }
 
 fn expect_well(plate: Experiment, well: Well, made: Contents) {
-  expect made.volume == if well.is_empty() { 0.0 } else { F64(plate.settings.final_volume.units) }
+  expect made.volume == F64(plate.settings.final_volume.units)
   painted = well.doses().filter(it => plate.liquid(it.liquid).role != :blank)
   expect made.stocks.size == painted.size
   for dose in painted {

@@ -1,5 +1,6 @@
 // Puts what's wrong with a plan's volumes into words, with a way out of each.
 import ./concentration { strength_text }
+import ./edges { edge_volume }
 import ./entry { entry_text }
 import ./experiment { Experiment }
 import ./grid { ranges }
@@ -19,6 +20,10 @@ pub fn obstacle_warning(plate: Experiment, obstacle: Obstacle) -> Warning {
     :over_capacity => Warning {
       title: "{final_volume} would overfill the wells",
       advice: "Each holds {volume_text(plate.settings.well_capacity)}. Lower the final volume.",
+    }
+    :edges_over_capacity => Warning {
+      title: "{volume_text(edge_volume)} would overfill the edge wells",
+      advice: "Each holds {volume_text(plate.settings.well_capacity)}. Turn off “Fill the empty edge wells”, or use a plate with larger wells.",
     }
     :crowded(positions) => Warning {
       title: "Too much goes into {ranges(positions)}",
@@ -73,6 +78,7 @@ fn too_small_warning(plate: Experiment, plan: Plan, step: Step) -> Warning {
   source = vessel_name(plate, step.source)
   is_top_up = step.source is :diluent | :solvent or holds_just_solvent(plan, step.source)
   remedy = match step.targets[0] {
+    :well(position) if plate.wells[position].is_empty() => "Use a finer pipette, or turn off “Fill the empty edge wells”."
     :well(_) if is_top_up => "Change the liquids' volumes in each well to leave more room, or none."
     :well(_) => "Raise the liquid's volume in each well."
     tube if holds_just_solvent(plan, tube) => "The {plate.settings.solvent} is barely diluted, so change the liquids' volumes in each well to leave more room for it."

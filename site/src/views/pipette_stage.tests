@@ -159,6 +159,7 @@ test "a place that was saved without its stocks is kept, until one of those chan
 fn forget_solvent(tab: BrowserTab, key: Str) {
   settings =
     `,"solvent":"DMSO","solvent_on_hand":1000.00,"solvent_limit":1.00,"evens_solvent":false`
+      + `,"fills_edges":false`
   saved = (tab.stored(:local, key) else "").replace(settings, "").replace(`,"solvent":0.00`, "")
   expect saved.contains("Drug") and not saved.contains("solvent")
   tab.store(:local, key, saved)
