@@ -78,7 +78,8 @@ fn too_small_warning(plate: Experiment, plan: Plan, step: Step) -> Warning {
   source = vessel_name(plate, step.source)
   is_top_up = step.source is :diluent | :solvent or holds_just_solvent(plan, step.source)
   remedy = match step.targets[0] {
-    :well(position) if plate.wells[position].is_empty() => "Use a finer pipette, or turn off “Fill the empty edge wells”."
+    :well(position) if plate.wells[position].is_empty() =>
+      "Use a finer pipette, or turn off “Fill the empty edge wells”."
     :well(_) if is_top_up => "Change the liquids' volumes in each well to leave more room, or none."
     :well(_) => "Raise the liquid's volume in each well."
     tube if holds_just_solvent(plan, tube) => "The {plate.settings.solvent} is barely diluted, so change the liquids' volumes in each well to leave more room for it."

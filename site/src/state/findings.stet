@@ -1,5 +1,6 @@
 // What the rules make of the experiment that's open.
 import ../rules/controls { unmatched_samples }
+import ../rules/edges { edges_to_fill }
 import ../rules/gaps { control_gaps, flagged_wells }
 import ../rules/plan { plan_for }
 import ../rules/repeats
@@ -9,6 +10,7 @@ import ./painting
 
 pub live conditions = repeats.conditions(document.experiment.wells)
 pub live plan = plan_for(document.experiment)
+pub live edges = edges_to_fill(document.experiment)
 pub live levels = shown_levels(document.experiment)
 pub live gaps = control_gaps(document.experiment)
 pub live uncontrolled = flagged_wells(@gaps)

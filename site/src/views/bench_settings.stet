@@ -45,6 +45,15 @@ pub view BenchSettings() {
       problem_with={supply_problem}
       on.enter={set_diluent_on_hand(value)}
     />
+    <label>
+      <input
+        type="checkbox"
+        role="switch"
+        checked={@settings.fills_edges}
+        on.change={document.change(it => it.settings.fills_edges = checked)}
+      />
+      "Fill the empty edge wells"
+    </label>
     <SolventSettings/>
   </aside>
 }

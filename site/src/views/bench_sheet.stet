@@ -1,5 +1,6 @@
 // Everything that's needed at the bench, on paper. An open dialog is printed in place of the page.
 import widgets/dialog
+import ../rules/edges { edge_volume }
 import ../rules/grid
 import ../rules/shading { Shading }
 import ../rules/volume { volume_text }
@@ -31,7 +32,12 @@ pub view BenchSheet(on.close) {
         <button class="primary" on.click={Window.print()}>"Print this sheet"</button>
       </header>
       <p class="muted">
-        "Each well is made up to {volume_text(@settings.final_volume)} with {@settings.diluent}."
+        if findings.edges.is_empty() {
+          "Each well is made up to {volume_text(@settings.final_volume)} with {@settings.diluent}."
+        } else {
+          "Each painted well is made up to {volume_text(@settings.final_volume)} with {@settings.diluent}."
+          " The empty edge wells get {volume_text(edge_volume)} of it, and nothing else."
+        }
       </p>
       <PlatePicture/>
       <Legend/>

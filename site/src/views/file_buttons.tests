@@ -181,3 +181,14 @@ test "a stock's solvent is exported, and neither the form nor Open takes over 10
   for label in ["Replace", "Edit Drug"] { tab.click(label) }
   expect tab.value("Solvent in the stock") == "99.99"
 }
+
+test "the switch for the edge wells is exported with the plate" {
+  set_time_limit(120s)
+  (tab, label) = (open_with(small_plate()), "Fill the empty edge wells")
+  for it in ["Prepare", label, "Export", "Plate file, to open here again"] { tab.click(it) }
+  for it in ["New", "Empty plate", "Replace", "Prepare"] { tab.click(it) }
+  expect not tab.is_checked(label)
+  open_file(tab, tab.downloads()[0].body)
+  tab.click("Prepare")
+  expect tab.is_checked(label) and place(tab) == "Step 1 of 11"
+}

@@ -22,7 +22,12 @@ pub view PipetteStage() {
       <div class="easel stack">
         <NextStep/>
         <FillingPlate/>
-        <p class="hint muted">"The numbers are the microliters in each well and tube so far."</p>
+        <p class="hint muted">
+          "The numbers are the microliters in each well and tube so far."
+          if not findings.edges.is_empty() {
+            " The hatched edge wells get just {document.experiment.settings.diluent}, and aren't part of your experiment."
+          }
+        </p>
       </div>
       <div class="margin stack">
         <VolumeCheck/>

@@ -1,6 +1,7 @@
 import json
 import test_tabs { BrowserTab, css, open_tab }
 import ../helpers { contents, enter, levels_shown, open_with, small_plate, well }
+import ../rules/edges { drug_plate, with_edges }
 
 with test_tabs
 
@@ -251,4 +252,62 @@ test "accepting ticks nothing if another tab has changed the plate since she was
   tab.click("Go to step 10")
   expect instruction(tab).starts_with("Step 2 of 10")
   expect tab.has_text(css("body"), "so you haven't been moved.")
+}
+
+const edge_switch = "Fill the empty edge wells"
+
+test "the edge wells fill last, and don't look like the experiment's" {
+  set_time_limit(120s)
+  tab = open_with(with_edges(drug_plate()))
+  for label in ["Pipette", "Done", "Done", "Done", "Done"] { tab.click(label) }
+  expect instruction(tab)
+    == "Step 5 of 5 | 200 µL of Buffer | into each of A1–A12, B1–H1, B12–H12, H2–H11"
+  expect contents(tab, "A1") == "0 µL" and tab.count(css(".well.edge.target")) == 36
+  tab.click("Done")
+  expect ["A1", "B2"].map(it => contents(tab, it)) == ["200 µL", "100 µL"]
+  expect tab.attribute(well("A1", ".band"), "style")?.contains("height: 100%") == true
+  expect tab.count(css(".well.edge[aria-description]:not(.unused)")) == 36
+  expect tab.count(css(".well:is(.edge, [aria-description])")) == 36
+  expect tab.has_text(css(".hint"), "The hatched edge wells get just Buffer")
+
+  for label in ["Prepare", edge_switch, "Pipette"] { tab.click(label) }
+  expect contents(tab, "A1") == "0 µL" and tab.count(css(".well.unused")) == 36
+  expect tab.count(css(".well.edge")) == 0 and not tab.has_text(css(".hint"), "hatched")
+}
+
+test "an older plate opens with the edge switch off, and turning it on unticks nothing" {
+  set_time_limit(120s)
+  tab = open_with(drug_plate())
+  for label in ["Pipette", "Done", "Done", "Done"] { tab.click(label) }
+  saved = json.encode(drug_plate()).replace(`,"fills_edges":false`, "")
+  expect not saved.contains("fills_edges")
+  tab.store(:local, "experiment", saved)
+  tab.reload()
+  tab.click("Pipette")
+  expect instruction(tab).starts_with("Step 4 of 4")
+  tab.click("Prepare")
+  expect not tab.is_checked(edge_switch)
+
+  for label in [edge_switch, "Pipette"] { tab.click(label) }
+  expect instruction(tab).starts_with("Step 4 of 5") and tab.count(css(".alert")) == 0
+  tab.click("Undo")
+  expect instruction(tab).starts_with("Step 4 of 4")
+  tab.click("Redo")
+  expect instruction(tab).starts_with("Step 4 of 5")
+  tab.reload()
+  tab.click("Pipette")
+  expect instruction(tab).starts_with("Step 4 of 5") and tab.count(css(".alert")) == 0
+}
+
+test "a control can still be added in the opening example's edge wells" {
+  set_time_limit(120s)
+  tab = open_tab("/")
+  for label in ["Prepare", edge_switch, "Pipette"] { tab.click(label) }
+  expect instruction(tab).starts_with("Step 1 of 82") and tab.count(css(".well.edge")) == 11
+  tab.click("Paint")
+  expect contents(tab, "H4") == "empty"
+  tab.click("Add it in H4–H6")
+  expect levels_shown(tab, "H4–H7") == List.filled(3, Text("Total DMSO 1%"))
+  tab.click("Pipette")
+  expect tab.count(css(".well.edge")) == 8
 }
