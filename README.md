@@ -102,6 +102,7 @@ keys, files and other tabs.
   volume, and the others stay dry. A well gets each of its liquids once, and nothing else but
   diluent and solvent. Each comes from a stock of exactly the right strength, or from a tube that's
   meant for that concentration.
+- Proved: no top-up, of diluent or of solvent, is a step of 0 µL.
 - Only tested: what's in the tubes, since recipes are worked out in floating point. Random plates'
   steps are followed forward. Each tube has to be mixed as its card says before it's used, match its
   label to within 1%, and keep the allowance for waste. Each well has to reach its concentrations to

@@ -92,6 +92,9 @@ pub fn plan_for(experiment: Experiment) -> Plan {
 
   claim every step in result.steps { has_purpose(experiment, result.recipes, step) }
 
+  // No top-up, of diluent or of solvent, is a step of 0 µL.
+  claim has_no_empty_top_up(result.recipes, result.steps)
+
   // Each well ends with its level of solvent. This holds because every plan is checked for it.
   claim if result.obstacles.is_empty() { ends_at_levels(experiment, result.steps) }
 
@@ -174,6 +177,12 @@ spec fn is_filler(recipes: [Recipe], vessel: Vessel) -> Bool {
     or (vessel is :tube(index) and recipes.get(index)?.solution is some(:diluted_solvent(_)))
 }
 
+spec fn has_no_empty_top_up(recipes: [Recipe], steps: [Step]) -> Bool {
+  every step in steps {
+    not is_filler(recipes, step.source) or step.targets is [:tube(_)] or step.volume > 0
+  }
+}
+
 fn tube_for(volume: Microliters) -> Microliters {
   smaller_tubes.first_where(size => size >= volume) else largest_tube
 }
@@ -194,6 +203,7 @@ fn steps_for(
   }
 
   claim gives_as_served(experiment, recipes, result, served)
+  claim has_no_empty_top_up(recipes, result)
 
   preparing = mixing_steps(recipes) + top_up_steps(experiment, solvents, recipes)
   proof preparing_gives_nothing(experiment, recipes, preparing)
@@ -203,7 +213,7 @@ fn steps_for(
 // The diluent goes in first, so that a small volume is pipetted into liquid.
 fn mixing_steps(recipes: [Recipe]) -> List<Step> {
   claim every position: Position { gain(result, position) == 0 }
-  claim every step in result { gives_no_dose(recipes, step) }
+  claim every step in result { step.targets is [:tube(_)] }
 
   var steps = List<Step>()
   for index, recipe in recipes {
@@ -223,7 +233,7 @@ fn mixing_steps(recipes: [Recipe]) -> List<Step> {
 // Every well gets its diluent, and then any solvent that takes the place of the rest.
 fn top_up_steps(experiment: Experiment, solvents: [Ingredient?], recipes: [Recipe]) -> List<Step> {
   proved require are_within_top_ups(experiment, solvents)
-  claim every step in result { gives_no_dose(recipes, step) }
+  claim every step in result { gives_no_dose(recipes, step) and step.volume > 0 }
   claim every position: Position {
     gain(result, position) == max(spare_room(experiment, position), 0)
   }
@@ -247,14 +257,14 @@ type Pour { source: Vessel, volume: Microliters } where volume >= 0
 fn pouring_steps(pours: [Pour]) -> List<Step> {
   proved require pours.size == well_count and every pour in pours { pour.source is not :well(_) }
   claim every step in result {
-    any pour in pours { pour.source == step.source }
+    step.volume > 0 and any pour in pours { pour.source == step.source }
   }
 
   claim every position: Position { gain(result, position) == pours[position].volume.units }
 
   var wells_for = Map<Pour, List<Vessel>>()
   for position, pour in pours {
-    invariant every noted, _ in wells_for { pours.has(noted) }
+    invariant every noted, _ in wells_for { pours.has(noted) and noted.volume > 0 }
     invariant every other: Position {
       topped_up(wells_for, other) == if other < position { pours[other].volume.units } else { 0 }
     }
@@ -272,6 +282,7 @@ fn serving_steps(experiment: Experiment, served: [Serving], recipes: [Recipe]) -
   }
 
   claim gives_as_served(experiment, recipes, result, served)
+  claim every step in result { not is_filler(recipes, step.source) }
 
   served.map(it => serving_step(experiment, it, recipes))
 }
@@ -291,6 +302,7 @@ fn serving_step(experiment: Experiment, serving: Serving, recipes: [Recipe]) -> 
 // One step fills all the empty edge wells, if there are any to fill.
 fn edge_steps(experiment: Experiment) -> List<Step> {
   claim every position: Position { gain(result, position) == edge_fill(experiment, position) }
+  claim every step in result { step.source == :diluent and step.volume == 200 }
 
   targets = edges_to_fill(experiment).map(it => Vessel.well(it))
   if targets.is_empty() { [] } else { [Step { source: :diluent, targets, volume: edge_volume }] }
