@@ -25,6 +25,10 @@ pub fn edges_to_fill(plate: Experiment) -> List<Position> {
   if not plate.settings.fills_edges or plate.wells.all(it => it.is_empty()) { return [] }
   var found = List<Position>()
   for position, well in plate.wells {
+    invariant every other: Position {
+      found.count(it => it == other) == Int(other < position and is_edge_to_fill(plate, other))
+    }
+
     is_inner = 0 < row_of(position) < rows - 1 and 0 < column_of(position) < columns - 1
     if well.is_empty() and not is_inner { found.push(position) }
   }

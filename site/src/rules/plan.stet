@@ -1,5 +1,5 @@
 // Puts the recipes and the servings into one pipetting order, and has that rehearsed.
-import ./edges { edge_volume, edges_to_fill, is_edge_to_fill }
+import ./edges { edge_volume, edges_to_fill, is_edge_to_fill, is_on_edge }
 import ./evening { are_within_top_ups, top_up_solvents }
 import ./experiment { Experiment }
 import ./grid { Position, well_count }
@@ -80,6 +80,23 @@ pub fn plan_for(experiment: Experiment) -> Plan {
     }
   }
 
+  // The edge wells get their diluent in the last step, and no other well gets anything in that.
+  claim if result.obstacles.is_empty() { ends_with_edges(experiment, result.steps) }
+
+  // A plate with nothing painted has no steps, not even for its edge wells.
+  claim if experiment.wells.all(it => it.is_empty()) { result.steps.is_empty() }
+
+  // With the switch on, no edge well is left to dry out, and no unpainted inner well is wetted.
+  claim if experiment.settings.fills_edges and not result.steps.is_empty() {
+    every position: Position {
+      if is_on_edge(position) {
+        gain(result.steps, position) > 0
+      } else {
+        gain(result.steps, position) == 0 or not experiment.wells[position].is_empty()
+      }
+    }
+  }
+
   // Each well gets each of its doses once, and nothing else but diluent and solvent.
   claim if result.obstacles.is_empty() {
     every position: Position {
@@ -136,6 +153,14 @@ spec fn final_level(experiment: Experiment, position: Position) -> Int {
 
 spec fn edge_fill(experiment: Experiment, position: Position) -> Int {
   if is_edge_to_fill(experiment, position) { 20_000 } else { 0 }
+}
+
+spec fn ends_with_edges(experiment: Experiment, steps: [Step]) -> Bool {
+  if every position: Position { not is_edge_to_fill(experiment, position) } { return true }
+  last = steps.last() else return false
+  last.source == :diluent and every position: Position {
+    change_in(:well(position), last) == edge_fill(experiment, position)
+  }
 }
 
 // How many times a step gives each target this dose, from a stock that's just strong enough or a
@@ -204,6 +229,11 @@ fn steps_for(
 
   claim gives_as_served(experiment, recipes, result, served)
   claim has_no_empty_top_up(recipes, result)
+  claim if experiment.wells.all(it => it.is_empty()) and served.is_empty() and recipes.is_empty() {
+    result.is_empty()
+  }
+
+  claim ends_with_edges(experiment, result)
 
   preparing = mixing_steps(recipes) + top_up_steps(experiment, solvents, recipes)
   proof preparing_gives_nothing(experiment, recipes, preparing)
@@ -214,6 +244,7 @@ fn steps_for(
 fn mixing_steps(recipes: [Recipe]) -> List<Step> {
   claim every position: Position { gain(result, position) == 0 }
   claim every step in result { step.targets is [:tube(_)] }
+  claim if recipes.is_empty() { result.is_empty() }
 
   var steps = List<Step>()
   for index, recipe in recipes {
@@ -234,6 +265,7 @@ fn mixing_steps(recipes: [Recipe]) -> List<Step> {
 fn top_up_steps(experiment: Experiment, solvents: [Ingredient?], recipes: [Recipe]) -> List<Step> {
   proved require are_within_top_ups(experiment, solvents)
   claim every step in result { gives_no_dose(recipes, step) and step.volume > 0 }
+  claim if experiment.wells.all(it => it.is_empty()) { result.is_empty() }
   claim every position: Position {
     gain(result, position) == max(spare_room(experiment, position), 0)
   }
@@ -257,7 +289,7 @@ type Pour { source: Vessel, volume: Microliters } where volume >= 0
 fn pouring_steps(pours: [Pour]) -> List<Step> {
   proved require pours.size == well_count and every pour in pours { pour.source is not :well(_) }
   claim every step in result {
-    step.volume > 0 and any pour in pours { pour.source == step.source }
+    step.volume > 0 and pours.has(Pour { source: step.source, volume: step.volume })
   }
 
   claim every position: Position { gain(result, position) == pours[position].volume.units }
@@ -283,6 +315,7 @@ fn serving_steps(experiment: Experiment, served: [Serving], recipes: [Recipe]) -
 
   claim gives_as_served(experiment, recipes, result, served)
   claim every step in result { not is_filler(recipes, step.source) }
+  claim result.size == served.size
 
   served.map(it => serving_step(experiment, it, recipes))
 }
@@ -303,6 +336,7 @@ fn serving_step(experiment: Experiment, serving: Serving, recipes: [Recipe]) -> 
 fn edge_steps(experiment: Experiment) -> List<Step> {
   claim every position: Position { gain(result, position) == edge_fill(experiment, position) }
   claim every step in result { step.source == :diluent and step.volume == 200 }
+  claim result.size == Int(any position: Position { is_edge_to_fill(experiment, position) })
 
   targets = edges_to_fill(experiment).map(it => Vessel.well(it))
   if targets.is_empty() { [] } else { [Step { source: :diluent, targets, volume: edge_volume }] }

@@ -79,6 +79,7 @@ pub fn portions_of(experiment: Experiment, well: Well) -> List<Portion> {
   }
 
   claim every portion in result { portion.has_own_volume(experiment) }
+  claim if well.is_empty() { result.is_empty() }
 
   var portions = List<Portion>(), premixed = List<Dose>(), premixed_volume: Microliters = 0
   doses = well.doses()
@@ -145,12 +146,14 @@ pub fn servings(experiment: Experiment) -> List<Serving> {
   }
 
   claim every serving in result { serving.portion.has_own_volume(experiment) }
+  claim if experiment.wells.all(it => it.is_empty()) { result.is_empty() }
 
   strengths = tube_strengths(experiment)
   var wells_for: WellsFor = Map()
   for position, well in experiment.wells {
     invariant are_noted_before(experiment, wells_for, position)
     invariant every noted, _ in wells_for { noted.has_own_volume(experiment) }
+    invariant if experiment.wells.all(it => it.is_empty()) { wells_for.size == 0 }
 
     portions = portions_of(experiment, well)
       .map(it => Portion { ..it, solvent: strengths.get((Position(position), it.doses[0].liquid)) })

@@ -95,6 +95,8 @@ pub fn recipes_for(
   servings: [Serving],
   top_ups: [Ingredient?] = [],
 ) -> List<Recipe> {
+  claim if servings.is_empty() and top_ups.all(it => it is none) { result.is_empty() }
+
   var wanted = Map.of(
     servings,
     it => (solution_for(experiment, it.portion), it.portion.volume * it.positions.size),
@@ -104,6 +106,10 @@ pub fn recipes_for(
 
   // Whichever tube is mixed last has no other waiting on it, so its volume is known.
   while wanted.keys().max_by(it => mixing_turn(experiment, it)) is some(solution) {
+    invariant if servings.is_empty() and top_ups.all(it => it is none) {
+      wanted.size == 0 and recipes.is_empty()
+    }
+
     drawn = wanted.swap_remove(solution) else panic("the solution isn't wanted")
     recipe = recipe_for(experiment, solution, drawn, others: wanted.keys()) else continue
     for it in recipe.ingredients { wanted.get_or_insert(it.source, 0) += it.volume }
