@@ -94,7 +94,8 @@ keys, files and other tabs.
 - Proved: a plan lists just the master mixes whose steps put in over twice what they need, each with
   what it holds and what it needs.
 - Only tested: that a mix is over a fifth larger than it needs only if a smaller one couldn't be
-  pipetted, however its reagents were diluted. That leaves out a mix that solvent is added to.
+  pipetted, however its reagents were diluted. That covers a mix that solvent is added to, where the
+  solvent needs a part of its own, or room to dilute a reagent that carries some by 1.06 or more.
 
 **The steps make the plate that was painted.**
 
@@ -202,6 +203,9 @@ These are only tested, except where a proof is named above.
   wells allow, so that one tube of diluted solvent serves a whole series. The top-up takes what's
   still lacking. Only what it can't take goes into a master mix, or into a second tube of the same
   concentration. A well that lacks under a thousandth of its level is left as it is.
+- Solvent that's added to a master mix goes in by itself, or with the thin reagents that carry some.
+  If that would make the mix over 6% larger than it must be, it dilutes the reagents that carry some
+  in whatever way keeps the mix small, even one that's measurable as it is.
 - A well's room is its top-up, plus each solvent-carrying liquid's volume in the well less the stock
   in that volume. If the solvent that a well lacks exceeds its room, the plate is refused. Those
   wells are named once the plate's volumes fit and its stocks are strong enough.

@@ -3,7 +3,7 @@ import ./volume { Microliters }
 
 // A mixture that's less diluent than this isn't scaled up to make that measurable, since it would
 // take too much stock. Its step gets a warning instead.
-const least_diluent_share = 0.05
+pub const least_diluent_share = 0.05
 
 // This keeps a float's last digit from pushing an exact volume up to the next setting.
 const slack = 0.0001

@@ -1,5 +1,6 @@
 // Chooses how far to dilute a master mix's reagents beforehand, so that the mix can stay small.
 // Everything here is a share, which is a fraction of the mix.
+import ./blend { least_diluent_share }
 
 // Round folds let many mixes draw on one intermediate. The first of these lists that fits is used,
 // since a steeper fold takes less stock. Tenfold steps go with any of them.
@@ -44,7 +45,25 @@ pub fn prediluted_beside(solvent: F64, neat: [F64], carries: [Bool], measurable:
   kept = List.filled_by(neat.size, i => if carries[i] { neat[i] } else { shares[i] })
   if solvent <= 0.0 or solvent <= 1.0 - kept.sum() { return shares }
 
-  // The solvent's share is set aside first, in the reagents that need diluting anyway if it can be.
+  // The mix is sized by its least part, and by its diluent unless that's too little to count.
+  apart = with_solvent_set_aside(solvent, neat, carries, measurable)
+  diluent = 1.0 - apart.sum()
+  least = (if diluent >= least_diluent_share { apart + [diluent] } else { copy apart }).min()
+    else panic("a mix has no reagents")
+
+  // Setting the solvent aside lets more mixes share their intermediates, so it's given up only for
+  // a mix that's clearly smaller.
+  level = min(highest_level_beside(solvent, neat, carries), measurable)
+  if level <= least * least_fold { apart } else { with_rest_in_carrier(neat, carries, level) }
+}
+
+// The solvent's share is set aside first, in the reagents that need diluting anyway if it can be.
+fn with_solvent_set_aside(
+  solvent: F64,
+  neat: [F64],
+  carries: [Bool],
+  measurable: F64,
+) -> List<F64> {
   takes = List.filled_by(neat.size, i => carries[i] and neat[i] < measurable * slack)
   takers = takes.count(it => it)
   if takers == 0 { return prediluted(neat + [solvent], measurable)[..neat.size] }
@@ -52,6 +71,38 @@ pub fn prediluted_beside(solvent: F64, neat: [F64], carries: [Bool], measurable:
     List.filled_by(neat.size, i => neat[i] + if takes[i] { solvent / F64(takers) } else { 0.0 }),
     measurable,
   )
+}
+
+// The highest share that every reagent can be raised to, if the solvent all goes in with those that
+// carry some. They have to be left room for it, and for a dilution that isn't too gentle.
+fn highest_level_beside(solvent: F64, neat: [F64], carries: [Bool]) -> F64 {
+  var carriers = List<F64>(), others = List<F64>()
+  for index, share in neat {
+    if carries[index] { carriers.push(share) } else { others.push(share) }
+  }
+
+  thinnest = carriers.min() else panic("solvent is added to a mix that carries none")
+  (room, gentlest) = (1.0 - neat.sum(), thinnest * (least_fold - 1.0))
+  if room < gentlest { return 0.0 }
+
+  // The solvent's share is rounded, so where it just fills the room it may be a hair over.
+  spare = max(room - max(solvent, gentlest), 0.0)
+  min(highest_level(neat, room), highest_level(others, room: spare))
+}
+
+// How high the thinnest of these can be raised, if they have this much room to share.
+fn highest_level(shares: [F64], room: F64) -> F64 {
+  rising = shares.sorted()
+  List.filled_by(rising.size, i => (rising[..i + 1].sum() + room) / F64(i + 1)).min() else 1.0
+}
+
+// Raises the thin reagents to `level`. The thinnest one that carries solvent takes all that's left.
+fn with_rest_in_carrier(neat: [F64], carries: [Bool], level: F64) -> List<F64> {
+  var shares = neat.map(it => if it * least_fold <= level { level } else { it })
+  taker = List.filled_by(neat.size, i => i).filter(i => carries[i]).min_by(i => neat[i])
+    else panic("solvent is added to a mix that carries none")
+  shares[taker] += 1.0 - shares.sum()
+  shares
 }
 
 // Takes the least of `folds` that serves, after as many tenfold steps as that needs.

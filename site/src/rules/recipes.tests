@@ -1,8 +1,12 @@
+import random
 import ./concentration { Amount, Concentration }
+import ./evening { random_even_plate }
 import ./experiment { Settings, paint_all }
-import ./liquid { Liquid }
-import ./plan { expect_plan_makes_plate, plan_for, random_plate }
+import ./liquid { Liquid, Percentage }
+import ./plan { expect_plan_makes_plate, pick, plan_for, random_plate }
 import ./portions { servings }
+import ./solvent { add_painted }
+import ./solvent_room { cramped_wells }
 import ./warnings { cautions }
 
 // Each tube's ingredients, followed by its diluent.
@@ -137,11 +141,114 @@ fn expect_no_needless_enlarging(plate: Experiment) {
     is_overfull = stocks.map(it => max(it, smallest)).sum() > smaller
     lacks_diluent =
       stocks.all(it => it >= smallest) and smaller / 25.0 < smaller - stocks.sum() < smallest
-    expect is_overfull or lacks_diluent
+    expect is_overfull
+      or lacks_diluent
+      or lacks_room_for_solvent(plate, portion, stocks, smaller, smallest)
   }
+}
+
+// Added solvent has to go in by itself, as much as can be pipetted, or else dilute a reagent that
+// carries some, by a fold of at least 1.06. It can't dilute the others.
+fn lacks_room_for_solvent(
+  plate: Experiment,
+  mix: Portion,
+  stocks: [F64],
+  total: F64,
+  smallest: F64,
+) -> Bool {
+  strength = mix.solvent else return false
+  var room = total, added = total / fold_of(strength), least = smallest
+  for index, stock in stocks {
+    carried = F64(plate.liquid(mix.doses[index].liquid).solvent.units) / 10_000.0
+    added -= stock * carried
+    room -= if carried > 0.0 { stock } else { max(stock, smallest) }
+    if carried > 0.0 { least = min(least, stock * 0.06) }
+  }
+
+  room < max(added, least)
 }
 
 test "a master mix is enlarged only if a smaller one couldn't be pipetted" (seed: u64) {
   set_time_limit(120s)
   expect_no_needless_enlarging(random_plate(seed))
+}
+
+const ample = Liquid { name: "Any", role: :reagent, on_hand: 10_000_000 }
+
+// Cells fill what the premixed reagents leave, so any solvent that's lacking has to go in the
+// mixes.
+fn without_top_up(take plate: Experiment, names: Str) -> Experiment {
+  left = Microliters.units(10_000 - plate.liquids.sum(it => it.per_well.units))
+  add_painted(edit plate, Liquid { ..ample, name: "Cells", per_well: left }, names, 1)
+  plate.settings.evens_solvent = true
+  for position in cramped_wells(plate) { plate.erase_layer(position, :reagents) }
+  plate
+}
+
+// Each well of a row has a small master mix of its own, with little diluent to spare.
+fn random_mixes(seed: u64) -> Experiment {
+  var rng = random.new(seed)
+  var plate = Experiment("Mixes", Settings {
+    pipette_minimum: pick<Microliters>(edit rng, [1, 2, 5, 10]),
+    diluent_on_hand: 10_000_000,
+    solvent_on_hand: 10_000_000,
+  })
+
+  for _ in 0..2 + rng.below(4) {
+    per_well = pick<Microliters>(edit rng, [0.5, 1, 2, 3, 5, 10, 18])
+    solvent = pick<Percentage>(edit rng, [0, 0, 10, 100, 100])
+    id = plate.add(Liquid { ..ample, per_well, solvent, is_premixed: true })
+    for position in 0..12 {
+      percent = pick(edit rng, [100, 100, 1, 1 + rng.below(100), 1 + rng.below(100)])
+      plate.paint(position, id, Concentration(Amount.units(per_well.units * percent * 10)))
+    }
+  }
+
+  without_top_up(plate, "A1–A12")
+}
+
+test "nor is a mix that gets added solvent enlarged unless it must be" (seed: u64) {
+  set_time_limit(120s)
+  expect_no_needless_enlarging(random_even_plate(seed))
+
+  // Few mixes are tight enough to go wrong, so each run tries several plates.
+  for offset in 0..8 {
+    plate = random_mixes(seed +% u64(offset))
+    expect_no_needless_enlarging(plate)
+    expect_plan_makes_plate(plate)
+  }
+}
+
+// Each reagent has a volume in a well, a percentage of solvent and a concentration in A2. A1 has
+// them all undiluted, which sets the level. This gives the volumes of the reagents in A2's mix.
+fn evened_mix(reagents: [(Microliters, Percentage, Amount)]) -> List<Microliters> {
+  var painted = Experiment("Mix")
+  for (per_well, solvent, amount) in reagents {
+    id = painted.add(Liquid { ..ample, per_well, solvent, is_premixed: true })
+    paint_all(edit painted, "A1", id, Amount.units(per_well.units * 1000))
+    paint_all(edit painted, "A2", id, amount)
+  }
+
+  plate = without_top_up(painted, "A1–A2")
+  expect_plan_makes_plate(plate)
+  expect_no_needless_enlarging(plate)
+  mix = plan_for(plate).recipes
+      .first_where(it => it.solution.strength() is not none and it.solution.is_master_mix())
+    else panic("no mix gets solvent")
+  expect mix.diluent == 0
+  mix.ingredients.map(it => it.volume)
+}
+
+test "the solvent goes to whichever thin reagent needs it" {
+  // The mix needs 22 µL. Half of the solvent each would leave the last too thin, and make it 33 µL.
+  expect evened_mix([(18, 0, 180), (1, 100, 8), (1, 100, 0.1)]) == [19.8, 1, 1.2]
+}
+
+test "solvent that's too little to pipette dilutes a reagent, though that isn't thin" {
+  // The 22 µL take 0.33 µL of solvent. Making that a part of 1 µL would take a mix of 31 µL.
+  expect evened_mix([(15, 0, 150), (4, 100, 37), (1, 0, 0.2)]) == [16.5, 4.5, 1]
+}
+
+test "a mix that its solvent just fills is still no larger than it must be" {
+  expect_no_needless_enlarging(random_mixes(each<u64>(11_128, 116_723, 138_349)))
 }
