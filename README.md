@@ -100,15 +100,26 @@ keys, files and other tabs.
 **The steps make the plate that was painted.**
 
 - Proved: unless the plate is refused with a reason, each painted well ends at exactly its final
-  volume, and the others stay dry. A well gets each of its liquids once, and nothing else but
-  diluent and solvent. Each comes from a stock of exactly the right strength, or from a tube that's
-  meant for that concentration.
+  volume, and the others stay dry, apart from edge wells that are to be filled. A well gets each of
+  its liquids once, and nothing else but diluent and solvent. Each comes from a stock of exactly the
+  right strength, or from a tube that's meant for that concentration.
 - Proved: no top-up, of diluent or of solvent, is a step of 0 µL.
 - Only tested: what's in the tubes, since recipes are worked out in floating point. Random plates'
   steps are followed forward. Each tube has to be mixed as its card says before it's used, match its
   label to within 1%, and keep the allowance for waste. Each well has to reach its concentrations to
   within 1%, and each liquid or master mix has to go from weak to strong. The order of the different
   liquids is tested on examples.
+
+**With "Fill the empty edge wells" on, the steps leave no edge well dry.**
+
+- Proved: if the switch is on and there are steps, they leave liquid in every edge well, and none in
+  an unpainted inner well. Each empty edge well ends at 200 µL, which the last step takes from the
+  diluent, and that step gives other wells nothing. A plate with nothing painted has no steps.
+- Proved: a plate is refused for overfilling its edge wells only if there are some to fill, and a
+  well holds under 200 µL.
+- Only tested: that the switch never changes what the steps put into a tube or a painted well.
+  Random plates' steps are compared with it on and off. What's proved above of the painted wells'
+  volumes and liquids holds either way.
 
 **A draw from a stock stays ticked only while that stock has the concentration that it had then.**
 
@@ -147,7 +158,7 @@ These are only tested, except where a proof is named above.
 - A series has a whole fold from 2 to 20, and is made in tubes, each from the one before.
 - The tubes are mixed first. Then the wells get the diluent, any solvent, the samples, the controls,
   and the reagents in their listed order, each from weak to strong. Premixed reagents go in
-  together.
+  together. Any empty edge wells are filled last.
 - A tube needs what's drawn from it plus the allowance for waste, or 20 µL if that's more.
 - Each stock, and the diluent, has an exact amount needed and an amount to fetch. That's what goes
   into tubes, plus what goes straight into wells with the allowance added, rounded up to 0.01 µL.
