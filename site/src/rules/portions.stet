@@ -157,12 +157,7 @@ pub fn servings(experiment: Experiment) -> List<Serving> {
 
     portions = portions_of(experiment, well)
       .map(it => Portion { ..it, solvent: strengths.get((Position(position), it.doses[0].liquid)) })
-    spec before = wells_for
-    for done, portion in portions {
-      invariant adds_portions(before, wells_for, position, portions[..done])
-
-      wells_for.get_or_insert(portion, []).push(position)
-    }
+    note_portions(edit wells_for, position, portions)
   }
 
   var found = wells_for.map((portion, positions) => Serving { portion, positions })
@@ -171,6 +166,17 @@ pub fn servings(experiment: Experiment) -> List<Serving> {
   found.sort_by(it => it.portion.doses.map(dose => dose.concentration.to_float()))
   found.sort_by(it => it.portion.doses.map(dose => turn_of(experiment, dose.liquid)).sorted())
   found
+}
+
+fn note_portions(edit wells_for: WellsFor, position: Position, portions: [Portion]) {
+  claim adds_portions(old wells_for, wells_for, position, portions)
+  claim every noted, _ in wells_for { (old wells_for).has(noted) or portions.has(noted) }
+
+  for done, portion in portions {
+    invariant adds_portions(old wells_for, wells_for, position, portions[..done])
+
+    wells_for.get_or_insert(portion, []).push(position)
+  }
 }
 
 // Sorts liquids into the order in which they reach the plate.
