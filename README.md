@@ -13,8 +13,8 @@ end. It checks the controls, and works backward to what to mix and the order to 
 3. **Pipette.** Tick off the steps as the wells fill on the screen, or print a bench sheet.
 
 The browser keeps one plate, and your place in its steps. If you replace the plate, Undo brings both
-back until you reload. Export saves a plate as a file or as a CSV map, New has three examples, and
-Help lists the keys. There's no server.
+back until you reload, change it in another tab or make 200 more changes. Export saves a plate as a
+file or as a CSV map, New has three examples, and Help lists the keys. There's no server.
 
     stet run --watch    # serves the page, and prints its address
     stet prove          # proves the claims
@@ -26,76 +26,84 @@ a screen reader, or at a real bench.
 
 ## The rules, and how each is checked
 
-The proofs are about the values that the rules return. That the rules always do return, and don't
-stop with an error, is only tested. So is all that the page draws, and how it takes the pointer, the
-keys, files and other tabs.
+The proofs are about the answers that the page works out. Three things are only tested, for every
+rule below:
+
+- That a plate which can be made gets its steps, and not a refusal or an error.
+- That the screen and the bench sheet show those answers truly, with each step's volume and wells,
+  and every flag and warning that was found.
+- How the page takes the pointer, the keys, files and other tabs.
 
 **Wells are repeats only when their contents and concentrations all match.**
 
-- Proved: a condition lists each well that matches it once, and no others, and each painted well is
-  in exactly one condition. Two concentrations match just when their values are equal, however they
-  were reached. So 10 ÷ 2 matches 5, and 100 ÷ 3 doesn't match 33.3333.
+- Proved: each painted well is in exactly one condition, which is a group of repeats. A condition
+  has all the wells that match, and no others. Two concentrations match just when their values are
+  equal. So 10 ÷ 2 matches 5, and 100 ÷ 3 doesn't match 33.3333.
 
 **A sample that lacks a control is flagged.**
 
 - Proved: a well is flagged for a kind of control just when it needs one and the plate has none, by
-  the definition below, and its flag asks for its own reagents. Whatever else its well holds, no
-  sample goes unflagged without a control well that has its reagents and no sample.
-- Proved: "Add it" offers an empty well for each flagged one, up to three, unless the empty wells
-  run out or it's for a positive control and the plate has none to copy. It puts the control and the
-  reagents in those wells, clears its flag, and leaves no other well lacking a control. It leaves
-  the other wells, the settings and the liquids alone, except that it may list a blank if there's
-  none.
+  the definition below. So every sample without a flag has a control well, with the same reagents
+  and no sample.
+- Proved: "Add it" offers an empty well for each flagged one, up to three, while there are empty
+  wells. It offers a positive control only if the plate has one to copy.
+- Proved: "Add it" puts the control and the flagged wells' reagents in those wells, and clears that
+  flag. Other flags may remain, but no well loses its control. Nothing else changes, except that it
+  may add a blank to the liquids if there's none.
 - Only tested: which empty wells are offered, and which control is copied, at what strength. If
   that control doesn't fit beside the reagents, it's the volume check that says so.
 
 **No sample goes unflagged unless one of its negative controls matches its level of solvent.**
 
-- Proved: levels are worked out exactly, by the definition below. A sample gets the solvent's flag
-  just when it has negative controls and none is within 0.01 percentage point, and never with the
-  switch on. A sample with neither flag has a negative control that's within that.
+- Proved: a sample is flagged for its solvent just when it has negative controls, and none is within
+  0.01 percentage point of its level. That never happens with "Even out the solvent" on. A sample
+  with no flag at all has a negative control that's this close.
+- These are the planned levels, worked out exactly from each stock's "Solvent in the stock". A
+  control or a diluent adds no solvent to them just by being named DMSO.
 
-**Following the steps leaves every painted well with its level of solvent, to within a hundredth.**
+**Following the steps leaves every painted well with its planned level of solvent, or very near.**
 
-- Checked on every plan, by following the solvent through its steps in floating point. If a well is
-  off, that's a bug in the planner, which stops with an error. It's proved that no steps skip this
-  check, but the check itself is only tested, and so is that the planner always passes it.
-- Proved: a plate is refused if a well lacks more solvent than it has room for, and a refusal for
-  that names just those wells. The wells over the limit are found exactly, and if any well's level
-  is over it, there are some to name.
-- Only tested: that a plate with the room gets its steps, that the switch adds no solvent when it's
-  off, that other liquids' tubes get none, that a series goes tube from tube, and the extra work.
+- Checked on every plan: each well has to end within a hundredth of its level, so a level of 5% may
+  come out from 4.95% to 5.05%. Otherwise the planner stops with an error. It's proved that no plan
+  skips this check, but the check itself is only tested.
+- Proved: a plate is refused if a well has no room for the solvent that would even it out, and a
+  refusal for that names just those wells.
+- Proved: if any well's level is over your limit, there's a warning. It names just the wells whose
+  own liquids carry too much, though evening out brings the others to the same level.
+- Only tested: that no solvent is added unless it's being evened out, and none to a tube whose
+  liquids carry none. So is that evening out keeps a series going tube from tube, in few more steps.
 
 **No step overfills a well or a tube, or draws more than its source holds.**
 
 - Checked on every plan, by rehearsing its steps. If the rehearsal fails and the cause isn't a short
   supply or an overfull tube, that's a bug in the planner, which stops with an error.
-- Proved: the rehearsal passes exactly the safe lists of steps, and no other list leaves the
-  planner. A plate that's refused gets no steps. When there are steps, the stocks to fetch have just
-  the volumes that those draw.
-- Proved: a refusal for overfull wells, crowded wells or a stock that's too weak is true, and the
-  last two name just the wells at fault. A plate with a stock that's too weak is always refused.
+- Proved: the rehearsal passes just the steps that keep this rule, and you're never given others.
+  The steps start from empty wells and tubes, so this leaves out whatever you pipetted before an
+  edit changed them. A plate that's refused gets no steps.
+- Proved: these refusals are never mistaken: a final volume that's more than a well holds, liquids
+  that add up to over the final volume, and a stock that's too weak. The last two name just the
+  wells at fault. A plate with a stock that's too weak is always refused.
 - Only tested: that a refusal for a short supply, or for a mix of over a liter, has the right amount
   behind it. That's the amount for this page's recipes, and thriftier ones might do with less.
 
 **A supply with no refusal or warning is enough for every draw, and for the waste.**
 
-- Proved: when there are steps, each amount to fetch is what they draw, plus the allowance on what
-  goes straight into wells, rounded up. A plan calls a supply scant just when there's the amount
-  needed but not that much. Any other supply covers its draws and that allowance.
+- Proved: when there are steps, each amount needed is just what they draw. The amount to fetch adds
+  the allowance on what goes straight into wells, rounded up. A supply "may run short" just when you
+  have the first amount but not the second. Any other supply covers both.
+- Only tested: that each tube holds its own allowance for waste.
 
 **A volume too small for the pipette gets an intermediate dilution or a clear warning.**
 
-- Proved: a plan's list of warnings has exactly its steps that are below the pipette's limit.
+- Proved: a step gets the "too small" warning just when it's below the pipette's limit.
 - Only tested: that intermediates spare the recipes from such draws.
 
 **No master mix holds over twice what it needs without a warning.**
 
-- Proved: a plan lists just the master mixes whose steps put in over twice what they need, each with
-  what it holds and what it needs.
+- Proved: just those mixes get the warning, and it has the right amounts. A mix is always taken to
+  need at least 20 µL. A tube of a single liquid never gets this warning.
 - Only tested: that a mix is over a fifth larger than it needs only if a smaller one couldn't be
-  pipetted, however its reagents were diluted. That covers a mix that solvent is added to, where the
-  solvent needs a part of its own, or room to dilute a reagent that carries some by 1.06 or more.
+  pipetted, however its reagents were diluted. That includes mixes that get added solvent.
 
 **The steps make the plate that was painted.**
 
@@ -123,12 +131,13 @@ keys, files and other tabs.
 
 **A draw from a stock stays ticked only while that stock has the concentration that it had then.**
 
-- Proved: whatever is edited, such a step counts as done only if its stock has the concentration, the
-  unit and the percentage of solvent that were saved with the ticks. If only colors or amounts on
-  hand have changed, and the steps read the same, every tick counts.
-- Only tested: that the page saves the stocks with each tick, and that Undo brings ticks back. So is
-  a place that an older page saved. It's taken to be for the stocks that the plate has now, and like
-  any other, it counts as far as the steps still read the same.
+- Proved: whatever is edited, such a step counts as done only if its stock has the concentration,
+  the unit and the percentage of solvent that were saved with the ticks. If only colors or amounts
+  on hand have changed, and the steps read the same, every tick counts.
+- Only tested: that the page saves the stocks with each tick, and that undoing an edit brings back
+  the ticks that it took, unless you've moved in the steps since.
+- Only tested: that ticks from an older page, which saved no stocks, count as far as the steps still
+  read the same. They're taken to be for the stocks that the plate has now.
 
 **Painting changes only what it's meant to.**
 
