@@ -61,3 +61,61 @@ Each of these follows README.md or looks deliberate, but could hurt a user. I sa
 7. **Should a single liquid's oversized tube get a warning, as a master mix does?** Enzyme (100 µM,
    1 µL a well) at 0.9 µM in three wells puts 2.7 µL of stock into them, but takes 18 µL. With 10 µL
    on hand it's refused, and the reason gives no way out.
+
+## 2027-01-08, a second review, of 5829863
+
+Two more bugs, both about order. Neither changes a volume or a concentration. The code is as it was
+for the review above, so its two bugs and seven questions are still open.
+
+### What I tried
+
+- 200,000 random plates at the limits, through the tests' own model of following the steps: up to 24
+  liquids, 0.1 µL a well, top-ups of 0 or 0.01 µL, and stocks that are barely diluted or nearly all
+  solvent. None was wrong or stopped the planner.
+- In Chromium: bench sheets with up to 80 samples as PDFs, printing in dark mode, windows from 320
+  to 1,400 pixels wide, touch, double clicks, sorting the conditions, and reordering the reagents.
+- Oddly spelled numbers, plate files that were edited by hand or saved in another encoding, blocked
+  storage, and a tab that was frozen, or left and brought back, while another changed the plate.
+- 3,000 random clicks, strokes and keys across two tabs gave no error. With 116 liquids and 2,292
+  steps, the slowest thing that I timed was opening the bench sheet, at about a second.
+
+### Bugs
+
+**1. Premixed reagents aren't pipetted in their listed order, though the list says that they are.**
+
+- Input: open the qPCR example, and drag Primers above SYBR mix. Under the list, the page says
+  "They're pipetted in this order."
+- Right answer: Primers goes into the master mix first. This list is her only way to set an order,
+  and the order within a mix can matter, as when an enzyme has to go in after its buffer.
+- What it did: step 34 still puts SYBR mix into T17, and step 35 Primers.
+- It also happens without a drag. In a fresh qPCR example, delete Kidney cDNA, and set Primers to
+  4 µL a well. Add a premixed reagent Taq at 1 µL a well, and paint the whole plate with it. The
+  list reads SYBR mix, Primers, Taq. Steps 27 to 30 put Water, Taq, SYBR mix and Primers into T14,
+  so the enzyme goes into plain water, and dragging can't change that.
+
+**2. Sorting the conditions by Contents scrambles a dilution series.**
+
+- Input: in the qPCR example, click the heading Contents.
+- Right answer: each liquid's conditions from weak to strong, as a test expects of 5, ≈6.67 and
+  10 µM. So Standard should run 1, 10, 100 and on up to 1,000,000 copies/µL.
+- What it did: Standard runs 1; 1,000; 1,000,000; 10; 10,000; 100; 100,000. Liver cDNA's weakest,
+  40 ng/mL, comes after its strongest, 5 µg/mL. In the opening example, Compound A's ≈5.08 nM is
+  between its ≈3.7 µM and its ≈11.1 µM.
+
+### For the owner to decide
+
+Each of these looks deliberate, but could hurt a user. I saw them all.
+
+1. **Should a double click on Done tick two steps?** In the opening example, one takes her from
+   step 1 to step 3, so T1 never gets its DMSO unless she notices. A key that's held down is kept
+   from doing the same.
+2. **Should a pinch on the plate paint it?** At a phone's width, spread two fingers from D5 and D7
+   of the opening example, to read the small numbers. Nothing zooms, and the first finger replaces
+   Compound B with Compound A at 100 µM along its way. Undo mends it, if she notices.
+3. **Should a new name cost her place?** At step 61 of the opening example, renaming Compound A puts
+   her at step 4, and renaming the diluent at step 1. She's told afterward that "The plan has
+   changed", though no volume has. README.md's list of what unticks a step doesn't have names.
+4. **Should the page take its own figures back?** Paint Compound A at 5,000 µM, and the advice is
+   "at most 2,500 µM". Typing 2,500 is refused with "Enter a concentration from 0.0001 to a
+   billion". The comma is refused on purpose, since it could be a decimal point, but neither the
+   page nor README.md says so.
