@@ -108,3 +108,11 @@ test "a level reads just as a concentration of the same value does" (amount: Amo
 }
 
 expect level_text(Fraction(1195, below: 100_000_000_000)) == "≈1.19e-8%"
+
+// Drug brings 1% of DMSO to A1. The control in A2 is at 1% too, but its stock is said to have none.
+pub fn named_pair(name: Str = "DMSO") -> Experiment {
+  var plate = evened(Experiment("Named"))
+  add_painted(edit plate, Liquid { ..drug, per_well: 25 }, "A1", 100)
+  add_painted(edit plate, Liquid { ..vehicle, name, per_well: 25, solvent: 0 }, "A2", 1)
+  plate
+}

@@ -3,7 +3,7 @@ import ../helpers { enter, open_with }
 import ../rules/experiment { Settings }
 import ../rules/plan { atp_plate }
 import ../rules/recipes { enzyme_plate }
-import ../rules/solvent { dyed_pair }
+import ../rules/solvent { dyed_pair, named_pair }
 import ../rules/solvent_room { serum_plate }
 
 with test_tabs
@@ -116,4 +116,56 @@ test "a well with no room for its solvent is named, with a way out that works" {
   expect warnings(tab)[1].contains("lower its volume in each well")
   edit_liquid(tab, "Serum", "Volume in each well", "99")
   expect warnings(tab).is_empty()
+}
+
+const all_matched = "Every sample has a matching control"
+
+fn steps_shown(tab: BrowserTab) -> List<Text> {
+  tab.click("Pipette")
+  tab.texts(css(".step-words"))
+}
+
+test "a control that's named for the solvent but has none is warned of, until it's given some" {
+  set_time_limit(120s)
+  name = each("DMSO", "dmso")
+  expected: List<Text> = [
+    "The DMSO levels leave out the negative control “{name}”",
+    "It has the solvent's name, but its “Solvent in the stock” is 0%. Edit it to give its percentage, or rename it if it has no DMSO.",
+  ]
+  tab = open_with(named_pair(name: name))
+  expect warnings(tab) == expected and not tab.has_text(css("body"), all_matched)
+  expect steps_shown(tab).size == 9 and steps_shown(tab).has("1 µL of Neat DMSO into A2")
+  expect warnings(tab) == expected
+  tab.click("Print")
+  expect tab.texts(css("dialog .notice :is(strong, span)")) == expected
+  for label in ["Close", "Prepare"] { tab.click(label) }
+  expect warnings(tab) == expected
+  tab.click("Even out the solvent")
+  expect warnings(tab) == expected
+
+  for label in ["Even out the solvent", "Paint"] { tab.click(label) }
+  edit_liquid(tab, name, "Solvent in the stock", "100")
+  expect warnings(tab).is_empty() and tab.has_text(css("body"), all_matched)
+  expect steps_shown(tab).size == 7 and steps_shown(tab).all(it => not it.contains("Neat DMSO"))
+}
+
+test "a diluent that's named for the solvent is warned of, until it's renamed" {
+  set_time_limit(120s)
+  var plate = named_pair()
+  plate.erase_layer(1, :controls)
+  plate.settings.diluent = "DMSO"
+  tab = open_with(plate)
+  expect warnings(tab) == [
+    "The DMSO levels leave out the diluent “DMSO”",
+    "It has the solvent's name, so the wells may get far more than is shown. Under Prepare, change the diluent to one that has no DMSO, or correct its name.",
+  ]
+  expect steps_shown(tab).size == 4
+
+  for label in ["Paint", "Add it in A2"] { tab.click(label) }
+  edit_liquid(tab, "DMSO", "Solvent in the stock", "100")
+  expect warnings(tab).size == 2 and not tab.has_text(css("body"), all_matched)
+  tab.click("Prepare")
+  enter(tab, "Diluent", "PBS")
+  tab.click("Paint")
+  expect warnings(tab).is_empty() and tab.has_text(css("body"), all_matched)
 }
