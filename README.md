@@ -60,6 +60,7 @@ rule below:
   with no flag at all has a negative control that's this close.
 - These are the planned levels, worked out exactly from each stock's "Solvent in the stock". A
   control or a diluent adds no solvent to them just by being named DMSO.
+- Only tested: that such a name gets a warning, as "The solvent" below describes.
 
 **Following the steps leaves every painted well with its planned level of solvent, or very near.**
 
@@ -212,6 +213,10 @@ These are only tested, except where a proof is named above.
   has its percentage on its label.
 - One warning names the wells that carry more than the limit, the highest level and the limit. You
   still get your steps.
+- If any well carries solvent, there's a warning for each painted liquid, other than a blank, that
+  has the solvent's name and 0% solvent, and for a diluent with that name. Case and spaces are
+  ignored, so PEG400 is PEG 400. The levels and the steps stay as they are, but meanwhile the page
+  doesn't say that every sample has a matching control. Other names, such as Vehicle, go unnoticed.
 - A sample that has negative controls needs one of them within 0.01 percentage point of its own
   level, inclusive. One flag names all the samples that fail this, with a button that turns the
   switch on. "Add it" takes no notice of levels, and may leave its samples with this flag.

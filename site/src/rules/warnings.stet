@@ -7,7 +7,7 @@ import ./grid { ranges }
 import ./liquid { Liquid }
 import ./obstacles { Need, Obstacle }
 import ./plan { Oversized, Plan }
-import ./solvent { level_text, most_carried, wells_over_limit }
+import ./solvent { level_text, most_carried, uncounted_supplies, wells_over_limit }
 import ./steps { Step, Vessel }
 import ./volume { volume_text }
 import ./wording { targets_text, vessel_name }
@@ -58,10 +58,25 @@ fn too_strong_advice(plate: Experiment, liquid: Liquid) -> Text {
 
 // These don't stop the plate from being made.
 pub fn cautions(plate: Experiment, plan: Plan) -> List<Warning> {
-  [limit_warning(plate)].filter_map(it => it)
+  uncounted_supplies(plate).map(it => uncounted_warning(plate, it))
+    + [limit_warning(plate)].filter_map(it => it)
     + plan.too_small.map(it => too_small_warning(plate, plan, it))
     + plan.oversized.map(it => oversized_warning(plate, it))
     + plan.scant.map(it => scant_warning(plate, it))
+}
+
+fn uncounted_warning(plate: Experiment, supply: Vessel) -> Warning {
+  solvent = plate.settings.solvent
+  :stock(id) = supply else return Warning {
+    title: "The {solvent} levels leave out the diluent “{plate.settings.diluent}”",
+    advice: "It has the solvent's name, so the wells may get far more than is shown. Under Prepare, change the diluent to one that has no {solvent}, or correct its name.",
+  }
+
+  liquid = plate.liquid(id)
+  Warning {
+    title: "The {solvent} levels leave out the {liquid.role.label} “{liquid.name}”",
+    advice: "It has the solvent's name, but its “Solvent in the stock” is 0%. Edit it to give its percentage, or rename it if it has no {solvent}.",
+  }
 }
 
 fn limit_warning(plate: Experiment) -> Warning? {

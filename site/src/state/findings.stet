@@ -4,7 +4,7 @@ import ../rules/edges { edges_to_fill }
 import ../rules/gaps { control_gaps, flagged_wells }
 import ../rules/plan { plan_for }
 import ../rules/repeats
-import ../rules/solvent { shown_levels }
+import ../rules/solvent { shown_levels, uncounted_supplies }
 import ./document
 import ./painting
 
@@ -12,6 +12,7 @@ pub live conditions = repeats.conditions(document.experiment.wells)
 pub live plan = plan_for(document.experiment)
 pub live edges = edges_to_fill(document.experiment)
 pub live levels = shown_levels(document.experiment)
+pub live uncounted = uncounted_supplies(document.experiment)
 pub live gaps = control_gaps(document.experiment)
 pub live uncontrolled = flagged_wells(@gaps)
 pub live unmatched = unmatched_samples(document.experiment)

@@ -26,13 +26,17 @@ pub view ControlCheck() {
         if not findings.unmatched.is_empty() { <SolventNotice/> }
         for index, gap in findings.gaps key index { <GapNotice gap={gap}/> }
       </div>
-    } else if document.experiment.wells.any(it => it.sample is not none) {
+    } else if document.experiment.wells.all(it => it.sample is none) {
+      <p class="muted">
+        "Each sample will need a control well with the same reagents and no sample."
+      </p>
+    } else if findings.uncounted.is_empty() {
       <p class="success">
         <Icon name={icons.circle_check}/>" Every sample has a matching control."
       </p>
     } else {
       <p class="muted">
-        "Each sample will need a control well with the same reagents and no sample."
+        "The controls may not match, since the levels may leave out some {document.experiment.settings.solvent}. See the volume check."
       </p>
     }
   </section>
