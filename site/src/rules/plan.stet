@@ -45,6 +45,9 @@ pub fn plan_for(experiment: Experiment) -> Plan {
   // No master mix holds over twice what it needs without a warning, and each warning is true.
   claim lists_oversized(experiment, result.recipes, result.steps, result.oversized)
 
+  // Every recipe has its reagents in their listed order, after any solvent that's added.
+  claim every recipe in result.recipes { recipe.is_as_listed(experiment) }
+
   // What a reason says of the wells is true, and a stock that's too weak never goes unnoticed.
   claim every obstacle in result.obstacles { obstacle.is_true_of(experiment) }
   claim if result.obstacles.is_empty() {

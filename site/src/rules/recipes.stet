@@ -59,6 +59,29 @@ pub fn Recipe.total(self) -> Microliters {
   @diluent + Microliters.units(@ingredients.sum(it => it.volume.units))
 }
 
+pub spec fn Recipe.is_as_listed(self, experiment: Experiment) -> Bool {
+  every later in 0..@ingredients.size {
+    every earlier in 0..later {
+      may_precede(experiment, @ingredients[earlier].source, @ingredients[later].source)
+    }
+  }
+}
+
+spec fn may_precede(experiment: Experiment, first: Solution, second: Solution) -> Bool {
+  first.is_solvent() or any at, liquid in experiment.liquids {
+    second.is_made_of(liquid.id) and experiment.liquids[..at + 1].any(it => first.is_made_of(it.id))
+  }
+}
+
+// It's this liquid's stock, or a dilution of it.
+spec fn Solution.is_made_of(self, liquid: LiquidId) -> Bool {
+  match self {
+    :stock(id) | :intermediate(id, _, _) => id == liquid
+    :working(portion) => portion.doses[0].liquid == liquid
+    :neat_solvent | :diluted_solvent(_) => false
+  }
+}
+
 // An ingredient whose volume isn't settled yet. `share` is its fraction of the tube.
 type Part { source: Solution, share: F64 }
 
@@ -95,6 +118,7 @@ pub fn recipes_for(
   servings: [Serving],
   top_ups: [Ingredient?] = [],
 ) -> List<Recipe> {
+  claim every recipe in result { recipe.is_as_listed(experiment) }
   claim if servings.is_empty() and top_ups.all(it => it is none) { result.is_empty() }
 
   var wanted = Map.of(

@@ -2,11 +2,13 @@ import random
 import ./concentration { Amount, Concentration }
 import ./evening { random_even_plate }
 import ./experiment { Settings, paint_all }
+import ./labels { solutes }
 import ./liquid { Liquid, Percentage }
-import ./plan { expect_plan_makes_plate, pick, plan_for, random_plate }
+import ./plan { Plan, expect_plan_makes_plate, pick, plan_for, random_plate }
 import ./portions { servings }
 import ./solvent { add_painted }
 import ./solvent_room { cramped_wells }
+import ./steps { Vessel }
 import ./warnings { cautions }
 
 // Each tube's ingredients, followed by its diluent.
@@ -251,4 +253,70 @@ test "solvent that's too little to pipette dilutes a reagent, though that isn't 
 
 test "a mix that its solvent just fills is still no larger than it must be" {
   expect_no_needless_enlarging(random_mixes(each<u64>(11_128, 116_723, 138_349)))
+}
+
+fn with_premixed_dragged(take plate: Experiment, seed: u64) -> Experiment {
+  var rng = random.new(seed), ids = plate.liquids_in(:reagents).map(it => it.id)
+  for liquid in plate.liquids_in(:reagents).filter(it => it.is_premixed) {
+    ids.retain(it => it != liquid.id)
+    ids.insert(rng.below(ids.size + 1), liquid.id)
+  }
+
+  plate.reorder(ids)
+  plate
+}
+
+fn plates_with_mixes(seed: u64) -> List<Experiment> {
+  [random_plate(seed), random_even_plate(seed), random_mixes(seed)]
+}
+
+test "a master mix gets its diluent, any solvent, and then its reagents as listed" (seed: u64) {
+  set_time_limit(120s)
+  for plate in plates_with_mixes(seed).map(it => with_premixed_dragged(it, seed)) {
+    plan = plan_for(plate)
+    for index, recipe in plan.recipes {
+      if not recipe.solution.is_master_mix() { continue }
+      sources = plan.steps.filter(it => it.targets == [:tube(index)]).map(it => it.source)
+      poured = sources.map(it => liquids_in(plate, plan, it))
+      on_label = liquids_in(plate, plan, :tube(index))
+      listed = plate.liquids.map(it => it.id).filter(it => on_label.has(it))
+      fillers = poured.size - listed.size
+      expect poured[fillers..].flat_map(it => it) == listed and on_label == listed
+      expect poured[..fillers].all(it => it.is_empty()) and not sources[1..].has(:diluent)
+    }
+  }
+}
+
+fn liquids_in(plate: Experiment, plan: Plan, vessel: Vessel) -> List<LiquidId> {
+  match vessel {
+    :stock(id) => [id]
+    :tube(index) => solutes(plate, plan.recipes[index].solution).map(it => it.liquid)
+    else => []
+  }
+}
+
+// A tube is known by what it holds, since its number may change.
+type Known = tube(Solution) | other(Vessel)
+
+fn transfers(plate: Experiment) -> Map<(Known, Known), Microliters> {
+  plan = plan_for(plate)
+  var found = Map<(Known, Known), Microliters>()
+  for step in plan.steps {
+    for target in step.targets {
+      found.get_or_insert((known(plan, step.source), known(plan, target)), 0) += step.volume
+    }
+  }
+
+  found
+}
+
+fn known(plan: Plan, vessel: Vessel) -> Known {
+  if vessel is :tube(index) { :tube(plan.recipes[index].solution) } else { :other(vessel) }
+}
+
+test "dragging premixed reagents changes no volume" (seed: u64) {
+  set_time_limit(120s)
+  for plate in plates_with_mixes(seed) {
+    expect transfers(with_premixed_dragged(plate, seed)) == transfers(plate)
+  }
 }
