@@ -119,6 +119,13 @@ rule below:
   within 1%, and each liquid or master mix has to go from weak to strong. The order of the different
   liquids is tested on examples.
 
+**A master mix gets its reagents in their listed order.**
+
+- Proved: each recipe has any added solvent first, and then its liquids as they're listed, whether
+  they come from a stock or are diluted first.
+- Only tested: that the steps and the card follow the recipe, after the diluent, and that the label
+  has the same order.
+
 **With "Fill the empty edge wells" on, the steps leave no edge well dry.**
 
 - Proved: if the switch is on and there are steps, they leave liquid in every edge well, and none in
@@ -168,7 +175,7 @@ These are only tested, except where a proof is named above.
 - A series has a whole fold from 2 to 20, and is made in tubes, each from the one before.
 - The tubes are mixed first. Then the wells get the diluent, any solvent, the samples, the controls,
   and the reagents in their listed order, each from weak to strong. Premixed reagents go in
-  together. Any empty edge wells are filled last.
+  together, at the turn of the one that's listed first. Any empty edge wells are filled last.
 - A tube needs what's drawn from it plus the allowance for waste, or 20 µL if that's more.
 - Each stock, and the diluent, has an exact amount needed and an amount to fetch. That's what goes
   into tubes, plus what goes straight into wells with the allowance added, rounded up to 0.01 µL.

@@ -3,6 +3,7 @@ import ./concentration { Concentration, strength_text }
 import ./decades { Decades, fold_of }
 import ./experiment { Experiment }
 import ./liquid { Color, LiquidId }
+import ./portions { turn_of }
 import ./recipes { Recipe, Solution, solvent_share, strength_in }
 import ./steps { Step, Vessel }
 import ./volume { volume_text }
@@ -11,12 +12,13 @@ import ./wording { destination_text, vessel_name }
 // A liquid, and its concentration in the tube.
 pub data Solute { liquid: LiquidId, strength: F64 }
 
+// A master mix's reagents are in their listed order.
 pub fn solutes(plate: Experiment, solution: Solution) -> List<Solute> {
   match solution {
     :neat_solvent | :diluted_solvent(_) => []
     :stock(id) => [diluted_stock(plate, id, 0)]
     :intermediate(id, decades, _) => [diluted_stock(plate, id, decades)]
-    :working(portion) => portion.doses.map(it => Solute {
+    :working(portion) => portion.doses.sorted_by(it => turn_of(plate, it.liquid)).map(it => Solute {
       liquid: it.liquid,
       strength: strength_in(plate, portion, it),
     })

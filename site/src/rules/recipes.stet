@@ -165,6 +165,8 @@ fn recipe_for(
   drawn: Microliters,
   others: [Solution],
 ) -> Recipe? {
+  claim if result is some(recipe) { recipe.is_as_listed(experiment) }
+
   at_least = tube_need(drawn, experiment.settings.waste)
   is_mix = solution.is_master_mix()
   smallest = max(experiment.settings.pipette_minimum, if is_mix { least_mix_part } else { 0 })
@@ -185,7 +187,20 @@ fn recipe_for(
     volume: volumes.parts[i],
   })
 
-  with_solvent(experiment, Recipe { solution, ingredients, diluent: volumes.diluent, drawn })
+  // The volumes are settled before the order is, so that they can't depend on it.
+  var recipe =
+    with_solvent(experiment, Recipe { solution, ingredients, diluent: volumes.diluent, drawn })
+  recipe.ingredients.sort_by(it => place_in_tube(experiment, it.source))
+  recipe
+}
+
+// Added solvent goes in first, and then the liquids as they're listed.
+fn place_in_tube(experiment: Experiment, source: Solution) -> Int {
+  match source {
+    :neat_solvent | :diluted_solvent(_) => -1
+    :stock(id) | :intermediate(id, _, _) => turn_of(experiment, id).1
+    :working(portion) => turn_of(experiment, portion.doses[0].liquid).1
+  }
 }
 
 // A tube of a series is made from the nearest stronger one, and of those, the nearest in solvent.
