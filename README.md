@@ -119,12 +119,14 @@ rule below:
   within 1%, and each liquid or master mix has to go from weak to strong. The order of the different
   liquids is tested on examples.
 
-**A master mix gets its reagents in their listed order.**
+**A master mix gets its reagents in their listed order, and reordering them changes no volume.**
 
 - Proved: each recipe has any added solvent first, and then its liquids as they're listed, whether
   they come from a stock or are diluted first.
 - Only tested: that the steps and the card follow the recipe, after the diluent, and that the label
   has the same order.
+- Only tested: that dragging a premixed reagent changes no volume anywhere. Random plates' steps are
+  compared before and after.
 
 **With "Fill the empty edge wells" on, the steps leave no edge well dry.**
 
@@ -235,6 +237,9 @@ These are only tested, except where a proof is named above.
   wells allow, so that one tube of diluted solvent serves a whole series. The top-up takes what's
   still lacking. Only what it can't take goes into a master mix, or into a second tube of the same
   concentration. A well that lacks under a thousandth of its level is left as it is.
+- Liquids are brought to their levels in the order that they're pipetted in, but for the premixed
+  reagents, whose places in the list don't count. So dragging one reagent past another can move the
+  solvent between their tubes only if neither is premixed.
 - Solvent that's added to a master mix goes in by itself, or with the thin reagents that carry some.
   If that would make the mix over 6% larger than it must be, it dilutes the reagents that carry some
   in whatever way keeps the mix small, even one that's measurable as it is.

@@ -4,7 +4,7 @@ import ./decades { Decades }
 import ./experiment { Experiment }
 import ./grid { Position, well_count }
 import ./liquid { LiquidId }
-import ./portions { Portion, Serving, portions_of, spare_room, top_up, turn_of }
+import ./portions { Portion, Serving, portions_of, spare_room, top_up, turn_of, undragged }
 import ./recipes { Ingredient, solvent_share, stock_share }
 import ./solvent { most_carried, solvent_of }
 import ./solvent_fill { raised_strength, solvent_for }
@@ -49,7 +49,8 @@ pub fn tube_strengths(plate: Experiment) -> Map<(Position, LiquidId), Decades> {
   if wanted == 0.0 { return strengths }
 
   var wells = plate.wells.map(well => portions_of(plate, well).map(it => Load(plate, it)))
-  for id in plate.liquids.map(it => it.id).sorted_by(it => turn_of(plate, it)) {
+  unmoved = undragged(plate)
+  for id in plate.liquids.map(it => it.id).sorted_by(it => turn_of(unmoved, it)) {
     level_liquid(edit wells, id, wanted)
   }
 

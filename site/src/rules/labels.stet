@@ -18,10 +18,9 @@ pub fn solutes(plate: Experiment, solution: Solution) -> List<Solute> {
     :neat_solvent | :diluted_solvent(_) => []
     :stock(id) => [diluted_stock(plate, id, 0)]
     :intermediate(id, decades, _) => [diluted_stock(plate, id, decades)]
-    :working(portion) => portion.doses.sorted_by(it => turn_of(plate, it.liquid)).map(it => Solute {
-      liquid: it.liquid,
-      strength: strength_in(plate, portion, it),
-    })
+    :working(portion) => portion.doses
+      .sorted_by(it => turn_of(plate, it.liquid))
+      .map(it => Solute { liquid: it.liquid, strength: strength_in(plate, portion, it) })
   }
 }
 

@@ -4,7 +4,9 @@ import ./evening { are_within_top_ups, top_up_solvents }
 import ./experiment { Experiment }
 import ./grid { Position, well_count }
 import ./obstacles { Need, Obstacle, is_strong_enough, layout_obstacles }
-import ./portions { Serving, amount_served, is_neat, servings, spare_room, times_painted, top_up }
+import ./portions {
+  Serving, amount_served, is_neat, servings, spare_room, times_painted, top_up, undragged,
+}
 import ./recipes { Ingredient, Recipe, Solution, recipes_for, solution_for, tube_need, with_waste }
 import ./solvent_check { ends_at_levels }
 import ./solvent_room { is_cramped }
@@ -122,8 +124,10 @@ pub fn plan_for(experiment: Experiment) -> Plan {
   if not obstacles.is_empty() { return Plan { obstacles } }
 
   served = servings(experiment)
-  solvents = top_up_solvents(experiment, served)
-  recipes = recipes_for(experiment, served, top_ups: solvents)
+  unmoved = undragged(experiment)
+  to_plan = served.sorted_by(it => it.turn(unmoved))
+  solvents = top_up_solvents(experiment, to_plan)
+  recipes = recipes_for(experiment, to_plan, top_ups: solvents)
   tube_sizes = recipes.map(it => tube_for(it.total()))
   steps = steps_for(experiment, served, solvents, recipes)
   bench = Bench { experiment, tube_sizes }

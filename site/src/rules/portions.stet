@@ -164,8 +164,13 @@ pub fn servings(experiment: Experiment) -> List<Serving> {
   spec unsorted = found
   prove serves_as_noted(unsorted, wells_for)
   found.sort_by(it => it.portion.doses.map(dose => dose.concentration.to_float()))
-  found.sort_by(it => it.portion.doses.map(dose => turn_of(experiment, dose.liquid)).sorted())
+  found.sort_by(it => it.turn(experiment))
   found
+}
+
+// A master mix takes the turn of its earliest reagent.
+pub fn Serving.turn(self, experiment: Experiment) -> List<(Int, Int)> {
+  @portion.doses.map(dose => turn_of(experiment, dose.liquid)).sorted()
 }
 
 fn note_portions(edit wells_for: WellsFor, position: Position, portions: [Portion]) {
@@ -183,6 +188,20 @@ fn note_portions(edit wells_for: WellsFor, position: Position, portions: [Portio
 pub fn turn_of(experiment: Experiment, id: LiquidId) -> (Int, Int) {
   index = experiment.liquids.find_where(it => it.id == id) else panic("the liquid isn't listed")
   (layer_turn(experiment.liquids[index].role.layer), index)
+}
+
+// The plate with its premixed reagents listed by their ids. The liquids' turns decide which of them
+// takes the added solvent, and settle ties and roundings. So volumes are worked out in this plate's
+// turns, and dragging a premixed reagent changes none.
+pub fn undragged(take plate: Experiment) -> Experiment {
+  reagents = plate.liquids_in(:reagents)
+  var order = reagents.filter(it => not it.is_premixed).map(it => it.id)
+  for id in reagents.filter(it => it.is_premixed).map(it => it.id).sorted() {
+    order.insert(order.find_where(it => it > id) else order.size, id)
+  }
+
+  plate.reorder(order)
+  plate
 }
 
 // Reagents go last, since it's usually one of them that starts the reaction.

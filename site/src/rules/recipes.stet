@@ -3,7 +3,7 @@ import ./blend { blend }
 import ./decades { Decades, decade, decades_of, fold_of }
 import ./experiment { Experiment, Percent }
 import ./liquid { LiquidId }
-import ./portions { Portion, Serving, demand_of, is_neat, one_dose_is_neat, turn_of }
+import ./portions { Portion, Serving, demand_of, is_neat, one_dose_is_neat, turn_of, undragged }
 import ./predilution { prediluted_beside }
 import ./solvent { solvent_of }
 import ./solvent_fill { solvent_at, with_solvent }
@@ -127,9 +127,10 @@ pub fn recipes_for(
   )
   for it in top_ups.filter_map(it => it) { wanted.get_or_insert(it.source, 0) += it.volume }
   var recipes = List<Recipe>()
+  unmoved = undragged(experiment)
 
   // Whichever tube is mixed last has no other waiting on it, so its volume is known.
-  while wanted.keys().max_by(it => mixing_turn(experiment, it)) is some(solution) {
+  while wanted.keys().max_by(it => mixing_turn(unmoved, it)) is some(solution) {
     invariant if servings.is_empty() and top_ups.all(it => it is none) {
       wanted.size == 0 and recipes.is_empty()
     }
@@ -140,7 +141,7 @@ pub fn recipes_for(
     recipes.push(recipe)
   }
 
-  recipes.reversed()
+  recipes.reversed().sorted_by(it => mixing_turn(experiment, it.solution))
 }
 
 // The solvent and then each liquid are mixed from strong to weak, and master mixes come after them

@@ -2,11 +2,11 @@ import random
 import ./concentration { Amount, Concentration }
 import ./evening { random_even_plate }
 import ./experiment { Settings, paint_all }
-import ./labels { solutes }
+import ./labels { solutes, tube_label }
 import ./liquid { Liquid, Percentage }
 import ./plan { Plan, expect_plan_makes_plate, pick, plan_for, random_plate }
 import ./portions { servings }
-import ./solvent { add_painted }
+import ./solvent { add_painted, evened }
 import ./solvent_room { cramped_wells }
 import ./steps { Vessel }
 import ./warnings { cautions }
@@ -319,4 +319,27 @@ test "dragging premixed reagents changes no volume" (seed: u64) {
   for plate in plates_with_mixes(seed) {
     expect transfers(with_premixed_dragged(plate, seed)) == transfers(plate)
   }
+}
+
+test "nor does it where two tubes tie as a source, or a top-up is halfway between two volumes" {
+  seed = each<u64>(116, 1230, 2862)
+  plate = random_even_plate(seed)
+  expect transfers(with_premixed_dragged(plate, seed)) == transfers(plate)
+}
+
+test "a premixed reagent that's alone in a well keeps its solvent when it's dragged" {
+  var plate = evened(Experiment("Test"))
+  reagent = Liquid { ..solvent.drug, name: "Probe", role: :reagent, per_well: 25 }
+  add_painted(edit plate, solvent.drug, "A1", 100)
+  add_painted(edit plate, Liquid { ..reagent, is_premixed: true }, "A2", 20)
+  add_painted(edit plate, Liquid { ..reagent, name: "Dye" }, "A2", 20)
+  labels: List<Text> = ["Probe 80 µM, total DMSO 3.2%", "Dye 80 µM, total DMSO 0.8%"]
+  expect working_labels(plate)[1..] == labels
+  plate.reorder([3, 2])
+  expect working_labels(plate)[1..] == labels.reversed()
+}
+
+fn working_labels(plate: Experiment) -> List<Text> {
+  tubes = plan_for(plate).recipes.map(it => it.solution).filter(it => it is :working(_))
+  tubes.map(it => tube_label(plate, it))
 }
