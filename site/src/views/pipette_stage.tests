@@ -373,3 +373,28 @@ test "an enzyme that's listed last goes in last, though it has a deleted liquid'
     "53.75 µL of Taq stock into T13, and mix",
   ]
 }
+
+// She has ticked 30 steps of the opening example, and then painted G4 by accident.
+fn after_stray_edit() -> BrowserTab {
+  tab = with_ticks(:dose_response, 30)
+  for target in ["Paint", well("G4"), "Pipette"] { tab.click(target) }
+  expect instruction(tab).starts_with("Step 3 of 82")
+    and tab.has_text(css(".alert"), "unticks 28 steps")
+  tab
+}
+
+test "a click on the step that she's at leaves the ticks that Undo can bring back" {
+  set_time_limit(120s)
+  tab = after_stray_edit()
+  click_step(tab, 3)
+  expect tab.count(css("dialog")) == 0 and tab.has_text(css(".alert"), "unticks 28 steps")
+  tab.click("Undo")
+  expect instruction(tab).starts_with("Step 31 of 81") and tab.count(css(".alert")) == 0
+}
+
+test "really moving gives those ticks up" {
+  set_time_limit(120s)
+  tab = after_stray_edit()
+  for label in ["Done", "Undo"] { tab.click(label) }
+  expect instruction(tab).starts_with("Step 3 of 81")
+}
