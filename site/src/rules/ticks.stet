@@ -49,6 +49,28 @@ pub fn Ticked.steps_done(self, plate: Experiment, steps: [Step], sentences: [Tex
   steps.size
 }
 
+// The ticks that put her just after the first `count` steps. It's none if she's to stay as she is.
+pub fn Ticked.moved_to(
+  self,
+  count: Int,
+  plate: Experiment,
+  steps: [Step],
+  sentences: [Text],
+) -> Ticked? {
+  require steps.size == sentences.size
+  spec was = @steps_done(plate, steps, sentences)
+  claim match result {
+    some(moved) => moved.steps_done(plate, steps, sentences) == moved.steps.size == count
+    none => count == was or not (0 <= count <= steps.size)
+  }
+
+  // New ticks give up those that only Undo would make count again, so she has to really move.
+  claim if result is some(moved) { moved.steps_done(plate, steps, sentences) != was }
+
+  if not (0 <= count <= steps.size) { return none }
+  Ticked(plate, sentences[..count])
+}
+
 fn Ticked.has_other_vial(self, plate: Experiment, step: Step) -> Bool {
   step.source is :stock(id)
     and plate.find(id) is some(liquid)

@@ -18,9 +18,8 @@ pub live outdated = @ticks.steps.size - @done
 pub live next_step = findings.plan.steps.get(@done)
 
 pub fn go_to(count: Int) {
-  if 0 <= count <= @sentences.size {
-    @ticked.set(Ticked(document.experiment, @sentences[..count]))
-  }
+  moved = @ticks.moved_to(count, document.experiment, findings.plan.steps, @sentences) else return
+  @ticked.set(moved)
 }
 
 pub action start_over() {

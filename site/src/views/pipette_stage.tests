@@ -3,6 +3,7 @@ import test_tabs { BrowserTab, css, open_tab }
 import ../helpers { contents, enter, levels_shown, open_with, small_plate, well }
 import ../rules/edges { drug_plate, with_edges }
 import ../rules/examples { Example }
+import ../rules/ticks { Ticked }
 
 with test_tabs
 
@@ -397,4 +398,40 @@ test "really moving gives those ticks up" {
   tab = after_stray_edit()
   for label in ["Done", "Undo"] { tab.click(label) }
   expect instruction(tab).starts_with("Step 3 of 81")
+}
+
+// Her ticks agree with the plan for `done` steps, and go on for two that it doesn't have.
+fn with_outdated_ticks(done: Int) -> BrowserTab {
+  tab = after_steps(0)
+  ticked = tab.texts(css(".step-words"))[..done] + [Text("One that was"), Text("Another")]
+  tab.store(:local, "ticked-steps", json.encode(Ticked(small_plate(), ticked)))
+  expect tab.has_text(css(".alert"), "unticks 2 steps")
+  tab
+}
+
+// If it moves her, she's put back.
+fn expect_no_tick_lost(tab: BrowserTab, act: fn()) {
+  (place, saved) = (instruction(tab), tab.stored(:local, "ticked-steps"))
+  act()
+  if tab.count(css("dialog")) > 0 { tab.press("escape") }
+  expect (tab.stored(:local, "ticked-steps") == saved) == (instruction(tab) == place)
+  tab.store(:local, "ticked-steps", saved)
+}
+
+test "no click or key costs her a tick unless it moves her, wherever she is" {
+  set_time_limit(120s)
+  tab = with_outdated_ticks(each(0, 4, 10))
+  for number in 1..=10 { expect_no_tick_lost(tab, () => click_step(tab, number)) }
+  for pressed in ["n", "p"] { expect_no_tick_lost(tab, () => tab.press(pressed)) }
+  for label in ["Back", "Done", "Start over", "Pipette", "Print"] {
+    if tab.is_enabled(label) { expect_no_tick_lost(tab, () => tab.click(label)) }
+  }
+}
+
+test "Start over gives up the ticks that an edit took, even at the first step" {
+  set_time_limit(120s)
+  tab = with_outdated_ticks(each(0, 4))
+  for label in ["Start over", "Go to step 1"] { tab.click(label) }
+  expect instruction(tab).starts_with("Step 1 of 10") and tab.count(css(".alert")) == 0
+  expect tab.is_disabled("Start over")
 }
