@@ -149,6 +149,14 @@ rule below:
 - Only tested: that ticks from an older page, which saved no stocks, count as far as the steps still
   read the same. They're taken to be for the stocks that the plate has now.
 
+**A click that doesn't move you in the steps never costs a tick, except an accepted "Start over".**
+
+- Proved: going to a step puts you at that step, and gives up the ticks after it. Going to the one
+  that you're at, or to one that isn't there, leaves every tick, including those that an edit took
+  and that Undo would bring back.
+- Only tested: that Done, Back, N, P and the list all move you in that way, and that "Start over"
+  gives up every tick, even at the first step.
+
 **Painting changes only what it's meant to.**
 
 - Proved: painting or erasing a well leaves the others alone, and painting leaves the well's other

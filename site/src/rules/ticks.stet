@@ -67,7 +67,7 @@ pub fn Ticked.moved_to(
   // New ticks give up those that only Undo would make count again, so she has to really move.
   claim if result is some(moved) { moved.steps_done(plate, steps, sentences) != was }
 
-  if not (0 <= count <= steps.size) { return none }
+  if not (0 <= count <= steps.size) or count == @steps_done(plate, steps, sentences) { return none }
   Ticked(plate, sentences[..count])
 }
 

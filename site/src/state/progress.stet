@@ -22,20 +22,21 @@ pub fn go_to(count: Int) {
   @ticked.set(moved)
 }
 
+// This gives up every tick, even if an edit has already put her at the first step.
 pub action start_over() {
   skip if running
 
-  await ask_to_go(0, "Start over")
+  if await agrees_to_go(0, "Start over") { @ticked.set(Ticked {}) }
 }
 
 pub action pick_step(index: Size) {
   skip if running
 
   if (index - @done).abs() <= 1 { return go_to(index) }
-  await ask_to_go(index, "Go to step {index + 1}")
+  if await agrees_to_go(index, "Go to step {index + 1}") { go_to(index) }
 }
 
-fn ask_to_go(count: Size, question: Text) {
+fn agrees_to_go(count: Size, question: Text) -> Bool {
   (plate, from) = (copy document.experiment, @done)
   place = if @next_step is none {
     "You've done the last step, step {from}."
@@ -45,15 +46,13 @@ fn ask_to_go(count: Size, question: Text) {
 
   detail = "{place} This puts you at step {count + 1}, and Undo won't bring your place back."
   if not await dialog.confirm("{question}?", detail: detail, accept: "Go to step {count + 1}") {
-    return
+    return false
   }
 
   // Another tab may have changed the steps meanwhile, and she hasn't agreed to tick those.
-  if document.experiment == plate and @done == from {
-    go_to(count)
-  } else {
-    toasts.show("The plate or your place changed while you were asked, so you haven't been moved.")
-  }
+  if document.experiment == plate and @done == from { return true }
+  toasts.show("The plate or your place changed while you were asked, so you haven't been moved.")
+  false
 }
 
 pub fn set_ticks(restored: Ticked) { @ticked.set(restored) }
