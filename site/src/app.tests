@@ -1,5 +1,8 @@
 import test_tabs { BrowserTab, css, open_tab }
-import ./helpers { contents, well }
+import ./helpers { contents, enter, open_with, well }
+import ./rules/experiment { Experiment }
+import ./rules/liquid { Liquid }
+import ./rules/solvent { add_painted }
 
 with test_tabs
 
@@ -64,6 +67,48 @@ test "every stage fits a phone" {
   for name in ["Paint", "Prepare", "Pipette"] {
     tab.click(name)
     expect not tab.overflows_horizontally(css("html"))
+  }
+}
+
+fn serum_pair() -> Experiment {
+  var plate = Experiment("Sera")
+  serum = Liquid { name: "Patient_serum_001", role: :sample, per_well: 50 }
+  add_painted(edit plate, serum, "A1", 400)
+  add_painted(edit plate, Liquid { ..serum, name: "Patient_serum_002" }, "A2", 50)
+  plate
+}
+
+fn is_cut(tab: BrowserTab, selector: Str) -> Bool {
+  tab.overflows_horizontally(css("html, {selector}, {selector} *"))
+}
+
+test "two stocks whose names differ only at the end can be told apart" {
+  set_time_limit(120s)
+  tab = open_with(serum_pair())
+  tab.resize(1400, 900)
+  tab.click("Prepare")
+  expect tab.texts(css(".needs td")).chunks(4).map(it => "{it[0]} | {it[2]}")[..2]
+    == ["Patient_serum_001 stock 1,000 µM | 44 µL", "Patient_serum_002 stock 1,000 µM | 5.5 µL"]
+  expect not is_cut(tab, ".needs td")
+
+  tab.click("Paint")
+  for number in 1..=2 {
+    tab.click("Edit Patient_serum_00{number}")
+    enter(tab, "Name", "Patient_serum_2027_January_cohort_A_000{number}")
+  }
+
+  for (stage, part) in [
+    ("Paint", ".conditions td"),
+    ("Prepare", ".recipe"),
+    ("Prepare", ".needs td"),
+    ("Pipette", "#steps"),
+  ] {
+    tab.click(stage)
+    for width in [320, 390, 1400] {
+      tab.resize(width, 3000)
+      expect tab.count(css(part), showing: "Patient_serum_2027_January_cohort_A_0002") > 0
+      expect not is_cut(tab, part)
+    }
   }
 }
 
