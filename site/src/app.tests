@@ -1,6 +1,6 @@
 import test_tabs { BrowserTab, css, open_tab }
 import ./helpers { contents, enter, open_with, well }
-import ./rules/experiment { Experiment }
+import ./rules/experiment { Experiment, Settings }
 import ./rules/liquid { Liquid }
 import ./rules/solvent { add_painted }
 
@@ -110,6 +110,61 @@ test "two stocks whose names differ only at the end can be told apart" {
       expect not is_cut(tab, part)
     }
   }
+}
+
+// Every name is as long as the forms allow, in the widest letter, with nowhere to break. There's a
+// master mix, an intermediate, added solvent, edge wells, a missing control and a warning.
+fn long_named_plate() -> Experiment {
+  name = "W".repeat(39)
+  var plate = Experiment("Long", Settings {
+    diluent: "{name}D",
+    solvent: "{name}S",
+    evens_solvent: true,
+    fills_edges: true,
+  })
+
+  premixed = Liquid { name: "{name}2", role: :reagent, per_well: 10, is_premixed: true }
+  add_painted(edit plate, Liquid { name: "{name}1", role: :sample, solvent: 100 }, "A1–A2", 20)
+  add_painted(edit plate, premixed, "A1", 50)
+  add_painted(edit plate, Liquid { ..premixed, name: "{name}3" }, "A1", 0.1)
+  add_painted(edit plate, Liquid { name: "{name}S", role: :negative }, "A3", 1)
+  add_painted(edit plate, Liquid { name: "{name}4", role: :blank }, "A4", 1)
+  plate
+}
+
+// These are tags and not places, so that a view that's added later is measured too.
+fn expect_nothing_cut(tab: BrowserTab) {
+  boxes = "html, main, section, aside, article, dialog, form, ol, ul, li, td, .notices, .panel"
+  words = "h2, h3, h4, p, label, button, strong, small, span"
+  for width in [320, 390, 620, 800, 1248, 1400] {
+    tab.resize(width, 4000)
+    expect not tab.overflows_horizontally(css(":is({boxes}, {words}):not(.sr-only)"))
+  }
+}
+
+test "no name is cut or runs out of its box, on any screen and in any window" {
+  set_time_limit(120s)
+  plate = long_named_plate()
+  (sample, blank) = (plate.liquids[0].name, plate.liquids[4].name)
+  tab = open_with(plate)
+  for label in each<List<Text>>(
+    ["Brush", "Series", "Eraser", "Paint with {blank}", "Block"],
+    ["Edit {sample}", "Delete"],
+    ["Prepare", "Print"],
+    ["Pipette", "Done"],
+  ) {
+    tab.click(label)
+    expect_nothing_cut(tab)
+  }
+}
+
+test "the diluent's and the solvent's names can be read whole beside their fields" {
+  plate = long_named_plate()
+  tab = open_with(plate)
+  tab.click("Prepare")
+  expect tab.texts(css("aside label small")) == [plate.settings.diluent, plate.settings.solvent]
+  enter(tab, "Diluent", "PBS")
+  expect tab.texts(css("aside label small")) == [plate.settings.solvent]
 }
 
 // A tube in the rack is left out, since its tip only repeats what the screen says.
