@@ -209,6 +209,9 @@ These are only tested, except where a proof is named above.
   Done, Back, N and P never ask.
 - Where a well's concentration is given with its unit, "≈" marks a figure that isn't exact. The
   small numbers in the wells, the tubes' labels and the CSV map have no such mark.
+- The name of a liquid, the diluent or the solvent is shown whole, wrapped if need be, in any window
+  from 320 pixels wide. A field that it's typed in can't wrap, so a long diluent or solvent is
+  written out below its field, and a liquid's form has its saved name in the heading.
 - No two liquids may have names that differ only in case or spacing, and Open refuses a file in
   which they do. Such a plate still opens if the browser already keeps it.
 - In the CSV map, a liquid that a well doesn't have is 0. A blank has no strength, so it's 1.

@@ -13,6 +13,12 @@
 
 html, body { background: var(--desk) }
 
+/* A name may be one long word, which only its end tells from another. */
+body { overflow-wrap: anywhere }
+
+/* These have figures and units in tight boxes, which would be misread if they broke. */
+.plate, .rack, .picture, .ordinal, .input { overflow-wrap: normal }
+
 h2 { font-size: 1rem; margin: 0 }
 h3 { font-size: 0.875rem; margin: 0 }
 dialog h2 + p { margin-top: 0.5rem }

@@ -8,6 +8,9 @@ import ../rules/liquid { WellVolume }
 import ../state/document
 import ./field { NumberField }
 
+// A field has room for this many of even the widest letter.
+const letters_that_fit = 12
+
 pub view BenchSettings() {
   live settings = document.experiment.settings
 
@@ -35,9 +38,7 @@ pub view BenchSettings() {
       problem_with={percent_problem}
       on.enter={set_waste(value)}
     />
-    <label>
-      "Diluent" <input maxlength="40" value={@settings.diluent} on.change={name_diluent(value)}/>
-    </label>
+    <NameSetting label="Diluent" name={@settings.diluent} on.enter={name_diluent(value)}/>
     <Setting
       label="Diluent on hand"
       unit="µL"
@@ -61,9 +62,7 @@ pub view BenchSettings() {
 view SolventSettings() {
   live settings = document.experiment.settings
 
-  <label>
-    "Solvent" <input maxlength="40" value={@settings.solvent} on.change={name_solvent(value)}/>
-  </label>
+  <NameSetting label="Solvent" name={@settings.solvent} on.enter={name_solvent(value)}/>
   <Setting
     label="Solvent on hand"
     unit="µL"
@@ -117,6 +116,15 @@ fn set_solvent_on_hand(typed: Str) {
 fn set_solvent_limit(typed: Str) {
   limit = read_percentage(typed) else return
   document.change(it => it.settings.solvent_limit = limit)
+}
+
+// A field can't wrap, so a name that it may be too narrow for is written out below it.
+view NameSetting(label: Str, name: Text, on.enter: Text) {
+  <label>
+    {label}
+    <input aria-label={label} maxlength="40" value={name} on.change={on.enter(value)}/>
+    if name.char_count() > letters_that_fit { <small>{name}</small> }
+  </label>
 }
 
 view VolumeSetting(label: Str, volume: WellVolume, on.set: WellVolume) {

@@ -14,4 +14,4 @@ section :global(ul) { gap: 0 }
 section :global(li) { flex-direction: row-reverse; gap: 0; padding: 0; border: none }
 
 .pick { display: flex; flex: 1; justify-content: start; align-items: center; gap: 0.6rem; min-width: 0; padding: 0.4rem 0.5rem; background: none; text-align: start }
-.pick strong, .pick small { display: block; line-height: 1.3; overflow-wrap: anywhere }
+.pick strong, .pick small { display: block; line-height: 1.3 }

@@ -70,9 +70,11 @@ view RecipeCard(index: Size, recipe: Recipe, size: Microliters) {
 view Ingredient(volume: Microliters, source: Vessel) {
   <li>
     <b>{volume_text(volume)}</b>
-    " {vessel_name(document.experiment, source)} "
-    if volume < document.experiment.settings.pipette_minimum {
-      <span class="badge warning">"Too small"</span>
-    }
+    <span>
+      " {vessel_name(document.experiment, source)} "
+      if volume < document.experiment.settings.pipette_minimum {
+        <span class="badge warning">"Too small"</span>
+      }
+    </span>
   </li>
 }

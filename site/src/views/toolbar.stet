@@ -53,10 +53,9 @@ fn icon_of(tool: Tool) -> icons.Drawing {
 }
 
 view Strength(liquid: Liquid, word: Str) {
-  <span>
-    <Swatch liquid={liquid}/>
-    <strong>{liquid.name}</strong>
-    if liquid.role != :blank {
+  <span><Swatch liquid={liquid}/><strong>{liquid.name}</strong></span>
+  if liquid.role != :blank {
+    <span>
       {word}
       <input
         aria-label="Concentration in the well"
@@ -66,8 +65,8 @@ view Strength(liquid: Liquid, word: Str) {
         on.input={tools.set_amount(liquid.id, value)}
       />
       {liquid.unit.label}
-    }
-  </span>
+    </span>
+  }
 }
 
 view SeriesSettings() {
