@@ -1,6 +1,7 @@
-import test_tabs { css, open_tab }
+import test_tabs { BrowserTab, css, open_tab }
 import ../helpers { open_with, small_plate, well }
 import ../rules/concentration { Concentration }
+import ../rules/examples { Example }
 
 with test_tabs
 
@@ -49,4 +50,40 @@ test "a rounded concentration is marked here and on the bench sheet, and sorts b
   tab.click("Print")
   expect tab.texts(css(".legend li"))[2] == "A3 Drug ≈6.67 µM Lacks a control"
   expect tab.texts(css("dialog h4")).has("Drug 13.3 µM")
+}
+
+// The window is tall enough to draw every row.
+fn sorted_by_contents(example: Example) -> BrowserTab {
+  tab = open_with(example.experiment())
+  tab.resize(1400, 8000)
+  tab.click("Contents")
+  tab
+}
+
+fn wells_shown(tab: BrowserTab) -> List<Text> { tab.texts(css(".conditions td:nth-child(2)")) }
+
+test "sorted by Contents, each series runs from weak to strong, and a second click reverses it" {
+  set_time_limit(120s)
+  tab = sorted_by_contents(:standard_curve)
+  rising = wells_shown(tab)
+  expect rising.join(" ")
+    == "D9–D11 C9–C11 B9–B11 A9–A11 D5–D7 C5–C7 B5–B7 A5–A7 H1–H3 G1–G3 F1–F3 E1–E3 D1–D3 C1–C3 B1–B3 A1–A3"
+  tab.click("Contents")
+  expect wells_shown(tab) == rising.reversed()
+}
+
+test "the next liquid's concentration settles a tie" {
+  set_time_limit(120s)
+  expect wells_shown(sorted_by_contents(:dose_response))
+    == List.filled_by(10, i => "A{10 - i}–C{10 - i}")
+      + ["H1–H3"]
+      + List.filled_by(10, i => "D{10 - i}–F{10 - i}")
+      + ["A11–F11", "A12–F12"]
+}
+
+test "the next liquid's name comes before its concentration" {
+  set_time_limit(120s)
+  shown = wells_shown(sorted_by_contents(:checkerboard))
+  expect shown[..9].join(" ") == "H11 G11 F11 E11 D11 C11 B11 A11 H10"
+  expect shown.size == 96 and shown.last() == "A12"
 }
