@@ -1,7 +1,14 @@
+import json
+import random
 import test_tabs { BrowserTab, css, open_tab }
 import ../helpers { open_with, small_plate, well }
 import ../rules/concentration { Concentration }
 import ../rules/examples { Example }
+import ../rules/experiment { Experiment }
+import ../rules/grid { ranges }
+import ../rules/liquid { Liquid, Role }
+import ../rules/plan { pick }
+import ../rules/repeats { conditions }
 
 with test_tabs
 
@@ -86,4 +93,57 @@ test "the next liquid's name comes before its concentration" {
   shown = wells_shown(sorted_by_contents(:checkerboard))
   expect shown[..9].join(" ") == "H11 G11 F11 E11 D11 C11 B11 A11 H10"
   expect shown.size == 96 and shown.last() == "A12"
+}
+
+// Both of these lists are in the right order, so the test compares only places in them.
+const rising_names: List<Text> = ["acid", "Drug", "Drug 2", "drug 10", "Éosine", "Zinc"]
+
+const rising_strengths: List<Concentration> = [
+  Concentration(0.0001, divided_by: 3),
+  // These two are closer than a float can tell.
+  Concentration(999_999_999.9998, divided_by: 9_999_999_999_999),
+  Concentration(999_999_999.9999, divided_by: 10_000_000_000_000),
+  Concentration(0.04),
+  Concentration(0.125),
+  Concentration(0.5),
+  Concentration(1),
+  Concentration(33.3333),
+  Concentration(100, divided_by: 3),
+  Concentration(33.3334),
+  Concentration(1000),
+  Concentration(1_000_000),
+]
+
+// Each liquid has just two strengths, so that many conditions tie in their first liquids.
+fn random_conditions(seed: u64) -> Experiment {
+  var rng = random.new(seed), plate = Experiment("Random"), names = copy rising_names
+  rng.shuffle(edit names)
+  for name in names {
+    role = pick<Role>(edit rng, [:sample, :sample, :reagent, :reagent, :negative, :blank])
+    id = plate.add(Liquid { name, role })
+    from = rng.below(rising_strengths.size - 1)
+    for _ in 0..24 {
+      plate.paint(rng.below(36), id, pick(edit rng, rising_strengths[from..from + 2]))
+    }
+  }
+
+  plate
+}
+
+test "any conditions sort by each liquid's name and then its exact strength, and none comes first" {
+  set_time_limit(120s)
+  tab = sorted_by_contents(:standard_curve)
+  for seed in 0..20 {
+    plate = random_conditions(u64(seed))
+    tab.store(:local, "experiment", json.encode(plate))
+    expected = conditions(plate.wells).sorted_by(
+      condition => condition.contents.doses().map(
+        it => (
+          rising_names.find(plate.liquid(it.liquid).name) else panic("the name isn't listed"),
+          rising_strengths.find(it.concentration) else panic("the strength isn't listed"),
+        )
+      )
+    )
+    expect wells_shown(tab) == expected.map(it => ranges(it.positions))
+  }
 }
