@@ -209,6 +209,9 @@ These are only tested, except where a proof is named above.
   Done, Back, N and P never ask.
 - Where a well's concentration is given with its unit, "≈" marks a figure that isn't exact. The
   small numbers in the wells, the tubes' labels and the CSV map have no such mark.
+- Sorted by Contents, the conditions go by the name of the first liquid shown, and then by its exact
+  concentration, from weak to strong. The next liquid settles a tie in the same way, and a condition
+  that has none comes first. A second click reverses the order.
 - The name of a liquid, the diluent or the solvent is shown whole, wrapped if need be, in any window
   from 320 pixels wide. A field that it's typed in can't wrap, so a long diluent or solvent is
   written out below its field, and a liquid's form has its saved name in the heading.

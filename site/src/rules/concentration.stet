@@ -50,6 +50,10 @@ pub proof fn dilutions_match_by_value(a: Amount, a_by: Divisor, b: Amount, b_by:
 
 pub fn Concentration.to_float(self) -> F64 { F64(@parts) / 10_000.0 / F64(@divisor) }
 
+pub fn Concentration.is_weaker_than(self, other: Concentration) -> Bool {
+  i128(@parts) * other.divisor < i128(other.parts) * @divisor
+}
+
 // The fold that dilutes this to exactly `weaker`, if there is one.
 pub fn Concentration.fold_to(self, weaker: Concentration) -> Fold? {
   claim every fold: Fold {

@@ -1,6 +1,7 @@
 // Which wells are repeats of each other.
 import ./grid { Position, well_count }
-import ./well { Well }
+import ./liquid { LiquidId }
+import ./well { Dose, Well }
 
 // A set of repeats. `first` is the earliest of its wells.
 pub data Condition { key first: Position, contents: Well, positions: List<Position> }
@@ -64,4 +65,25 @@ pub fn conditions(wells: [Well]) -> List<Condition> {
   }
 
   found
+}
+
+// Sorts by the first liquid and then from weak to strong, and settles ties by the next. `by_name`
+// has all of the plate's liquids, in the order of their names.
+pub fn contents_order(unsorted: [Condition], by_name: [LiquidId]) -> List<Position> {
+  var listed = unsorted.map(it => (it.first, it.contents.doses()))
+  listed.sort_with((a, b) => goes_before(a.1, b.1, by_name))
+  listed.map(it => it.0)
+}
+
+fn goes_before(first: [Dose], second: [Dose], by_name: [LiquidId]) -> Bool {
+  for index in 0..min(first.size, second.size) {
+    (a, b) = (first[index], second[index])
+    if a.liquid != b.liquid {
+      return by_name.first_where(it => it == a.liquid or it == b.liquid) == a.liquid
+    }
+
+    if a.concentration != b.concentration { return a.concentration.is_weaker_than(b.concentration) }
+  }
+
+  first.size < second.size
 }

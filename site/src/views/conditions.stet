@@ -1,8 +1,10 @@
 // The table of conditions, each of which is a set of repeats.
 import fields
+import locale
 import extra/data_table
 import ../rules/grid { Position }
-import ../rules/repeats { Condition }
+import ../rules/liquid { LiquidId }
+import ../rules/repeats { Condition, contents_order }
 import ../rules/wording { dose_text, doses_text }
 import ../state/document
 import ../state/findings
@@ -13,12 +15,22 @@ import ./swatch { Swatch }
 pub data ConditionRow { first: Int, wells: Text, contents: Text, repeats: Int }
 pub ConditionRow is fields.Fields
 
+// Each condition is known by its first well.
+live by_contents: List<Position> = contents_order(findings.conditions, liquids_by_name())
+
+fn liquids_by_name() -> List<LiquidId> {
+  var liquids = copy document.experiment.liquids
+  locale.sort_by(edit liquids, it => it.name)
+  liquids.map(it => it.id)
+}
+
 fn row_of(condition: Condition) -> ConditionRow {
+  rank = @by_contents.find(condition.first) else panic("a condition has no rank")
   ConditionRow {
     first: condition.first,
     wells: grid.ranges(condition.positions),
-    // This is only sorted by, and the mark would set a rounded figure apart from its neighbors.
-    contents: doses_text(document.experiment, condition.contents.doses()).replace("≈", ""),
+    // This is only sorted by. It's text, since a column of numbers would be aligned to the right.
+    contents: rank.zero_pad(2),
     repeats: condition.positions.size,
   }
 }
