@@ -206,7 +206,12 @@ These are only tested, except where a proof is named above.
   from it, and all that follow. Its color or amount on hand unticks nothing while the plate can
   still be made.
 - "Start over" asks first, and so does a click in the list that would move you more than one step.
-  Done, Back, N and P never ask.
+  Done, Back, N and P never ask. Each click on Done ticks a step, even in a double click.
+- A new name for a liquid, the diluent or the solvent unticks the first step that it rewords, and
+  all that follow. So does a new order within a master mix.
+- New doesn't ask before replacing an unchanged example, even one with ticks.
+- A pinch on the plate paints, and doesn't zoom.
+- A number with a comma, such as "2,500", is refused, since the comma could be a decimal point.
 - Where a well's concentration is given with its unit, "≈" marks a figure that isn't exact. The
   small numbers in the wells, the tubes' labels and the CSV map have no such mark.
 - Sorted by Contents, the conditions go by the name of the first liquid shown, and then by its exact
@@ -247,6 +252,8 @@ These are only tested, except where a proof is named above.
   volume stays. It goes into a well's top-up, or into tubes with a liquid that carries solvent,
   master mixes included. Other liquids' tubes get none, since it could harm cells. A series is still
   made tube from tube.
+- A stock with only a trace of solvent may be mixed in much more. One that's 1% DMSO can end up in a
+  tube that's 50%, with no warning.
 - To keep the work small, a liquid's own tubes are first brought to one level, as high as all its
   wells allow, so that one tube of diluted solvent serves a whole series. The top-up takes what's
   still lacking. Only what it can't take goes into a master mix, or into a second tube of the same
@@ -277,7 +284,9 @@ These are only tested, except where a proof is named above.
 - No step may overfill a well. So if there are edge wells to fill and a well holds under 200 µL, the
   plate is refused, and you're told to turn the switch off. They're never given less instead.
 - These wells are still unpainted. They aren't a condition or a control, they have no level of
-  solvent, the CSV map leaves them out, and "Add it" may offer them. Under Pipette they're hatched.
+  solvent, and the CSV map leaves them out. Under Pipette they're hatched.
+- "Add it" may offer edge wells, even those that you've already filled. The steps then take them to
+  be empty.
 - The switch is saved, exported and undone with the plate. It's off in a new plate, in the examples,
   and in whatever an older page saved.
 
