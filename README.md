@@ -208,7 +208,8 @@ These are only tested, except where a proof is named above.
 - "Start over" asks first, and so does a click in the list that would move you more than one step.
   Done, Back, N and P never ask. Each click on Done ticks a step, even in a double click.
 - A new name for a liquid, the diluent or the solvent unticks the first step that it rewords, and
-  all that follow. So does a new order within a master mix.
+  all that follow. So does a new order within a master mix, including a mix that an older page had
+  you make out of its listed order.
 - New doesn't ask before replacing an unchanged example, even one with ticks.
 - A pinch on the plate paints, and doesn't zoom.
 - A number with a comma, such as "2,500", is refused, since the comma could be a decimal point.

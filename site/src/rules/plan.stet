@@ -124,6 +124,8 @@ pub fn plan_for(experiment: Experiment) -> Plan {
   if not obstacles.is_empty() { return Plan { obstacles } }
 
   served = servings(experiment)
+
+  // The steps follow her list, but the volumes mustn't depend on where it has a premixed reagent.
   unmoved = undragged(experiment)
   to_plan = served.sorted_by(it => it.turn(unmoved))
   solvents = top_up_solvents(experiment, to_plan)

@@ -141,6 +141,7 @@ pub fn recipes_for(
     recipes.push(recipe)
   }
 
+  // Only now that the volumes are settled do the tubes take their turns from her list.
   recipes.reversed().sorted_by(it => mixing_turn(experiment, it.solution))
 }
 
