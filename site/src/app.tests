@@ -2,7 +2,7 @@ import test_tabs { BrowserTab, css, open_tab }
 import ./helpers { contents, enter, open_with, well }
 import ./rules/experiment { Experiment, Settings }
 import ./rules/liquid { Liquid }
-import ./rules/solvent { add_painted }
+import ./testing/painting { add_painted }
 
 with test_tabs
 

@@ -1,8 +1,7 @@
-import ./experiment { paint_all }
-import ./evening { screening_plate }
+import ../testing/painting { add_painted, evened, paint_all }
+import ../testing/plates { dyed_pair, screening_plate, short_series, trace_pair }
 import ./grid { ranges }
 import ./liquid { Liquid }
-import ./solvent { add_painted, dyed_pair, evened, short_series, trace_pair }
 
 test "a control counts only with the same reagents, and no sample" {
   var plate = Experiment("Test")
@@ -41,9 +40,9 @@ test "each kind of control stands only for itself, and a blank is a negative one
 fn unmatched(plate: Experiment) -> Text { ranges(unmatched_samples(plate)) }
 
 test "a sample needs a negative control with its level of solvent, which evening out gives it" {
-  plates = [short_series(), short_series(control: solvent.blank), screening_plate()]
-  expect plates.map(it => unmatched(it)) == ["A2–A3", "A1–A3", "A2–H11"]
-  expect plates.all(it => unmatched(evened(it)) == "")
+  uneven = [short_series(), short_series(control: plates.blank), screening_plate()]
+  expect uneven.map(it => unmatched(it)) == ["A2–A3", "A1–A3", "A2–H11"]
+  expect uneven.all(it => unmatched(evened(it)) == "")
 }
 
 test "a control may be just 0.01 percentage point off, either way" {
@@ -53,7 +52,7 @@ test "a control may be just 0.01 percentage point off, either way" {
 
 test "any one of a sample's own negative controls will do, and no other well" {
   var plate = short_series()
-  add_painted(edit plate, Liquid { ..solvent.vehicle, role: :positive }, "B1", 0.11)
+  add_painted(edit plate, Liquid { ..plates.vehicle, role: :positive }, "B1", 0.11)
   paint_all(edit plate, "B2", 2, 0.11)
   add_painted(edit plate, Liquid { name: "Dye", role: :reagent }, "B2", 1)
   paint_all(edit plate, "B3", 2, 0.33)

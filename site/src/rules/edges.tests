@@ -1,29 +1,18 @@
+import ../testing/painting { add_painted, wells, with_edges }
+import ../testing/plates { blank, drug_plate }
 import ./evening { random_even_plate }
 import ./examples { Example }
 import ./experiment { Settings }
 import ./gaps { control_gaps }
-import ./grid { ranges, wells }
-import ./liquid { Liquid }
+import ./grid { ranges }
 import ./plan { expect_plan_makes_plate, plan_for, random_plate }
 import ./plate_map { plate_map_csv }
 import ./repeats { conditions }
-import ./solvent { add_painted, blank, readings }
+import ./solvent { readings }
 import ./steps { Step, Vessel }
 import ./warnings { caution_titles, cautions, obstacle_warning }
 
-pub const whole_edge = "A1–A12, B1–G1, B12–G12, H1–H12"
-
-pub fn with_edges(take plate: Experiment, is_on: Bool = true) -> Experiment {
-  plate.settings.fills_edges = is_on
-  plate
-}
-
-// Drug is at 100 µM in these wells, and the switch is off.
-pub fn drug_plate(names: Str = "B2–G11", settings: Settings = Settings {}) -> Experiment {
-  var plate = Experiment("Edges", settings)
-  add_painted(edit plate, Liquid { name: "Drug", role: :sample, per_well: 50 }, names, 100)
-  plate
-}
+const whole_edge = "A1–A12, B1–G1, B12–G12, H1–H12"
 
 fn diluent_into(names: Str, volume: Microliters = 200) -> Step {
   Step { source: :diluent, targets: wells(names).sorted().map(it => Vessel.well(it)), volume }

@@ -1,21 +1,23 @@
 import random
+import ../testing/painting { add_painted, add_series, evened }
+import ../testing/plates {
+  blank, cells, crossed_series, drug, screening_plate, serum_plate, short_series, trace_pair,
+  vehicle,
+}
 import ./concentration { Concentration }
-import ./grid { block, row_name }
 import ./experiment { Settings }
+import ./grid { block, row_name }
 import ./labels { step_text, tube_label }
 import ./liquid { Layer, Liquid, Percentage, Role }
 import ./obstacles { Need }
 import ./plan { expect_plan_makes_plate, pick, plan_for, random_plate }
-import ./repeats { conditions }
-import ./solvent {
-  add_painted, add_series, blank, crossed_series, drug, evened, readings, short_series, trace_pair,
-  vehicle,
-}
 import ./recipes { Solution }
-import ./well { Dose }
-import ./solvent_room { cramped_wells, serum_plate }
+import ./repeats { conditions }
+import ./solvent { readings }
+import ./solvent_room { cramped_wells }
 import ./volume { Microliters }
 import ./warnings { caution_titles }
+import ./well { Dose }
 
 fn sentences(plate: Experiment) -> List<Text> {
   plan = plan_for(plate)
@@ -109,27 +111,6 @@ test "a series is diluted with solvent at its own level, as worked out by hand" 
     "36.8 µL of T1 (DMSO 2% in Buffer) into T4, and mix",
     "18.4 µL of T3 (Drug 66.7 µM, total DMSO 2%) into T4, and mix",
   ]
-}
-
-const cells = Liquid {
-  name: "Cells",
-  role: :reagent,
-  unit: :cells_per_ml,
-  stock: 1_000_000,
-  per_well: 50,
-}
-
-// Eight compounds have a row each, and the cells leave no top-up.
-pub fn screening_plate() -> Experiment {
-  var plate = Experiment("Screen")
-  for row in 0..8 {
-    name = row_name(row)
-    add_series(edit plate, Liquid { ..drug, name: "Drug {name}" }, "{name}1–{name}11", 10, 3)
-  }
-
-  add_painted(edit plate, vehicle, "A12–H12", 0.1)
-  add_painted(edit plate, cells, "A1–H12", 50_000)
-  plate
 }
 
 test "a full plate with no top-up is evened out with little extra work, and the cells are spared" {

@@ -1,11 +1,7 @@
 import json
+import ../testing/painting { paint_all, wells }
 import ./concentration { Amount }
-import ./grid { at, wells }
-
-// Paints wells that are named as in "A1–B3, H12".
-pub fn paint_all(edit plate: Experiment, names: Str, id: LiquidId, amount: Amount) {
-  for position in wells(names) { plate.paint(position, id, Concentration(amount)) }
-}
+import ./grid { at }
 
 test "a sample replaces a sample, and reagents pile up" {
   var plate = Experiment("Test")

@@ -1,5 +1,5 @@
+import ../testing/painting { paint_all }
 import ./concentration { Concentration }
-import ./experiment { paint_all }
 import ./grid { at, ranges }
 
 fn painted(names: Str) -> Experiment {

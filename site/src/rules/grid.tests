@@ -1,10 +1,4 @@
-// The wells that `ranges` would give this name.
-pub fn wells(names: Str) -> List<Position> {
-  names.replace(",", "").words().list().flat_map(range => {
-    (first, last) = range.cut_text("–")
-    block(at(first), at(last else first))
-  })
-}
+import ../testing/painting { wells }
 
 expect [0, 11, 12, 95].map(it => name(it)) == ["A1", "A12", "B1", "H12"]
 expect block(at("B3"), at("A2")).map(name) == ["B3", "B2", "A3", "A2"]

@@ -1,7 +1,7 @@
-import ./experiment { paint_all }
+import ../testing/painting { add_painted, paint_all }
+import ../testing/plates
 import ./liquid { Liquid }
 import ./plan { plan_for, random_plate }
-import ./solvent { add_painted }
 
 test "each intermediate is labeled with what its steps put in it" {
   var plate = Experiment("Test")
@@ -28,7 +28,7 @@ test "each intermediate is labeled with what its steps put in it" {
 test "just the tubes that hold solvent have its percentage on their labels" {
   var plate = Experiment("Test")
   premixed = Liquid { name: "Salt", role: :reagent, stock: 100, per_well: 10, is_premixed: true }
-  add_painted(edit plate, solvent.drug, "A1–B1", 10)
+  add_painted(edit plate, plates.drug, "A1–B1", 10)
   add_painted(edit plate, Liquid { name: "Serum", role: :sample }, "A2", 50)
   add_painted(edit plate, premixed, "A1–B1", 5)
   add_painted(edit plate, Liquid { ..premixed, name: "Dye", solvent: 50 }, "A1–B1", 2)

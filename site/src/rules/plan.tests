@@ -1,7 +1,9 @@
 import random
+import ../testing/painting { paint_all, wells }
+import ../testing/plates { atp_plate }
 import ./concentration { Amount, Concentration, Divisor }
-import ./experiment { Settings, paint_all }
-import ./grid { Position, block, wells }
+import ./experiment { Settings }
+import ./grid { Position, block }
 import ./labels { Solute, solutes }
 import ./liquid { Liquid, LiquidId, Role }
 import ./recipes
@@ -33,14 +35,6 @@ test "every supply that's short is named, and there are no steps" {
     :short(Need { vessel: :stock(1), volume: 24, to_fetch: 24, on_hand: 22 }),
     :short(Need { vessel: :diluent, volume: 196, to_fetch: 216, on_hand: 195 }),
   ]
-}
-
-// Four wells, which each get 10 µL of undiluted ATP, and 90 µL of diluent.
-pub fn atp_plate(on_hand: Microliters, settings: Settings = Settings {}) -> Experiment {
-  var plate = Experiment("Test", settings)
-  atp = plate.add(Liquid { name: "ATP", role: :reagent, stock: 100, on_hand, per_well: 10 })
-  paint_all(edit plate, "A1–A4", atp, 10)
-  plate
 }
 
 fn amounts(plate: Experiment) -> List<(Microliters, Microliters)> {

@@ -1,7 +1,7 @@
+import ../testing/painting { evened, paint_all }
+import ../testing/plates { dyed_pair }
 import ./concentration { Concentration }
-import ./experiment { paint_all }
 import ./plan { random_plate }
-import ./solvent { dyed_pair, evened }
 import ./well { Well }
 
 test "the map has every layer of every painted well, and a blank counts as 1" {

@@ -1,5 +1,5 @@
+import ../testing/painting { paint_all }
 import ./concentration { Concentration }
-import ./experiment { paint_all }
 import ./grid { ranges }
 import ./liquid { Liquid }
 import ./plan { random_plate }

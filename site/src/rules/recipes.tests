@@ -1,12 +1,13 @@
 import random
+import ../testing/painting { add_painted, evened, paint_all }
+import ../testing/plates { enzyme_plate, qpcr_plate }
 import ./concentration { Amount, Concentration }
 import ./evening { random_even_plate }
-import ./experiment { Settings, paint_all }
+import ./experiment { Settings }
 import ./labels { solutes, tube_label }
 import ./liquid { Liquid, Percentage }
 import ./plan { Plan, expect_plan_makes_plate, pick, plan_for, random_plate }
 import ./portions { servings }
-import ./solvent { add_painted, evened }
 import ./solvent_room { cramped_wells }
 import ./steps { Vessel }
 import ./warnings { cautions }
@@ -62,16 +63,6 @@ test "a stock that's already the right strength needs no tube" {
   expect volumes(plate).is_empty()
 }
 
-// Wells of 20 µL, which each get 10 µL of an undiluted Mix, premixed with one other reagent.
-pub fn qpcr_plate(wells: Str, other: Liquid, amount: Amount) -> Experiment {
-  var plate = Experiment("qPCR", Settings { final_volume: 20 })
-  mix = Liquid { name: "Mix", role: :reagent, unit: :times, stock: 2, per_well: 10 }
-  ids = [mix, other].map(it => plate.add(Liquid { ..it, is_premixed: true }))
-  paint_all(edit plate, wells, ids[0], 1)
-  paint_all(edit plate, wells, ids[1], amount)
-  plate
-}
-
 fn probe_plate(amount: Amount, pipette_minimum: Microliters) -> Experiment {
   probe = Liquid { name: "Probe", role: :reagent, stock: 100, per_well: 1 }
   var plate = qpcr_plate("A1–A3", probe, amount)
@@ -99,11 +90,6 @@ test "a premixed reagent is diluted tenfold if that serves, and otherwise by wha
 
   // Even all of the diluent makes only 3.3 µL, so the mix is enlarged as well.
   expect volumes(probe_plate(0.5, 5)) == [[5, 45], [50, 5, 0]]
-}
-
-pub fn enzyme_plate(wells: Str) -> Experiment {
-  enzyme = Liquid { name: "Enzyme", role: :reagent, unit: :times, stock: 200, per_well: 0.1 }
-  qpcr_plate(wells, enzyme, 1)
 }
 
 test "a reagent that fills its own volume can be diluted only if another leaves room" {
@@ -329,8 +315,8 @@ test "nor does it where two tubes tie as a source, or a top-up is halfway betwee
 
 test "a premixed reagent that's alone in a well keeps its solvent when it's dragged" {
   var plate = evened(Experiment("Test"))
-  reagent = Liquid { ..solvent.drug, name: "Probe", role: :reagent, per_well: 25 }
-  add_painted(edit plate, solvent.drug, "A1", 100)
+  reagent = Liquid { ..plates.drug, name: "Probe", role: :reagent, per_well: 25 }
+  add_painted(edit plate, plates.drug, "A1", 100)
   add_painted(edit plate, Liquid { ..reagent, is_premixed: true }, "A2", 20)
   add_painted(edit plate, Liquid { ..reagent, name: "Dye" }, "A2", 20)
   labels: List<Text> = ["Probe 80 µM, total DMSO 3.2%", "Dye 80 µM, total DMSO 0.8%"]

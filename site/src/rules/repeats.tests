@@ -1,5 +1,6 @@
+import ../testing/painting { paint_all }
 import ./concentration { Concentration }
-import ./experiment { Experiment, paint_all }
+import ./experiment { Experiment }
 import ./grid { at, ranges }
 import ./liquid { Liquid }
 

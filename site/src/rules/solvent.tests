@@ -1,71 +1,9 @@
+import ../testing/painting { add_painted, add_series, evened, paint_all, wells }
+import ../testing/plates {
+  blank, crossed_series, drug, dyed_pair, short_series, trace_pair, vehicle,
+}
 import ./concentration { Amount, Concentration, Divisor, Fold }
-import ./experiment { paint_all }
-import ./grid { at, wells }
 import ./liquid { LiquidId }
-import ./stroke { Direction, Stroke }
-
-pub const drug = Liquid { name: "Drug", role: :sample, stock: 10_000, per_well: 50, solvent: 100 }
-pub const vehicle = Liquid { ..drug, name: "Vehicle", role: :negative, unit: :percent, stock: 100 }
-pub const blank = Liquid { name: "Blank", role: :blank }
-
-pub fn add_painted(edit plate: Experiment, liquid: Liquid, names: Str, amount: Amount) {
-  id = plate.add(liquid)
-  paint_all(edit plate, names, id, amount)
-}
-
-pub fn add_series(
-  edit plate: Experiment,
-  liquid: Liquid,
-  names: Str,
-  amount: Amount,
-  fold: Fold,
-  direction: Direction = :along_rows,
-) {
-  (id, positions) = (plate.add(liquid), wells(names))
-  Stroke.filling(:series(id, amount, fold, direction), positions[0], positions[positions.size - 1])
-    .apply(edit plate)
-}
-
-pub fn evened(take plate: Experiment) -> Experiment {
-  plate.settings.evens_solvent = true
-  plate
-}
-
-// Drug falls threefold from 1% of DMSO in A1–A3, beside a control in A4.
-pub fn short_series(control: Liquid = vehicle) -> Experiment {
-  var plate = Experiment("Series")
-  add_series(edit plate, drug, "A1–A3", 100, 3)
-  add_painted(edit plate, control, "A4", 1)
-  plate
-}
-
-// Dye brings 0.5% to A1 and A2. Drug brings 0.5% more to A1, and Vehicle is in A2.
-pub fn dyed_pair(vehicle_at: Amount) -> Experiment {
-  var plate = Experiment("Dyed")
-  dye = Liquid { name: "Dye", role: :reagent, unit: :times, stock: 100, per_well: 10, solvent: 50 }
-  add_painted(edit plate, dye, "A1–A2", 1)
-  add_painted(edit plate, drug, "A1", 50)
-  add_painted(edit plate, vehicle, "A2", vehicle_at)
-  plate
-}
-
-// Two series cross in A1–C3, where they leave no top-up, and D1 has only Drug.
-pub fn crossed_series() -> Experiment {
-  var plate = Experiment("Crossed")
-  add_series(edit plate, drug, "A1–C3", 50, 2)
-  paint_all(edit plate, "D1", 1, 50)
-  inhibitor = Liquid { ..drug, name: "Inhibitor", role: :reagent }
-  add_series(edit plate, inhibitor, "A1–C3", 50, 2, direction: :along_columns)
-  plate
-}
-
-// A1 has 0.01% of DMSO, and the blank in A2 has none.
-pub fn trace_pair() -> Experiment {
-  var plate = Experiment("Trace")
-  add_painted(edit plate, drug, "A1", 1)
-  add_painted(edit plate, blank, "A2", 1)
-  plate
-}
 
 pub fn readings(plate: Experiment, names: Str) -> List<Text> {
   levels = levels_of(plate)
@@ -108,11 +46,3 @@ test "a level reads just as a concentration of the same value does" (amount: Amo
 }
 
 expect level_text(Fraction(1195, below: 100_000_000_000)) == "≈1.19e-8%"
-
-// Drug brings 1% of DMSO to A1. The control in A2 is at 1% too, but its stock is said to have none.
-pub fn named_pair(name: Str = "DMSO") -> Experiment {
-  var plate = evened(Experiment("Named"))
-  add_painted(edit plate, Liquid { ..drug, per_well: 25 }, "A1", 100)
-  add_painted(edit plate, Liquid { ..vehicle, name, per_well: 25, solvent: 0 }, "A2", 1)
-  plate
-}

@@ -1,5 +1,6 @@
+import ../testing/painting { evened }
+import ../testing/plates { short_series, trace_pair }
 import ./plan { plan_for }
-import ./solvent { evened, short_series, trace_pair }
 import ./volume { Microliters }
 
 test "a plate's steps pass only for the levels that they were made for" {

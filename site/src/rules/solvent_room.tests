@@ -1,17 +1,9 @@
+import ../testing/painting { add_painted, evened }
+import ../testing/plates { drug, serum_plate }
 import ./grid { ranges }
 import ./liquid { Liquid }
 import ./plan { plan_for }
-import ./solvent { add_painted, drug, evened }
 import ./volume { Microliters }
-
-// B1 lacks 1 µL of DMSO, and has only its top-up to put it in.
-pub fn serum_plate(per_well: Microliters) -> Experiment {
-  var plate = Experiment("Serum")
-  serum = Liquid { name: "Serum", role: :sample, unit: :percent, stock: 100, per_well }
-  add_painted(edit plate, drug, "A1", 100)
-  add_painted(edit plate, serum, "B1", 10)
-  evened(plate)
-}
 
 test "a well that lacks more solvent than its top-up is refused, if the switch is on" {
   var plate = serum_plate(each<Microliters>(100, 99.01))

@@ -1,4 +1,5 @@
-import ./grid { at, ranges, wells }
+import ../testing/painting { wells }
+import ./grid { at, ranges }
 import ./liquid { Liquid }
 
 const drug = 1

@@ -1,9 +1,11 @@
 import random
+import ../testing/painting { add_painted, evened, paint_all }
+import ../testing/plates { dyed_pair, named_pair, short_series }
 import ./concentration { Amount, Concentration }
-import ./experiment { Settings, paint_all }
+import ./experiment { Settings }
 import ./liquid { Percentage, Role }
 import ./plan { pick, plan_for }
-import ./solvent { add_painted, dyed_pair, evened, named_pair, readings, short_series }
+import ./solvent { readings }
 
 test "the strength that a warning advises is the most that can be made" {
   var plate = Experiment("Test", Settings { final_volume: 150 })

@@ -1,7 +1,7 @@
 import test_tabs { css }
-import ../helpers { open_with, small_plate }
-import ../rules/edges { drug_plate, with_edges }
-import ../rules/solvent { dyed_pair }
+import ../helpers { open_with }
+import ../testing/painting { with_edges }
+import ../testing/plates { drug_plate, dyed_pair, small_plate }
 
 test "the bench sheet has the layout, its flags, the recipes and every step" with test_tabs {
   tab = open_with(small_plate())

@@ -1,7 +1,7 @@
 import json
 import random
 import test_tabs { BrowserTab, css, open_tab }
-import ../helpers { open_with, small_plate, well }
+import ../helpers { open_with, well }
 import ../rules/concentration { Concentration }
 import ../rules/examples { Example }
 import ../rules/experiment { Experiment }
@@ -9,6 +9,7 @@ import ../rules/grid { ranges }
 import ../rules/liquid { Liquid, Role }
 import ../rules/plan { pick }
 import ../rules/repeats { conditions }
+import ../testing/plates { small_plate }
 
 with test_tabs
 

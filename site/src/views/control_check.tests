@@ -1,6 +1,6 @@
 import test_tabs { css, open_tab }
 import ../helpers { contents, levels_shown, open_with, well }
-import ../rules/solvent { short_series }
+import ../testing/plates { short_series }
 
 with test_tabs
 

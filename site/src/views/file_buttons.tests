@@ -1,9 +1,11 @@
 import json
 import test_tabs { BrowserTab, css, open_tab }
-import ../helpers { contents, enter, open_with, small_plate }
+import ../helpers { contents, enter, open_with }
 import ../rules/examples { Example }
-import ../rules/experiment { Settings, paint_all }
+import ../rules/experiment { Settings }
 import ../rules/liquid { Liquid }
+import ../testing/painting { paint_all }
+import ../testing/plates { small_plate }
 
 with test_tabs
 

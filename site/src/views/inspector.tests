@@ -1,6 +1,6 @@
 import test_tabs
-import ../helpers { levels_shown, open_with, small_plate }
-import ../rules/solvent { short_series }
+import ../helpers { levels_shown, open_with }
+import ../testing/plates { short_series, small_plate }
 
 with test_tabs
 

@@ -1,8 +1,9 @@
 import json
 import test_tabs { css, open_tab }
-import ../helpers { contents, enter, open_with, small_plate }
+import ../helpers { contents, enter, open_with }
 import ../rules/examples { Example }
 import ../rules/experiment { Experiment }
+import ../testing/plates { small_plate }
 
 with test_tabs
 

@@ -1,9 +1,10 @@
 import json
 import test_tabs { BrowserTab, css, open_tab }
-import ../helpers { contents, enter, levels_shown, open_with, small_plate, well }
-import ../rules/edges { drug_plate, with_edges }
+import ../helpers { contents, enter, levels_shown, open_with, well }
 import ../rules/examples { Example }
 import ../rules/ticks { Ticked }
+import ../testing/painting { with_edges }
+import ../testing/plates { drug_plate, small_plate }
 
 with test_tabs
 

@@ -1,8 +1,8 @@
 import test_tabs { BrowserTab, css }
-import ../helpers { enter, open_with, small_plate }
+import ../helpers { enter, open_with }
 import ../rules/examples { Example }
 import ../rules/experiment { Experiment }
-import ../rules/solvent { short_series }
+import ../testing/plates { short_series, small_plate }
 
 with test_tabs
 

@@ -1,10 +1,7 @@
 import test_tabs { BrowserTab, css, open_tab }
 import ../helpers { enter, open_with }
 import ../rules/experiment { Settings }
-import ../rules/plan { atp_plate }
-import ../rules/recipes { enzyme_plate }
-import ../rules/solvent { dyed_pair, named_pair }
-import ../rules/solvent_room { serum_plate }
+import ../testing/plates { atp_plate, dyed_pair, enzyme_plate, named_pair, serum_plate }
 
 with test_tabs
 
