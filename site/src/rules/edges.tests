@@ -1,11 +1,12 @@
+import ../testing/model { expect_plan_makes_plate }
 import ../testing/painting { add_painted, wells, with_edges }
 import ../testing/plates { blank, drug_plate }
-import ./evening { random_even_plate }
+import ../testing/random_plates { random_even_plate, random_plate }
 import ./examples { Example }
 import ./experiment { Settings }
 import ./gaps { control_gaps }
 import ./grid { ranges }
-import ./plan { expect_plan_makes_plate, plan_for, random_plate }
+import ./plan { plan_for }
 import ./plate_map { plate_map_csv }
 import ./repeats { conditions }
 import ./solvent { readings }

@@ -1,20 +1,19 @@
 import random
+import ../testing/model { expect_plan_makes_plate }
 import ../testing/painting { add_painted, add_series, evened }
 import ../testing/plates {
   blank, cells, crossed_series, drug, screening_plate, serum_plate, short_series, trace_pair,
-  vehicle,
 }
+import ../testing/random_plates { random_even_plate, random_plate, with_random_solvent }
 import ./concentration { Concentration }
 import ./experiment { Settings }
-import ./grid { block, row_name }
 import ./labels { step_text, tube_label }
-import ./liquid { Layer, Liquid, Percentage, Role }
+import ./liquid { Liquid }
 import ./obstacles { Need }
-import ./plan { expect_plan_makes_plate, pick, plan_for, random_plate }
+import ./plan { plan_for }
 import ./recipes { Solution }
 import ./repeats { conditions }
 import ./solvent { readings }
-import ./solvent_room { cramped_wells }
 import ./volume { Microliters }
 import ./warnings { caution_titles }
 import ./well { Dose }
@@ -184,67 +183,6 @@ test "a master mix is left as it was if the top-up will do" {
   plate.update(Liquid { ..plate.liquid(4), per_well: 50 })
   expect_even(evened(plate))
   expect labels_of(evened(plate)).filter(it => not it.starts_with("DMSO")) == labels_of(plate)
-}
-
-fn with_random_solvent(take plate: Experiment, edit rng: random.Rng) -> Experiment {
-  plate.settings.solvent_on_hand = 10_000_000
-  for liquid in copy plate.liquids {
-    plate.update(Liquid {
-      ..liquid,
-      solvent: pick<Percentage>(edit rng, [0, 0.01, 33.33, 100, 100]),
-    })
-  }
-
-  plate
-}
-
-// A sample and four reagents overlap in a corner, and many wells have no top-up.
-fn tight_plate(edit rng: random.Rng) -> Experiment {
-  var plate = Experiment("Tight", Settings {
-    pipette_minimum: pick<Microliters>(edit rng, [0.1, 1, 2]),
-    diluent_on_hand: 10_000_000,
-  })
-
-  var left: Microliters = 100
-  for role in [Role.sample, Role.reagent, Role.reagent, Role.reagent, Role.reagent] {
-    per_well = if plate.liquids.size == 4 {
-      left
-    } else {
-      pick<Microliters>(edit rng, [0.5, 1, 5, 24])
-    }
-
-    left -= per_well
-    id = plate.add(Liquid {
-      ..drug,
-      role,
-      per_well,
-      on_hand: 10_000_000,
-      is_premixed: rng.below(2) == 0,
-    })
-
-    top = 10_000.ceil_div(per_well.units) * pick(edit rng, [1, 1, 3, 100])
-    (fold, is_down, is_rising) =
-      (pick(edit rng, [1, 2, 3, 10]), rng.below(2) == 0, rng.below(3) == 0)
-    for position in block(0, pick(edit rng, [39, 39, 38, 27])) {
-      along = if is_down { position / 12 } else { position % 12 }
-      dilution = top * fold.pow(if is_rising { 3 - along } else { along })
-      plate.paint(position, id, Concentration(drug.stock, divided_by: dilution))
-    }
-  }
-
-  plate
-}
-
-// The wells that have no room are wiped, so that what's left has to get its steps.
-pub fn random_even_plate(seed: u64) -> Experiment {
-  var rng = random.new(seed)
-  painted = if seed % 2 == 0 { tight_plate(edit rng) } else { random_plate(seed) }
-  var plate = evened(with_random_solvent(painted, edit rng))
-  for position in cramped_wells(plate) {
-    for layer in Layer.all { plate.erase_layer(position, layer) }
-  }
-
-  plate
 }
 
 test "any plate that has the room ends at one level, with its series tube from tube" (seed: u64) {

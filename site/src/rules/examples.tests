@@ -1,7 +1,8 @@
+import ../testing/model { expect_plan_makes_plate }
 import ./controls { unmatched_samples }
 import ./gaps { control_gaps }
 import ./grid { ranges }
-import ./plan { expect_plan_makes_plate, plan_for }
+import ./plan { plan_for }
 import ./solvent { readings }
 import ./warnings { cautions }
 

@@ -1,7 +1,8 @@
 import ../testing/painting { add_painted, paint_all }
 import ../testing/plates
+import ../testing/random_plates { random_plate }
 import ./liquid { Liquid }
-import ./plan { plan_for, random_plate }
+import ./plan { plan_for }
 
 test "each intermediate is labeled with what its steps put in it" {
   var plate = Experiment("Test")

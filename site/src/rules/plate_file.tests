@@ -1,5 +1,5 @@
+import ../testing/random_plates { random_plate }
 import ./liquid { Liquid }
-import ./plan { random_plate }
 
 test "any plate opens as it was saved, and a blank is the same from a file or a form" (seed: u64) {
   set_time_limit(120s)

@@ -1,7 +1,7 @@
 import ../testing/painting { evened, paint_all }
 import ../testing/plates { dyed_pair }
+import ../testing/random_plates { random_plate }
 import ./concentration { Concentration }
-import ./plan { random_plate }
 import ./well { Well }
 
 test "the map has every layer of every painted well, and a blank counts as 1" {

@@ -1,8 +1,8 @@
 import ../testing/painting { paint_all }
+import ../testing/random_plates { random_plate }
 import ./concentration { Concentration }
 import ./grid { ranges }
 import ./liquid { Liquid }
-import ./plan { random_plate }
 import ./volume { volume_text }
 
 fn describe(plate: Experiment) -> List<Text> {

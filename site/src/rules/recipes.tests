@@ -1,12 +1,13 @@
 import random
+import ../testing/model { expect_plan_makes_plate }
 import ../testing/painting { add_painted, evened, paint_all }
 import ../testing/plates { enzyme_plate, qpcr_plate }
+import ../testing/random_plates { pick, random_even_plate, random_plate }
 import ./concentration { Amount, Concentration }
-import ./evening { random_even_plate }
 import ./experiment { Settings }
 import ./labels { solutes, tube_label }
 import ./liquid { Liquid, Percentage }
-import ./plan { Plan, expect_plan_makes_plate, pick, plan_for, random_plate }
+import ./plan { Plan, plan_for }
 import ./portions { servings }
 import ./solvent_room { cramped_wells }
 import ./steps { Vessel }

@@ -1,10 +1,11 @@
 import random
-import ../testing/painting { add_painted, evened, paint_all }
+import ../testing/painting { evened, paint_all }
 import ../testing/plates { dyed_pair, named_pair, short_series }
+import ../testing/random_plates { pick }
 import ./concentration { Amount, Concentration }
 import ./experiment { Settings }
 import ./liquid { Percentage, Role }
-import ./plan { pick, plan_for }
+import ./plan { plan_for }
 import ./solvent { readings }
 
 test "the strength that a warning advises is the most that can be made" {

@@ -7,9 +7,9 @@ import ../rules/examples { Example }
 import ../rules/experiment { Experiment }
 import ../rules/grid { ranges }
 import ../rules/liquid { Liquid, Role }
-import ../rules/plan { pick }
 import ../rules/repeats { conditions }
 import ../testing/plates { small_plate }
+import ../testing/random_plates { pick }
 
 with test_tabs
 
