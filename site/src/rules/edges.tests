@@ -1,3 +1,4 @@
+import ../testing/answers { amounts, caution_titles, readings }
 import ../testing/model { expect_plan_makes_plate }
 import ../testing/painting { add_painted, wells, with_edges }
 import ../testing/plates { blank, drug_plate }
@@ -9,20 +10,13 @@ import ./grid { ranges }
 import ./plan { plan_for }
 import ./plate_map { plate_map_csv }
 import ./repeats { conditions }
-import ./solvent { readings }
 import ./steps { Step, Vessel }
-import ./warnings { caution_titles, cautions, obstacle_warning }
+import ./warnings { cautions, obstacle_warning }
 
 const whole_edge = "A1–A12, B1–G1, B12–G12, H1–H12"
 
 fn diluent_into(names: Str, volume: Microliters = 200) -> Step {
   Step { source: :diluent, targets: wells(names).sorted().map(it => Vessel.well(it)), volume }
-}
-
-// What's needed, and what's to fetch.
-fn amounts(plate: Experiment, vessel: Vessel = :diluent) -> (Microliters, Microliters) {
-  need = plan_for(plate).needs.first_where(it => it.vessel == vessel) else panic("it isn't used")
-  (need.volume, need.to_fetch)
 }
 
 test "the switch is off in a new plate and in the examples" {
@@ -32,9 +26,9 @@ test "the switch is off in a new plate and in the examples" {
 
 test "the edge wells get one last step, and are still unpainted" {
   (off, on) = (drug_plate(), with_edges(drug_plate()))
-  expect plan_for(off).steps.size == 4 and amounts(off) == (5640, 5940)
+  expect plan_for(off).steps.size == 4 and amounts(off).get(:diluent) == (5640, 5940)
   expect plan_for(on).steps == plan_for(off).steps + [diluent_into(whole_edge)]
-  expect amounts(on) == (12_840, 13_860) and plate_map_csv(on) == plate_map_csv(off)
+  expect amounts(on).get(:diluent) == (12_840, 13_860) and plate_map_csv(on) == plate_map_csv(off)
   for plate in [off, on] {
     expect conditions(plate.wells).map(it => it.positions.size) == [60]
     expect control_gaps(plate).map(it => "{it.kind.name} {ranges(it.positions)}")
@@ -60,8 +54,10 @@ test "the opening example's edge wells get no solvent, until a control is added 
   var plate = with_edges(off)
   expect plan_for(off).steps.size == 81
   expect plan_for(plate).steps == plan_for(off).steps + [diluent_into("G1, G12, H4–H12")]
-  expect amounts(plate) == (10_478.8, 10_886.3) and amounts(plate, :solvent).0 == 68.3
-  expect amounts(plate, :solvent) == amounts(off, :solvent) and readings(plate, "H4") == ["0%"]
+  expect amounts(plate).get(:diluent) == (10_478.8, 10_886.3)
+    and amounts(plate).get(:solvent)?.0 == 68.3
+  expect amounts(plate).get(:solvent) == amounts(off).get(:solvent)
+    and readings(plate, "H4") == ["0%"]
   expect_plan_makes_plate(plate)
 
   gap = control_gaps(plate)[0]
@@ -76,7 +72,8 @@ test "the edge wells get 200 µL whatever the final volume, and never share a to
   var plate = with_edges(Experiment("Blank", Settings { final_volume: 200 }))
   add_painted(edit plate, blank, "A1", 1)
   others = diluent_into("A2–A12, B1–G1, B12–G12, H1–H12")
-  expect plan_for(plate).steps == [diluent_into("A1"), others] and amounts(plate) == (7200, 7920)
+  expect plan_for(plate).steps == [diluent_into("A1"), others]
+    and amounts(plate).get(:diluent) == (7200, 7920)
   plate.settings.final_volume = 300
   expect plan_for(plate).steps == [diluent_into("A1", volume: 300), others]
 }

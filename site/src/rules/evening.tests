@@ -1,4 +1,5 @@
 import random
+import ../testing/answers { caution_titles, labels_of, readings, sentences }
 import ../testing/model { expect_plan_makes_plate }
 import ../testing/painting { add_painted, add_series, evened }
 import ../testing/plates {
@@ -7,21 +8,13 @@ import ../testing/plates {
 import ../testing/random_plates { random_even_plate, random_plate, with_random_solvent }
 import ./concentration { Concentration }
 import ./experiment { Settings }
-import ./labels { step_text, tube_label }
 import ./liquid { Liquid }
 import ./obstacles { Need }
 import ./plan { plan_for }
 import ./recipes { Solution }
 import ./repeats { conditions }
-import ./solvent { readings }
 import ./volume { Microliters }
-import ./warnings { caution_titles }
 import ./well { Dose }
-
-fn sentences(plate: Experiment) -> List<Text> {
-  plan = plan_for(plate)
-  plan.steps.map(it => step_text(plate, plan.recipes, it))
-}
 
 test "a series and its control end at one level, even if that's a blank" {
   plate = evened(each(short_series(), short_series(control: blank)))
@@ -68,10 +61,6 @@ test "solvent that no dilution can make measurable gets a warning" {
   plate.settings.pipette_minimum = 2
   expect caution_titles(plate) == ["1 µL of Neat DMSO into B1 is too small to pipette"]
   expect caution_titles(serum_plate(98.98)) == ["0.4 µL of Buffer into T1 is too small to pipette"]
-}
-
-fn labels_of(plate: Experiment) -> List<Text> {
-  plan_for(plate).recipes.map(it => tube_label(plate, it.solution))
 }
 
 // A tube that has a stronger one a whole fold away is made from one of the nearest such.

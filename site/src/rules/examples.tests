@@ -1,9 +1,9 @@
+import ../testing/answers { readings }
 import ../testing/model { expect_plan_makes_plate }
 import ./controls { unmatched_samples }
 import ./gaps { control_gaps }
 import ./grid { ranges }
 import ./plan { plan_for }
-import ./solvent { readings }
 import ./warnings { cautions }
 
 test "every example can be made, with no warning" {

@@ -1,3 +1,4 @@
+import ../testing/answers { labels_of, sentences }
 import ../testing/painting { add_painted, paint_all }
 import ../testing/plates
 import ../testing/random_plates { random_plate }
@@ -11,8 +12,7 @@ test "each intermediate is labeled with what its steps put in it" {
 
   // The stock is diluted a hundredfold twice, then tenfold, then fiftyfold, and twofold in the
   // well.
-  plan = plan_for(plate)
-  expect plan.steps.map(it => step_text(plate, plan.recipes, it)) == [
+  expect sentences(plate) == [
     "99 µL of Buffer into T1",
     "1 µL of Drug stock into T1, and mix",
     "99 µL of Buffer into T2",
@@ -33,7 +33,7 @@ test "just the tubes that hold solvent have its percentage on their labels" {
   add_painted(edit plate, Liquid { name: "Serum", role: :sample }, "A2", 50)
   add_painted(edit plate, premixed, "A1–B1", 5)
   add_painted(edit plate, Liquid { ..premixed, name: "Dye", solvent: 50 }, "A1–B1", 2)
-  expect plan_for(plate).recipes.map(it => tube_label(plate, it.solution)) == [
+  expect labels_of(plate) == [
     "Drug 1,000 µM, total DMSO 10%",
     "Drug 20 µM, total DMSO 0.2%",
     "Serum 200 µM",

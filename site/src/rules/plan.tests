@@ -1,3 +1,4 @@
+import ../testing/answers { amounts }
 import ../testing/model { expect_plan_makes_plate }
 import ../testing/painting { paint_all, wells }
 import ../testing/plates { atp_plate }
@@ -35,19 +36,15 @@ test "every supply that's short is named, and there are no steps" {
   ]
 }
 
-fn amounts(plate: Experiment) -> List<(Microliters, Microliters)> {
-  plan_for(plate).needs.map(it => (it.volume, it.to_fetch))
-}
-
 test "the amount to fetch adds the allowance to just what goes straight into wells" {
   var plate = atp_plate(1000)
-  expect amounts(plate) == [(40, 44), (360, 396)]
+  expect amounts(plate).values() == [(40, 44), (360, 396)]
   paint_all(edit plate, "B1–B4", 1, 5)
   expect plan_for(plate).steps[..2].map(it => it.volume) == [22, 22]
-  expect amounts(plate) == [(62, 66), (742, 814)]
+  expect amounts(plate).values() == [(62, 66), (742, 814)]
 
   // The wells get 0.02 µL of diluent in all, and a tenth of that is rounded up.
-  (needed, to_fetch) = amounts(two_wells(Settings { final_volume: 50.01 }))[1]
+  (needed, to_fetch) = amounts(two_wells(Settings { final_volume: 50.01 })).values()[1]
   expect to_fetch == needed + 0.01
 }
 

@@ -1,11 +1,12 @@
 import random
+import ../testing/answers { labels_of }
 import ../testing/model { expect_plan_makes_plate }
 import ../testing/painting { add_painted, evened, paint_all }
 import ../testing/plates { enzyme_plate, qpcr_plate }
 import ../testing/random_plates { pick, random_even_plate, random_plate }
 import ./concentration { Amount, Concentration }
 import ./experiment { Settings }
-import ./labels { solutes, tube_label }
+import ./labels { solutes }
 import ./liquid { Liquid, Percentage }
 import ./plan { Plan, plan_for }
 import ./portions { servings }
@@ -320,13 +321,9 @@ test "a premixed reagent that's alone in a well keeps its solvent when it's drag
   add_painted(edit plate, plates.drug, "A1", 100)
   add_painted(edit plate, Liquid { ..reagent, is_premixed: true }, "A2", 20)
   add_painted(edit plate, Liquid { ..reagent, name: "Dye" }, "A2", 20)
-  labels: List<Text> = ["Probe 80 µM, total DMSO 3.2%", "Dye 80 µM, total DMSO 0.8%"]
-  expect working_labels(plate)[1..] == labels
+  probe: List<Text> = ["Probe 1,000 µM, total DMSO 10%", "Probe 80 µM, total DMSO 3.2%"]
+  dye: List<Text> = ["Dye 1,000 µM, total DMSO 10%", "Dye 80 µM, total DMSO 0.8%"]
+  expect labels_of(plate)[2..] == probe + dye
   plate.reorder([3, 2])
-  expect working_labels(plate)[1..] == labels.reversed()
-}
-
-fn working_labels(plate: Experiment) -> List<Text> {
-  tubes = plan_for(plate).recipes.map(it => it.solution).filter(it => it is :working(_))
-  tubes.map(it => tube_label(plate, it))
+  expect labels_of(plate)[2..] == dye + probe
 }

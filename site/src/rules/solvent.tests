@@ -1,14 +1,9 @@
-import ../testing/painting { add_painted, add_series, evened, paint_all, wells }
+import ../testing/answers { readings }
+import ../testing/painting { add_painted, evened }
 import ../testing/plates {
   blank, crossed_series, drug, dyed_pair, short_series, trace_pair, vehicle,
 }
-import ./concentration { Amount, Concentration, Divisor, Fold }
-import ./liquid { LiquidId }
-
-pub fn readings(plate: Experiment, names: Str) -> List<Text> {
-  levels = levels_of(plate)
-  wells(names).map(it => level_text(levels[it]))
-}
+import ./concentration { Amount, Concentration, Divisor }
 
 test "a well's level is what its liquids carry between them" {
   expect readings(short_series(), "A1–A4") == ["1%", "≈0.333%", "≈0.111%", "1%"]

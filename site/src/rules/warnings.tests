@@ -1,4 +1,5 @@
 import random
+import ../testing/answers { caution_titles, readings }
 import ../testing/painting { evened, paint_all }
 import ../testing/plates { dyed_pair, named_pair, short_series }
 import ../testing/random_plates { pick }
@@ -6,7 +7,6 @@ import ./concentration { Amount, Concentration }
 import ./experiment { Settings }
 import ./liquid { Percentage, Role }
 import ./plan { plan_for }
-import ./solvent { readings }
 
 test "the strength that a warning advises is the most that can be made" {
   var plate = Experiment("Test", Settings { final_volume: 150 })
@@ -16,10 +16,6 @@ test "the strength that a warning advises is the most that can be made" {
   expect advice.starts_with("25 µL of its stock gives at most 16.6666 µM.")
   paint_all(edit plate, "A1", drug, 16.6666)
   expect plan_for(plate).obstacles.is_empty()
-}
-
-pub fn caution_titles(plate: Experiment) -> List<Text> {
-  cautions(plate, plan_for(plate)).map(it => it.title)
 }
 
 test "a well may carry just the limit of solvent, and no more" {
