@@ -1,7 +1,7 @@
 import test_tabs { BrowserTab, css, open_tab }
-import ./helpers { contents, enter, open_with, well }
 import ./rules/experiment { Experiment, Settings }
 import ./rules/liquid { Liquid }
+import ./testing/page { contents, enter, open_with, well }
 import ./testing/painting { add_painted }
 
 with test_tabs
@@ -32,15 +32,10 @@ test "the numbers in the wells are those of the reagent that's picked" {
   expect tab.texts(well("A1", "text")) == ["10"] and tab.texts(well("H1", "text")) == ["500"]
 }
 
-fn rename(tab: BrowserTab, title: Str) {
-  tab.type("Plate name", title)
-  tab.press("enter")
-}
-
 test "a change can be undone and redone, and outlasts a reload" {
   tab = open_tab("/")
   expect tab.is_disabled("Undo")
-  rename(tab, "Monday")
+  enter(tab, "Plate name", "Monday")
   tab.click("Undo")
   expect tab.value("Plate name") == "Kinase dose response"
   tab.click("Redo")
@@ -50,8 +45,8 @@ test "a change can be undone and redone, and outlasts a reload" {
 
 test "Undo can't erase what another tab has done" {
   (first, second) = (open_tab("/"), open_tab("/"))
-  rename(first, "Monday")
-  rename(second, "Tuesday")
+  enter(first, "Plate name", "Monday")
+  enter(second, "Plate name", "Tuesday")
   expect first.value("Plate name") == "Tuesday" and first.is_disabled("Undo")
 }
 

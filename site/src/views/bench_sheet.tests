@@ -1,5 +1,5 @@
 import test_tabs { css }
-import ../helpers { open_with }
+import ../testing/page { open_with }
 import ../testing/painting { with_edges }
 import ../testing/plates { drug_plate, dyed_pair, small_plate }
 

@@ -1,13 +1,13 @@
 import json
 import random
 import test_tabs { BrowserTab, css, open_tab }
-import ../helpers { open_with, well }
 import ../rules/concentration { Concentration }
 import ../rules/examples { Example }
 import ../rules/experiment { Experiment }
 import ../rules/grid { ranges }
 import ../rules/liquid { Liquid, Role }
 import ../rules/repeats { conditions }
+import ../testing/page { open_with, well }
 import ../testing/plates { small_plate }
 import ../testing/random_plates { pick }
 

@@ -1,5 +1,5 @@
 import test_tabs { css, open_tab }
-import ../helpers { contents, levels_shown, open_with, well }
+import ../testing/page { contents, levels_shown, open_with, well }
 import ../testing/plates { short_series }
 
 with test_tabs

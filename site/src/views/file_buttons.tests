@@ -1,9 +1,9 @@
 import json
 import test_tabs { BrowserTab, css, open_tab }
-import ../helpers { contents, enter, open_with }
 import ../rules/examples { Example }
 import ../rules/experiment { Settings }
 import ../rules/liquid { Liquid }
+import ../testing/page { contents, enter, open_with, tick }
 import ../testing/painting { paint_all }
 import ../testing/plates { small_plate }
 
@@ -63,11 +63,6 @@ test "a saved plate that can't be read is owned up to" {
   tab.store(:local, "experiment", "damaged")
   tab.reload()
   expect tab.is_visible("The plate that was saved here couldn't be read, so this is an example.")
-}
-
-fn tick(tab: BrowserTab, count: Int) {
-  tab.click("Pipette")
-  for _ in 0..count { tab.click("Done") }
 }
 
 fn place(tab: BrowserTab) -> Text {

@@ -1,5 +1,5 @@
 import test_tabs
-import ../helpers { levels_shown, open_with }
+import ../testing/page { levels_shown, open_with }
 import ../testing/plates { short_series, small_plate }
 
 with test_tabs

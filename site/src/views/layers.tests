@@ -1,8 +1,8 @@
 import json
 import test_tabs { css, open_tab }
-import ../helpers { contents, enter, open_with }
 import ../rules/examples { Example }
 import ../rules/experiment { Experiment }
+import ../testing/page { contents, enter, open_with }
 import ../testing/plates { small_plate }
 
 with test_tabs

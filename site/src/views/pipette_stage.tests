@@ -1,24 +1,19 @@
 import json
 import test_tabs { BrowserTab, css, open_tab }
-import ../helpers { contents, enter, levels_shown, open_with, well }
 import ../rules/examples { Example }
 import ../rules/ticks { Ticked }
+import ../testing/page {
+  contents, edit_liquid, enter, instruction, levels_shown, open_with, tick, well,
+}
 import ../testing/painting { with_edges }
 import ../testing/plates { drug_plate, small_plate }
 
 with test_tabs
 
-fn after_steps(count: Int) -> BrowserTab {
-  tab = open_with(small_plate())
-  tab.click("Pipette")
-  for _ in 0..count { tab.click("Done") }
-  tab
-}
-
-fn instruction(tab: BrowserTab) -> Text { tab.texts(css(".instruction p")).join(" | ") }
-
 test "the pipetting order is the one worked out by hand" {
-  expect after_steps(0).texts(css(".step-words")) == [
+  tab = open_with(small_plate())
+  tick(tab, 0)
+  expect tab.texts(css(".step-words")) == [
     "18 µL of Buffer into T1",
     "2 µL of Drug stock into T1, and mix",
     "171.5 µL of Buffer into T2",
@@ -33,7 +28,8 @@ test "the pipetting order is the one worked out by hand" {
 }
 
 test "her place is kept through a reload, and the keys stop at either end" {
-  tab = after_steps(7)
+  tab = open_with(small_plate())
+  tick(tab, 7)
   tab.reload()
   tab.click("Pipette")
   expect instruction(tab) == "Step 8 of 10 | 50 µL of T3 (Drug 10 µM) | into each of A2–B2"
@@ -47,7 +43,8 @@ test "her place is kept through a reload, and the keys stop at either end" {
 }
 
 test "a tick doesn't carry over to a step that has changed" {
-  tab = after_steps(7)
+  tab = open_with(small_plate())
+  tick(tab, 7)
   tab.click("Prepare")
   enter(tab, "Allowance for waste", "20")
   tab.click("Pipette")
@@ -68,7 +65,8 @@ test "a step that's too small says so when its turn comes" {
 }
 
 test "the wells fill and the tubes empty as the steps are done" {
-  tab = after_steps(8)
+  tab = open_with(small_plate())
+  tick(tab, 8)
   expect ["A1", "A2", "A3"].map(it => contents(tab, it)) == ["40 µL", "90 µL", "0 µL"]
   expect tab.texts(well("B2")) == ["90"] and tab.count(well("B2", ".band")) == 2
   expect tab.count(css(".well.target")) == 2 and tab.count(css("#well-12.target")) == 1
@@ -80,7 +78,8 @@ test "the wells fill and the tubes empty as the steps are done" {
 }
 
 test "holding N down ticks just one step" {
-  tab = after_steps(0)
+  tab = open_with(small_plate())
+  tick(tab, 0)
   tab.key_down("n")
   for _ in 0..5 { tab.key_repeat("n") }
   tab.key_up("n")
@@ -88,7 +87,8 @@ test "holding N down ticks just one step" {
 }
 
 test "no key that's held down moves her place by more than a step" {
-  tab = after_steps(4)
+  tab = open_with(small_plate())
+  tick(tab, 4)
   for (button, held, step) in [
     ("Done", "p", 4),
     ("Done", "n", 5),
@@ -106,33 +106,33 @@ test "no key that's held down moves her place by more than a step" {
 }
 
 test "the rack shows how much is in each tube, without a pointer" {
-  expect after_steps(8).texts(css(".slot small")) == ["T1", "16.5", "T2", "120", "T3", "10"]
-}
-
-fn edit_drug(tab: BrowserTab, fill_in: fn()) {
-  for label in ["Paint", "Edit Drug"] { tab.click(label) }
-  fill_in()
-  for label in ["Save", "Pipette"] { tab.click(label) }
+  tab = open_with(small_plate())
+  tick(tab, 8)
+  expect tab.texts(css(".slot small")) == ["T1", "16.5", "T2", "120", "T3", "10"]
 }
 
 test "a stock's new concentration unticks the steps from its first draw on, until that's undone" {
   set_time_limit(120s)
-  tab = after_steps(7)
-  edit_drug(tab, () => tab.type("Stock concentration", "20000"))
+  tab = open_with(small_plate())
+  tick(tab, 7)
+  edit_liquid(tab, "Drug", "Stock concentration", "20000")
   expect instruction(tab) == "Step 2 of 10 | 2 µL of Drug stock | into T1, and mix"
   expect tab.has_text(css(".alert"), "unticks 6 steps")
   tab.click("Undo")
   expect instruction(tab).starts_with("Step 8 of 10") and tab.count(css(".alert")) == 0
 
-  edit_drug(tab, () => tab.click("rose"))
-  edit_drug(tab, () => tab.type("Stock on hand", "2"))
+  for label in ["Paint", "Edit Drug", "rose", "Save", "Pipette"] { tab.click(label) }
+  edit_liquid(tab, "Drug", "Stock on hand", "2")
   expect instruction(tab).starts_with("Step 8 of 10") and tab.count(css(".alert")) == 0
 }
 
 test "a stock's new unit unticks its draw, in every tab and after a reload" {
   set_time_limit(120s)
-  (tab, other) = (after_steps(2), open_tab("/"))
-  edit_drug(other, () => other.type("Unit", "mM"))
+  tab = open_with(small_plate())
+  tick(tab, 2)
+  other = open_tab("/")
+  other.click("Pipette")
+  edit_liquid(other, "Drug", "Unit", "mM")
   expect instruction(tab).starts_with("Step 2 of 10")
   tab.reload()
   tab.click("Pipette")
@@ -147,13 +147,14 @@ test "a stock's new unit unticks its draw, in every tab and after a reload" {
 
 test "a place that was saved without its stocks is kept, until one of those changes" {
   set_time_limit(120s)
-  tab = after_steps(0)
+  tab = open_with(small_plate())
+  tick(tab, 0)
   ticked = json.encode(tab.texts(css(".step-words"))[..7])
   tab.store(:local, "ticked-steps", `{"steps":` + ticked + "}")
   tab.reload()
   tab.click("Pipette")
   expect instruction(tab).starts_with("Step 8 of 10") and tab.count(css(".alert")) == 0
-  edit_drug(tab, () => tab.type("Stock concentration", "20000"))
+  edit_liquid(tab, "Drug", "Stock concentration", "20000")
   expect instruction(tab).starts_with("Step 2 of 10")
   tab.click("Undo")
   expect instruction(tab).starts_with("Step 8 of 10") and tab.count(css(".alert")) == 0
@@ -171,7 +172,8 @@ fn forget_solvent(tab: BrowserTab, key: Str) {
 
 test "an older plate keeps its place, until a stock's solvent changes" {
   set_time_limit(120s)
-  tab = after_steps(7)
+  tab = open_with(small_plate())
+  tick(tab, 7)
   for key in ["experiment", "ticked-steps"] { forget_solvent(tab, key) }
   tab.reload()
   expect levels_shown(tab, "A1").is_empty()
@@ -180,7 +182,7 @@ test "an older plate keeps its place, until a stock's solvent changes" {
     == ["Well,Condition,Drug (µM),Dye (×)", "A1,1,10,1"]
   expect instruction(tab).starts_with("Step 8 of 10") and tab.count(css(".alert")) == 0
 
-  edit_drug(tab, () => tab.type("Solvent in the stock", "100"))
+  edit_liquid(tab, "Drug", "Solvent in the stock", "100")
   expect instruction(tab) == "Step 2 of 10 | 2 µL of Drug stock | into T1, and mix"
   expect tab.has_text(css(".alert"), "unticks 6 steps")
   tab.click("Undo")
@@ -203,7 +205,7 @@ test "an older page's place in the opening example is kept, though that was neve
 test "a place in today's opening example doesn't bring back the older one" {
   set_time_limit(120s)
   tab = open_tab("/")
-  for label in ["Pipette", "Done"] { tab.click(label) }
+  tick(tab, 1)
   tab.reload()
   expect levels_shown(tab, "A1") == ["Total DMSO 1%"]
   tab.click("Pipette")
@@ -216,7 +218,8 @@ fn click_step(tab: BrowserTab, number: Int) {
 
 test "a click in the list asks first just when it would move her more than a step" {
   set_time_limit(120s)
-  tab = after_steps(7)
+  tab = open_with(small_plate())
+  tick(tab, 7)
   number = each(6..=10)
   click_step(tab, number)
   if number is 6 | 10 {
@@ -237,7 +240,8 @@ test "Start over always asks, and declining changes nothing, whatever keys she h
     (7, "You're at step 8 of 10."),
     (10, "You've done the last step, step 10."),
   )
-  tab = after_steps(count)
+  tab = open_with(small_plate())
+  tick(tab, count)
   saved = tab.stored(:local, "ticked-steps")
   tab.click("Start over")
   expect tab.has_text(css("dialog"), "{place} This puts you at step 1,")
@@ -249,9 +253,11 @@ test "Start over always asks, and declining changes nothing, whatever keys she h
 
 test "accepting ticks nothing if another tab has changed the plate since she was asked" {
   set_time_limit(120s)
-  (tab, other) = (after_steps(7), open_tab("/"))
+  tab = open_with(small_plate())
+  tick(tab, 7)
+  other = open_tab("/")
   click_step(tab, 10)
-  edit_drug(other, () => other.type("Stock concentration", "20000"))
+  edit_liquid(other, "Drug", "Stock concentration", "20000")
   tab.click("Go to step 10")
   expect instruction(tab).starts_with("Step 2 of 10")
   expect tab.has_text(css("body"), "so you haven't been moved.")
@@ -262,7 +268,7 @@ const edge_switch = "Fill the empty edge wells"
 test "the edge wells fill last, and don't look like the experiment's" {
   set_time_limit(120s)
   tab = open_with(with_edges(drug_plate()))
-  for label in ["Pipette", "Done", "Done", "Done", "Done"] { tab.click(label) }
+  tick(tab, 4)
   expect instruction(tab)
     == "Step 5 of 5 | 200 µL of Buffer | into each of A1–A12, B1–H1, B12–H12, H2–H11"
   expect contents(tab, "A1") == "0 µL" and tab.count(css(".well.edge.target")) == 36
@@ -281,7 +287,7 @@ test "the edge wells fill last, and don't look like the experiment's" {
 test "an older plate opens with the edge switch off, and turning it on unticks nothing" {
   set_time_limit(120s)
   tab = open_with(drug_plate())
-  for label in ["Pipette", "Done", "Done", "Done"] { tab.click(label) }
+  tick(tab, 3)
   saved = json.encode(drug_plate()).replace(`,"fills_edges":false`, "")
   expect not saved.contains("fills_edges")
   tab.store(:local, "experiment", saved)
@@ -315,18 +321,11 @@ test "a control can still be added in the opening example's edge wells" {
   expect tab.count(css(".well.edge")) == 8
 }
 
-fn with_ticks(example: Example, count: Int) -> BrowserTab {
-  tab = open_with(example.experiment())
-  tab.resize(1400, 4000)
-  tab.click("Pipette")
-  click_step(tab, count + 1)
-  tab.click("Go to step {count + 1}")
-  tab
-}
-
 test "a master mix follows a reagent that's dragged, which unticks its steps from there on" {
   set_time_limit(120s)
-  tab = with_ticks(:standard_curve, 40)
+  tab = open_with(Example.standard_curve.experiment())
+  tab.resize(1400, 4000)
+  tick(tab, 40)
   expect instruction(tab).starts_with("Step 41 of 52")
   tab.click("Paint")
   tab.focus(css("aside li:last-child button:not(.liquid button)"))
@@ -378,7 +377,9 @@ test "an enzyme that's listed last goes in last, though it has a deleted liquid'
 
 // She has ticked 30 steps of the opening example, and then painted G4 by accident.
 fn after_stray_edit() -> BrowserTab {
-  tab = with_ticks(:dose_response, 30)
+  tab = open_with(Example.dose_response.experiment())
+  tab.resize(1400, 4000)
+  tick(tab, 30)
   for target in ["Paint", well("G4"), "Pipette"] { tab.click(target) }
   expect instruction(tab).starts_with("Step 3 of 82")
     and tab.has_text(css(".alert"), "unticks 28 steps")
@@ -403,7 +404,8 @@ test "really moving gives those ticks up" {
 
 // Her ticks agree with the plan for `done` steps, and go on for two that it doesn't have.
 fn with_outdated_ticks(done: Int) -> BrowserTab {
-  tab = after_steps(0)
+  tab = open_with(small_plate())
+  tick(tab, 0)
   ticked = tab.texts(css(".step-words"))[..done] + [Text("One that was"), Text("Another")]
   tab.store(:local, "ticked-steps", json.encode(Ticked(small_plate(), ticked)))
   expect tab.has_text(css(".alert"), "unticks 2 steps")

@@ -1,5 +1,5 @@
 import test_tabs { BrowserTab, css, open_tab }
-import ../helpers { contents, well }
+import ../testing/page { contents, well }
 
 with test_tabs
 

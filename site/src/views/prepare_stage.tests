@@ -1,7 +1,7 @@
 import test_tabs { BrowserTab, css }
-import ../helpers { enter, open_with }
 import ../rules/examples { Example }
 import ../rules/experiment { Experiment }
+import ../testing/page { enter, open_with }
 import ../testing/plates { short_series, small_plate }
 
 with test_tabs

@@ -1,17 +1,12 @@
 import test_tabs { BrowserTab, css, open_tab }
-import ../helpers { enter, open_with }
 import ../rules/experiment { Settings }
+import ../testing/page { edit_liquid, enter, open_with }
 import ../testing/plates { atp_plate, dyed_pair, enzyme_plate, named_pair, serum_plate }
 
 with test_tabs
 
 fn warnings(tab: BrowserTab) -> List<Text> {
   tab.texts(css(".volume-check .notice :is(strong, span)"))
-}
-
-fn edit_liquid(tab: BrowserTab, name: Str, field: Str, typed: Str) {
-  tab.click("Edit {name}")
-  enter(tab, field, typed)
 }
 
 test "a final volume has to fit the wells, and hold what's painted in them" {
