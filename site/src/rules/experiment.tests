@@ -1,6 +1,5 @@
 import json
-import ../testing/painting { paint_all, wells }
-import ./concentration { Amount }
+import ../testing/painting { paint_all }
 import ./grid { at }
 
 test "a sample replaces a sample, and reagents pile up" {

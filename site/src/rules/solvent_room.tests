@@ -1,5 +1,5 @@
-import ../testing/painting { add_painted, evened }
-import ../testing/plates { drug, serum_plate }
+import ../testing/painting { add_painted }
+import ../testing/plates { serum_plate }
 import ./grid { ranges }
 import ./liquid { Liquid }
 import ./plan { plan_for }

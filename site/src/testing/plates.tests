@@ -133,3 +133,10 @@ pub fn screening_plate() -> Experiment {
   add_painted(edit plate, cells, "A1–H12", 50_000)
   plate
 }
+
+// Drug and drug share a name, which the form would refuse.
+pub fn plate_with_twins() -> Experiment {
+  var plate = small_plate()
+  _ = plate.add(Liquid { name: "drug", role: :sample })
+  plate
+}

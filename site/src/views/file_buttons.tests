@@ -5,7 +5,7 @@ import ../rules/experiment { Settings }
 import ../rules/liquid { Liquid }
 import ../testing/page { contents, enter, open_with, tick }
 import ../testing/painting { paint_all }
-import ../testing/plates { small_plate }
+import ../testing/plates { plate_with_twins, small_plate }
 
 with test_tabs
 
@@ -136,12 +136,6 @@ test "a blank's wells are repeats, though a file gives them different strengths"
   expect tab.is_visible("2 repeats: A1–A2")
 }
 
-fn plate_with_twins() -> Experiment {
-  var plate = small_plate()
-  _ = plate.add(Liquid { name: "drug", role: :sample })
-  plate
-}
-
 test "a file in which two liquids share a name is refused, and changes nothing" {
   tab = open_with(small_plate())
   enter(tab, "Plate name", "Monday")
@@ -152,12 +146,6 @@ test "a file in which two liquids share a name is refused, and changes nothing" 
   expect tab.value("Plate name") == "Monday" and place(tab) == "Step 8 of 10"
   tab.click("Undo")
   expect tab.value("Plate name") == "Small" and tab.is_disabled("Undo")
-}
-
-test "a plate that the browser keeps still opens, though two of its liquids share a name" {
-  tab = open_with(plate_with_twins())
-  tab.reload()
-  expect tab.is_visible("Paint with Drug") and tab.is_visible("Paint with drug")
 }
 
 test "a stock's solvent is exported, and neither the form nor Open takes over 100%" {

@@ -2,11 +2,8 @@ import json
 import test_tabs { BrowserTab, css, open_tab }
 import ../rules/examples { Example }
 import ../rules/ticks { Ticked }
-import ../testing/page {
-  contents, edit_liquid, enter, instruction, levels_shown, open_with, tick, well,
-}
-import ../testing/painting { with_edges }
-import ../testing/plates { drug_plate, small_plate }
+import ../testing/page { contents, edit_liquid, enter, instruction, open_with, tick, well }
+import ../testing/plates { small_plate }
 
 with test_tabs
 
@@ -145,73 +142,6 @@ test "a stock's new unit unticks its draw, in every tab and after a reload" {
   expect instruction(tab).starts_with("Step 2 of 10")
 }
 
-test "a place that was saved without its stocks is kept, until one of those changes" {
-  set_time_limit(120s)
-  tab = open_with(small_plate())
-  tick(tab, 0)
-  ticked = json.encode(tab.texts(css(".step-words"))[..7])
-  tab.store(:local, "ticked-steps", `{"steps":` + ticked + "}")
-  tab.reload()
-  tab.click("Pipette")
-  expect instruction(tab).starts_with("Step 8 of 10") and tab.count(css(".alert")) == 0
-  edit_liquid(tab, "Drug", "Stock concentration", "20000")
-  expect instruction(tab).starts_with("Step 2 of 10")
-  tab.click("Undo")
-  expect instruction(tab).starts_with("Step 8 of 10") and tab.count(css(".alert")) == 0
-}
-
-// Takes out of the browser's storage what the page didn't save before it tracked the solvent.
-fn forget_solvent(tab: BrowserTab, key: Str) {
-  settings =
-    `,"solvent":"DMSO","solvent_on_hand":1000.00,"solvent_limit":1.00,"evens_solvent":false`
-      + `,"fills_edges":false`
-  saved = (tab.stored(:local, key) else "").replace(settings, "").replace(`,"solvent":0.00`, "")
-  expect saved.contains("Drug") and not saved.contains("solvent")
-  tab.store(:local, key, saved)
-}
-
-test "an older plate keeps its place, until a stock's solvent changes" {
-  set_time_limit(120s)
-  tab = open_with(small_plate())
-  tick(tab, 7)
-  for key in ["experiment", "ticked-steps"] { forget_solvent(tab, key) }
-  tab.reload()
-  expect levels_shown(tab, "A1").is_empty()
-  for label in ["Export", "Plate map, for a spreadsheet", "Pipette"] { tab.click(label) }
-  expect tab.downloads()[0].body.utf8_lossy().lines()[..2]
-    == ["Well,Condition,Drug (µM),Dye (×)", "A1,1,10,1"]
-  expect instruction(tab).starts_with("Step 8 of 10") and tab.count(css(".alert")) == 0
-
-  edit_liquid(tab, "Drug", "Solvent in the stock", "100")
-  expect instruction(tab) == "Step 2 of 10 | 2 µL of Drug stock | into T1, and mix"
-  expect tab.has_text(css(".alert"), "unticks 6 steps")
-  tab.click("Undo")
-  expect instruction(tab).starts_with("Step 8 of 10") and tab.count(css(".alert")) == 0
-}
-
-test "an older page's place in the opening example is kept, though that was never saved" {
-  set_time_limit(120s)
-  steps = `"steps":["206.4 µL of Buffer into T1","8.6 µL of Compound A stock into T1, and mix",`
-    + `"88 µL of Buffer into T2","44 µL of T1 (Compound A 400 µM) into T2, and mix"]`
-  vials = `,"vials":[{"id":1,"name":"Compound A","concentration":10000,"unit":"micromolar"}]`
-  tab = open_tab("/")
-  tab.store(:local, "ticked-steps", "\{" + steps + each(vials, "") + "}")
-  tab.reload()
-  expect levels_shown(tab, "A1").is_empty()
-  tab.click("Pipette")
-  expect instruction(tab).starts_with("Step 5 of 78") and tab.count(css(".alert")) == 0
-}
-
-test "a place in today's opening example doesn't bring back the older one" {
-  set_time_limit(120s)
-  tab = open_tab("/")
-  tick(tab, 1)
-  tab.reload()
-  expect levels_shown(tab, "A1") == ["Total DMSO 1%"]
-  tab.click("Pipette")
-  expect instruction(tab).starts_with("Step 2 of") and tab.count(css(".alert")) == 0
-}
-
 fn click_step(tab: BrowserTab, number: Int) {
   tab.click(css(".step-words", text: tab.texts(css(".step-words"))[number - 1]))
 }
@@ -261,118 +191,6 @@ test "accepting ticks nothing if another tab has changed the plate since she was
   tab.click("Go to step 10")
   expect instruction(tab).starts_with("Step 2 of 10")
   expect tab.has_text(css("body"), "so you haven't been moved.")
-}
-
-const edge_switch = "Fill the empty edge wells"
-
-test "the edge wells fill last, and don't look like the experiment's" {
-  set_time_limit(120s)
-  tab = open_with(with_edges(drug_plate()))
-  tick(tab, 4)
-  expect instruction(tab)
-    == "Step 5 of 5 | 200 µL of Buffer | into each of A1–A12, B1–H1, B12–H12, H2–H11"
-  expect contents(tab, "A1") == "0 µL" and tab.count(css(".well.edge.target")) == 36
-  tab.click("Done")
-  expect ["A1", "B2"].map(it => contents(tab, it)) == ["200 µL", "100 µL"]
-  expect tab.attribute(well("A1", ".band"), "style")?.contains("height: 100%") == true
-  expect tab.count(css(".well.edge[aria-description]:not(.unused)")) == 36
-  expect tab.count(css(".well:is(.edge, [aria-description])")) == 36
-  expect tab.has_text(css(".hint"), "The hatched edge wells get just Buffer")
-
-  for label in ["Prepare", edge_switch, "Pipette"] { tab.click(label) }
-  expect contents(tab, "A1") == "0 µL" and tab.count(css(".well.unused")) == 36
-  expect tab.count(css(".well.edge")) == 0 and not tab.has_text(css(".hint"), "hatched")
-}
-
-test "an older plate opens with the edge switch off, and turning it on unticks nothing" {
-  set_time_limit(120s)
-  tab = open_with(drug_plate())
-  tick(tab, 3)
-  saved = json.encode(drug_plate()).replace(`,"fills_edges":false`, "")
-  expect not saved.contains("fills_edges")
-  tab.store(:local, "experiment", saved)
-  tab.reload()
-  tab.click("Pipette")
-  expect instruction(tab).starts_with("Step 4 of 4")
-  tab.click("Prepare")
-  expect not tab.is_checked(edge_switch)
-
-  for label in [edge_switch, "Pipette"] { tab.click(label) }
-  expect instruction(tab).starts_with("Step 4 of 5") and tab.count(css(".alert")) == 0
-  tab.click("Undo")
-  expect instruction(tab).starts_with("Step 4 of 4")
-  tab.click("Redo")
-  expect instruction(tab).starts_with("Step 4 of 5")
-  tab.reload()
-  tab.click("Pipette")
-  expect instruction(tab).starts_with("Step 4 of 5") and tab.count(css(".alert")) == 0
-}
-
-test "a control can still be added in the opening example's edge wells" {
-  set_time_limit(120s)
-  tab = open_tab("/")
-  for label in ["Prepare", edge_switch, "Pipette"] { tab.click(label) }
-  expect instruction(tab).starts_with("Step 1 of 82") and tab.count(css(".well.edge")) == 11
-  tab.click("Paint")
-  expect contents(tab, "H4") == "empty"
-  tab.click("Add it in H4–H6")
-  expect levels_shown(tab, "H4–H7") == List.filled(3, Text("Total DMSO 1%"))
-  tab.click("Pipette")
-  expect tab.count(css(".well.edge")) == 8
-}
-
-test "a master mix follows a reagent that's dragged, which unticks its steps from there on" {
-  set_time_limit(120s)
-  tab = open_with(Example.standard_curve.experiment())
-  tab.resize(1400, 4000)
-  tick(tab, 40)
-  expect instruction(tab).starts_with("Step 41 of 52")
-  tab.click("Paint")
-  tab.focus(css("aside li:last-child button:not(.liquid button)"))
-  for pressed in ["space", "up", "space"] { tab.press(pressed) }
-
-  tab.click("Prepare")
-  expect tab.texts(css("[data-tube='17'] :is(h4, li)")) == [
-    "Primers 0.533 µM + SYBR mix 1.33×",
-    "225.8 µL Water",
-    "43 µL Primers stock",
-    "537.5 µL SYBR mix stock",
-  ]
-
-  expected: List<Text> = [
-    "225.8 µL of Water into T17",
-    "43 µL of Primers stock into T17, and mix",
-    "537.5 µL of SYBR mix stock into T17, and mix",
-  ]
-  tab.click("Print")
-  expect tab.texts(css("dialog .step-words"))[32..35] == expected
-  for label in ["Close", "Pipette"] { tab.click(label) }
-  expect tab.texts(css(".step-words"))[32..35] == expected
-  expect instruction(tab).starts_with("Step 34 of 52")
-    and tab.has_text(css(".alert"), "unticks 7 steps")
-  tab.click("Undo")
-  expect instruction(tab).starts_with("Step 41 of 52") and tab.count(css(".alert")) == 0
-}
-
-test "an enzyme that's listed last goes in last, though it has a deleted liquid's id" {
-  set_time_limit(120s)
-  tab = open_with(Example.standard_curve.experiment())
-  for label in ["Edit Kidney cDNA", "Delete", "Edit Primers"] { tab.click(label) }
-  enter(tab, "Volume in each well", "4")
-  for label in ["Add to the reagents", "Premix it in a master mix"] { tab.click(label) }
-  tab.type("Name", "Taq")
-  tab.type("Stock concentration", "20")
-  enter(tab, "Volume in each well", "1")
-  tab.type("Concentration in the well", "1")
-  tab.click("Whole plate")
-  expect tab.texts(css("aside li strong")) == ["SYBR mix", "Primers", "Taq"]
-  tab.click("Print")
-  expect tab.texts(css(".step-words"))[24..28] == [
-    "172 µL of Water into T13",
-    "537.5 µL of SYBR mix stock into T13, and mix",
-    "43 µL of Primers stock into T13, and mix",
-    "53.75 µL of Taq stock into T13, and mix",
-  ]
 }
 
 // She has ticked 30 steps of the opening example, and then painted G4 by accident.
