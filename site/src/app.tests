@@ -1,10 +1,57 @@
 import test_tabs { BrowserTab, css, open_tab }
 import ./rules/experiment { Experiment, Settings }
 import ./rules/liquid { Liquid }
-import ./testing/page { contents, enter, open_with, well }
+import ./testing/page { contents, enter, open_with, start_dragging, well }
 import ./testing/painting { add_painted }
 
 with test_tabs
+
+test "README.md's example runs as it's shown" {
+  set_time_limit(120s)
+  tab = open_tab("/")
+  for label in ["New", "Empty plate", "Add a sample to begin"] { tab.click(label) }
+  tab.type("Name", "Drug")
+  tab.type("Volume in each well", "50")
+  for label in ["Save", "Series"] { tab.click(label) }
+  tab.type("Concentration in the well", "100")
+  expect tab.value("Fold at each step") == "2"
+  start_dragging(tab, "A1", "B3")
+  tab.pointer_up()
+  expect ["A1", "B2", "A3"].map(it => contents(tab, it))
+    == ["Drug 100 µM", "Drug 50 µM", "Drug 25 µM"]
+  expect tab.is_visible("No negative control for A1–B3")
+  tab.click("Add it in B4–B6")
+  expect contents(tab, "B5") == "Blank"
+
+  tab.click("Prepare")
+  expect tab.is_visible("3 tubes to mix")
+  expect tab.texts(css(".needs td")).chunks(4).map(it => it.join(" | "))
+    == ["Drug stock 1,000 µM | 41 µL | 41 µL | 1 mL", "Buffer | 905 µL | 965 µL | 50 mL"]
+
+  tab.click("Pipette")
+  expect tab.texts(css(".step-words")) == [
+    "164 µL of Buffer into T1",
+    "41 µL of Drug stock into T1, and mix",
+    "86 µL of Buffer into T2",
+    "86 µL of T1 (Drug 200 µM) into T2, and mix",
+    "55 µL of Buffer into T3",
+    "55 µL of T2 (Drug 100 µM) into T3, and mix",
+    "50 µL of Buffer into each of A1–B3",
+    "100 µL of Buffer into each of B4–B6",
+    "50 µL of T3 (Drug 50 µM) into each of A3–B3",
+    "50 µL of T2 (Drug 100 µM) into each of A2–B2",
+    "50 µL of T1 (Drug 200 µM) into each of A1–B1",
+  ]
+
+  tab.click("Print")
+  expect tab.texts(css("dialog h1")) == ["Untitled plate"]
+  tab.click("Close")
+  for choice in ["Plate map, for a spreadsheet", "Plate file, to open here again"] {
+    for label in ["Export", choice] { tab.click(label) }
+  }
+
+  expect tab.downloads().map(it => it.name) == ["Untitled.csv", "Untitled.plate.json"]
+}
 
 test "the plate draws each layer of the example" {
   tab = open_tab("/")

@@ -174,6 +174,33 @@ test "a master mix is left as it was if the top-up will do" {
   expect labels_of(evened(plate)).filter(it => not it.starts_with("DMSO")) == labels_of(plate)
 }
 
+test "of two reagents that aren't premixed, the one that's listed first takes the solvent" {
+  var plate = evened(Experiment("Test"))
+  reagent = Liquid { ..drug, name: "Probe", role: :reagent, per_well: 25 }
+  add_painted(edit plate, drug, "A1", 100)
+  add_painted(edit plate, reagent, "A2", 20)
+  add_painted(edit plate, Liquid { ..reagent, name: "Dye" }, "A2", 20)
+  expect labels_of(plate)[3] == "Probe 80 µM, total DMSO 3.2%"
+  expect labels_of(plate)[5] == "Dye 80 µM, total DMSO 0.8%"
+  plate.reorder([3, 2])
+  expect labels_of(plate)[3] == "Dye 80 µM, total DMSO 3.2%"
+  expect labels_of(plate)[5] == "Probe 80 µM, total DMSO 0.8%"
+}
+
+test "a stock with a trace of solvent may be mixed in much more, with no warning" {
+  var plate = evened(Experiment("Test"))
+  antibody = Liquid { name: "Antibody", role: :positive, per_well: 2, solvent: 1 }
+  add_painted(edit plate, drug, "A1", 100)
+  add_painted(edit plate, antibody, "A2", 1)
+  expect labels_of(plate)[1] == "Antibody 50 µM, total DMSO 50%"
+  expect sentences(plate).filter(it => it.contains("into T2")) == [
+    "9.01 µL of Buffer into T2",
+    "9.99 µL of Neat DMSO into T2, and mix",
+    "1 µL of Antibody stock into T2, and mix",
+  ]
+  expect caution_titles(plate).is_empty()
+}
+
 test "any plate that has the room ends at one level, with its series tube from tube" (seed: u64) {
   set_time_limit(120s)
   plate = random_even_plate(seed)

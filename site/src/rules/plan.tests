@@ -1,6 +1,6 @@
-import ../testing/answers { amounts }
+import ../testing/answers { amounts, sentences }
 import ../testing/model { expect_plan_makes_plate }
-import ../testing/painting { paint_all, wells }
+import ../testing/painting { add_painted, paint_all, wells }
 import ../testing/plates { atp_plate }
 import ../testing/random_plates { random_plate }
 import ./concentration { Concentration, Divisor }
@@ -25,6 +25,34 @@ test "the tubes are mixed, and then the wells get their diluent and their portio
     Step { source: :diluent, targets: [:well(0), :well(1)], volume: 50 },
     Step { source: :tube(0), targets: [:well(0), :well(1)], volume: 50 },
   ]
+}
+
+test "a master mix is made last, but goes into the wells at its first reagent's turn" {
+  var plate = Experiment("Test")
+  for (name, is_premixed) in [("Salt", true), ("Enzyme", false), ("Dye", true)] {
+    add_painted(
+      edit plate,
+      Liquid { name, role: :reagent, per_well: 20, is_premixed },
+      "A1–A3",
+      100,
+    )
+  }
+
+  preparing: List<Text> = [
+    "33 µL of Buffer into T1",
+    "33 µL of Enzyme stock into T1, and mix",
+    "66 µL of Buffer into T2",
+    "33 µL of Salt stock into T2, and mix",
+    "33 µL of Dye stock into T2, and mix",
+    "40 µL of Buffer into each of A1–A3",
+  ]
+  serving: List<Text> = [
+    "40 µL of T2 (Salt 250 µM + Dye 250 µM) into each of A1–A3",
+    "20 µL of T1 (Enzyme 500 µM) into each of A1–A3",
+  ]
+  expect sentences(plate) == preparing + serving
+  plate.reorder([2, 1, 3])
+  expect sentences(plate) == preparing + serving.reversed()
 }
 
 test "every supply that's short is named, and there are no steps" {

@@ -49,4 +49,16 @@ pub fn tick(tab: BrowserTab, count: Int) {
   for _ in 0..count { tab.click("Done") }
 }
 
+// The step that she's at, under Pipette.
 pub fn instruction(tab: BrowserTab) -> Text { tab.texts(css(".instruction p")).join(" | ") }
+
+pub fn start_dragging(tab: BrowserTab, from: Str, to: Str) {
+  tab.point_at(well(from), 20.0, 20.0)
+  tab.pointer_down()
+  tab.point_at(well(to), 20.0, 20.0)
+}
+
+// A tube's recipe, under Prepare.
+pub fn card(tab: BrowserTab, number: Int) -> Text {
+  tab.texts(css("[data-tube='{number}'] :is(h4, li, small, .primary)")).join(" | ")
+}

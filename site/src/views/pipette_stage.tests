@@ -142,6 +142,25 @@ test "a stock's new unit unticks its draw, in every tab and after a reload" {
   expect instruction(tab).starts_with("Step 2 of 10")
 }
 
+test "a new name unticks the steps from the first that it rewords, until that's undone" {
+  set_time_limit(120s)
+  tab = open_tab("/")
+  tick(tab, 60)
+  edit_liquid(tab, "Compound A", "Name", "Imatinib")
+  expect instruction(tab).starts_with("Step 4 of 81")
+    and tab.has_text(css(".alert"), "unticks 57 steps")
+  tab.click("Undo")
+  expect instruction(tab).starts_with("Step 61 of 81") and tab.count(css(".alert")) == 0
+
+  tab.click("Prepare")
+  enter(tab, "Diluent", "PBS")
+  tab.click("Pipette")
+  expect instruction(tab).starts_with("Step 1 of 81")
+    and tab.has_text(css(".alert"), "unticks 60 steps")
+  tab.click("Undo")
+  expect instruction(tab).starts_with("Step 61 of 81") and tab.count(css(".alert")) == 0
+}
+
 fn click_step(tab: BrowserTab, number: Int) {
   tab.click(css(".step-words", text: tab.texts(css(".step-words"))[number - 1]))
 }

@@ -1,13 +1,7 @@
-import test_tabs { BrowserTab, css, open_tab }
-import ../testing/page { contents, well }
+import test_tabs { css, open_tab }
+import ../testing/page { contents, start_dragging, well }
 
 with test_tabs
-
-fn start_dragging(tab: BrowserTab, from: Str, to: Str) {
-  tab.point_at(well(from), 20.0, 20.0)
-  tab.pointer_down()
-  tab.point_at(well(to), 20.0, 20.0)
-}
 
 test "a quick stroke paints every well on its way, and is undone in one step" {
   tab = open_tab("/")

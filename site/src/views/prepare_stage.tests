@@ -1,14 +1,10 @@
-import test_tabs { BrowserTab, css }
+import test_tabs { BrowserTab, css, open_tab }
 import ../rules/examples { Example }
-import ../rules/experiment { Experiment }
-import ../testing/page { enter, open_with }
-import ../testing/plates { short_series, small_plate }
+import ../rules/experiment { Experiment, Settings }
+import ../testing/page { card, enter, open_with }
+import ../testing/plates { drug_plate, short_series, small_plate }
 
 with test_tabs
-
-fn card(tab: BrowserTab, number: Int) -> Text {
-  tab.texts(css("[data-tube='{number}'] :is(h4, li, small, .primary)")).join(" | ")
-}
 
 test "the recipes and the stocks are those worked out by hand" {
   tab = open_with(small_plate())
@@ -49,6 +45,18 @@ test "more waste makes bigger tubes, and a finer pipette does without the interm
     == "Drug 10 µM | 75 µL PBS | 75 µL T1 | Uses 100 µL of 150 µL | In a 500 µL tube"
   expect card(tab, 1)
     == "Drug 20 µM | 299.4 µL PBS | 0.6 µL Drug stock | Uses 175 µL of 300 µL | In a 500 µL tube"
+}
+
+test "each recipe is in the smallest tube that holds it" {
+  set_time_limit(120s)
+  (names, holds, size) = each(
+    ("A1–A10", "500 µL", "500 µL"),
+    ("A1–A11", "550 µL", "1.5 mL"),
+    ("A1–H12", "4.8 mL", "5 mL"),
+  )
+  tab = open_with(drug_plate(names, Settings { waste: 0 }))
+  tab.click("Prepare")
+  expect card(tab, 1).ends_with("Uses {holds} of {holds} | In a {size} tube")
 }
 
 test "a master mix has each of its reagents" {
@@ -95,6 +103,30 @@ test "the list of stocks shows all three volumes without scrolling, on a desk or
     tab.resize(width, 800)
     expect not tab.overflows_horizontally(css(".needs"))
   }
+}
+
+test "the list of stocks sorts by the volume that's needed, and a second click reverses it" {
+  set_time_limit(120s)
+  tab = open_tab("/")
+  tab.resize(1400, 900)
+  for label in ["Prepare", "Needed"] { tab.click(label) }
+  rising: List<Text> = [
+    "Kinase stock 20,000 nM | 2 µL",
+    "Staurosporine stock 1,000 µM | 3.3 µL",
+    "DMSO stock 100% | 6.6 µL",
+    "Compound B stock 5,000 µM | 7.4 µL",
+    "Compound A stock 10,000 µM | 8.6 µL",
+    "ATP stock 10,000 µM | 24.5 µL",
+    "Neat DMSO | 68.3 µL",
+    "Buffer | 8,278.8 µL",
+  ]
+  expect needed(tab) == rising
+  tab.click("Needed")
+  expect needed(tab) == rising.reversed()
+}
+
+fn needed(tab: BrowserTab) -> List<Text> {
+  tab.texts(css(".needs td")).chunks(4).map(it => "{it[0]} | {it[1]}")
 }
 
 fn solvent_settings(tab: BrowserTab) -> List<Text> {

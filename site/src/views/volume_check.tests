@@ -1,7 +1,11 @@
 import test_tabs { BrowserTab, css, open_tab }
-import ../rules/experiment { Settings }
+import ../rules/experiment { Experiment, Settings }
+import ../rules/liquid { Liquid }
 import ../testing/page { edit_liquid, enter, open_with }
-import ../testing/plates { atp_plate, dyed_pair, enzyme_plate, named_pair, serum_plate }
+import ../testing/painting { add_painted }
+import ../testing/plates {
+  atp_plate, drug, dyed_pair, enzyme_plate, named_pair, serum_plate, vehicle,
+}
 
 with test_tabs
 
@@ -160,4 +164,25 @@ test "a diluent that's named for the solvent is warned of, until it's renamed" {
   enter(tab, "Diluent", "PBS")
   tab.click("Paint")
   expect warnings(tab).is_empty() and tab.has_text(css("body"), all_matched)
+}
+
+test "the reasons for a refusal come first, and the warnings keep one order" {
+  set_time_limit(120s)
+  var plate = Experiment("Test")
+  control = Liquid { ..vehicle, name: "DMSO", per_well: 0.5, solvent: 0 }
+  add_painted(edit plate, Liquid { ..drug, per_well: 2, on_hand: 2 }, "A1", 200)
+  add_painted(edit plate, control, "A2", 0.5)
+  titles: List<Text> = [
+    "The DMSO levels leave out the negative control “DMSO”",
+    "Too much DMSO in A1",
+    "0.5 µL of DMSO stock into A2 is too small to pipette",
+    "Drug stock may run short",
+  ]
+  tab = open_with(plate)
+  expect steps_shown(tab).size == 4 and tab.texts(css(".volume-check strong")) == titles
+
+  edit_liquid(tab, "Drug", "Stock on hand", "1.99")
+  expect steps_shown(tab).is_empty()
+  expect tab.texts(css(".volume-check strong"))
+    == [Text("There isn't enough Drug stock")] + titles[..2]
 }
