@@ -6,7 +6,7 @@ import ./controls {
 import ./experiment { Experiment, blank_dose, changes_only, doses_are_found }
 import ./grid { Position, well_count }
 import ./liquid { Liquid, Role }
-import ./liquid_draft { name_problem }
+import ./names { name_problem }
 import ./well { Dose, Well }
 
 part proofs/gaps

@@ -31,29 +31,6 @@ pub fn LiquidDraft.finished(self) -> Liquid? {
   }
 }
 
-// Two liquids with one name would be mistaken for each other in a recipe.
-pub fn name_problem(plate: Experiment, liquid: Liquid) -> Str? {
-  name = name_key(liquid.name)
-  if name.is_empty() { return "Give it a name." }
-  is_taken = plate.liquids.any(it => it.id != liquid.id and name_key(it.name) == name)
-  if is_taken { "Another liquid has that name." } else { none }
-}
-
-// A name that two liquids have, which only a plate that didn't come through the form can.
-pub fn shared_name(plate: Experiment) -> Text? {
-  var seen = Map<Text, Text>()
-  for liquid in plate.liquids {
-    name = name_key(liquid.name)
-    if seen.get(name) is some(first) { return first }
-    seen[name] = liquid.name
-  }
-
-  none
-}
-
-// The page shows any run of spaces as one.
-fn name_key(name: Str) -> Text { unicode.name_key(unicode.words(name).join(" ")) }
-
 // What an edit will do to the wells that have the liquid, if it does anything.
 pub fn edit_warning(before: Liquid, after: Liquid) -> Text? {
   match (before.role == :blank, after.role == :blank) {

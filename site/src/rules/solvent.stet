@@ -1,11 +1,9 @@
 // How much solvent each well has. A level is an exact percentage of the well's volume.
-import unicode
 import ./concentration { strength_text }
 import ./experiment { Experiment }
 import ./fraction { Fraction, Ratio }
 import ./grid { Position, well_count }
-import ./liquid { Liquid, Percentage, Role }
-import ./steps { Vessel }
+import ./liquid { Liquid, Percentage }
 import ./well { Dose, Well }
 
 pub fn solvent_of(liquid: Liquid) -> Percentage {
@@ -124,21 +122,6 @@ pub fn wells_over_limit(plate: Experiment) -> List<Position> {
 
   found
 }
-
-// The supplies that are named for the solvent, but add none to the levels. A name can't settle
-// what's in a stock, so these are only warned of.
-pub fn uncounted_supplies(plate: Experiment) -> List<Vessel> {
-  solvent = spelling(plate.settings.solvent)
-  var found = plate.liquids
-    .filter(it => it.role != :blank and it.solvent == 0 and spelling(it.name) == solvent)
-    .filter(it => plate.wells.any(well => well.concentration_of(it.id) is not none))
-    .map(it => Vessel.stock(it.id))
-  if spelling(plate.settings.diluent) == solvent { found.push(:diluent) }
-  if found.is_empty() or most_carried(plate).is_zero() { [] } else { found }
-}
-
-// Even a missing space is ignored, since PEG400 is PEG 400.
-fn spelling(name: Str) -> Text { unicode.name_key(unicode.words(name).join("")) }
 
 // Levels are shown only if some well carries solvent.
 pub fn shown_levels(plate: Experiment) -> List<Fraction>? {

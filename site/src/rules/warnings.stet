@@ -5,9 +5,10 @@ import ./entry { entry_text }
 import ./experiment { Experiment }
 import ./grid { ranges }
 import ./liquid { Liquid }
+import ./names { uncounted_supplies }
 import ./obstacles { Need, Obstacle }
 import ./plan { Oversized, Plan }
-import ./solvent { level_text, most_carried, uncounted_supplies, wells_over_limit }
+import ./solvent { level_text, most_carried, wells_over_limit }
 import ./steps { Step, Vessel }
 import ./volume { volume_text }
 import ./wording { targets_text, vessel_name }

@@ -5,7 +5,7 @@ import widgets/dialog
 import widgets/toasts
 import ../rules/examples { Example }
 import ../rules/experiment { Experiment }
-import ../rules/liquid_draft { shared_name }
+import ../rules/names { shared_name }
 import ../rules/plate_file { read_plate }
 import ../rules/plate_map { plate_map_csv }
 import ./document

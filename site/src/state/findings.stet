@@ -2,9 +2,10 @@
 import ../rules/controls { unmatched_samples }
 import ../rules/edges { edges_to_fill }
 import ../rules/gaps { control_gaps, flagged_wells }
+import ../rules/names { uncounted_supplies }
 import ../rules/plan { plan_for }
 import ../rules/repeats
-import ../rules/solvent { shown_levels, uncounted_supplies }
+import ../rules/solvent { shown_levels }
 import ./document
 import ./painting
 

@@ -3,7 +3,8 @@ import widgets/dialog
 import ../rules/concentration { Unit }
 import ../rules/entry { amount_problem, percentage_problem, supply_problem, well_volume_problem }
 import ../rules/liquid { Color, Liquid }
-import ../rules/liquid_draft { LiquidDraft, edit_warning, name_problem }
+import ../rules/liquid_draft { LiquidDraft, edit_warning }
+import ../rules/names { name_problem }
 import ../state/document
 import ../state/liquids
 import ./field { NumberField }

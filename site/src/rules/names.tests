@@ -1,3 +1,5 @@
+import ../testing/plates { named_pair }
+
 fn problem_with(name: Str) -> Text? {
   var plate = Experiment("Test")
   _ = plate.add(Liquid { name: "Éosine Y", role: :sample })
@@ -21,4 +23,11 @@ test "two of a plate's liquids share a name just when the form would have refuse
   _ = plate.add(Liquid { name: "Dye", role: :reagent })
   _ = plate.add(Liquid { name, role: :blank })
   expect shared_name(plate) == problem_with(name).map(_ => plate.liquids[0].name)
+}
+
+test "a missing space makes another name for a liquid, but not for the solvent" {
+  var plate = named_pair(name: "PEG400")
+  plate.settings.solvent = "PEG 400"
+  expect uncounted_supplies(plate) == [:stock(2)]
+  expect name_problem(plate, Liquid { name: "PEG 400", role: :sample }) is none
 }
