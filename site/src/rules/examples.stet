@@ -21,14 +21,6 @@ pub fn Example.experiment(self) -> Experiment {
   plate
 }
 
-// The opening example as it was before the solvent was tracked.
-pub fn older_opening_example() -> Experiment {
-  var plate = Example.dose_response.experiment()
-  plate.settings.evens_solvent = false
-  for liquid in copy plate.liquids { plate.update(Liquid { ..liquid, solvent: 0 }) }
-  plate
-}
-
 fn fill(edit plate: Experiment, from: Str, to: Str, effect: Effect) {
   Stroke.filling(effect, at(from), at(to)).apply(edit plate)
 }

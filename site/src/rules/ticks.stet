@@ -15,7 +15,8 @@ pub data Vial {
 }
 
 // The steps are saved in words, so that a tick counts only while the plan still says the same. The
-// words don't give a stock's strength, so `vials` does. It's none if an older page saved the ticks.
+// words don't give a stock's strength, so `vials` does. It's none if an older page saved the ticks,
+// as state/older_saves.stet explains.
 pub data Ticked { steps: List<Text> = [], vials: List<Vial>? = none }
 
 pub Vial is Json
@@ -23,11 +24,6 @@ pub Ticked is Json
 
 pub fn Ticked.new(plate: Experiment, sentences: [Text]) -> Ticked {
   Ticked { steps: sentences, vials: plate.liquids.map(vial_of) }
-}
-
-// She has ticked some steps, and none of the stocks had solvent then.
-pub fn Ticked.is_begun_without_solvent(self) -> Bool {
-  not @steps.is_empty() and @vials?.any(it => it.solvent > 0) != true
 }
 
 fn vial_of(liquid: Liquid) -> Vial {

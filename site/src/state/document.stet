@@ -1,9 +1,10 @@
 // The experiment that's open, which is saved in the browser at every change.
 import storage
 import extra/undo
-import ../rules/examples { Example, older_opening_example }
+import ../rules/examples { Example }
 import ../rules/experiment { Experiment }
 import ../rules/ticks { Ticked }
+import ./older_saves
 import ./progress
 
 // What Undo can go back to. `plate_number` goes up whenever another plate is opened or started.
@@ -21,16 +22,9 @@ live saved = storage.slot(
 
 pub live experiment = @saved.value
 pub live is_unreadable = @saved.is_unreadable
+pub live has_never_been_saved = @saved.found is none and not @is_unreadable
 pub live can_undo = @history.can_undo()
 pub live can_redo = @history.can_redo()
-
-// The opening example isn't saved until she edits it, but her place in it is. So a place from an
-// older page gets the example that it was for.
-task keep_older_example {
-  if @saved.found is none and not @is_unreadable and progress.ticks.is_begun_without_solvent() {
-    @saved.set(older_opening_example())
-  }
-}
 
 fn current() -> Version {
   Version { experiment: @experiment, plate_number: @plate_number, ticks: progress.ticks }
@@ -42,6 +36,8 @@ pub fn change(make_change: fn(edit Experiment)) {
   @history.change(edit next, it => make_change(edit it.experiment))
   show(next)
 }
+
+pub fn save_without_undo(plate: Experiment) { @saved.set(plate) }
 
 // Another plate starts with no ticks, even if it's just like this one.
 pub fn begin_plate(plate: Experiment) {
@@ -61,7 +57,7 @@ pub fn redo_change() {
 
 // Undoing an edit doesn't take anything out of a well, so the ticks change only with the plate.
 fn show(version: Version) {
-  progress.note_vials()
+  older_saves.before_plate_changes()
   @saved.set(version.experiment)
   if version.plate_number != @plate_number { progress.set_ticks(version.ticks) }
   @plate_number = version.plate_number

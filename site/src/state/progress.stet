@@ -56,11 +56,3 @@ fn agrees_to_go(count: Size, question: Text) -> Bool {
 }
 
 pub fn set_ticks(restored: Ticked) { @ticked.set(restored) }
-
-// An older page saved no vials with its ticks. The stocks are taken to be the ones that she drew
-// from, so this has to be called before they change.
-pub fn note_vials() {
-  if @ticks.vials is none and not @ticks.steps.is_empty() {
-    @ticked.set(Ticked(document.experiment, @ticks.steps))
-  }
-}
