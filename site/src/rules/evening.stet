@@ -7,7 +7,7 @@ import ./liquid { LiquidId }
 import ./portions { Portion, Serving, portions_of, spare_room, top_up, turn_of, undragged }
 import ./recipes { Ingredient, solvent_share, stock_share }
 import ./solvent { most_carried, solvent_of }
-import ./solvent_fill { raised_strength, solvent_for }
+import ./solvent_fill { dilution_to_reach, solvent_for }
 
 // A well that lacks less than this share of its level isn't worth a step.
 const negligible = 0.001
@@ -42,11 +42,12 @@ fn Load.raise_to(edit self, amount: F64) { @holds = max(@holds, min(amount, @mos
 
 fn still_lacked(loads: [Load], wanted: F64) -> F64 { wanted - loads.map(it => it.holds).sum() }
 
-// The portions that get solvent in their tubes, by their well and their first liquid.
-pub fn tube_strengths(plate: Experiment) -> Map<(Position, LiquidId), Decades> {
-  var strengths = Map<(Position, LiquidId), Decades>()
+// The `solvent_dilution` of each portion that gets solvent in its tube, by its well and its first
+// liquid.
+pub fn solvent_dilutions(plate: Experiment) -> Map<(Position, LiquidId), Decades> {
+  var dilutions = Map<(Position, LiquidId), Decades>()
   wanted = even_amount(plate)
-  if wanted == 0.0 { return strengths }
+  if wanted == 0.0 { return dilutions }
 
   var wells = plate.wells.map(well => portions_of(plate, well).map(it => Load(plate, it)))
   unmoved = undragged(plate)
@@ -64,12 +65,13 @@ pub fn tube_strengths(plate: Experiment) -> Map<(Position, LiquidId), Decades> {
       skip: wanted * negligible,
     )
     for load in loads {
-      strength = raised_strength(load.carried / load.volume, load.holds / load.volume) else continue
-      strengths[(position, load.liquids[0])] = strength
+      dilution =
+        dilution_to_reach(load.carried / load.volume, load.holds / load.volume) else continue
+      dilutions[(position, load.liquids[0])] = dilution
     }
   }
 
-  strengths
+  dilutions
 }
 
 // Brings all of a liquid's own tubes to the highest level that every one of its wells can take. A

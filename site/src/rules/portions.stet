@@ -1,7 +1,7 @@
 // The first step backward from the finished plate: what has to be pipetted into each well.
 import ./concentration { matches_by_value }
 import ./decades { Decades }
-import ./evening { tube_strengths }
+import ./evening { solvent_dilutions }
 import ./experiment { Experiment }
 import ./grid { Position }
 import ./liquid { Layer, LiquidId, Role }
@@ -11,8 +11,9 @@ import ./well { Dose, Well }
 part proofs/portions
 
 // What goes into a well in one push of the pipette. One that has several doses is a master mix.
-// If solvent is added to its tube, `solvent` is how far from neat the whole of that then is.
-pub data Portion { doses: List<Dose>, volume: Microliters, solvent: Decades? = none }
+// If solvent is added to its tube, `solvent_dilution` is how far from neat solvent the whole of
+// that then is. So a larger one means less solvent: 1 is 10%, and 2 is 1%.
+pub data Portion { doses: List<Dose>, volume: Microliters, solvent_dilution: Decades? = none }
   where doses.size > 0
 
 // A portion, and all the wells that get it.
@@ -148,15 +149,18 @@ pub fn servings(experiment: Experiment) -> List<Serving> {
   claim every serving in result { serving.portion.has_own_volume(experiment) }
   claim if experiment.wells.all(it => it.is_empty()) { result.is_empty() }
 
-  strengths = tube_strengths(experiment)
+  dilutions = solvent_dilutions(experiment)
   var wells_for: WellsFor = Map()
   for position, well in experiment.wells {
     invariant are_noted_before(experiment, wells_for, position)
     invariant every noted, _ in wells_for { noted.has_own_volume(experiment) }
     invariant if experiment.wells.all(it => it.is_empty()) { wells_for.size == 0 }
 
-    portions = portions_of(experiment, well)
-      .map(it => Portion { ..it, solvent: strengths.get((Position(position), it.doses[0].liquid)) })
+    portions = portions_of(experiment, well).map(it => Portion {
+      ..it,
+      solvent_dilution: dilutions.get((Position(position), it.doses[0].liquid)),
+    })
+
     note_portions(edit wells_for, position, portions)
   }
 

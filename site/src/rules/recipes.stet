@@ -16,10 +16,10 @@ const least_tube_volume: Microliters = 20
 // Below this, rounding a master mix's parts to a hundredth could put them off by over 1%.
 const least_mix_part: Microliters = 1
 
-// An intermediate's `solvent` means what a portion's does.
+// An intermediate's `solvent_dilution` means what a portion's does.
 pub type Solution =
   | stock(LiquidId)
-  | intermediate(liquid: LiquidId, decades: Decades, solvent: Decades?)
+  | intermediate(liquid: LiquidId, decades: Decades, solvent_dilution: Decades?)
   | working(Portion)
   | neat_solvent
   | diluted_solvent(Decades)
@@ -27,18 +27,18 @@ pub type Solution =
 pub fn Solution.is_solvent(self) -> Bool { self is :neat_solvent | :diluted_solvent(_) }
 
 // It's none unless solvent is added to a liquid's tube.
-pub fn Solution.strength(self) -> Decades? {
+pub fn Solution.solvent_dilution(self) -> Decades? {
   match self {
-    :intermediate(_, _, solvent) => solvent
-    :working(portion) => portion.solvent
+    :intermediate(_, _, dilution) => dilution
+    :working(portion) => portion.solvent_dilution
     else => none
   }
 }
 
-pub fn Solution.at_strength(self, solvent: Decades?) -> Solution {
+pub fn Solution.with_solvent_dilution(self, dilution: Decades?) -> Solution {
   match self {
-    :intermediate(id, decades, _) => :intermediate(id, decades, solvent)
-    :working(portion) => :working(Portion { ..copy portion, solvent })
+    :intermediate(id, decades, _) => :intermediate(id, decades, dilution)
+    :working(portion) => :working(Portion { ..copy portion, solvent_dilution: dilution })
     else => self
   }
 }
@@ -237,7 +237,8 @@ fn mix_parts(experiment: Experiment, portion: Portion, measurable_share: F64) ->
   neat = portion.doses.map(it => stock_share(experiment, portion, it))
   carries = portion.doses.map(it => solvent_of(experiment.liquid(it.liquid)) > 0)
   mix = Solution.working(portion)
-  added = solvent_share(experiment, mix) - solvent_share(experiment, mix.at_strength(none))
+  added =
+    solvent_share(experiment, mix) - solvent_share(experiment, mix.with_solvent_dilution(none))
   shares = prediluted_beside(added, neat, carries, measurable_share)
   List.filled_by(neat.size, i => Part {
     source: diluted(portion.doses[i].liquid, decades_of(shares[i] / neat[i])),
@@ -281,7 +282,7 @@ pub fn strength_in(experiment: Experiment, portion: Portion, dose: Dose) -> F64 
 
 // How much of a solution is solvent, from 0 to 1.
 pub fn solvent_share(experiment: Experiment, solution: Solution) -> F64 {
-  if solution.strength() is some(decades) { return 1.0 / fold_of(decades) }
+  if solution.solvent_dilution() is some(decades) { return 1.0 / fold_of(decades) }
   match solution {
     :neat_solvent => 1.0
     :diluted_solvent(decades) => 1.0 / fold_of(decades)

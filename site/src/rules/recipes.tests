@@ -146,8 +146,8 @@ fn lacks_room_for_solvent(
   total: F64,
   smallest: F64,
 ) -> Bool {
-  strength = mix.solvent else return false
-  var room = total, added = total / fold_of(strength), least = smallest
+  dilution = mix.solvent_dilution else return false
+  var room = total, added = total / fold_of(dilution), least = smallest
   for index, stock in stocks {
     carried = F64(plate.liquid(mix.doses[index].liquid).solvent.units) / 10_000.0
     added -= stock * carried
@@ -223,7 +223,7 @@ fn evened_mix(reagents: [(Microliters, Percentage, Amount)]) -> List<Microliters
   expect_plan_makes_plate(plate)
   expect_no_needless_enlarging(plate)
   mix = plan_for(plate).recipes
-      .first_where(it => it.solution.strength() is not none and it.solution.is_master_mix())
+      .first_where(it => it.solution.solvent_dilution() is not none and it.solution.is_master_mix())
     else panic("no mix gets solvent")
   expect mix.diluent == 0
   mix.ingredients.map(it => it.volume)

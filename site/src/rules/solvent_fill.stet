@@ -7,18 +7,20 @@ import ./volume { Microliters }
 // A well has to end within a hundredth of its level, and other roundings take some of that.
 const tolerance = 0.004
 
-// A tube's strength is kept to five figures, so a smaller share of it than this is only rounding.
+// A tube's share of solvent is kept to five figures, so less than this much of it is only rounding.
 const noise = 0.0001
 
-// The strength of a tube whose share of solvent is to be raised, or none if that's no change.
-pub fn raised_strength(carried: F64, wanted: F64) -> Decades? {
+// The `solvent_dilution` that raises a tube's share of solvent to `wanted`, or none if that's no
+// change.
+pub fn dilution_to_reach(carried: F64, wanted: F64) -> Decades? {
   if wanted <= carried * (1.0 + noise) { none } else { decades_for_share(wanted) }
 }
 
 // Makes up the solvent that a recipe's ingredients don't bring. None of their volumes changes, and
 // nor does the tube's.
 pub fn with_solvent(plate: Experiment, take recipe: Recipe) -> Recipe {
-  strength = recipe.solution.strength() else return with_sources_in(plate, recipe, medium: 0.0)
+  dilution =
+    recipe.solution.solvent_dilution() else return with_sources_in(plate, recipe, medium: 0.0)
   share = solvent_share(plate, recipe.solution)
   (wanted, space) = (share * F64(recipe.total().units), F64(recipe.diluent.units))
 
@@ -34,9 +36,9 @@ pub fn with_solvent(plate: Experiment, take recipe: Recipe) -> Recipe {
   lacked = wanted - brought(plate, recipe)
   if lacked <= noise * wanted or recipe.diluent == 0 { return recipe }
 
-  // A series that stays at one level is diluted with solvent of that strength, in no more steps.
+  // A series whose tubes all have one share of solvent is diluted with that, in no more steps.
   added = if is_close(share * space, lacked) and not is_close(space, lacked) {
-    Ingredient { source: solvent_at(strength), volume: recipe.diluent }
+    Ingredient { source: solvent_at(dilution), volume: recipe.diluent }
   } else {
     solvent_for(recipe.diluent, lacked, plate.settings.pipette_minimum)
   }
@@ -53,9 +55,9 @@ fn brought(plate: Experiment, recipe: Recipe) -> F64 {
 // `medium` is the share of solvent in all that dilutes an ingredient, if that one may have any.
 fn with_sources_in(plate: Experiment, take recipe: Recipe, medium: F64) -> Recipe {
   for edit ingredient in recipe.ingredients {
-    carried = solvent_share(plate, ingredient.source.at_strength(none))
-    strength = raised_strength(carried, carried + medium * room_in(plate, ingredient.source))
-    ingredient.source = ingredient.source.at_strength(strength)
+    carried = solvent_share(plate, ingredient.source.with_solvent_dilution(none))
+    dilution = dilution_to_reach(carried, carried + medium * room_in(plate, ingredient.source))
+    ingredient.source = ingredient.source.with_solvent_dilution(dilution)
   }
 
   recipe
@@ -73,7 +75,7 @@ fn room_in(plate: Experiment, source: Solution) -> F64 {
   if of_stock == 0.0 {
     0.0
   } else {
-    1.0 - solvent_share(plate, source.at_strength(none)) / of_stock
+    1.0 - solvent_share(plate, source.with_solvent_dilution(none)) / of_stock
   }
 }
 
