@@ -1,19 +1,22 @@
 // Numbers as they're typed into fields. A field that's tied to a Decimal would show 100 as
 // 100.0000.
 import ./concentration { Amount, FourPlaces }
-import ./experiment { Percent }
-import ./liquid { Percentage, Supply, TwoPlaces, WellVolume }
+import ./experiment { WholePercent }
+import ./liquid { DecimalPercent, Supply, TwoPlaces, WellVolume }
 import ./volume { Microliters }
 
 pub fn entry_text<D: Decimal>(number: D) -> Text { number.text().without_trailing_zeros() }
 
 pub fn read_amount(typed: Str) -> Amount? { Amount.of(try FourPlaces.read(try respelled(typed))) }
 
-pub fn read_percentage(typed: Str) -> Percentage? {
-  Percentage.of(try TwoPlaces.read(try respelled(typed)))
+pub fn read_decimal_percent(typed: Str) -> DecimalPercent? {
+  DecimalPercent.of(try TwoPlaces.read(try respelled(typed)))
 }
 
-pub fn read_percent(typed: Str) -> Percent? { Percent.of(try typed.trim().to_int()) }
+pub fn read_whole_percent(typed: Str) -> WholePercent? {
+  WholePercent.of(try typed.trim().to_int())
+}
+
 pub fn read_supply(typed: Str) -> Supply? { Supply.of(try read_volume(typed)) }
 pub fn read_well_volume(typed: Str) -> WellVolume? { WellVolume.of(try read_volume(typed)) }
 
@@ -21,12 +24,16 @@ pub fn amount_problem(typed: Str) -> Literal? {
   if read_amount(typed) is none { "Enter 0.0001 to 1e9, with up to four decimals." } else { none }
 }
 
-pub fn percent_problem(typed: Str) -> Literal? {
-  if read_percent(typed) is none { "Enter a whole number from 0 to 100." } else { none }
+pub fn whole_percent_problem(typed: Str) -> Literal? {
+  if read_whole_percent(typed) is none { "Enter a whole number from 0 to 100." } else { none }
 }
 
-pub fn percentage_problem(typed: Str) -> Literal? {
-  if read_percentage(typed) is none { "Enter 0 to 100, with up to two decimals." } else { none }
+pub fn decimal_percent_problem(typed: Str) -> Literal? {
+  if read_decimal_percent(typed) is none {
+    "Enter 0 to 100, with up to two decimals."
+  } else {
+    none
+  }
 }
 
 pub fn supply_problem(typed: Str) -> Literal? {
@@ -50,8 +57,8 @@ expect read_amount(" 2.5 ") == 2.5 and read_amount("2,5") == 2.5 and read_amount
 expect read_amount("5e5") == 500_000
 expect ["", "0", "-1", "1,500", "0.00001", "ten", "2e9"].all(it => read_amount(it) is none)
 
-expect read_percentage("0") == 0
-  and read_percentage("0,25") == 0.25
-  and read_percentage("100") == 100
+expect read_decimal_percent("0") == 0
+  and read_decimal_percent("0,25") == 0.25
+  and read_decimal_percent("100") == 100
 
-expect ["", "-0.01", "0.001", "100.01"].all(it => read_percentage(it) is none)
+expect ["", "-0.01", "0.001", "100.01"].all(it => read_decimal_percent(it) is none)

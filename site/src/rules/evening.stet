@@ -52,7 +52,7 @@ pub fn solvent_dilutions(plate: Experiment) -> Map<(Position, LiquidId), Decades
   var wells = plate.wells.map(well => portions_of(plate, well).map(it => Load(plate, it)))
   unmoved = undragged(plate)
   for id in plate.liquids.map(it => it.id).sorted_by(it => turn_of(unmoved, it)) {
-    level_liquid(edit wells, id, wanted)
+    even_out_liquid(edit wells, id, wanted)
   }
 
   peaks = peaks_of(wells)
@@ -74,18 +74,20 @@ pub fn solvent_dilutions(plate: Experiment) -> Map<(Position, LiquidId), Decades
   dilutions
 }
 
-// Brings all of a liquid's own tubes to the highest level that every one of its wells can take. A
+// Brings all of a liquid's own tubes to the most solvent that every one of its wells can take. A
 // series then needs no more tubes than it did, and one dilution of the solvent serves all of it.
-fn level_liquid(edit wells: List<List<Load>>, id: LiquidId, wanted: F64) {
+fn even_out_liquid(edit wells: List<List<Load>>, id: LiquidId, wanted: F64) {
   allowed = wells.filter_map(loads => {
     own = try loads.find_where(it => it.liquids == [id])
     some(loads[own].holds + still_lacked(loads, wanted))
   })
 
-  level = allowed.min() else return
+  amount = allowed.min() else return
   for edit loads in wells {
     for edit load in loads {
-      if load.liquids == [id] and level - load.holds > wanted * negligible { load.raise_to(level) }
+      if load.liquids == [id] and amount - load.holds > wanted * negligible {
+        load.raise_to(amount)
+      }
     }
   }
 }

@@ -2,22 +2,22 @@
 import json { Json }
 import ./concentration { Concentration }
 import ./grid { Position, well_count }
-import ./liquid { Layer, Liquid, LiquidId, Percentage, Supply, WellVolume }
+import ./liquid { DecimalPercent, Layer, Liquid, LiquidId, Supply, WellVolume }
 import ./well { Dose, Well, is_cleared, is_without }
 
-pub type Percent = Int where 0 <= it <= 100
+pub type WholePercent = Int where 0 <= it <= 100
 
 pub data Settings {
   final_volume: WellVolume = 100,
   well_capacity: WellVolume = 360,
   pipette_minimum: WellVolume = 1,
-  waste: Percent = 10,
+  waste: WholePercent = 10,
   diluent: Text = "Buffer",
   diluent_on_hand: Supply = 50_000,
   needs_positive_control: Bool = false,
   solvent: Text = "DMSO",
   solvent_on_hand: Supply = 1000,
-  solvent_limit: Percentage = 1,
+  solvent_limit: DecimalPercent = 1,
   evens_solvent: Bool = false,
   fills_edges: Bool = false,
 }

@@ -39,9 +39,9 @@ pub fn tube_label(plate: Experiment, solution: Solution) -> Text {
 
   share = solvent_share(plate, solution)
   if share == 0.0 { return names.join(" + ") }
-  level = "{plate.settings.solvent} {strength_text(share * 100.0, :percent)}"
-  if names.is_empty() { return "{level} in {plate.settings.diluent}" }
-  "{names.join(" + ")}, total {level}"
+  solvent = "{plate.settings.solvent} {strength_text(share * 100.0, :percent)}"
+  if names.is_empty() { return "{solvent} in {plate.settings.diluent}" }
+  "{names.join(" + ")}, total {solvent}"
 }
 
 // A tube's number means little by itself, so its label follows it.

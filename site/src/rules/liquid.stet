@@ -39,7 +39,7 @@ pub type Supply = Microliters where 0 <= it <= 10_000_000
 pub type TwoPlaces = Decimal(2)
 
 // How much of a stock, or of a well, is solvent.
-pub type Percentage = TwoPlaces where 0 <= it <= 100
+pub type DecimalPercent = TwoPlaces where 0 <= it <= 100
 
 pub data Liquid {
   key id: LiquidId = 0,
@@ -54,7 +54,7 @@ pub data Liquid {
   // The reagents that say this reach each well together, in a master mix.
   is_premixed: Bool = false,
   // How much of the stock is the plate's solvent. A blank has no stock, so its figure is ignored.
-  solvent: Percentage = 0,
+  solvent: DecimalPercent = 0,
 }
 
 pub Role is Json

@@ -1,6 +1,6 @@
 // A liquid while its form is being filled in.
 import unicode
-import ./entry { entry_text, read_amount, read_percentage, read_supply, read_well_volume }
+import ./entry { entry_text, read_amount, read_decimal_percent, read_supply, read_well_volume }
 import ./experiment { Experiment }
 import ./liquid { Color, Layer, Liquid, Role }
 import ./volume { Microliters }
@@ -27,7 +27,7 @@ pub fn LiquidDraft.finished(self) -> Liquid? {
     stock: try read_amount(@stock),
     on_hand: try read_supply(@on_hand),
     per_well: try read_well_volume(@per_well),
-    solvent: try read_percentage(@solvent),
+    solvent: try read_decimal_percent(@solvent),
   }
 }
 

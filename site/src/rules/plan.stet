@@ -10,7 +10,9 @@ import ./portions {
 import ./recipes { Ingredient, Recipe, Solution, recipes_for, solution_for, tube_need, with_waste }
 import ./solvent_check { ends_at_levels }
 import ./solvent_room { is_cramped }
-import ./steps { Bench, Mishap, Step, Vessel, change_in, is_safe, level_after, rehearse, supply_of }
+import ./steps {
+  Bench, Mishap, Step, Vessel, change_in, is_safe, rehearse, supply_of, volume_after,
+}
 import ./volume { Microliters }
 import ./well { Dose }
 
@@ -81,7 +83,7 @@ pub fn plan_for(experiment: Experiment) -> Plan {
   // to be filled at 200 µL, and the others stay dry.
   claim if result.obstacles.is_empty() {
     every position: Position {
-      gain(result.steps, position) == final_level(experiment, position)
+      gain(result.steps, position) == planned_volume(experiment, position)
     }
   }
 
@@ -152,7 +154,7 @@ spec fn gain(steps: [Step], position: Position) -> Int {
   steps.sum(it => change_in(:well(position), it))
 }
 
-spec fn final_level(experiment: Experiment, position: Position) -> Int {
+spec fn planned_volume(experiment: Experiment, position: Position) -> Int {
   if experiment.wells[position].is_empty() {
     edge_fill(experiment, position)
   } else {

@@ -1,5 +1,6 @@
 // Chooses how far to dilute a master mix's reagents beforehand, so that the mix can stay small.
-// Everything here is a share, which is a fraction of the mix.
+// Everything here is a share, which is a fraction of the mix. A floor is a share that all the
+// thinner reagents are raised to.
 import ./blend { least_diluent_share }
 
 // Round folds let many mixes draw on one intermediate. The first of these lists that fits is used,
@@ -53,8 +54,8 @@ pub fn prediluted_beside(solvent: F64, neat: [F64], carries: [Bool], measurable:
 
   // Setting the solvent aside lets more mixes share their intermediates, so it's given up only for
   // a mix that's clearly smaller.
-  level = min(highest_level_beside(solvent, neat, carries), measurable)
-  if level <= least * least_fold { apart } else { with_rest_in_carrier(neat, carries, level) }
+  floor = min(highest_floor_beside(solvent, neat, carries), measurable)
+  if floor <= least * least_fold { apart } else { with_rest_in_carrier(neat, carries, floor) }
 }
 
 // The solvent's share is set aside first, in the reagents that need diluting anyway if it can be.
@@ -75,30 +76,30 @@ fn with_solvent_set_aside(
 
 // The highest share that every reagent can be raised to, if the solvent all goes in with those that
 // carry some. They have to be left room for it, and for a dilution that isn't too gentle.
-fn highest_level_beside(solvent: F64, neat: [F64], carries: [Bool]) -> F64 {
+fn highest_floor_beside(solvent: F64, neat: [F64], carries: [Bool]) -> F64 {
   var carriers = List<F64>(), others = List<F64>()
   for index, share in neat {
     if carries[index] { carriers.push(share) } else { others.push(share) }
   }
 
   thinnest = carriers.min() else panic("solvent is added to a mix that carries none")
-  (room, gentlest) = (1.0 - neat.sum(), thinnest * (least_fold - 1.0))
-  if room < gentlest { return 0.0 }
+  (free, gentlest) = (1.0 - neat.sum(), thinnest * (least_fold - 1.0))
+  if free < gentlest { return 0.0 }
 
-  // The solvent's share is rounded, so where it just fills the room it may be a hair over.
-  spare = max(room - max(solvent, gentlest), 0.0)
-  min(highest_level(neat, room), highest_level(others, room: spare))
+  // The solvent's share is rounded, so where it just fills the mix it may be a hair over.
+  spare = max(free - max(solvent, gentlest), 0.0)
+  min(highest_floor(neat, free), highest_floor(others, free: spare))
 }
 
-// How high the thinnest of these can be raised, if they have this much room to share.
-fn highest_level(shares: [F64], room: F64) -> F64 {
+// How high the thinnest of these can be raised, if `free` is divided between them.
+fn highest_floor(shares: [F64], free: F64) -> F64 {
   rising = shares.sorted()
-  List.filled_by(rising.size, i => (rising[..i + 1].sum() + room) / F64(i + 1)).min() else 1.0
+  List.filled_by(rising.size, i => (rising[..i + 1].sum() + free) / F64(i + 1)).min() else 1.0
 }
 
-// Raises the thin reagents to `level`. The thinnest one that carries solvent takes all that's left.
-fn with_rest_in_carrier(neat: [F64], carries: [Bool], level: F64) -> List<F64> {
-  var shares = neat.map(it => if it * least_fold <= level { level } else { it })
+// Raises the thin reagents to `floor`. The thinnest one that carries solvent takes all that's left.
+fn with_rest_in_carrier(neat: [F64], carries: [Bool], floor: F64) -> List<F64> {
+  var shares = neat.map(it => if it * least_fold <= floor { floor } else { it })
   taker = List.filled_by(neat.size, i => i).filter(i => carries[i]).min_by(i => neat[i])
     else panic("solvent is added to a mix that carries none")
   shares[taker] += 1.0 - shares.sum()
@@ -112,13 +113,13 @@ fn raised(share: F64, enough: F64, folds: [F64]) -> F64 {
 }
 
 // The thin reagents take up all of the diluent, which leaves no drop of it to pipette. They end at
-// one level, since the thinnest decides how large the mix has to be.
+// one floor, since the thinnest decides how large the mix has to be.
 fn with_all_diluent(neat: [F64], thin_below: F64) -> List<F64> {
   thin = neat.filter(it => it < thin_below)
   thickest = thin.max() else return copy neat
-  level = (1.0 - neat.sum() + thin.sum()) / F64(thin.size)
-  if level < thickest * least_fold { return with_all_diluent(neat, thin_below: thickest) }
-  neat.map(it => if it < thin_below { level } else { it })
+  floor = (1.0 - neat.sum() + thin.sum()) / F64(thin.size)
+  if floor < thickest * least_fold { return with_all_diluent(neat, thin_below: thickest) }
+  neat.map(it => if it < thin_below { floor } else { it })
 }
 
 expect prediluted([0.5, 0.25], 0.25) == [0.5, 0.25]

@@ -1,7 +1,7 @@
 // Works backward from what the wells get to the tubes that have to be mixed.
 import ./blend { blend }
 import ./decades { Decades, decade, decades_of, fold_of }
-import ./experiment { Experiment, Percent }
+import ./experiment { Experiment, WholePercent }
 import ./liquid { LiquidId }
 import ./portions { Portion, Serving, demand_of, is_neat, one_dose_is_neat, turn_of, undragged }
 import ./predilution { prediluted_beside }
@@ -85,13 +85,13 @@ spec fn Solution.is_made_of(self, liquid: LiquidId) -> Bool {
 // An ingredient whose volume isn't settled yet. `share` is its fraction of the tube.
 type Part { source: Solution, share: F64 }
 
-pub fn with_waste(volume: Microliters, waste: Percent) -> Microliters {
+pub fn with_waste(volume: Microliters, waste: WholePercent) -> Microliters {
   claim result.units * 100 >= volume.units * (100 + waste) > (result.units - 1) * 100
 
   Microliters.units((volume.units * (100 + waste)).ceil_div(100))
 }
 
-pub fn tube_need(drawn: Microliters, waste: Percent) -> Microliters {
+pub fn tube_need(drawn: Microliters, waste: WholePercent) -> Microliters {
   max(with_waste(drawn, waste), least_tube_volume)
 }
 
@@ -215,8 +215,8 @@ fn serial_part(experiment: Experiment, portion: Portion, others: [Solution]) -> 
     some(Part { source, share: 1.0 / F64(try stronger.concentration.fold_to(dose.concentration)) })
   })
 
-  level = solvent_share(experiment, :working(portion))
-  candidates.max_by(it => (it.share, -(solvent_share(experiment, it.source) - level).abs()))
+  wanted = solvent_share(experiment, :working(portion))
+  candidates.max_by(it => (it.share, -(solvent_share(experiment, it.source) - wanted).abs()))
 }
 
 // Takes a single liquid from its stock, or from an intermediate dilution if that would be too

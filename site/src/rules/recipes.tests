@@ -7,7 +7,7 @@ import ../testing/random_plates { pick, random_even_plate, random_plate }
 import ./concentration { Amount, Concentration }
 import ./experiment { Settings }
 import ./labels { solutes }
-import ./liquid { Liquid, Percentage }
+import ./liquid { DecimalPercent, Liquid }
 import ./plan { Plan, plan_for }
 import ./portions { servings }
 import ./solvent_room { cramped_wells }
@@ -186,7 +186,7 @@ fn random_mixes(seed: u64) -> Experiment {
 
   for _ in 0..2 + rng.below(4) {
     per_well = pick<Microliters>(edit rng, [0.5, 1, 2, 3, 5, 10, 18])
-    solvent = pick<Percentage>(edit rng, [0, 0, 10, 100, 100])
+    solvent = pick<DecimalPercent>(edit rng, [0, 0, 10, 100, 100])
     id = plate.add(Liquid { ..ample, per_well, solvent, is_premixed: true })
     for position in 0..12 {
       percent = pick(edit rng, [100, 100, 1, 1 + rng.below(100), 1 + rng.below(100)])
@@ -211,7 +211,7 @@ test "nor is a mix that gets added solvent enlarged unless it must be" (seed: u6
 
 // Each reagent has a volume in a well, a percentage of solvent and a concentration in A2. A1 has
 // them all undiluted, which sets the level. This gives the volumes of the reagents in A2's mix.
-fn evened_mix(reagents: [(Microliters, Percentage, Amount)]) -> List<Microliters> {
+fn evened_mix(reagents: [(Microliters, DecimalPercent, Amount)]) -> List<Microliters> {
   var painted = Experiment("Mix")
   for (per_well, solvent, amount) in reagents {
     id = painted.add(Liquid { ..ample, per_well, solvent, is_premixed: true })

@@ -10,9 +10,9 @@ pub type Shading { spans: Map<LiquidId, (F64, F64)> }
 pub fn Shading.new(wells: [Well]) -> Shading {
   var spans = Map<LiquidId, (F64, F64)>()
   for dose in wells.flat_map(it => it.doses()) {
-    level = dose.concentration.to_float().ln()
-    (low, high) = spans.get(dose.liquid) else (level, level)
-    spans[dose.liquid] = (min(low, level), max(high, level))
+    logarithm = dose.concentration.to_float().ln()
+    (low, high) = spans.get(dose.liquid) else (logarithm, logarithm)
+    spans[dose.liquid] = (min(low, logarithm), max(high, logarithm))
   }
 
   Shading { spans }

@@ -3,10 +3,10 @@ import ./concentration { strength_text }
 import ./experiment { Experiment }
 import ./fraction { Fraction, Ratio }
 import ./grid { Position, well_count }
-import ./liquid { Liquid, Percentage }
+import ./liquid { DecimalPercent, Liquid }
 import ./well { Dose, Well }
 
-pub fn solvent_of(liquid: Liquid) -> Percentage {
+pub fn solvent_of(liquid: Liquid) -> DecimalPercent {
   if liquid.role == :blank { 0 } else { liquid.solvent }
 }
 

@@ -27,8 +27,8 @@ pub fn with_solvent(plate: Experiment, take recipe: Recipe) -> Recipe {
   // The ingredients are made another way if they bring too much, or leave too much to add.
   if not (-noise * wanted <= wanted - brought(plate, recipe) <= space + noise * wanted) {
     recipe = with_sources_in(plate, recipe, medium: 0.0)
-    room =
-      space + recipe.ingredients.map(it => room_in(plate, it.source) * F64(it.volume.units)).sum()
+    room = space
+      + recipe.ingredients.map(it => non_stock_share(plate, it.source) * F64(it.volume.units)).sum()
     medium = if room > 0.0 { min((wanted - brought(plate, recipe)) / room, 1.0) } else { 0.0 }
     recipe = with_sources_in(plate, recipe, medium)
   }
@@ -56,15 +56,17 @@ fn brought(plate: Experiment, recipe: Recipe) -> F64 {
 fn with_sources_in(plate: Experiment, take recipe: Recipe, medium: F64) -> Recipe {
   for edit ingredient in recipe.ingredients {
     carried = solvent_share(plate, ingredient.source.with_solvent_dilution(none))
-    dilution = dilution_to_reach(carried, carried + medium * room_in(plate, ingredient.source))
+    dilution =
+      dilution_to_reach(carried, carried + medium * non_stock_share(plate, ingredient.source))
     ingredient.source = ingredient.source.with_solvent_dilution(dilution)
   }
 
   recipe
 }
 
-// The share of an ingredient that isn't stock. It's 0 for a liquid that carries no solvent.
-fn room_in(plate: Experiment, source: Solution) -> F64 {
+// The share of an ingredient that isn't stock, and so could be solvent. It's 0 for a liquid that
+// carries none.
+fn non_stock_share(plate: Experiment, source: Solution) -> F64 {
   id = match source {
     :intermediate(liquid, _, _) => liquid
     :working(portion) => portion.doses[0].liquid

@@ -52,7 +52,7 @@ fn Bench.capacity(self, vessel: Vessel) -> Microliters {
   }
 }
 
-pub spec fn level_after(bench: Bench, steps: [Step], vessel: Vessel) -> Int {
+pub spec fn volume_after(bench: Bench, steps: [Step], vessel: Vessel) -> Int {
   bench.at_start(vessel).units + steps.sum(step => change_in(vessel, step))
 }
 
@@ -68,9 +68,9 @@ pub spec fn is_safe(bench: Bench, steps: [Step]) -> Bool {
 }
 
 spec fn is_safe_at(bench: Bench, steps: [Step], i: Int) -> Bool {
-  steps[i].volume.units * steps[i].targets.size <= level_after(bench, steps[..i], steps[i].source)
+  steps[i].volume.units * steps[i].targets.size <= volume_after(bench, steps[..i], steps[i].source)
     and every target in steps[i].targets {
-      level_after(bench, steps[..i + 1], target) <= bench.capacity(target).units
+      volume_after(bench, steps[..i + 1], target) <= bench.capacity(target).units
     }
 }
 
@@ -81,9 +81,9 @@ pub fn rehearse(bench: Bench, steps: [Step]) -> Mishap? {
   claim (result is none) == is_safe(bench, steps)
 
   for i, step in steps {
-    if step.drawn() > bench.level(steps[..i], step.source) { return :runs_dry(step.source) }
+    if step.drawn() > bench.held(steps[..i], step.source) { return :runs_dry(step.source) }
     for target in step.targets {
-      if bench.level(steps[..i + 1], target) > bench.capacity(target).units {
+      if bench.held(steps[..i + 1], target) > bench.capacity(target).units {
         return :overflows(target)
       }
     }
@@ -93,22 +93,22 @@ pub fn rehearse(bench: Bench, steps: [Step]) -> Mishap? {
 }
 
 // How much a vessel holds once these steps are done.
-pub fn Bench.level(self, done: [Step], vessel: Vessel) -> Int {
-  claim result == level_after(self, done, vessel)
+pub fn Bench.held(self, done: [Step], vessel: Vessel) -> Int {
+  claim result == volume_after(self, done, vessel)
 
-  var level = @at_start(vessel).units
+  var volume = @at_start(vessel).units
   for step in done {
-    if step.source == vessel { level -= step.drawn() }
-    level += step.poured_into(vessel)
+    if step.source == vessel { volume -= step.drawn() }
+    volume += step.poured_into(vessel)
   }
 
-  level
+  volume
 }
 
 // Whoever follows safe steps never finds that a vessel owes liquid, wherever she stops.
 pub proof fn nothing_goes_below_empty(bench: Bench, steps: [Step], done: Size, vessel: Vessel) {
   require is_safe(bench, steps) and done <= steps.size
-  claim level_after(bench, steps[..done], vessel) >= 0
+  claim volume_after(bench, steps[..done], vessel) >= 0
 
   if done > 0 { nothing_goes_below_empty(bench, steps, done - 1, vessel) }
 }
@@ -116,7 +116,7 @@ pub proof fn nothing_goes_below_empty(bench: Bench, steps: [Step], done: Size, v
 // Nor does she find a well above its brim.
 pub proof fn no_well_spills(bench: Bench, steps: [Step], done: Size, position: Position) {
   require is_safe(bench, steps) and done <= steps.size
-  claim level_after(bench, steps[..done], :well(position))
+  claim volume_after(bench, steps[..done], :well(position))
     <= bench.experiment.settings.well_capacity.units
 
   if done > 0 { no_well_spills(bench, steps, done - 1, position) }

@@ -2,7 +2,7 @@
 import json { Json }
 import ./concentration { Amount, Unit }
 import ./experiment { Experiment }
-import ./liquid { Liquid, LiquidId, Percentage }
+import ./liquid { DecimalPercent, Liquid, LiquidId }
 import ./steps { Step }
 
 // A stock as it was labeled when she drew from it.
@@ -11,7 +11,7 @@ pub data Vial {
   name: Text,
   concentration: Amount,
   unit: Unit,
-  solvent: Percentage = 0,
+  solvent: DecimalPercent = 0,
 }
 
 // The steps are saved in words, so that a tick counts only while the plan still says the same. The

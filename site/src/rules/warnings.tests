@@ -5,7 +5,7 @@ import ../testing/plates { dyed_pair, named_pair, short_series }
 import ../testing/random_plates { pick }
 import ./concentration { Amount, Concentration }
 import ./experiment { Settings }
-import ./liquid { Percentage, Role }
+import ./liquid { DecimalPercent, Role }
 import ./plan { plan_for }
 
 test "the strength that a warning advises is the most that can be made" {
@@ -49,7 +49,7 @@ fn randomly_named(seed: u64) -> Experiment {
       name,
       role: pick(edit rng, Role.all),
       per_well: 10,
-      solvent: pick<Percentage>(edit rng, [0, 0, 0, 0, 0.01, 100]),
+      solvent: pick<DecimalPercent>(edit rng, [0, 0, 0, 0, 0.01, 100]),
       is_premixed: rng.below(2) == 0,
     })
 

@@ -3,7 +3,7 @@ import random
 import ../rules/concentration { Amount, Concentration }
 import ../rules/experiment { Experiment, Settings }
 import ../rules/grid { block }
-import ../rules/liquid { Layer, Liquid, Percentage, Role }
+import ../rules/liquid { DecimalPercent, Layer, Liquid, Role }
 import ../rules/solvent_room { cramped_wells }
 import ../rules/volume { Microliters }
 import ./painting { evened }
@@ -71,7 +71,7 @@ pub fn with_random_solvent(take plate: Experiment, edit rng: random.Rng) -> Expe
   for liquid in copy plate.liquids {
     plate.update(Liquid {
       ..liquid,
-      solvent: pick<Percentage>(edit rng, [0, 0.01, 33.33, 100, 100]),
+      solvent: pick<DecimalPercent>(edit rng, [0, 0.01, 33.33, 100, 100]),
     })
   }
 

@@ -1,8 +1,8 @@
 // The volumes and limits that the recipes are worked out from.
 import unicode
 import ../rules/entry {
-  entry_text, percent_problem, percentage_problem, read_percent, read_percentage, read_supply,
-  read_well_volume, supply_problem, well_volume_problem,
+  decimal_percent_problem, entry_text, read_decimal_percent, read_supply, read_well_volume,
+  read_whole_percent, supply_problem, well_volume_problem, whole_percent_problem,
 }
 import ../rules/liquid { WellVolume }
 import ../state/document
@@ -35,7 +35,7 @@ pub view BenchSettings() {
       label="Allowance for waste"
       unit="%"
       saved="{@settings.waste}"
-      problem_with={percent_problem}
+      problem_with={whole_percent_problem}
       on.enter={set_waste(value)}
     />
     <NameSetting label="Diluent" name={@settings.diluent} on.enter={name_diluent(value)}/>
@@ -74,7 +74,7 @@ view SolventSettings() {
     label="Limit of solvent in a well"
     unit="%"
     saved={entry_text(@settings.solvent_limit)}
-    problem_with={percentage_problem}
+    problem_with={decimal_percent_problem}
     on.enter={set_solvent_limit(value)}
   />
   <label>
@@ -89,7 +89,7 @@ view SolventSettings() {
 }
 
 fn set_waste(typed: Str) {
-  waste = read_percent(typed) else return
+  waste = read_whole_percent(typed) else return
   document.change(it => it.settings.waste = waste)
 }
 
@@ -114,7 +114,7 @@ fn set_solvent_on_hand(typed: Str) {
 }
 
 fn set_solvent_limit(typed: Str) {
-  limit = read_percentage(typed) else return
+  limit = read_decimal_percent(typed) else return
   document.change(it => it.settings.solvent_limit = limit)
 }
 

@@ -12,7 +12,9 @@ import ../state/painting
 import ./control_badges { ControlBadges }
 import ./swatch { Swatch }
 
-pub data ConditionRow { first: Int, wells: Text, contents: Text, repeats: Int }
+// The Contents column is sorted by `contents_rank`, and drawn from `first`. The rank is text, since
+// a column of numbers would be aligned to the right.
+pub data ConditionRow { first: Int, wells: Text, contents_rank: Text, repeats: Int }
 pub ConditionRow is fields.Fields
 
 // Each condition is known by its first well.
@@ -29,15 +31,14 @@ fn row_of(condition: Condition) -> ConditionRow {
   ConditionRow {
     first: condition.first,
     wells: grid.ranges(condition.positions),
-    // This is only sorted by. It's text, since a column of numbers would be aligned to the right.
-    contents: rank.zero_pad(2),
+    contents_rank: rank.zero_pad(2),
     repeats: condition.positions.size,
   }
 }
 
 pub view Conditions() {
   live columns = [
-    data_table.column("contents", "Contents", cell_class: "wrap"),
+    data_table.column("contents_rank", "Contents", cell_class: "wrap"),
     data_table.column("wells", "Wells", width: 84, cell_class: "wrap"),
     data_table.column("repeats", "n", width: 48),
   ]
@@ -58,7 +59,7 @@ pub view Conditions() {
     >
       view cell(row, field) {
         match field {
-          "contents" => <Contents position={row.first}/>
+          "contents_rank" => <Contents position={row.first}/>
           else => "{@table.cell_text(row, field)}"
         }
       }

@@ -18,7 +18,7 @@ pub view FillingPlate() {
 
 view FillingWell(position: Position) {
   live poured = findings.plan.steps[..progress.done].filter(it => it.targets.has(:well(position)))
-  live level = Microliters.units(@poured.sum(it => it.volume.units))
+  live held = Microliters.units(@poured.sum(it => it.volume.units))
   live is_edge = findings.edges.has(position)
   live full = if @is_edge { edge_volume } else { document.experiment.settings.final_volume }
 
@@ -29,7 +29,7 @@ view FillingWell(position: Position) {
     class.edge={@is_edge}
     class.target={progress.next_step?.targets.has(:well(position)) == true}
     role="img"
-    aria-label="{grid.name(position)}: {volume_text(@level)}"
+    aria-label="{grid.name(position)}: {volume_text(@held)}"
     aria-description={
       if @is_edge { some("An edge well, which isn't part of the experiment") } else { none }
     }
@@ -39,6 +39,6 @@ view FillingWell(position: Position) {
       color = color_of(document.experiment, findings.plan.recipes, step.source)
       <div class="band" style.height="{share * 100.0}%" style.background-color={color?.css}></div>
     }
-    if @level > 0 { <span>{@level.text().without_trailing_zeros()}</span> }
+    if @held > 0 { <span>{@held.text().without_trailing_zeros()}</span> }
   </div>
 }

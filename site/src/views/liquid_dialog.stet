@@ -1,7 +1,9 @@
 // The form that adds a liquid, or changes one.
 import widgets/dialog
 import ../rules/concentration { Unit }
-import ../rules/entry { amount_problem, percentage_problem, supply_problem, well_volume_problem }
+import ../rules/entry {
+  amount_problem, decimal_percent_problem, supply_problem, well_volume_problem,
+}
 import ../rules/liquid { Color, Liquid }
 import ../rules/liquid_draft { LiquidDraft, edit_warning }
 import ../rules/names { name_problem }
@@ -135,7 +137,7 @@ view Quantities(edit draft: LiquidDraft) {
       label="Solvent in the stock"
       unit="%"
       typed={edit @draft.solvent}
-      problem={percentage_problem(@draft.solvent)}
+      problem={decimal_percent_problem(@draft.solvent)}
       hint="It's 100 if it comes in neat {document.experiment.settings.solvent}."
     />
   </div>

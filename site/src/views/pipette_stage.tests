@@ -71,7 +71,7 @@ test "the wells fill and the tubes empty as the steps are done" {
 
   // The buffer is 40 of the well's 100 µL, and the tube's height is the root of 120 / 500.
   expect tab.attribute(well("A1", ".band"), "style")?.contains("height: 40%") == true
-  expect tab.attribute(css(".slot.source .level"), "style")?.contains("height: 49%") == true
+  expect tab.attribute(css(".slot.source .fill"), "style")?.contains("height: 49%") == true
 }
 
 test "holding N down ticks just one step" {

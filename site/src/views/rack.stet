@@ -22,9 +22,9 @@ pub view Rack() {
 
 view RackTube(index: Size, label: Str) {
   live tube = Vessel.tube(index)
-  live level = level_of(@tube)
+  live held = held_in(@tube)
   live name = vessel_name(document.experiment, @tube)
-  live holding = "{volume_text(Microliters.units(@level))} in {@name} ({label})"
+  live holding = "{volume_text(Microliters.units(@held))} in {@name} ({label})"
 
   <div
     class="slot"
@@ -34,13 +34,13 @@ view RackTube(index: Size, label: Str) {
     aria-label={@holding}
     title={@holding}
   >
-    <TubeArt index={index} level={@level}/>
+    <TubeArt index={index} held={@held}/>
     <small>{@name}</small>
-    <small class="muted">{Microliters.units(@level).text().without_trailing_zeros()}</small>
+    <small class="muted">{Microliters.units(@held).text().without_trailing_zeros()}</small>
   </div>
 }
 
-fn level_of(vessel: Vessel) -> Int {
+fn held_in(vessel: Vessel) -> Int {
   bench = Bench { experiment: document.experiment, tube_sizes: findings.plan.tube_sizes }
-  bench.level(findings.plan.steps[..progress.done], vessel)
+  bench.held(findings.plan.steps[..progress.done], vessel)
 }

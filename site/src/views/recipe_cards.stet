@@ -40,7 +40,7 @@ view RecipeCard(index: Size, recipe: Recipe, size: Microliters) {
   <article class="recipe" data-tube={index + 1}>
     <div class="picture">
       <strong>{vessel_name(document.experiment, :tube(index))}</strong>
-      <TubeArt index={index} level={recipe.total().units}/>
+      <TubeArt index={index} held={recipe.total().units}/>
     </div>
     <div>
       <h4>{tube_label(document.experiment, recipe.solution)}</h4>

@@ -49,7 +49,7 @@ proof fn preparing_gives_nothing(experiment: Experiment, recipes: [Recipe], step
 proof fn supply_only_falls(bench: Bench, steps: [Step], done: Size, vessel: Vessel) {
   require is_safe(bench, steps) and done <= steps.size and vessel is :diluent | :solvent | :stock(_)
   claim 0
-    <= level_after(bench, steps[..done], vessel)
+    <= volume_after(bench, steps[..done], vessel)
     == supply_of(bench.experiment, vessel) - drawn_from(steps[..done], vessel)
 
   if done > 0 { supply_only_falls(bench, steps, done - 1, vessel) }
