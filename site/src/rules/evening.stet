@@ -4,7 +4,8 @@ import ./decades { Decades }
 import ./experiment { Experiment }
 import ./grid { Position, well_count }
 import ./liquid { LiquidId }
-import ./portions { Portion, Serving, portions_of, spare_room, top_up, turn_of, undragged }
+import ./order { Order }
+import ./portions { Portion, Serving, portions_of, spare_room, top_up }
 import ./recipes { Ingredient, solvent_share, stock_share }
 import ./solvent { most_carried, solvent_of }
 import ./solvent_fill { dilution_to_reach, solvent_for }
@@ -44,16 +45,13 @@ fn still_lacked(loads: [Load], wanted: F64) -> F64 { wanted - loads.map(it => it
 
 // The `solvent_dilution` of each portion that gets solvent in its tube, by its well and its first
 // liquid.
-pub fn solvent_dilutions(plate: Experiment) -> Map<(Position, LiquidId), Decades> {
+pub fn solvent_dilutions(plate: Experiment, settling: Order) -> Map<(Position, LiquidId), Decades> {
   var dilutions = Map<(Position, LiquidId), Decades>()
   wanted = even_amount(plate)
   if wanted == 0.0 { return dilutions }
 
   var wells = plate.wells.map(well => portions_of(plate, well).map(it => Load(plate, it)))
-  unmoved = undragged(plate)
-  for id in plate.liquids.map(it => it.id).sorted_by(it => turn_of(unmoved, it)) {
-    even_out_liquid(edit wells, id, wanted)
-  }
+  for id in settling.liquids() { even_out_liquid(edit wells, id, wanted) }
 
   peaks = peaks_of(wells)
   for position, well in plate.wells {
@@ -119,6 +117,7 @@ fn raise_loads(edit loads: List<Load>, wanted: F64, peaks: Map<List<LiquidId>, F
 }
 
 // For each well, the part of its top-up that makes up whatever solvent its portions don't bring.
+// `served` has to be in settling order, since a sum of floats depends on its order.
 pub fn top_up_solvents(plate: Experiment, served: [Serving]) -> List<Ingredient?> {
   claim are_within_top_ups(plate, result)
 

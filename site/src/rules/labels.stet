@@ -3,7 +3,7 @@ import ./concentration { Concentration, strength_text }
 import ./decades { Decades, fold_of }
 import ./experiment { Experiment }
 import ./liquid { Color, LiquidId }
-import ./portions { turn_of }
+import ./order { doses_as_listed }
 import ./recipes { Recipe, Solution, solvent_share, strength_in }
 import ./steps { Step, Vessel }
 import ./volume { volume_text }
@@ -18,8 +18,7 @@ pub fn solutes(plate: Experiment, solution: Solution) -> List<Solute> {
     :neat_solvent | :diluted_solvent(_) => []
     :stock(id) => [diluted_stock(plate, id, 0)]
     :intermediate(id, decades, _) => [diluted_stock(plate, id, decades)]
-    :working(portion) => portion.doses
-      .sorted_by(it => turn_of(plate, it.liquid))
+    :working(portion) => doses_as_listed(plate, portion.doses)
       .map(it => Solute { liquid: it.liquid, strength: strength_in(plate, portion, it) })
   }
 }

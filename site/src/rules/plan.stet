@@ -1,13 +1,12 @@
 // Puts the recipes and the servings into one pipetting order, and has that rehearsed.
 import ./edges { edge_volume, edges_to_fill, is_edge_to_fill, is_on_edge }
-import ./evening { are_within_top_ups, top_up_solvents }
+import ./evening { are_within_top_ups }
 import ./experiment { Experiment }
 import ./grid { Position, well_count }
 import ./obstacles { Need, Obstacle, is_strong_enough, layout_obstacles }
-import ./portions {
-  Serving, amount_served, is_neat, servings, spare_room, times_painted, top_up, undragged,
-}
-import ./recipes { Ingredient, Recipe, Solution, recipes_for, solution_for, tube_need, with_waste }
+import ./portions { Serving, amount_served, is_neat, spare_room, times_painted, top_up }
+import ./preparation { Preparation, preparation_for }
+import ./recipes { Ingredient, Recipe, Solution, solution_for, tube_need, with_waste }
 import ./solvent_check { ends_at_levels }
 import ./solvent_room { is_cramped }
 import ./steps {
@@ -125,15 +124,9 @@ pub fn plan_for(experiment: Experiment) -> Plan {
   obstacles = layout_obstacles(experiment)
   if not obstacles.is_empty() { return Plan { obstacles } }
 
-  served = servings(experiment)
-
-  // The steps follow her list, but the volumes mustn't depend on where it has a premixed reagent.
-  unmoved = undragged(experiment)
-  to_plan = served.sorted_by(it => it.turn(unmoved))
-  solvents = top_up_solvents(experiment, to_plan)
-  recipes = recipes_for(experiment, to_plan, top_ups: solvents)
+  Preparation { recipes, top_ups, servings } = preparation_for(experiment)
   tube_sizes = recipes.map(it => tube_for(it.total()))
-  steps = steps_for(experiment, served, solvents, recipes)
+  steps = steps_for(experiment, servings, top_ups, recipes)
   bench = Bench { experiment, tube_sizes }
   needs = needs_of(bench, steps)
   scant = needs.filter(it => it.volume <= it.on_hand < it.to_fetch)

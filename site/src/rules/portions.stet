@@ -4,7 +4,8 @@ import ./decades { Decades }
 import ./evening { solvent_dilutions }
 import ./experiment { Experiment }
 import ./grid { Position }
-import ./liquid { Layer, LiquidId, Role }
+import ./liquid { Role }
+import ./order { Order }
 import ./volume { Microliters }
 import ./well { Dose, Well }
 
@@ -66,6 +67,15 @@ spec fn amount_painted(experiment: Experiment, well: Well, measure: Measure) -> 
   match measure {
     :volume => liquid_volume(experiment, well)
     :times(dose) => times_painted(experiment, well, dose)
+  }
+}
+
+pub spec fn serves_as_painted(experiment: Experiment, served: [Serving]) -> Bool {
+  every position: Position {
+    every measure: Measure {
+      amount_served(served, position, measure)
+        == amount_painted(experiment, experiment.wells[position], measure)
+    }
   }
 }
 
@@ -136,20 +146,14 @@ pub fn top_up(experiment: Experiment, well: Well) -> Microliters {
 
 type WellsFor = Map<Portion, List<Position>>
 
-// These are in pipetting order. Each liquid goes from weak to strong, so that what clings to a tip
+// These are in settling order. Each liquid goes from weak to strong, so that what clings to a tip
 // does the least harm.
-pub fn servings(experiment: Experiment) -> List<Serving> {
-  claim every position: Position {
-    every measure: Measure {
-      amount_served(result, position, measure)
-        == amount_painted(experiment, experiment.wells[position], measure)
-    }
-  }
-
+pub fn servings(experiment: Experiment, settling: Order) -> List<Serving> {
+  claim serves_as_painted(experiment, result)
   claim every serving in result { serving.portion.has_own_volume(experiment) }
   claim if experiment.wells.all(it => it.is_empty()) { result.is_empty() }
 
-  dilutions = solvent_dilutions(experiment)
+  dilutions = solvent_dilutions(experiment, settling)
   var wells_for: WellsFor = Map()
   for position, well in experiment.wells {
     invariant are_noted_before(experiment, wells_for, position)
@@ -168,13 +172,8 @@ pub fn servings(experiment: Experiment) -> List<Serving> {
   spec unsorted = found
   prove serves_as_noted(unsorted, wells_for)
   found.sort_by(it => it.portion.doses.map(dose => dose.concentration.to_float()))
-  found.sort_by(it => it.turn(experiment))
+  settling.sort_servings(edit found)
   found
-}
-
-// A master mix takes the turn of its earliest reagent.
-pub fn Serving.turn(self, experiment: Experiment) -> List<(Int, Int)> {
-  @portion.doses.map(dose => turn_of(experiment, dose.liquid)).sorted()
 }
 
 fn note_portions(edit wells_for: WellsFor, position: Position, portions: [Portion]) {
@@ -186,33 +185,6 @@ fn note_portions(edit wells_for: WellsFor, position: Position, portions: [Portio
 
     wells_for.get_or_insert(portion, []).push(position)
   }
-}
-
-// Sorts liquids into the order in which they reach the plate.
-pub fn turn_of(experiment: Experiment, id: LiquidId) -> (Int, Int) {
-  index = experiment.liquids.find_where(it => it.id == id) else panic("the liquid isn't listed")
-  (layer_turn(experiment.liquids[index].role.layer), index)
-}
-
-// The plate with its premixed reagents listed by their ids. The liquids' turns decide which of them
-// takes the added solvent, and settle ties and roundings. So volumes are worked out in this plate's
-// turns, and dragging a premixed reagent changes none.
-pub fn undragged(take plate: Experiment) -> Experiment {
-  reagents = plate.liquids_in(:reagents)
-  var order = reagents.filter(it => not it.is_premixed).map(it => it.id)
-  for id in reagents.filter(it => it.is_premixed).map(it => it.id).sorted() {
-    order.insert(order.find_where(it => it > id) else order.size, id)
-  }
-
-  plate.reorder(order)
-  plate
-}
-
-// Reagents go last, since it's usually one of them that starts the reaction.
-table layer_turn(layer: Layer) -> Int {
-  :samples  => 0
-  :controls => 1
-  :reagents => 2
 }
 
 // What a dose asks of its stock. A `neat` one is the stock itself, undiluted.

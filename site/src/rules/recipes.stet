@@ -3,7 +3,8 @@ import ./blend { blend }
 import ./decades { Decades, decade, decades_of, fold_of }
 import ./experiment { Experiment, WholePercent }
 import ./liquid { LiquidId }
-import ./portions { Portion, Serving, demand_of, is_neat, one_dose_is_neat, turn_of, undragged }
+import ./order { Order, sort_ingredients }
+import ./portions { Portion, Serving, demand_of, is_neat, one_dose_is_neat }
 import ./predilution { prediluted_beside }
 import ./solvent { solvent_of }
 import ./solvent_fill { solvent_at, with_solvent }
@@ -112,11 +113,13 @@ pub fn solution_for(experiment: Experiment, portion: Portion) -> Solution {
   :working(portion)
 }
 
-// The recipes come in the order in which they're mixed. No dose may be too strong for its stock.
+// The servings and the recipes are both in settling order, and each recipe comes after those that
+// it's made from. No dose may be too strong for its stock.
 pub fn recipes_for(
   experiment: Experiment,
+  settling: Order,
   servings: [Serving],
-  top_ups: [Ingredient?] = [],
+  top_ups: [Ingredient?],
 ) -> List<Recipe> {
   claim every recipe in result { recipe.is_as_listed(experiment) }
   claim if servings.is_empty() and top_ups.all(it => it is none) { result.is_empty() }
@@ -127,10 +130,9 @@ pub fn recipes_for(
   )
   for it in top_ups.filter_map(it => it) { wanted.get_or_insert(it.source, 0) += it.volume }
   var recipes = List<Recipe>()
-  unmoved = undragged(experiment)
 
   // Whichever tube is mixed last has no other waiting on it, so its volume is known.
-  while wanted.keys().max_by(it => mixing_turn(unmoved, it)) is some(solution) {
+  while settling.last_to_mix(wanted.keys()) is some(solution) {
     invariant if servings.is_empty() and top_ups.all(it => it is none) {
       wanted.size == 0 and recipes.is_empty()
     }
@@ -141,23 +143,7 @@ pub fn recipes_for(
     recipes.push(recipe)
   }
 
-  // Only now that the volumes are settled do the tubes take their turns from her list.
-  recipes.reversed().sorted_by(it => mixing_turn(experiment, it.solution))
-}
-
-// The solvent and then each liquid are mixed from strong to weak, and master mixes come after them
-// all. So a solution always has a later turn than those that it's made from.
-fn mixing_turn(experiment: Experiment, solution: Solution) -> (Bool, (Int, Int), Int, F64) {
-  match solution {
-    :neat_solvent => (false, (-1, 0), 0, 0.0)
-    :diluted_solvent(decades) => (false, (-1, 0), 1, F64(decades.units))
-    :stock(id) => (false, turn_of(experiment, id), 0, 0.0)
-    :intermediate(id, decades, _) => (false, turn_of(experiment, id), 1, F64(decades.units))
-    :working(portion) => {
-      dose = portion.doses[0]
-      (portion.doses.size > 1, turn_of(experiment, dose.liquid), 2, -dose.concentration.to_float())
-    }
-  }
+  recipes.reversed()
 }
 
 // A stock has no recipe. `others` are the solutions that will have been mixed before this one.
@@ -189,20 +175,11 @@ fn recipe_for(
     volume: volumes.parts[i],
   })
 
-  // The volumes are settled before the order is, so that they can't depend on it.
+  // The tube's volumes are settled before its order is, so that they can't depend on it.
   var recipe =
     with_solvent(experiment, Recipe { solution, ingredients, diluent: volumes.diluent, drawn })
-  recipe.ingredients.sort_by(it => place_in_tube(experiment, it.source))
+  sort_ingredients(experiment, edit recipe.ingredients)
   recipe
-}
-
-// Added solvent goes in first, and then the liquids as they're listed.
-fn place_in_tube(experiment: Experiment, source: Solution) -> Int {
-  match source {
-    :neat_solvent | :diluted_solvent(_) => -1
-    :stock(id) | :intermediate(id, _, _) => turn_of(experiment, id).1
-    :working(portion) => turn_of(experiment, portion.doses[0].liquid).1
-  }
 }
 
 // A tube of a series is made from the nearest stronger one, and of those, the nearest in solvent.

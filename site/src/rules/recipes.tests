@@ -9,15 +9,14 @@ import ./experiment { Settings }
 import ./labels { solutes }
 import ./liquid { DecimalPercent, Liquid }
 import ./plan { Plan, plan_for }
-import ./portions { servings }
+import ./preparation { preparation_for }
 import ./solvent_room { cramped_wells }
 import ./steps { Vessel }
 import ./warnings { cautions }
 
 // Each tube's ingredients, followed by its diluent.
 fn volumes(plate: Experiment) -> List<List<Microliters>> {
-  recipes_for(plate, servings(plate))
-    .map(tube => tube.ingredients.map(it => it.volume) + [tube.diluent])
+  preparation_for(plate).recipes.map(tube => tube.ingredients.map(it => it.volume) + [tube.diluent])
 }
 
 test "each tube of a series holds enough for its wells, for the next tube and for waste" {
@@ -115,7 +114,7 @@ test "mixes that have no room for a tenfold dilution still share an intermediate
 // The fifth that's allowed here is for rounding, and for a dilution that's too gentle to make.
 fn expect_no_needless_enlarging(plate: Experiment) {
   smallest = F64(max(plate.settings.pipette_minimum.units, 100))
-  for recipe in recipes_for(plate, servings(plate)) {
+  for recipe in preparation_for(plate).recipes {
     :working(portion) = recipe.solution else continue
     needed = max(F64(recipe.drawn.units * (100 + plate.settings.waste)) / 100.0, 2000.0)
     smaller = F64(recipe.total().units) / 1.2
