@@ -4,14 +4,17 @@ import ./evening { are_within_top_ups }
 import ./experiment { Experiment }
 import ./grid { Position, well_count }
 import ./obstacles { Need, Obstacle, is_strong_enough, layout_obstacles }
-import ./portions { Serving, amount_served, is_neat, spare_room, times_painted, top_up }
+import ./portions { Serving, amount_served, spare_room, times_painted, top_up }
 import ./preparation { Preparation, preparation_for }
+import ./promises {
+  doses_in, drawn_for_wells, drawn_from, edge_fill, ends_with_edges, gain, gives_no_dose,
+  has_no_empty_top_up, has_purpose, has_true_volumes, is_filler, is_oversized, lasts_or_is_scant,
+  lists_needs, lists_oversized, planned_volume, times_given,
+}
 import ./recipes { Ingredient, Recipe, Solution, solution_for, tube_need, with_waste }
 import ./solvent_check { ends_at_levels }
 import ./solvent_room { is_cramped }
-import ./steps {
-  Bench, Mishap, Step, Vessel, change_in, is_safe, rehearse, supply_of, volume_after,
-}
+import ./steps { Bench, Mishap, Step, Vessel, is_safe, rehearse, supply_of, volume_after }
 import ./volume { Microliters }
 import ./well { Dose }
 
@@ -140,76 +143,6 @@ pub fn plan_for(experiment: Experiment) -> Plan {
   too_small = steps.filter(it => it.volume < experiment.settings.pipette_minimum)
   oversized = oversized_mixes(experiment, recipes, steps)
   Plan { recipes, tube_sizes, steps, too_small, oversized, needs, scant }
-}
-
-// How much these steps leave in a well, in hundredths of a microliter.
-spec fn gain(steps: [Step], position: Position) -> Int {
-  steps.sum(it => change_in(:well(position), it))
-}
-
-spec fn planned_volume(experiment: Experiment, position: Position) -> Int {
-  if experiment.wells[position].is_empty() {
-    edge_fill(experiment, position)
-  } else {
-    experiment.settings.final_volume.units
-  }
-}
-
-spec fn edge_fill(experiment: Experiment, position: Position) -> Int {
-  if is_edge_to_fill(experiment, position) { 20_000 } else { 0 }
-}
-
-spec fn ends_with_edges(experiment: Experiment, steps: [Step]) -> Bool {
-  if every position: Position { not is_edge_to_fill(experiment, position) } { return true }
-  last = steps.last() else return false
-  last.source == :diluent and every position: Position {
-    change_in(:well(position), last) == edge_fill(experiment, position)
-  }
-}
-
-// How many times a step gives each target this dose, from a stock that's just strong enough or a
-// tube that's labeled for it. That a tube is mixed to match its label is only tested.
-spec fn doses_in(experiment: Experiment, recipes: [Recipe], step: Step, dose: Dose) -> Int {
-  match step.source {
-    :stock(id) => Int(id == dose.liquid and is_neat(experiment, dose, step.volume))
-    :tube(index)
-      if recipes.get(index)?.solution is some(:working(portion))
-        and portion.volume == step.volume => portion.doses.count(it => it == dose)
-    else => 0
-  }
-}
-
-spec fn times_given(
-  experiment: Experiment,
-  recipes: [Recipe],
-  steps: [Step],
-  position: Position,
-  dose: Dose,
-) -> Int {
-  steps.sum(
-    step => doses_in(experiment, recipes, step, dose)
-      * step.targets.count(it => it == :well(position))
-  )
-}
-
-spec fn has_purpose(experiment: Experiment, recipes: [Recipe], step: Step) -> Bool {
-  gives_no_dose(recipes, step) or any dose: Dose { doses_in(experiment, recipes, step, dose) > 0 }
-}
-
-spec fn gives_no_dose(recipes: [Recipe], step: Step) -> Bool {
-  is_filler(recipes, step.source) or step.targets is [:tube(_)]
-}
-
-// It holds nothing but diluent and solvent.
-spec fn is_filler(recipes: [Recipe], vessel: Vessel) -> Bool {
-  vessel is :diluent | :solvent
-    or (vessel is :tube(index) and recipes.get(index)?.solution is some(:diluted_solvent(_)))
-}
-
-spec fn has_no_empty_top_up(recipes: [Recipe], steps: [Step]) -> Bool {
-  every step in steps {
-    not is_filler(recipes, step.source) or step.targets is [:tube(_)] or step.volume > 0
-  }
 }
 
 fn tube_for(volume: Microliters) -> Microliters {
@@ -358,44 +291,6 @@ pub fn vessel_of(solution: Solution, recipes: [Recipe]) -> Vessel {
   :tube(recipes.find_where(it => it.solution == solution) else panic("a solution has no recipe"))
 }
 
-spec fn drawn_from(steps: [Step], vessel: Vessel) -> Int {
-  steps.sum(it => if it.source == vessel { it.volume.units * it.targets.size } else { 0 })
-}
-
-spec fn mixed_in(steps: [Step], tube: Size) -> Int {
-  steps.sum(step => step.volume.units * step.targets.count(it => it == :tube(tube)))
-}
-
-// What's drawn from it with the allowance for waste, rounded up, or 20 µL if that's more.
-spec fn needed_in(experiment: Experiment, steps: [Step], tube: Size) -> Int {
-  max((drawn_from(steps, :tube(tube)) * (100 + experiment.settings.waste)).ceil_div(100), 2000)
-}
-
-spec fn Oversized.has_true_volumes(self, experiment: Experiment, steps: [Step]) -> Bool {
-  @holds.units == mixed_in(steps, @tube) and @needs.units == needed_in(experiment, steps, @tube)
-}
-
-spec fn lists_oversized(
-  experiment: Experiment,
-  recipes: [Recipe],
-  steps: [Step],
-  listed: [Oversized],
-) -> Bool {
-  are_true = every it in listed {
-    is_oversized(experiment, recipes, steps, it.tube) and it.has_true_volumes(experiment, steps)
-  }
-
-  are_true and every tube in 0..recipes.size {
-    not is_oversized(experiment, recipes, steps, tube) or any it in listed { it.tube == tube }
-  }
-}
-
-spec fn is_oversized(experiment: Experiment, recipes: [Recipe], steps: [Step], tube: Size) -> Bool {
-  recipes.get(tube)?.solution is some(:working(portion))
-    and portion.doses.size > 1
-    and mixed_in(steps, tube) > 2 * needed_in(experiment, steps, tube)
-}
-
 fn oversized_mixes(experiment: Experiment, recipes: [Recipe], steps: [Step]) -> List<Oversized> {
   claim lists_oversized(experiment, recipes, steps, result)
 
@@ -414,7 +309,9 @@ fn oversized_mix(
   tube: Size,
 ) -> Oversized? {
   claim (result is not none) == is_oversized(experiment, recipes, steps, tube)
-  claim if result is some(mix) { mix.tube == tube and mix.has_true_volumes(experiment, steps) }
+  claim if result is some(mix) {
+    mix.tube == tube and has_true_volumes(mix, experiment, steps)
+  }
 
   if not recipes[tube].solution.is_master_mix() { return none }
   holds = Microliters.units(steps.sum(it => it.poured_into(:tube(tube))))
@@ -428,42 +325,10 @@ fn taken_from(steps: [Step], vessel: Vessel) -> Microliters {
   Microliters.units(steps.sum(it => if it.source == vessel { it.drawn() } else { 0 }))
 }
 
-spec fn drawn_for_wells(steps: [Step], vessel: Vessel) -> Int {
-  steps.sum(step => if step.source == vessel {
-    step.volume.units * step.targets.count(it => it is :well(_))
-  } else {
-    0
-  })
-}
-
 fn taken_for_wells(steps: [Step], vessel: Vessel) -> Microliters {
   claim result.units == drawn_for_wells(steps, vessel)
 
   Microliters.units(steps.sum(it => if it.source == vessel { it.poured_into_wells() } else { 0 }))
-}
-
-spec fn lasts_or_is_scant(experiment: Experiment, plan: Plan, vessel: Vessel) -> Bool {
-  spare = supply_of(experiment, vessel) - drawn_from(plan.steps, vessel)
-  spare * 100 >= drawn_for_wells(plan.steps, vessel) * experiment.settings.waste
-    or any need in plan.scant { need.vessel == vessel }
-}
-
-spec fn lists_needs(experiment: Experiment, steps: [Step], needs: [Need]) -> Bool {
-  are_right = every need in needs {
-    need.volume.units == drawn_from(steps, need.vessel)
-      and need.to_fetch.units - need.volume.units
-        == (drawn_for_wells(steps, need.vessel) * experiment.settings.waste).ceil_div(100)
-      and need.on_hand.units == supply_of(experiment, need.vessel)
-  }
-
-  are_right
-    and is_covered(steps, needs, :diluent)
-    and is_covered(steps, needs, :solvent)
-    and every liquid in experiment.liquids { is_covered(steps, needs, :stock(liquid.id)) }
-}
-
-spec fn is_covered(steps: [Step], needs: [Need], vessel: Vessel) -> Bool {
-  drawn_from(steps, vessel) <= 0 or any need in needs { need.vessel == vessel }
 }
 
 fn needs_of(bench: Bench, steps: [Step]) -> List<Need> {
