@@ -1,17 +1,17 @@
 // Puts the recipes and the servings into one pipetting order, and has that rehearsed.
-import ./edges { edge_volume, edges_to_fill, is_edge_to_fill, is_on_edge }
-import ./evening { are_within_top_ups }
+import ./edges { is_on_edge }
 import ./experiment { Experiment }
-import ./grid { Position, well_count }
+import ./grid { Position }
 import ./obstacles { Need, Obstacle, is_strong_enough, layout_obstacles }
-import ./portions { Serving, amount_served, spare_room, times_painted, top_up }
-import ./preparation { Preparation, preparation_for }
+import ./plan_steps { steps_for }
+import ./portions { times_painted }
+import ./preparation { preparation_for }
 import ./promises {
-  doses_in, drawn_for_wells, drawn_from, edge_fill, ends_with_edges, gain, gives_no_dose,
-  has_no_empty_top_up, has_purpose, has_true_volumes, is_filler, is_oversized, lasts_or_is_scant,
-  lists_needs, lists_oversized, planned_volume, times_given,
+  drawn_for_wells, drawn_from, ends_with_edges, gain, has_no_empty_top_up, has_purpose,
+  has_true_volumes, is_oversized, lasts_or_is_scant, lists_needs, lists_oversized, planned_volume,
+  times_given,
 }
-import ./recipes { Ingredient, Recipe, Solution, solution_for, tube_need, with_waste }
+import ./recipes { Recipe, tube_need, with_waste }
 import ./solvent_check { ends_at_levels }
 import ./solvent_room { is_cramped }
 import ./steps { Bench, Mishap, Step, Vessel, is_safe, rehearse, supply_of, volume_after }
@@ -127,9 +127,10 @@ pub fn plan_for(experiment: Experiment) -> Plan {
   obstacles = layout_obstacles(experiment)
   if not obstacles.is_empty() { return Plan { obstacles } }
 
-  Preparation { recipes, top_ups, servings } = preparation_for(experiment)
+  preparation = preparation_for(experiment)
+  recipes = preparation.recipes
   tube_sizes = recipes.map(it => tube_for(it.total()))
-  steps = steps_for(experiment, servings, top_ups, recipes)
+  steps = steps_for(experiment, preparation)
   bench = Bench { experiment, tube_sizes }
   needs = needs_of(bench, steps)
   scant = needs.filter(it => it.volume <= it.on_hand < it.to_fetch)
@@ -147,148 +148,6 @@ pub fn plan_for(experiment: Experiment) -> Plan {
 
 fn tube_for(volume: Microliters) -> Microliters {
   smaller_tubes.first_where(size => size >= volume) else largest_tube
-}
-
-fn steps_for(
-  experiment: Experiment,
-  served: [Serving],
-  solvents: [Ingredient?],
-  recipes: [Recipe],
-) -> List<Step> {
-  proved require are_within_top_ups(experiment, solvents)
-  proved require every serving in served { serving.portion.has_own_volume(experiment) }
-  claim every position: Position {
-    gain(result, position)
-      == max(spare_room(experiment, position), 0)
-        + amount_served(served, position, :volume)
-        + edge_fill(experiment, position)
-  }
-
-  claim gives_as_served(experiment, recipes, result, served)
-  claim has_no_empty_top_up(recipes, result)
-  claim if experiment.wells.all(it => it.is_empty()) and served.is_empty() and recipes.is_empty() {
-    result.is_empty()
-  }
-
-  claim ends_with_edges(experiment, result)
-
-  preparing = mixing_steps(recipes) + top_up_steps(experiment, solvents, recipes)
-  proof preparing_gives_nothing(experiment, recipes, preparing)
-  preparing + serving_steps(experiment, served, recipes) + edge_steps(experiment)
-}
-
-// The diluent goes in first, so that a small volume is pipetted into liquid.
-fn mixing_steps(recipes: [Recipe]) -> List<Step> {
-  claim every position: Position { gain(result, position) == 0 }
-  claim every step in result { step.targets is [:tube(_)] }
-  claim if recipes.is_empty() { result.is_empty() }
-
-  var steps = List<Step>()
-  for index, recipe in recipes {
-    targets: List<Vessel> = [:tube(index)]
-    if recipe.diluent > 0 {
-      steps.push(Step { source: :diluent, targets, volume: recipe.diluent })
-    }
-
-    for it in recipe.ingredients {
-      steps.push(Step { source: vessel_of(it.source, recipes), targets, volume: it.volume })
-    }
-  }
-
-  steps
-}
-
-// Every well gets its diluent, and then any solvent that takes the place of the rest.
-fn top_up_steps(experiment: Experiment, solvents: [Ingredient?], recipes: [Recipe]) -> List<Step> {
-  proved require are_within_top_ups(experiment, solvents)
-  claim every step in result { gives_no_dose(recipes, step) and step.volume > 0 }
-  claim if experiment.wells.all(it => it.is_empty()) { result.is_empty() }
-  claim every position: Position {
-    gain(result, position) == max(spare_room(experiment, position), 0)
-  }
-
-  of_solvent = solvents.map(added => match added {
-    some(it) => Pour { source: vessel_of(it.source, recipes), volume: it.volume }
-    none => Pour { source: :solvent, volume: 0 }
-  })
-
-  of_diluent = List.filled_by(well_count, position => Pour {
-    source: :diluent,
-    volume: top_up(experiment, experiment.wells[position]) - of_solvent[position].volume,
-  })
-
-  pouring_steps(of_diluent) + pouring_steps(of_solvent)
-}
-
-type Pour { source: Vessel, volume: Microliters } where volume >= 0
-
-// `pours` has one for each well. Wells that get the same share a step.
-fn pouring_steps(pours: [Pour]) -> List<Step> {
-  proved require pours.size == well_count and every pour in pours { pour.source is not :well(_) }
-  claim every step in result {
-    step.volume > 0 and pours.has(Pour { source: step.source, volume: step.volume })
-  }
-
-  claim every position: Position { gain(result, position) == pours[position].volume.units }
-
-  var wells_for = Map<Pour, List<Vessel>>()
-  for position, pour in pours {
-    invariant every noted, _ in wells_for { pours.has(noted) and noted.volume > 0 }
-    invariant every other: Position {
-      topped_up(wells_for, other) == if other < position { pours[other].volume.units } else { 0 }
-    }
-
-    if pour.volume > 0 { wells_for.get_or_insert(pour, []).push(:well(position)) }
-  }
-
-  wells_for.map((pour, targets) => Step { source: pour.source, targets, volume: pour.volume })
-}
-
-fn serving_steps(experiment: Experiment, served: [Serving], recipes: [Recipe]) -> List<Step> {
-  proved require every serving in served { serving.portion.has_own_volume(experiment) }
-  claim every position: Position {
-    gain(result, position) == amount_served(served, position, :volume)
-  }
-
-  claim gives_as_served(experiment, recipes, result, served)
-  claim every step in result { not is_filler(recipes, step.source) }
-  claim result.size == served.size
-
-  served.map(it => serving_step(experiment, it, recipes))
-}
-
-fn serving_step(experiment: Experiment, serving: Serving, recipes: [Recipe]) -> Step {
-  claim if serving.portion.has_own_volume(experiment) {
-    carries_out(experiment, recipes, result, serving)
-  }
-
-  Step {
-    source: vessel_of(solution_for(experiment, serving.portion), recipes),
-    targets: serving.positions.map(it => Vessel.well(it)),
-    volume: serving.portion.volume,
-  }
-}
-
-// One step fills all the empty edge wells, if there are any to fill.
-fn edge_steps(experiment: Experiment) -> List<Step> {
-  claim every position: Position { gain(result, position) == edge_fill(experiment, position) }
-  claim every step in result { step.source == :diluent and step.volume == 200 }
-  claim result.size == Int(any position: Position { is_edge_to_fill(experiment, position) })
-
-  targets = edges_to_fill(experiment).map(it => Vessel.well(it))
-  if targets.is_empty() { [] } else { [Step { source: :diluent, targets, volume: edge_volume }] }
-}
-
-pub fn vessel_of(solution: Solution, recipes: [Recipe]) -> Vessel {
-  claim match solution {
-    :stock(id) => result == :stock(id)
-    :neat_solvent => result == :solvent
-    else => result is :tube(index) and recipes.get(index)?.solution == solution
-  }
-
-  if solution is :stock(id) { return :stock(id) }
-  if solution == :neat_solvent { return :solvent }
-  :tube(recipes.find_where(it => it.solution == solution) else panic("a solution has no recipe"))
 }
 
 fn oversized_mixes(experiment: Experiment, recipes: [Recipe], steps: [Step]) -> List<Oversized> {

@@ -5,7 +5,8 @@ import ../rules/experiment { Experiment }
 import ../rules/grid { Position }
 import ../rules/labels { Solute, solutes }
 import ../rules/liquid { LiquidId }
-import ../rules/plan { Plan, plan_for, vessel_of }
+import ../rules/plan { Plan, plan_for }
+import ../rules/plan_steps { vessel_of }
 import ../rules/recipes { solvent_share }
 import ../rules/steps { Step, Vessel }
 import ../rules/volume { Microliters }

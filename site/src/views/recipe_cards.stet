@@ -1,6 +1,6 @@
 // A card for each tube that has to be mixed.
 import ../rules/labels { shelves, tube_label }
-import ../rules/plan { vessel_of }
+import ../rules/plan_steps { vessel_of }
 import ../rules/recipes { Recipe }
 import ../rules/steps { Vessel }
 import ../rules/volume { Microliters, volume_text }
