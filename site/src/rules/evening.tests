@@ -9,10 +9,10 @@ import ../testing/random_plates { random_even_plate, random_plate, with_random_s
 import ./concentration { Concentration }
 import ./experiment { Settings }
 import ./liquid { Liquid }
-import ./obstacles { Need }
 import ./plan { plan_for }
 import ./recipes { Solution }
 import ./repeats { conditions }
+import ./supplies { Need }
 import ./volume { Microliters }
 import ./well { Dose }
 

@@ -5,13 +5,9 @@ import ./grid { Position }
 import ./liquid { LiquidId, Role }
 import ./portions { demand_of, is_beyond_stock, spare_room, top_up }
 import ./solvent_room { cramped_wells, is_cramped }
-import ./steps { Vessel, supply_of }
-import ./volume { Microliters }
+import ./steps { Mishap, supply_of }
+import ./supplies { Need }
 import ./well { Well }
-
-// How much of a stock, the solvent or the diluent the whole plate takes. `to_fetch` adds the
-// allowance for waste to what goes straight into wells. What goes into tubes has that already.
-pub data Need { vessel: Vessel, volume: Microliters, to_fetch: Microliters, on_hand: Microliters }
 
 pub type Obstacle =
   | over_capacity
@@ -130,4 +126,21 @@ fn positions_where(experiment: Experiment, is_wanted: fn(Well) -> Bool) -> List<
   }
 
   found
+}
+
+// The rehearsal stops at the first supply that runs dry, but the technician is told of them all.
+pub fn rehearsal_obstacles(mishap: Mishap, needs: [Need]) -> List<Obstacle> {
+  claim not result.is_empty()
+  claim every obstacle in result {
+    obstacle == :no_tube_big_enough
+      or (obstacle is :short(need) and needs.has(need) and need.volume > need.on_hand)
+  }
+
+  short = needs.filter(it => it.volume > it.on_hand)
+  match mishap {
+    :runs_dry(:stock(_) | :solvent | :diluent) if not short.is_empty() =>
+      short.map(it => Obstacle.short(it))
+    :overflows(:tube(_)) => [:no_tube_big_enough]
+    else => panic("the planner's own volumes don't add up")
+  }
 }

@@ -1,30 +1,25 @@
-// Puts the recipes and the servings into one pipetting order, and has that rehearsed.
+// Turns a painted plate into recipes and steps, or into the reasons why it can't be made. The
+// claims of `plan_for` are what it promises, in terms from promises.stet, and its body is its
+// stages.
 import ./edges { is_on_edge }
 import ./experiment { Experiment }
 import ./grid { Position }
-import ./obstacles { Need, Obstacle, is_strong_enough, layout_obstacles }
+import ./obstacles { Obstacle, is_strong_enough, layout_obstacles, rehearsal_obstacles }
+import ./oversized { Oversized, oversized_mixes }
 import ./plan_steps { steps_for }
 import ./portions { times_painted }
 import ./preparation { preparation_for }
 import ./promises {
-  drawn_for_wells, drawn_from, ends_with_edges, gain, has_no_empty_top_up, has_purpose,
-  has_true_volumes, is_oversized, lasts_or_is_scant, lists_needs, lists_oversized, planned_volume,
-  times_given,
+  ends_with_edges, gain, has_no_empty_top_up, has_purpose, lasts_or_is_scant, lists_needs,
+  lists_oversized, planned_volume, times_given,
 }
-import ./recipes { Recipe, tube_need, with_waste }
+import ./recipes { Recipe }
 import ./solvent_check { ends_at_levels }
 import ./solvent_room { is_cramped }
-import ./steps { Bench, Mishap, Step, Vessel, is_safe, rehearse, supply_of, volume_after }
+import ./steps { Bench, Step, is_safe, rehearse }
+import ./supplies { Need, needs_of, supplies_last }
 import ./volume { Microliters }
 import ./well { Dose }
-
-part proofs/plan
-
-const largest_tube: Microliters = 1_000_000
-const smaller_tubes: List<Microliters> = [500, 1500, 5000, 15_000, 50_000, 250_000]
-
-// A master mix that holds over twice what it needs.
-pub data Oversized { tube: Size, holds: Microliters, needs: Microliters }
 
 // The tube `:tube(i)` has the recipe and the size at index i.
 pub data Plan {
@@ -40,8 +35,11 @@ pub data Plan {
 }
 
 pub fn plan_for(experiment: Experiment) -> Plan {
+  // No step overfills anything or draws more than its source holds, and a refusal has no steps.
   claim is_safe(Bench { experiment, tube_sizes: result.tube_sizes }, result.steps)
   claim result.obstacles.is_empty() or result.steps.is_empty()
+
+  // A step is called too small just when it's below the pipette's limit.
   claim every step in result.steps {
     result.too_small.has(step) == (step.volume < experiment.settings.pipette_minimum)
   }
@@ -124,100 +122,29 @@ pub fn plan_for(experiment: Experiment) -> Plan {
   // Each well ends with its level of solvent. This holds because every plan is checked for it.
   claim if result.obstacles.is_empty() { ends_at_levels(experiment, result.steps) }
 
+  // Some plates can be refused just as they're painted.
   obstacles = layout_obstacles(experiment)
   if not obstacles.is_empty() { return Plan { obstacles } }
 
+  // Work backward from the wells to the tubes, and then forward to the steps and what they take.
   preparation = preparation_for(experiment)
   recipes = preparation.recipes
-  tube_sizes = recipes.map(it => tube_for(it.total()))
+  tube_sizes = recipes.map(it => it.tube_size())
   steps = steps_for(experiment, preparation)
   bench = Bench { experiment, tube_sizes }
   needs = needs_of(bench, steps)
   scant = needs.filter(it => it.volume <= it.on_hand < it.to_fetch)
+
+  // Two checks follow the steps through, knowing nothing of how those were made.
   if rehearse(bench, steps) is some(mishap) {
-    return Plan { needs, scant, obstacles: explain(mishap, needs) }
+    return Plan { needs, scant, obstacles: rehearsal_obstacles(mishap, needs) }
   }
 
   if not ends_at_levels(experiment, steps) { panic("the planner's own solvent doesn't add up") }
 
+  // What's left to find only gets a warning.
   proof supplies_last(bench, steps)
   too_small = steps.filter(it => it.volume < experiment.settings.pipette_minimum)
   oversized = oversized_mixes(experiment, recipes, steps)
   Plan { recipes, tube_sizes, steps, too_small, oversized, needs, scant }
-}
-
-fn tube_for(volume: Microliters) -> Microliters {
-  smaller_tubes.first_where(size => size >= volume) else largest_tube
-}
-
-fn oversized_mixes(experiment: Experiment, recipes: [Recipe], steps: [Step]) -> List<Oversized> {
-  claim lists_oversized(experiment, recipes, steps, result)
-
-  var found = List<Oversized>()
-  for tube in 0..recipes.size {
-    if oversized_mix(experiment, recipes, steps, tube) is some(mix) { found.push(mix) }
-  }
-
-  found
-}
-
-fn oversized_mix(
-  experiment: Experiment,
-  recipes: [Recipe],
-  steps: [Step],
-  tube: Size,
-) -> Oversized? {
-  claim (result is not none) == is_oversized(experiment, recipes, steps, tube)
-  claim if result is some(mix) {
-    mix.tube == tube and has_true_volumes(mix, experiment, steps)
-  }
-
-  if not recipes[tube].solution.is_master_mix() { return none }
-  holds = Microliters.units(steps.sum(it => it.poured_into(:tube(tube))))
-  needs = tube_need(taken_from(steps, :tube(tube)), experiment.settings.waste)
-  if holds > needs * 2 { Oversized { tube, holds, needs } } else { none }
-}
-
-fn taken_from(steps: [Step], vessel: Vessel) -> Microliters {
-  claim result.units == drawn_from(steps, vessel)
-
-  Microliters.units(steps.sum(it => if it.source == vessel { it.drawn() } else { 0 }))
-}
-
-fn taken_for_wells(steps: [Step], vessel: Vessel) -> Microliters {
-  claim result.units == drawn_for_wells(steps, vessel)
-
-  Microliters.units(steps.sum(it => if it.source == vessel { it.poured_into_wells() } else { 0 }))
-}
-
-fn needs_of(bench: Bench, steps: [Step]) -> List<Need> {
-  claim lists_needs(bench.experiment, steps, result)
-
-  supplies =
-    bench.experiment.liquids.map(it => Vessel.stock(it.id)) + [Vessel.solvent, Vessel.diluent]
-  needs = supplies.map(vessel => {
-    volume = taken_from(steps, vessel)
-    for_wells = taken_for_wells(steps, vessel)
-    to_fetch = volume - for_wells + with_waste(for_wells, bench.experiment.settings.waste)
-    Need { vessel, volume, to_fetch, on_hand: bench.at_start(vessel) }
-  })
-
-  needs.filter(it => it.volume > 0)
-}
-
-// The rehearsal stops at the first supply that runs dry, but the technician is told of them all.
-fn explain(mishap: Mishap, needs: [Need]) -> List<Obstacle> {
-  claim not result.is_empty()
-  claim every obstacle in result {
-    obstacle == :no_tube_big_enough
-      or (obstacle is :short(need) and needs.has(need) and need.volume > need.on_hand)
-  }
-
-  short = needs.filter(it => it.volume > it.on_hand)
-  match mishap {
-    :runs_dry(:stock(_) | :solvent | :diluent) if not short.is_empty() =>
-      short.map(it => Obstacle.short(it))
-    :overflows(:tube(_)) => [:no_tube_big_enough]
-    else => panic("the planner's own volumes don't add up")
-  }
 }

@@ -7,6 +7,7 @@ import ./concentration { Concentration, Divisor }
 import ./experiment { Settings }
 import ./grid { Position, block }
 import ./liquid { Liquid }
+import ./steps { Vessel }
 
 // Two wells, which each get 50 µL of a fifth of the stock, and 50 µL of diluent.
 fn two_wells(settings: Settings = Settings {}) -> Experiment {

@@ -4,11 +4,12 @@
 import ./edges { is_edge_to_fill }
 import ./experiment { Experiment }
 import ./grid { Position }
-import ./obstacles { Need }
-import ./plan { Oversized, Plan }
+import ./oversized { Oversized }
+import ./plan { Plan }
 import ./portions { is_neat }
 import ./recipes { Recipe }
 import ./steps { Step, Vessel, change_in, supply_of }
+import ./supplies { Need }
 import ./well { Dose }
 
 // What the steps leave in each well.

@@ -11,6 +11,9 @@ import ./solvent_fill { solvent_at, with_solvent }
 import ./volume { Microliters }
 import ./well { Dose }
 
+const largest_tube: Microliters = 1_000_000
+const smaller_tubes: List<Microliters> = [500, 1500, 5000, 15_000, 50_000, 250_000]
+
 // Less than this is hard to mix in a tube.
 const least_tube_volume: Microliters = 20
 
@@ -58,6 +61,11 @@ pub data Recipe {
 
 pub fn Recipe.total(self) -> Microliters {
   @diluent + Microliters.units(@ingredients.sum(it => it.volume.units))
+}
+
+pub fn Recipe.tube_size(self) -> Microliters {
+  total = @total()
+  smaller_tubes.first_where(size => size >= total) else largest_tube
 }
 
 pub spec fn Recipe.is_as_listed(self, experiment: Experiment) -> Bool {

@@ -6,10 +6,12 @@ import ./experiment { Experiment }
 import ./grid { ranges }
 import ./liquid { Liquid }
 import ./names { uncounted_supplies }
-import ./obstacles { Need, Obstacle }
-import ./plan { Oversized, Plan }
+import ./obstacles { Obstacle }
+import ./oversized { Oversized }
+import ./plan { Plan }
 import ./solvent { level_text, most_carried, wells_over_limit }
 import ./steps { Step, Vessel }
+import ./supplies { Need }
 import ./volume { volume_text }
 import ./wording { targets_text, vessel_name }
 

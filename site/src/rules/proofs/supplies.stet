@@ -1,5 +1,5 @@
-// The lemmas that plan.stet needs.
-part of plan
+// Why safe steps can't draw more in all than a supply holds.
+part of supplies
 
 // Nothing can be poured back into a supply, so safe steps draw no more in all than it began with.
 proof fn supply_only_falls(bench: Bench, steps: [Step], done: Size, vessel: Vessel) {
@@ -11,7 +11,7 @@ proof fn supply_only_falls(bench: Bench, steps: [Step], done: Size, vessel: Vess
   if done > 0 { supply_only_falls(bench, steps, done - 1, vessel) }
 }
 
-proof fn supplies_last(bench: Bench, steps: [Step]) {
+pub proof fn supplies_last(bench: Bench, steps: [Step]) {
   require is_safe(bench, steps)
   claim every vessel: Vessel {
     if vessel is :diluent | :solvent | :stock(_) {
