@@ -1,50 +1,128 @@
 # Sample Plate Layout
 
-A page for planning an experiment on a 96-well plate. You paint what each well should hold at the
-end. It checks the controls, and works backward to what to mix and the order to pipette it in.
+This is a web page for planning an experiment on a 96-well plate. You paint what each well should
+hold at the end. The page checks your controls, and works backward to what to fetch, what to mix and
+the order to pipette it in. It runs in your browser, with no server.
 
-1. **Paint.** Add samples, reagents and controls, and brush them on in separate layers. With the
-   Series tool, drag along a row to make stepwise dilutions. Identical wells are grouped as repeats,
-   and those that lack a control are flagged, usually with a button that adds it. So are those whose
-   solvent, such as DMSO, no control matches.
-2. **Prepare.** Set the final volume, your pipette's limit, an allowance for waste, and whether to
-   even out the solvent and to fill the empty edge wells. You get a recipe for each tube, and a list
-   of the stocks to fetch.
-3. **Pipette.** Tick off the steps as the wells fill on the screen, or print a bench sheet.
+## Starting it
 
-The browser keeps one plate, and your place in its steps. If you replace the plate, Undo brings both
-back until you reload, change it in another tab or make 200 more changes. Export saves a plate as a
-file or as a CSV map, New has three examples, and Help lists the keys. There's no server.
+You need Stet and Node 22.15 or later, and the tests need Chromium too. Run these in this folder:
 
-    stet run --watch    # serves the page, and prints its address
+    stet run --watch    # serves the page, and prints the address to open
     stet prove          # proves the claims
-    stet test           # runs the tests, which need Node 22.15 and Chromium
+    stet test           # runs the tests
     stet release        # writes the site to site/dist
 
 Stet's pages are experimental. This one has been tried only in Chromium, and not with a printer or
 a screen reader, or at a real bench.
 
-## The rules, and how each is checked
+## A first plate
 
-The proofs are about the answers that the page works out. Three things are only tested, for every
-rule below:
+This example tests a drug at 100, 50 and 25 µM, with two wells of each. The page has three stages,
+which are the tabs at its top.
 
-- That a plate which can be made gets its steps, and not a refusal or an error.
-- That the screen and the bench sheet show those answers truly, with each step's volume and wells,
-  and every flag and warning that was found.
-- How the page takes the pointer, the keys, files and other tabs.
+1. The page opens under **Paint**, on an example. Pick New, and then Empty plate.
+2. Press "Add a sample to begin". Name it Drug, set "Volume in each well" to 50, and press Save. Its
+   stock is 1,000 µM, and each well will be made up to 100 µL with Buffer.
+3. Pick the Series tool, type 100 after "from", and leave the fold after "÷" at 2. Drag from A1 to
+   B3. Columns 1, 2 and 3 now have 100, 50 and 25 µM.
+4. The page says "No negative control for A1–B3". Press "Add it in B4–B6", and those wells get a
+   blank.
+5. Open **Prepare**. It has recipes for three tubes, T1 to T3. You're to fetch 41 µL of Drug stock
+   and 965 µL of Buffer, of which 905 µL is needed and the rest allows for waste.
+6. Open **Pipette**, and press Done as you do each of these 11 steps:
+
+        164 µL of Buffer into T1
+        41 µL of Drug stock into T1, and mix
+        86 µL of Buffer into T2
+        86 µL of T1 (Drug 200 µM) into T2, and mix
+        55 µL of Buffer into T3
+        55 µL of T2 (Drug 100 µM) into T3, and mix
+        50 µL of Buffer into each of A1–B3
+        100 µL of Buffer into each of B4–B6
+        50 µL of T3 (Drug 50 µM) into each of A3–B3
+        50 µL of T2 (Drug 100 µM) into each of A2–B2
+        50 µL of T1 (Drug 200 µM) into each of A1–B1
+
+The tubes are twice as strong as the wells, since each makes up half of its well.
+
+Under Prepare you can also set the final volume, your pipette's limit and the allowance for waste,
+and choose whether to even out the solvent and to fill the empty edge wells. Print gives a bench
+sheet with the layout, the recipes and the steps. Export saves the plate as a file to open again, or
+as a CSV map for a spreadsheet. New has three examples, and Help lists the keys.
+
+## The words used here
+
+- A **liquid** is a sample, a reagent or a control, and each of those kinds has its own **layer** on
+  the plate. A **blank** is a negative control that adds nothing to its well.
+- A **stock** is a liquid as you have it, before it's diluted. Its **strength** is its
+  concentration.
+- The **diluent**, such as Buffer, is what everything is diluted with. A well's **top-up** is what
+  brings it to the final volume, beside its liquids.
+- **Repeats** are wells that hold just the same, and a **condition** is a group of them.
+- A **series** is a run of wells in which each is weaker than the last by the same **fold**.
+- An **intermediate** is a tube in which a stock is diluted first, because the volume to take
+  straight from the stock would be too small for the pipette.
+- A **master mix** is a tube of several reagents that go into a well together. You ask for one by
+  marking those reagents as **premixed**.
+- The **solvent**, such as DMSO, is what a stock may be dissolved in. A well's **level** is the
+  percentage of it that's solvent. **Evening out** adds solvent until every painted well has the
+  same level.
+- A **supply** is a stock, the diluent or the neat solvent. The **allowance for waste** is the extra
+  percentage that you mix or fetch, for what's lost in pipetting.
+- The **edge wells** are rows A and H and columns 1 and 12, which dry out in the incubator.
+- A **flag** marks a sample that lacks a suitable control. A **warning** tells you of a risk, and
+  you get your steps with it. A plate that's **refused** can't be made, and gets a reason instead.
+- A **tick** marks a step as done.
+
+## What is proved, in brief
+
+A rule that's proved holds for every plate, since the compiler has shown that it must. One that's
+only tested has been tried on examples, and often on random plates too.
+
+It's proved that:
+
+- Wells are repeats just when they match, and a sample is flagged just when it lacks a control, or
+  one with its level of solvent.
+- The steps bring each painted well to exactly its final volume, and give it each of its liquids
+  once.
+- The amounts to fetch cover every draw, with the allowance for waste on what goes straight into
+  wells.
+- You're warned of a supply that may run short, a volume that's too small to pipette and a master
+  mix that holds over twice what it needs.
+- A draw from a stock isn't counted as done once that stock's concentration has changed.
+- Painting a well changes no other.
+
+Two things are checked on every plan, by following its steps before you see them. One is that no
+step overfills anything or draws more than its source holds, and that check is proved right. The
+other is that each well ends at its level of solvent, and that check is only tested.
+
+These are only tested:
+
+- Each tube holds the concentration on its label, and so each well gets the concentration that was
+  painted. Recipes are worked out in floating point, and are tested to within 1%.
+- Each tube holds its own allowance for waste.
+- A plate that can be made gets its steps, and not a refusal or an error.
+- The screen, the bench sheet and the CSV map show the answers truly, with each step's volume and
+  wells, and every flag and warning that was found.
+- The page takes the pointer, the keys, files and other tabs as it should.
+
+## The main rules, and how each is checked
+
+The proofs are about the answers that the page works out. The last three points above apply to every
+rule here.
 
 **Wells are repeats only when their contents and concentrations all match.**
 
-- Proved: each painted well is in exactly one condition, which is a group of repeats. A condition
-  has all the wells that match, and no others. Two concentrations match just when their values are
-  equal. So 10 ÷ 2 matches 5, and 100 ÷ 3 doesn't match 33.3333.
+- Proved: each painted well is in exactly one condition. A condition has all the wells that match,
+  and no others. Two concentrations match just when their values are equal. So 10 ÷ 2 matches 5, and
+  100 ÷ 3 doesn't match 33.3333.
 
 **A sample that lacks a control is flagged.**
 
 - Proved: a well is flagged for a kind of control just when it needs one and the plate has none, by
-  the definition below. So every sample without a flag has a control well, with the same reagents
-  and no sample.
+  the definition under "Controls" below. So every sample without a flag has a control well, with the
+  same reagents and no sample.
 - Proved: "Add it" offers an empty well for each flagged one, up to three, while there are empty
   wells. It offers a positive control only if the plate has one to copy.
 - Proved: "Add it" puts the control and the flagged wells' reagents in those wells, and clears that
@@ -72,7 +150,7 @@ rule below:
 - Proved: if any well's level is over your limit, there's a warning. It names just the wells whose
   own liquids carry too much, though evening out brings the others to the same level.
 - Only tested: that no solvent is added unless it's being evened out, and none to a tube whose
-  liquids carry none. So is that evening out keeps a series going tube from tube, in few more steps.
+  liquids carry none, and that evening out keeps a series going tube from tube, in few more steps.
 
 **No step overfills a well or a tube, or draws more than its source holds.**
 
@@ -146,8 +224,7 @@ rule below:
   on hand have changed, and the steps read the same, every tick counts.
 - Only tested: that the page saves the stocks with each tick, and that undoing an edit brings back
   the ticks that it took, unless you've moved in the steps since.
-- Only tested: that ticks from an older page, which saved no stocks, count as far as the steps still
-  read the same. They're taken to be for the stocks that the plate has now.
+- Only tested: ticks from an older page, which saved no stocks, as "Older saves" below describes.
 
 **A click that doesn't move you in the steps never costs a tick, except an accepted "Start over".**
 
@@ -175,127 +252,195 @@ rule below:
 
 These are only tested, except where a proof is named above.
 
+### Painting
+
 - A well has at most one sample and one control, and any number of reagents. Painted concentrations
   are those in the finished well, in the same unit as the stock.
+- A series has a whole fold from 2 to 20.
+- A pinch on the plate paints, and doesn't zoom.
+
+### Controls
+
 - A sample's control is a well with a control in it, the same reagents at the same concentrations,
   and no sample. A negative one is always needed, and a blank counts as one. A switch asks for a
   positive one too. A well with no sample needs no control.
-- Each liquid goes into its wells at one volume, from tubes that are diluted to suit, and one
-  diluent tops the wells up.
-- A series has a whole fold from 2 to 20, and is made in tubes, each from the one before.
-- The tubes are mixed first. Then the wells get the diluent, any solvent, the samples, the controls,
-  and the reagents in their listed order, each from weak to strong. Premixed reagents go in
-  together, at the turn of the one that's listed first. Any empty edge wells are filled last.
-- A tube needs what's drawn from it plus the allowance for waste, or 20 µL if that's more.
-- Each stock, and the diluent, has an exact amount needed and an amount to fetch. That's what goes
-  into tubes, plus what goes straight into wells with the allowance added, rounded up to 0.01 µL.
-  Less than the amount needed is refused. Less than the amount to fetch gets the same steps, and a
-  warning.
-- Where a single liquid's dilution is too gentle for a tenfold intermediate, or is a step of a
-  series, a larger batch is mixed instead. A volume is left too small, with a warning, only if it
-  goes into a well or is the diluent of a tube that's barely diluted.
-- No reagent in a master mix is under the pipette's limit, or under 1 µL. One that would be is
-  diluted first, with some of the mix's diluent: by a round fold if one fits, so that mixes can
-  share the tube, and otherwise by any fold from 1.06 up. The mix is enlarged only if that isn't
-  enough, or to make its diluent measurable. One that then holds over twice what it needs gets its
-  steps, and a warning.
-- Recipes don't take the least possible stock. They keep to round volumes, and an intermediate is at
-  least 20 µL, which is mostly stock if its fold is gentle. So a plate can be refused for want of
-  2 µL where 1 µL would do.
-- Changing a stock's concentration, unit or percentage of solvent unticks the first step that drew
-  from it, and all that follow. Its color or amount on hand unticks nothing while the plate can
-  still be made.
-- "Start over" asks first, and so does a click in the list that would move you more than one step.
-  Done, Back, N and P never ask. Each click on Done ticks a step, even in a double click.
-- A new name for a liquid, the diluent or the solvent unticks the first step that it rewords, and
-  all that follow. So does a new order within a master mix, including a mix that an older page had
-  you make out of its listed order.
-- New doesn't ask before replacing an unchanged example, even one with ticks.
-- A pinch on the plate paints, and doesn't zoom.
-- A number with a comma, such as "2,500", is refused, since the comma could be a decimal point.
-- Where a well's concentration is given with its unit, "≈" marks a figure that isn't exact. The
-  small numbers in the wells, the tubes' labels and the CSV map have no such mark.
-- Sorted by Contents, the conditions go by the name of the first liquid shown, and then by its exact
-  concentration, from weak to strong. The next liquid settles a tie in the same way, and a condition
-  that has none comes first. A second click reverses the order.
+- A sample that has negative controls needs one of them within 0.01 percentage point of its own
+  level, inclusive. One flag names all the samples that fail this, with a button that turns on "Even
+  out the solvent".
+- "Add it" takes no notice of levels, so it may leave its samples with that flag. It may also offer
+  edge wells, even those that you've already filled, and the steps then take them to be empty.
+
+### Names
+
+- No two liquids may have names that differ only in case or spacing, and Open refuses a file in
+  which they do. A missing space does make another name, so PEG400 may be listed beside PEG 400.
 - The name of a liquid, the diluent or the solvent is shown whole, wrapped if need be, in any window
   from 320 pixels wide. A field that it's typed in can't wrap, so a long diluent or solvent is
   written out below its field, and a liquid's form has its saved name in the heading.
-- No two liquids may have names that differ only in case or spacing, and Open refuses a file in
-  which they do. Such a plate still opens if the browser already keeps it.
-- In the CSV map, a liquid that a well doesn't have is 0. A blank has no strength, so it's 1.
+
+### Numbers, and how they're shown
+
 - Volumes are kept to 0.01 µL. The pipette has no upper limit, since a bench has several.
+- A number such as "2,500" is refused, since its comma could be a decimal point, as it's taken to be
+  in "2,5".
+- Where a well's concentration is given with its unit, or its level is given, "≈" marks a figure
+  that isn't exact. The small numbers in the wells, the tubes' labels and the CSV map have no such
+  mark.
+- Sorted by Contents, the conditions go by the name of the first liquid shown, and then by its exact
+  concentration, from weak to strong. The next liquid settles a tie in the same way, and a condition
+  that has none comes first. A second click reverses the order.
+- In the CSV map, a liquid that a well doesn't have is 0. A blank has no strength, so it's 1.
+
+### Recipes
+
+- Each liquid goes into its wells at one volume, from tubes that are diluted to suit, and one
+  diluent tops the wells up. A series is made in tubes, each from the one before, whether or not the
+  solvent is evened out.
+- A tube needs what's drawn from it plus the allowance for waste, or 20 µL if that's more.
+- Where a single liquid's dilution is too gentle for a tenfold intermediate, or is a step of a
+  series, a larger batch is mixed instead. A volume is left too small, with a warning, only if it
+  goes into a well or is the diluent of a tube that's barely diluted, as one of over 95% solvent is.
+- No reagent in a master mix is under the pipette's limit, or under 1 µL. One that would be is
+  diluted first, with some of the mix's diluent. That's by a round fold if one fits, so that mixes
+  can share the tube, and otherwise by any fold from 1.06 up. The mix is enlarged only if that isn't
+  enough, or to make its diluent measurable. One that then holds over twice what it needs gets a
+  warning.
+- Recipes don't take the least possible stock. They keep to round volumes, and an intermediate is at
+  least 20 µL, which is mostly stock if its fold is gentle. So a plate can be refused for want of
+  2 µL where 1 µL would do.
+
+### Supplies
+
+- Each supply has an exact amount needed and an amount to fetch. That's what goes into tubes, plus
+  what goes straight into wells with the allowance added, rounded up to 0.01 µL. Both include what
+  the edge wells get.
+- A plate is refused if you have less than the amount needed. With less than the amount to fetch,
+  you get the same steps and a warning.
+- The solvent that's added is a supply of its own, such as "Neat DMSO", which is listed when it's
+  used. The rules for waste and for volumes too small to pipette apply to it too. A control that's
+  named DMSO is a separate stock.
+
+### The order of the steps
+
+- The tubes are mixed first. Then the wells get the diluent, any solvent, the samples, the controls,
+  and the reagents in their listed order, each from weak to strong. Premixed reagents go in
+  together, at the turn of the one that's listed first.
+- Any empty edge wells are filled last, in one step of their own. There's no such step if every edge
+  well is painted, or if nothing is.
 
 ### The solvent
 
 - A plate has just one solvent, so a second, such as ethanol beside DMSO, can't be tracked. It has a
   name (at first DMSO), an amount on hand (1,000 µL), a limit in a well (1%), and a switch, "Even
   out the solvent" (off). Each liquid but a blank says what percentage of its stock is solvent (0).
-  Percentages run from 0 to 100, with up to two decimals. All this is saved, exported and undone
-  with the plate.
+  Percentages run from 0 to 100, with up to two decimals.
 - A well carries the sum, over its liquids, of painted concentration ÷ stock concentration × that
   percentage. With the switch off, that's its level, and the solvent changes no volume. With it on,
   every painted well's level, a blank's too, is the most that any well carries. Levels play no part
   in which wells are repeats.
 - If any well carries solvent, the line under the plate and the bench sheet give each well's level,
-  with "≈" as for concentrations, and the CSV map has it in a last column. A tube that holds solvent
-  has its percentage on its label.
-- One warning names the wells that carry more than the limit, the highest level and the limit. You
-  still get your steps.
+  and the CSV map has it in a last column. A tube that holds solvent has its percentage on its
+  label.
+- One warning names the wells that carry more than the limit, the highest level and the limit.
 - If any well carries solvent, there's a warning for each painted liquid, other than a blank, that
-  has the solvent's name and 0% solvent, and for a diluent with that name. Case and spaces are
-  ignored, so PEG400 is PEG 400. The levels and the steps stay as they are, but meanwhile the page
-  doesn't say that every sample has a matching control. Other names, such as Vehicle, go unnoticed.
-- A sample that has negative controls needs one of them within 0.01 percentage point of its own
-  level, inclusive. One flag names all the samples that fail this, with a button that turns the
-  switch on. "Add it" takes no notice of levels, and may leave its samples with this flag.
-- With the switch on, solvent replaces some of the diluent, and every painted concentration and
-  volume stays. It goes into a well's top-up, or into tubes with a liquid that carries solvent,
-  master mixes included. Other liquids' tubes get none, since it could harm cells. A series is still
-  made tube from tube.
+  has the solvent's name and 0% solvent, and for a diluent with that name. Case and all spaces are
+  ignored here, so PEG400 is PEG 400, but other names, such as Vehicle, go unnoticed. Such a name
+  changes no level and no step. While there's such a warning, the page doesn't say that every sample
+  has a matching control.
+
+### Evening out the solvent
+
+- Solvent takes the place of some diluent, so it changes no painted concentration or volume. It goes
+  into a well's top-up, or into tubes with a liquid that carries solvent, master mixes included.
+  Other liquids' tubes get none, since it could harm cells.
 - A stock with only a trace of solvent may be mixed in much more. One that's 1% DMSO can end up in a
   tube that's 50%, with no warning.
-- To keep the work small, a liquid's own tubes are first brought to one level, as high as all its
-  wells allow, so that one tube of diluted solvent serves a whole series. The top-up takes what's
-  still lacking. Only what it can't take goes into a master mix, or into a second tube of the same
-  concentration. A well that lacks under a thousandth of its level is left as it is.
-- Liquids are brought to their levels in the order that they're pipetted in, but for the premixed
+- To keep the work small, a liquid's own tubes are first brought to one percentage of solvent, as
+  high as all its wells allow, so that one tube of diluted solvent serves a whole series. The top-up
+  takes what's still lacking. Only what it can't take goes into a master mix, or into a second tube
+  of the same concentration. A well that lacks under a thousandth of its level gets no more.
+- The liquids take their solvent in the order that they're pipetted in, but for the premixed
   reagents, whose places in the list don't count. So dragging one reagent past another can move the
   solvent between their tubes only if neither is premixed.
-- Solvent that's added to a master mix goes in by itself, or with the thin reagents that carry some.
-  If that would make the mix over 6% larger than it must be, it dilutes the reagents that carry some
-  in whatever way keeps the mix small, even one that's measurable as it is.
+- Solvent that's added to a master mix goes in by itself, or with the reagents that carry some and
+  have to be diluted first. If that would make the mix over 6% larger than it must be, it dilutes
+  the reagents that carry some in whatever way keeps the mix small, even one that's measurable as it
+  is.
 - A well's room is its top-up, plus each solvent-carrying liquid's volume in the well less the stock
   in that volume. If the solvent that a well lacks exceeds its room, the plate is refused. Those
   wells are named once the plate's volumes fit and its stocks are strong enough.
-- The solvent that's added is a supply of its own, such as "Neat DMSO", listed when it's used. The
-  rules for amounts needed and to fetch, for waste, and for volumes too small to pipette apply to
-  it. So a tube that's over 95% solvent may get a warning for its diluent. A control that's named
-  DMSO is a separate stock.
-- Plates, files and places from before the solvent was tracked open with none in any stock, and the
-  same steps and ticks. That includes a place in the opening example as it was then.
 
 ### The edge wells
 
-- The edge is rows A and H and columns 1 and 12, where wells dry out in the incubator. With "Fill
-  the empty edge wells" on, each edge well that isn't painted gets 200 µL of the diluent and nothing
-  else, whatever the final volume.
-- That's one step of its own, after all the others, and the amounts needed and to fetch include it.
-  There's no such step if every edge well is painted, or if nothing is.
-- No step may overfill a well. So if there are edge wells to fill and a well holds under 200 µL, the
-  plate is refused, and you're told to turn the switch off. They're never given less instead.
-- These wells are still unpainted. They aren't a condition or a control, they have no level of
+- With "Fill the empty edge wells" on, each edge well that isn't painted gets 200 µL of the diluent
+  and nothing else, whatever the final volume. The switch is off in a new plate and in the examples.
+- If there are edge wells to fill and a well holds under 200 µL, the plate is refused, and you're
+  told to turn the switch off. They're never given less instead.
+- These wells count as unpainted. They aren't a condition or a control, they have no level of
   solvent, and the CSV map leaves them out. Under Pipette they're hatched.
-- "Add it" may offer edge wells, even those that you've already filled. The steps then take them to
-  be empty.
-- The switch is saved, exported and undone with the plate. It's off in a new plate, in the examples,
-  and in whatever an older page saved.
+
+### Your place in the steps
+
+- An edit unticks the first step that it changes, and all that follow. A step changes if it's
+  reworded, as by a new name for a liquid, the diluent or the solvent, or by a new order within a
+  master mix. It also changes if it draws from a stock that has a new concentration, unit or
+  percentage of solvent. A stock's color or amount on hand unticks nothing while the plate can be
+  made.
+- "Start over" asks first, and so does a click in the list that would move you more than one step.
+  Done, Back, N and P never ask. Each click on Done ticks a step, even in a double click.
+
+### Saving, and Undo
+
+- The browser keeps one plate, and your place in its steps. The solvent's settings, each stock's
+  percentage of it and the edge wells' switch are saved, exported and undone with the plate.
+- If you replace the plate, Undo brings it back with your place, until you reload, change it in
+  another tab or make 200 more changes.
+- New doesn't ask before replacing an unchanged example, even one with ticks.
+
+### Older saves
+
+- Ticks that were saved without their stocks count as far as the steps read the same. They're taken
+  to be for the stocks that the plate has now.
+- Plates, files and places from before the solvent was tracked open with none in any stock, and with
+  the steps and ticks that they had. That includes a place in the opening example as it was then.
+- Whatever was saved before the edge wells could be filled opens with that switch off.
+- A plate in which two liquids share a name opens if the browser already keeps it.
+- If an older page had you make a master mix out of its listed order, the first step that now
+  differs is unticked, with all that follow.
 
 ## The code
 
-site/src/rules has the rules and their claims, with no vars or views. Start at plan.stet. Its
-folder proofs/ has the lemmas and loop invariants. site/src/state has the vars, and site/src/views
-draws them.
+The code is in site/src. rules/ has the rules and their claims, with no vars or views, and its
+folder proofs/ has the lemmas and loop invariants. state/ has the vars, and views/ draws them.
+
+Start at rules/plan.stet. The claims of `plan_for` are what a plan promises, in terms that
+promises.stet defines, and its body goes through these stages:
+
+| Stage | Where it is, in rules/ |
+|-|-|
+| Refuse a plate that can't be made as it's painted. | obstacles.stet, solvent_room.stet |
+| Work backward to what each well gets, and to the tubes. | preparation.stet |
+| Turn that into steps. | plan_steps.stet |
+| List what to fetch. | supplies.stet |
+| Check the steps, without the planner's help. | steps.stet, solvent_check.stet |
+| Find the master mixes that are too large. | oversized.stet |
+
+preparation.stet calls on portions.stet for what each well gets, evening.stet for where the solvent
+goes, and recipes.stet for the tubes. Three more files each have the whole of one subject:
+
+- rules/order.stet has the order that's pipetted, and the one that settles the volumes.
+- rules/names.stet says when two names count as the same.
+- state/older_saves.stet lists what older pages saved, and how each of those opens.
+
+In the code, a strength is always a concentration, a level is a well's percentage of solvent, and a
+share is a fraction from 0 to 1. A tube's `solvent_dilution` counts tenfold steps from neat solvent,
+so a larger one means less solvent.
+
+A file's tests are beside it, in a .tests file. The helpers that they share are in testing/:
+painting and plates build plates, random_plates draws them from a seed, answers and page read the
+results back, and model follows a plan's steps as a technician would. That model, the spec functions
+and the two checks of the steps may look like copies of the planner. Keep them apart from it, or one
+slip would change both.
 
 The page uses Stet's look, icons, data_table, sortable, undo, uploads, dialog, menus, tabs, toasts,
 tooltips and shortcuts. It leaves these:
