@@ -122,7 +122,8 @@ pub fn solution_for(experiment: Experiment, portion: Portion) -> Solution {
 }
 
 // The servings and the recipes are both in settling order, and each recipe comes after those that
-// it's made from. No dose may be too strong for its stock.
+// it's made from. Only the ingredients within a recipe are already as they're pipetted. No dose may
+// be too strong for its stock.
 pub fn recipes_for(
   experiment: Experiment,
   settling: Order,
